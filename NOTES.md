@@ -1,0 +1,27 @@
+# Notes
+
+## Open questions about the spec
+- **How do limits and stretch combine?** The spec doesn't say. Here a limit also holds while a
+  length stretches, so `min(stretch, 300pt)` grows to 300pt and stops.
+- **Does lower-ranked stretch take over when higher-ranked stretch can't grow?** The spec says
+  "always overrides", so it doesn't, even if the higher rank has reached a limit or was subtracted
+  from itself. Space can then be left over.
+- **What do two ranks mean in a minimum or a maximum?** The spec only covers sums. The same rule is
+  used: the lower rank stays at its natural size. So the minimum of two bare stretches of different
+  ranks is 0pt, which may surprise.
+- **Does stretch count when one length is fitted inside another?** No. Both are taken at their
+  natural sizes, since how far either stretches depends on the row that it's put in.
+
+## Rules that must always hold
+1. Simplifying never changes how long a length is, and nothing is rounded.
+2. A branch of a minimum or maximum is dropped only when it can never matter.
+3. Supplying units one at a time, in any order, gives exactly the same length as supplying them
+   together.
+4. Higher-ranked stretch always overrides lower-ranked stretch in a sum.
+5. Supplying what a length says it needs is enough to resolve it, and no missing size is guessed.
+6. The container sizes that are reported as fitting are all those that fit, and no others.
+7. A row never stretches past its container, and nothing in it stretches past its own limit.
+
+## Other rules
+- The container and other units are never negative, so a negative size is refused. A length itself
+  may be negative.
