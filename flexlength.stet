@@ -2,7 +2,83 @@
 
 pub module
 
+import ./formula { Atom, Formula }
+import ./integers { Positive, divide_exactly, gcd, one }
+import ./meaning { Fraction, World, value }
+import ./printing
 import ./ratio
+import ./units
 
 pub type Ratio = ratio.Ratio
 pub trait Amount = ratio.Amount
+pub type Unit = units.Unit
+
+// A length is always simplified, and `==` compares those simplified forms.
+pub type Length { formula: Formula, denominator: Positive }
+
+Length is Equal
+
+Length is Shown {
+  fn text(self) -> Text {
+    printing.formula_text(@formula, ratio.quotient(one(), @denominator))
+  }
+}
+
+// How long this is in a given world.
+spec fn Length.size(self, world: World) -> Fraction {
+  Fraction { top: value(@formula, world), bottom: @denominator.value() }
+}
+
+pub fn points(amount: any Amount) -> Length { amount_of(:point, amount.to_ratio()) }
+pub fn picas(amount: any Amount) -> Length { points(amount).times(12) }
+pub fn inches(amount: any Amount) -> Length { points(amount).times(72) }
+pub fn millimeters(amount: any Amount) -> Length { inches(amount).times(Ratio(10, 254)) }
+pub fn centimeters(amount: any Amount) -> Length { millimeters(amount).times(10) }
+
+// A share of the container, so `percent(50)` is half of it.
+pub fn percent(amount: any Amount) -> Length { unit(amount, :container).times(Ratio(1, 100)) }
+
+// An amount of a unit whose size will be supplied later, as in `unit(2, :named("em"))`.
+pub fn unit(amount: any Amount, kind: Unit) -> Length { amount_of(:unit(kind), amount.to_ratio()) }
+
+fn amount_of(atom: Atom, amount: Ratio) -> Length {
+  Length { formula: Formula.of(atom, amount.numerator), denominator: amount.denominator }
+}
+
+pub fn Length.plus(self, other: Length) -> Length {
+  claim every world: World {
+    result.size(world).is_same(@size(world).plus(other.size(world)))
+  }
+
+  formula = @formula.times(other.denominator).plus(other.formula.times(@denominator))
+  reduced(formula, @denominator.mul(other.denominator))
+}
+
+pub fn Length.minus(self, other: Length) -> Length { @plus(other.times(-1)) }
+
+pub fn Length.times(self, factor: any Amount) -> Length { @scaled(factor.to_ratio()) }
+
+fn Length.scaled(self, factor: Ratio) -> Length {
+  claim every world: World { result.size(world).is_same(@size(world).times(factor)) }
+
+  reduced(@formula.times(factor.numerator), @denominator.mul(factor.denominator))
+}
+
+// Gives the same length as repeated `plus`, but is faster for a long list.
+pub fn sum(lengths: [Length]) -> Length {
+  claim terminates
+
+  if lengths.size <= 1 { return lengths.first() else points(0) }
+  middle = lengths.size / 2
+  sum(lengths[..middle]).plus(sum(lengths[middle..]))
+}
+
+// Puts a length in lowest terms.
+fn reduced(formula: Formula, denominator: Positive) -> Length {
+  claim every world: World {
+    result.size(world).is_same(Fraction { top: value(formula, world), bottom: denominator.value() })
+  }
+
+  factor: Positive = gcd(formula.common_factor(), denominator)
+  Length { formula: formula.divided_by(factor), denominator: divide_exactly(denominator, factor) }
+}

@@ -1,0 +1,95 @@
+// The symbolic part of a length, as a sum of atoms with whole weights. A length keeps one
+// denominator for its whole formula, so nothing here deals in fractions.
+
+import big { Integer }
+import ./integers { Positive, divide_exactly, gcd, zero }
+import ./meaning { World, term_value, total, value, weights_scale_total }
+import ./units { Unit, compare_units }
+
+pub type Atom = point | unit(Unit)
+pub data Term { atom: Atom, weight: Integer }
+
+// The terms are in order, with no atom twice and no weight of 0. So a sum has one formula, however
+// it was put together.
+pub data Formula { terms: List<Term> = [] }
+
+pub fn Formula.of(take atom: Atom, take weight: Integer) -> Formula {
+  claim every world: World {
+    value(result, world) == term_value(Term { atom, weight }, world)
+  }
+
+  if weight.is_zero() { Formula {} } else { Formula { terms: [Term { atom, weight }] } }
+}
+
+// Puts terms in order, and adds up those that have the same atom.
+pub fn collect(take terms: List<Term>) -> Formula {
+  claim every world: World { value(result, world) == total(old terms, world) }
+
+  terms.sort_with((a, b) => compare_atoms(a.atom, b.atom) < 0)
+  var merged = List<Term>()
+  for at, term in terms {
+    invariant every world: World { total(merged, world) == total(terms[..at], world) }
+
+    add_at_end(edit merged, term)
+  }
+
+  Formula { terms: merged }
+}
+
+fn add_at_end(edit terms: List<Term>, take term: Term) {
+  claim every world: World {
+    total(terms, world) == total(old terms, world) + term_value(old term, world)
+  }
+
+  if terms.last() is some(last) and last.atom == term.atom {
+    term.weight = term.weight.add(last.weight)
+    _ = terms.pop()
+  }
+
+  if not term.weight.is_zero() { terms.push(term) }
+}
+
+pub fn Formula.plus(self, other: Formula) -> Formula {
+  claim every world: World {
+    value(result, world) == value(self, world) + value(other, world)
+  }
+
+  collect(@terms + other.terms)
+}
+
+pub fn Formula.times(self, factor: Integer) -> Formula {
+  claim every world: World { value(result, world) == factor.value() * value(self, world) }
+
+  if factor.is_zero() { return Formula {} }
+  terms = @terms.map(term => Term { atom: term.atom, weight: term.weight.mul(factor) })
+  proof weights_scale_total(@terms, terms, factor.value())
+  Formula { terms }
+}
+
+// Returns the greatest number that divides every weight, or 0 if there are none.
+pub fn Formula.common_factor(self) -> Integer {
+  var factor = zero()
+  for term in @terms { factor = gcd(factor, term.weight) }
+  factor
+}
+
+pub fn Formula.divided_by(self, factor: Positive) -> Formula {
+  claim every world: World { factor.value() * value(result, world) == value(self, world) }
+
+  terms = @terms.map(term => Term { atom: term.atom, weight: divide_exactly(term.weight, factor) })
+  proof weights_scale_total(terms, @terms, factor.value())
+  Formula { terms }
+}
+
+// The order of terms, which is also the order that they're printed in. Returns -1, 0 or 1.
+fn compare_atoms(a: Atom, b: Atom) -> Int {
+  match (a, b) {
+    (:unit(left), :unit(right)) => compare_units(left, right)
+    else => (place(a) - place(b)).sign()
+  }
+}
+
+table place(atom: Atom) -> Int {
+  :unit(_) => 0
+  :point   => 1
+}

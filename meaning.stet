@@ -1,0 +1,59 @@
+// What a formula means, for claims to use. None of this runs.
+
+import ./formula { Atom, Formula, Term }
+import ./ratio { Ratio }
+import ./units { Unit }
+
+// One way that the unknown sizes could turn out. They're counted in steps as small as you like, of
+// which a point has `point`, so worlds cover all fractional sizes too.
+pub spec data World { point: Int, units: SpecMap<Unit, Int> } where point > 0
+
+pub spec fn World.size_of(self, unit: Unit) -> Int { max(@units.get(unit) else 0, 0) }
+
+pub spec fn value(formula: Formula, world: World) -> Int { total(formula.terms, world) }
+
+pub spec fn total(terms: [Term], world: World) -> Int { terms.sum(term => term_value(term, world)) }
+
+pub spec fn term_value(term: Term, world: World) -> Int {
+  term.weight.value() * atom_value(term.atom, world)
+}
+
+pub spec fn atom_value(atom: Atom, world: World) -> Int {
+  match atom {
+    :point => world.point
+    :unit(unit) => world.size_of(unit)
+  }
+}
+
+pub proof fn weights_scale_total(before: [Term], after: [Term], factor: Int) {
+  require after.size == before.size
+  require every at in 0..before.size {
+    after[at].atom == before[at].atom
+      and after[at].weight.value() == factor * before[at].weight.value()
+  }
+
+  claim every world: World { total(after, world) == factor * total(before, world) }
+
+  if before.size > 0 {
+    last = before.size - 1
+    weights_scale_total(before[..last], after[..last], factor)
+    prove every world: World {
+      term_value(after[last], world) == factor * term_value(before[last], world)
+    }
+  }
+}
+
+// An exact number that needn't be in lowest terms. Its bottom is positive wherever it's used.
+pub spec data Fraction { top: Int, bottom: Int }
+
+pub spec fn Fraction.is_same(self, other: Fraction) -> Bool {
+  @top * other.bottom == other.top * @bottom
+}
+
+pub spec fn Fraction.plus(self, other: Fraction) -> Fraction {
+  Fraction { top: @top * other.bottom + other.top * @bottom, bottom: @bottom * other.bottom }
+}
+
+pub spec fn Fraction.times(self, factor: Ratio) -> Fraction {
+  Fraction { top: @top * factor.numerator.value(), bottom: @bottom * factor.denominator.value() }
+}
