@@ -7,11 +7,24 @@ import ./integers { Positive, divide_exactly, gcd, one }
 import ./meaning { Fraction, World, value }
 import ./printing
 import ./ratio
+import ./sizes as known { common_denominator }
+import ./substitution { substitute }
 import ./units
 
 pub type Ratio = ratio.Ratio
 pub trait Amount = ratio.Amount
 pub type Unit = units.Unit
+pub type Sizes = known.Sizes
+pub type BadSize = known.BadSize
+
+// The units whose sizes a call needed and wasn't given.
+pub data Missing { units: List<Unit> }
+
+Missing is Shown {
+  fn text(self) -> Text {
+    "no size was given for {@units.map(each => "{each}").join(", ")}"
+  }
+}
 
 // A length is always simplified, and `==` compares those simplified forms.
 pub type Length { formula: Formula, denominator: Positive }
@@ -66,11 +79,37 @@ fn Length.scaled(self, factor: Ratio) -> Length {
 
 // Gives the same length as repeated `plus`, but is faster for a long list.
 pub fn sum(lengths: [Length]) -> Length {
+  // allow(deep-input): each call halves the list.
   claim terminates
 
   if lengths.size <= 1 { return lengths.first() else points(0) }
   middle = lengths.size / 2
   sum(lengths[..middle]).plus(sum(lengths[middle..]))
+}
+
+// Replaces the units that have a size, and simplifies what's left. Other sizes are ignored.
+pub fn Length.supply(self, sizes: Sizes) -> Length {
+  claim every world: World {
+    if world.agrees_with(sizes) { result.size(world).is_same(@size(world)) }
+  }
+
+  reduced(substitute(@formula, sizes), @denominator.mul(common_denominator(sizes)))
+}
+
+// Lists the units that are still in the length, with the container first and then names in order.
+pub fn Length.needs(self) -> List<Unit> { @formula.units() }
+
+// Returns the length in points.
+pub fn Length.resolve(self, sizes: Sizes) -> Ratio fails Missing {
+  claim if succeeds {
+    every world: World {
+      if world.agrees_with(sizes) { @size(world).is_same(world.steps_in(result)) }
+    }
+  }
+
+  rest = @supply(sizes)
+  fixed = rest.formula.fixed_points() else fail Missing { units: rest.needs() }
+  ratio.quotient(fixed, rest.denominator)
 }
 
 // Puts a length in lowest terms.

@@ -81,6 +81,37 @@ pub fn Formula.divided_by(self, factor: Positive) -> Formula {
   Formula { terms }
 }
 
+// Returns the number of points, if there's nothing else in the formula.
+pub fn Formula.fixed_points(self) -> Integer? {
+  claim if result is some(points) {
+    every world: World { value(self, world) == points.value() * world.point }
+  }
+
+  match @terms {
+    [] => zero()
+    [Term { atom: :point, weight }] => weight
+    else => none
+  }
+}
+
+// Lists the units that appear anywhere in the formula, in order.
+pub fn Formula.units(self) -> List<Unit> {
+  var found = Set<Unit>()
+  @add_units_to(edit found)
+  var units = found.keys()
+  units.sort_with((a, b) => compare_units(a, b) < 0)
+  units
+}
+
+fn Formula.add_units_to(self, edit found: Set<Unit>) {
+  for term in @terms {
+    match term.atom {
+      :point => {}
+      :unit(unit) => _ = found.add(unit)
+    }
+  }
+}
+
 // The order of terms, which is also the order that they're printed in. Returns -1, 0 or 1.
 fn compare_atoms(a: Atom, b: Atom) -> Int {
   match (a, b) {

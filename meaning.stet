@@ -2,6 +2,7 @@
 
 import ./formula { Atom, Formula, Term }
 import ./ratio { Ratio }
+import ./sizes { Sizes }
 import ./units { Unit }
 
 // One way that the unknown sizes could turn out. They're counted in steps as small as you like, of
@@ -9,6 +10,14 @@ import ./units { Unit }
 pub spec data World { point: Int, units: SpecMap<Unit, Int> } where point > 0
 
 pub spec fn World.size_of(self, unit: Unit) -> Int { max(@units.get(unit) else 0, 0) }
+
+pub spec fn World.agrees_with(self, sizes: Sizes) -> Bool {
+  every unit: Unit {
+    if sizes.get(unit) is some(size) { whole(@size_of(unit)).is_same(@steps_in(size)) }
+  }
+}
+
+pub spec fn World.steps_in(self, points: Ratio) -> Fraction { whole(@point).times(points) }
 
 pub spec fn value(formula: Formula, world: World) -> Int { total(formula.terms, world) }
 
@@ -45,6 +54,8 @@ pub proof fn weights_scale_total(before: [Term], after: [Term], factor: Int) {
 
 // An exact number that needn't be in lowest terms. Its bottom is positive wherever it's used.
 pub spec data Fraction { top: Int, bottom: Int }
+
+pub spec fn whole(number: Int) -> Fraction { Fraction { top: number, bottom: 1 } }
 
 pub spec fn Fraction.is_same(self, other: Fraction) -> Bool {
   @top * other.bottom == other.top * @bottom

@@ -1,0 +1,48 @@
+// The sizes that have become known for some units.
+
+import ./integers { Positive, divide_exactly, gcd, one }
+import ./ratio { Amount, Ratio }
+import ./units { Unit }
+
+// Each size is in points. `denominator` is a multiple of every size's denominator.
+pub type Sizes { units: Map<Unit, Ratio>, denominator: Positive }
+
+pub type BadSize = negative(Unit) | conflicting(Unit)
+
+BadSize is Shown {
+  fn text(self) -> Text {
+    match self {
+      :negative(unit) => "the size of {unit} is negative"
+      :conflicting(unit) => "{unit} was given two different sizes"
+    }
+  }
+}
+
+pub fn Sizes.new() -> Sizes { Sizes { units: Map(), denominator: one() } }
+
+// Says that one of this unit is so many points long.
+pub fn Sizes.of(unit: Unit, points: any Amount) -> Sizes fails BadSize {
+  Sizes().also(unit, points)
+}
+
+// Returns these sizes and one more.
+pub fn Sizes.also(take self, unit: Unit, points: any Amount) -> Sizes fails BadSize {
+  size = points.to_ratio()
+
+  // Simplifying counts on this. It takes 2em to be at least as long as 1em, for example.
+  if size.is_negative() { fail :negative(unit) }
+
+  // One at a time, the first size would win. Replacing it here would give another length.
+  if @units.get(unit) is some(earlier) and earlier != size { fail :conflicting(unit) }
+
+  shared: Positive = gcd(@denominator, size.denominator)
+  @denominator = @denominator.mul(divide_exactly(size.denominator, shared))
+  @units[unit] = size
+  self
+}
+
+// Returns a unit's size in points, if it's known.
+pub fn Sizes.get(self, unit: Unit) -> Ratio? { @units.get(unit) }
+
+// Returns a number that makes every size whole when they're multiplied by it.
+pub fn common_denominator(sizes: Sizes) -> Positive { sizes.denominator }

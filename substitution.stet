@@ -1,0 +1,45 @@
+// Replaces the known units in a formula with points.
+
+import ./formula { Atom, Formula, Term, collect }
+import ./integers { divide_exactly }
+import ./meaning { World, atom_value, total, value }
+import ./sizes { Sizes, common_denominator }
+
+// The result is multiplied by the sizes' common denominator, so that its weights stay whole.
+pub fn substitute(formula: Formula, sizes: Sizes) -> Formula {
+  claim every world: World {
+    if world.agrees_with(sizes) {
+      value(result, world) == common_denominator(sizes).value() * value(formula, world)
+    }
+  }
+
+  var terms = List<Term>()
+  for at, term in formula.terms {
+    invariant every world: World {
+      if world.agrees_with(sizes) {
+        total(terms, world) == common_denominator(sizes).value() * total(formula.terms[..at], world)
+      }
+    }
+
+    terms.append(substitute_atom(term.atom, sizes).times(term.weight).terms)
+  }
+
+  collect(terms)
+}
+
+fn substitute_atom(atom: Atom, sizes: Sizes) -> Formula {
+  claim every world: World {
+    if world.agrees_with(sizes) {
+      value(result, world) == common_denominator(sizes).value() * atom_value(atom, world)
+    }
+  }
+
+  scale = common_denominator(sizes)
+  known = match atom {
+    :point => none
+    :unit(unit) => sizes.get(unit)
+  }
+
+  size = known else return Formula.of(atom, scale)
+  Formula.of(:point, size.numerator.mul(divide_exactly(scale, size.denominator)))
+}
