@@ -2,8 +2,10 @@
 
 pub module
 
+import big { Integer }
 import ./formula { Atom, Formula }
 import ./integers { Positive, divide_exactly, gcd, one }
+import ./limits { greatest }
 import ./meaning { Fraction, World, value }
 import ./printing
 import ./ratio
@@ -67,7 +69,7 @@ pub fn Length.plus(self, other: Length) -> Length {
   reduced(formula, @denominator.mul(other.denominator))
 }
 
-pub fn Length.minus(self, other: Length) -> Length { @plus(other.times(-1)) }
+pub fn Length.minus(self, other: Length) -> Length { @plus(other.negated()) }
 
 pub fn Length.times(self, factor: any Amount) -> Length { @scaled(factor.to_ratio()) }
 
@@ -75,6 +77,32 @@ fn Length.scaled(self, factor: Ratio) -> Length {
   claim every world: World { result.size(world).is_same(@size(world).times(factor)) }
 
   reduced(@formula.times(factor.numerator), @denominator.mul(factor.denominator))
+}
+
+// The longer of two lengths, so `length.max(points(100))` is at least 100 points.
+pub fn Length.max(self, other: Length) -> Length {
+  claim every world: World {
+    result.size(world).is_same(@size(world).max(other.size(world)))
+  }
+
+  formula = greatest([@formula.times(other.denominator), other.formula.times(@denominator)])
+  reduced(formula, @denominator.mul(other.denominator))
+}
+
+// The shorter of two lengths, so `length.min(points(300))` is at most 300 points.
+pub fn Length.min(self, other: Length) -> Length {
+  claim every world: World {
+    result.size(world).is_same(@size(world).min(other.size(world)))
+  }
+
+  @negated().max(other.negated()).negated()
+}
+
+fn Length.negated(self) -> Length {
+  claim result.denominator == @denominator
+  claim every world: World { value(result.formula, world) == -value(@formula, world) }
+
+  Length { ..self, formula: @formula.times(Integer.from_int(-1)) }
 }
 
 // Gives the same length as repeated `plus`, but is faster for a long list.

@@ -6,7 +6,9 @@ import ./integers { Positive, divide_exactly, gcd, zero }
 import ./meaning { World, term_value, total, value, weights_scale_total }
 import ./units { Unit, compare_units }
 
-pub type Atom = point | unit(Unit)
+// The greatest of some formulas has at least two, in order, and with no common factor.
+pub type Atom = point | unit(Unit) | greatest(Frozen<List<Formula>>)
+
 pub data Term { atom: Atom, weight: Integer }
 
 // The terms are in order, with no atom twice and no weight of 0. So a sum has one formula, however
@@ -55,6 +57,14 @@ pub fn Formula.plus(self, other: Formula) -> Formula {
   }
 
   collect(@terms + other.terms)
+}
+
+pub fn Formula.minus(self, other: Formula) -> Formula {
+  claim every world: World {
+    value(result, world) == value(self, world) - value(other, world)
+  }
+
+  @plus(other.times(Integer.from_int(-1)))
 }
 
 pub fn Formula.times(self, factor: Integer) -> Formula {
@@ -108,6 +118,7 @@ fn Formula.add_units_to(self, edit found: Set<Unit>) {
     match term.atom {
       :point => {}
       :unit(unit) => _ = found.add(unit)
+      :greatest(branches) => for branch in branches { branch.add_units_to(edit found) }
     }
   }
 }
@@ -116,11 +127,32 @@ fn Formula.add_units_to(self, edit found: Set<Unit>) {
 fn compare_atoms(a: Atom, b: Atom) -> Int {
   match (a, b) {
     (:unit(left), :unit(right)) => compare_units(left, right)
+    (:greatest(left), :greatest(right)) => compare_branches(left, right)
     else => (place(a) - place(b)).sign()
   }
 }
 
+fn compare_branches(a: [Formula], b: [Formula]) -> Int {
+  for at in 0..min(a.size, b.size) {
+    order = compare_formulas(a[at], b[at])
+    if order != 0 { return order }
+  }
+
+  (a.size - b.size).sign()
+}
+
+pub fn compare_formulas(a: Formula, b: Formula) -> Int {
+  for at in 0..min(a.terms.size, b.terms.size) {
+    by_atom = compare_atoms(a.terms[at].atom, b.terms[at].atom)
+    order = if by_atom != 0 { by_atom } else { a.terms[at].weight.compare(b.terms[at].weight) }
+    if order != 0 { return order }
+  }
+
+  (a.terms.size - b.terms.size).sign()
+}
+
 table place(atom: Atom) -> Int {
-  :unit(_) => 0
-  :point   => 1
+  :unit(_)     => 0
+  :point       => 1
+  :greatest(_) => 2
 }

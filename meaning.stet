@@ -31,7 +31,17 @@ pub spec fn atom_value(atom: Atom, world: World) -> Int {
   match atom {
     :point => world.point
     :unit(unit) => world.size_of(unit)
+    :greatest(branches) => largest(branches, world)
   }
+}
+
+pub spec fn largest(branches: [Formula], world: World) -> Int {
+  claim every branch in branches { value(branch, world) <= result }
+  claim branches.is_empty() or any branch in branches { value(branch, world) == result }
+
+  if branches.is_empty() { return 0 }
+  last = value(branches[branches.size - 1], world)
+  if branches.size == 1 { last } else { max(largest(branches[..branches.size - 1], world), last) }
 }
 
 pub proof fn weights_scale_total(before: [Term], after: [Term], factor: Int) {
@@ -52,6 +62,20 @@ pub proof fn weights_scale_total(before: [Term], after: [Term], factor: Int) {
   }
 }
 
+pub proof fn scaling_keeps_largest(before: [Formula], after: [Formula], factor: Int, world: World) {
+  require factor >= 0, after.size == before.size
+  require every at in 0..before.size {
+    value(after[at], world) == factor * value(before[at], world)
+  }
+
+  claim largest(after, world) == factor * largest(before, world)
+
+  if before.size > 1 {
+    last = before.size - 1
+    scaling_keeps_largest(before[..last], after[..last], factor, world)
+  }
+}
+
 // An exact number that needn't be in lowest terms. Its bottom is positive wherever it's used.
 pub spec data Fraction { top: Int, bottom: Int }
 
@@ -67,4 +91,12 @@ pub spec fn Fraction.plus(self, other: Fraction) -> Fraction {
 
 pub spec fn Fraction.times(self, factor: Ratio) -> Fraction {
   Fraction { top: @top * factor.numerator.value(), bottom: @bottom * factor.denominator.value() }
+}
+
+pub spec fn Fraction.max(self, other: Fraction) -> Fraction {
+  if @top * other.bottom >= other.top * @bottom { self } else { other }
+}
+
+pub spec fn Fraction.min(self, other: Fraction) -> Fraction {
+  if @top * other.bottom <= other.top * @bottom { self } else { other }
 }

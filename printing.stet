@@ -27,6 +27,10 @@ fn term_text(atom: Atom, amount: Ratio) -> Text {
     :point => "{amount_text(amount)}pt"
     :unit(:container) => "{amount_text(amount.times(Ratio.whole(100)))}%"
     :unit(:named(name)) => "{amount_text(amount)}{name_text(name)}"
+    :greatest(branches) => {
+      parts = branches.map(branch => formula_text(branch, amount))
+      "{if amount.is_negative() { "min" } else { "max" }}({parts.join(", ")})"
+    }
   }
 }
 

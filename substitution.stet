@@ -2,7 +2,8 @@
 
 import ./formula { Atom, Formula, Term, collect }
 import ./integers { divide_exactly }
-import ./meaning { World, atom_value, total, value }
+import ./limits { greatest }
+import ./meaning { World, atom_value, largest, scaling_keeps_largest, total, value }
 import ./sizes { Sizes, common_denominator }
 
 // The result is multiplied by the sizes' common denominator, so that its weights stay whole.
@@ -38,8 +39,28 @@ fn substitute_atom(atom: Atom, sizes: Sizes) -> Formula {
   known = match atom {
     :point => none
     :unit(unit) => sizes.get(unit)
+    :greatest(branches) => return substitute_greatest(branches, sizes)
   }
 
   size = known else return Formula.of(atom, scale)
   Formula.of(:point, size.numerator.mul(divide_exactly(scale, size.denominator)))
+}
+
+fn substitute_greatest(branches: [Formula], sizes: Sizes) -> Formula {
+  claim every world: World {
+    if world.agrees_with(sizes) {
+      value(result, world) == common_denominator(sizes).value() * largest(branches, world)
+    }
+  }
+
+  replaced = branches.map(branch => substitute(branch, sizes))
+  prove every world: World {
+    if world.agrees_with(sizes) {
+      largest(replaced, world) == common_denominator(sizes).value() * largest(branches, world)
+    }
+  } by {
+    scaling_keeps_largest(branches, replaced, common_denominator(sizes).value(), world)
+  }
+
+  greatest(replaced)
 }

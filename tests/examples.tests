@@ -56,3 +56,40 @@ test "a size can't be negative, or contradict another" {
   expect Sizes.of(em, 12).also(em, 10) fails :conflicting(_)
   expect Sizes.of(em, 12).also(em, 12).get(em) == Ratio.whole(12)
 }
+
+test "half the container minus two ems, but at least 100 points" {
+  column = percent(50).minus(unit(2, em)).max(points(100))
+  expect "{column}" == "max(50% - 2em, 100pt)"
+  expect column.needs() == [:container, em]
+
+  partly = column.supply(Sizes.of(em, 12))
+  expect "{partly}" == "max(50% - 24pt, 100pt)"
+  expect partly.resolve(Sizes.of(:container, 600)) == Ratio.whole(276)
+  expect partly.resolve(Sizes.of(:container, 200)) == Ratio.whole(100)
+}
+
+test "a branch that can never matter is dropped" {
+  expect percent(50).max(percent(30)) == percent(50)
+  expect percent(50).min(percent(50).plus(unit(1, em))) == percent(50)
+  expect unit(1, em).max(points(0)) == unit(1, em)
+  expect percent(50).min(points(20)).max(points(30)) == points(30)
+}
+
+test "a branch that could matter is kept, however unlikely that is" {
+  expect "{percent(100).max(points(Ratio(1, 1_000_000)))}" == "max(100%, 0.000001pt)"
+  expect "{percent(1).min(points(Int.max_value()))}" == "min(1%, 9223372036854775807pt)"
+  expect "{unit(1000, em).max(unit(1, ex))}" == "max(1000em, 1ex)"
+}
+
+test "supplying one unit can make another unnecessary" {
+  length = percent(50).min(unit(2, em)).max(points(100))
+  expect length.resolve(Sizes.of(em, 50)) == Ratio.whole(100)
+  expect length.supply(Sizes.of(em, 51)).needs() == [:container]
+}
+
+test "equal limits are collected, and a negative factor turns a maximum into a minimum" {
+  gap = percent(5).max(points(10))
+  expect gap.plus(gap) == points(20).max(percent(10))
+  expect gap.times(3).minus(gap).minus(gap) == gap
+  expect "{gap.times(-2)}" == "min(-10%, -20pt)"
+}
