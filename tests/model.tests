@@ -1,0 +1,109 @@
+// A plain model of lengths: an expression as it was written, which is never simplified and is
+// worked out with its own fractions. Only `build` and the conversions call the package.
+
+import big { Integer }
+import flexlength { Length, Ratio, Sizes, Unit, points, unit }
+import random { Rng }
+
+// The bottom is positive.
+pub data Exact { top: Integer, bottom: Integer }
+
+pub fn exact(top: Int, bottom: Int = 1) -> Exact {
+  Exact { top: Integer.from_int(top), bottom: Integer.from_int(bottom) }
+}
+
+pub fn from_ratio(ratio: Ratio) -> Exact {
+  Exact { top: ratio.numerator, bottom: ratio.denominator }
+}
+
+pub fn Exact.add(self, other: Exact) -> Exact {
+  Exact {
+    top: @top.mul(other.bottom).add(other.top.mul(@bottom)),
+    bottom: @bottom.mul(other.bottom),
+  }
+}
+
+pub fn Exact.mul(self, other: Exact) -> Exact {
+  Exact { top: @top.mul(other.top), bottom: @bottom.mul(other.bottom) }
+}
+
+pub fn Exact.compare(self, other: Exact) -> Int {
+  @top.mul(other.bottom).compare(other.top.mul(@bottom))
+}
+
+pub const all_units: List<Unit> = [:container, :named("em"), :named("ex")]
+
+// A unit is given by its position in `all_units`.
+pub type Written =
+  | fixed(Int)
+  | relative(Int, Size)
+  | plus(Written, Written)
+  | minus(Written, Written)
+  | times(Written, Int, Int)
+  | min(Written, Written)
+  | max(Written, Written)
+
+// `sizes` has the size of each of `all_units`.
+pub fn Written.size(self, sizes: [Exact]) -> Exact {
+  match self {
+    :fixed(amount) => exact(amount)
+    :relative(amount, at) => exact(amount).mul(sizes[at])
+    :plus(a, b) => a.size(sizes).add(b.size(sizes))
+    :minus(a, b) => a.size(sizes).add(b.size(sizes).mul(exact(-1)))
+    :times(a, top, bottom) => a.size(sizes).mul(exact(top, bottom))
+    :min(a, b) | :max(a, b) => {
+      left = a.size(sizes)
+      right = b.size(sizes)
+      if (left.compare(right) < 0) == (self is :min(_, _)) { left } else { right }
+    }
+  }
+}
+
+pub fn Written.build(self) -> Length {
+  match self {
+    :fixed(amount) => points(amount)
+    :relative(amount, at) => unit(amount, all_units[at])
+    :plus(a, b) => a.build().plus(b.build())
+    :minus(a, b) => a.build().minus(b.build())
+    :times(a, top, bottom) => a.build().times(Ratio(top, bottom))
+    :min(a, b) => a.build().min(b.build())
+    :max(a, b) => a.build().max(b.build())
+  }
+}
+
+// Small numbers and reused parts make ties and cancellations common.
+pub fn random_written(edit rng: Rng) -> Written {
+  var parts = List<Written>()
+  for _ in 0..2 { parts.push(:fixed(rng.below(9) - 2)) }
+  for _ in 0..4 {
+    parts.push(:relative(rng.below(4) - 1, rng.below(all_units.size)))
+  }
+
+  for _ in 0..=rng.below(14) {
+    a = parts[parts.size - 1 - rng.below(3)]
+    b = parts[rng.below(parts.size)]
+    parts.push(match rng.below(8) {
+      0 | 1 => :plus(a, b)
+      2 => :minus(b, a)
+      3 => :times(a, rng.below(7) - 3, 1 + rng.below(3))
+      4 | 5 => :min(a, b)
+      else => :max(a, b)
+    })
+  }
+
+  parts[parts.size - 1]
+}
+
+// Returns a size for each of `all_units`. Some are 0, and some dwarf the others.
+pub fn random_sizes(edit rng: Rng) -> List<Ratio> {
+  all_units.map(
+    _ => Ratio(rng.below(5) * if rng.below(6) == 0 { 1000 } else { 1 }, 1 + rng.below(3))
+  )
+}
+
+// Gives sizes to the units at these positions only.
+pub fn sizes_for(positions: [Int], sizes: [Ratio]) -> Sizes {
+  var known = Sizes()
+  for at in positions { known = known.also(all_units[at], sizes[at]) }
+  known
+}
