@@ -5,7 +5,7 @@ pub module
 import big { Integer }
 import ./formula { Atom, Formula }
 import ./integers { Positive, divide_exactly, gcd, one }
-import ./limits { greatest }
+import ./limits { longer }
 import ./meaning { Fraction, World, value }
 import ./printing
 import ./ratio
@@ -85,7 +85,7 @@ pub fn Length.max(self, other: Length) -> Length {
     result.size(world).is_same(@size(world).max(other.size(world)))
   }
 
-  formula = greatest([@formula.times(other.denominator), other.formula.times(@denominator)])
+  formula = longer(@formula.times(other.denominator), other.formula.times(@denominator))
   reduced(formula, @denominator.mul(other.denominator))
 }
 

@@ -6,7 +6,130 @@ import ./formula { Atom, Formula, Term, compare_formulas }
 import ./integers { Positive, gcd, one, zero }
 import ./meaning { World, atom_value, largest, term_value, total, value }
 
+// Returns the maximum of two formulas, simplified as far as is cheap.
+pub fn longer(a: Formula, b: Formula) -> Formula {
+  claim every world: World {
+    value(result, world) == max(value(a, world), value(b, world))
+  }
+
+  // Two branches can be equal but written differently. Then the same one wins in either order.
+  (first, second) = if compare_formulas(a, b) <= 0 { (a, b) } else { (b, a) }
+  if never_exceeds(second, first) { return first }
+  if never_exceeds(first, second) { return second }
+
+  // The branches of one side have already been compared with each other.
+  left = branches_of(first)
+  from_right = uncovered(branches_of(second), left)
+  limit_of(uncovered(left, from_right) + from_right)
+}
+
+// Returns formulas whose maximum is this one. For example, 1em + max(a, b) is max(1em + a, 1em +
+// b).
+fn branches_of(formula: Formula) -> List<Formula> {
+  claim not result.is_empty()
+  claim every world: World { largest(result, world) == value(formula, world) }
+
+  if unpacked(formula) is some(:maximum(branches)) { branches } else { [formula] }
+}
+
+fn uncovered(branches: [Formula], rivals: [Formula]) -> List<Formula> {
+  claim if rivals.is_empty() { result.size == branches.size }
+  claim every world: World {
+    largest(result + rivals, world) == largest(branches + rivals, world)
+  }
+
+  branches.filter(branch => not rivals.any(rival => never_exceeds(branch, rival)))
+}
+
+// A false answer only means that this couldn't be shown.
+fn never_exceeds(formula: Formula, rival: Formula) -> Bool {
+  claim if result {
+    every world: World { value(formula, world) <= value(rival, world) }
+  }
+
+  is_nonnegative(rival.minus(formula))
+}
+
+fn is_nonnegative(formula: Formula) -> Bool {
+  claim if result {
+    every world: World { value(formula, world) >= 0 }
+  }
+
+  match unpacked(formula) {
+    // allow(may-not-terminate): each call has one level of limits fewer.
+    some(:maximum(branches)) => branches.any(branch => is_nonnegative(branch))
+    some(:minimum(branches)) => branches.all(branch => is_nonnegative(branch))
+    none => is_plainly_nonnegative(formula)
+  }
+}
+
+type Limit = maximum(List<Formula>) | minimum(List<Formula>)
+
+// If just one term is a limit, this moves the others inside it. Doing that with several limits
+// would multiply their branches, and a row of 30 clamped columns would never finish.
+fn unpacked(formula: Formula) -> Limit? {
+  claim if result is some(:maximum(branches)) {
+    not branches.is_empty()
+      and every world: World { largest(branches, world) == value(formula, world) }
+  }
+
+  claim if result is some(:minimum(branches)) {
+    every world: World {
+      any branch in branches { value(branch, world) == value(formula, world) }
+    }
+  }
+
+  // Limits are ordered after all other terms.
+  last = try formula.terms.last()
+  :greatest(inner) = last.atom else return none
+  rest = Formula { terms: formula.terms[..formula.terms.size - 1] }
+  if rest.terms.last()?.atom is some(:greatest(_)) { return none }
+
+  if inner.is_empty() { panic("a limit has branches") }
+  prove every world: World {
+    value(formula, world) == value(rest, world) + last.weight.value() * largest(inner, world)
+  }
+
+  branches = moved_inside(rest, last.weight, inner)
+  if last.weight.negative { :minimum(branches) } else { :maximum(branches) }
+}
+
+// Returns `rest + weight * branch` for each branch.
+fn moved_inside(rest: Formula, weight: Integer, branches: [Formula]) -> List<Formula> {
+  require not branches.is_empty()
+
+  claim result.size == branches.size
+  claim every world: World {
+    any moved in result {
+      value(moved, world) == value(rest, world) + weight.value() * largest(branches, world)
+    }
+  }
+
+  claim if not weight.negative {
+    every world: World {
+      every moved in result {
+        value(moved, world) <= value(rest, world) + weight.value() * largest(branches, world)
+      }
+    }
+  }
+
+  all_moved = branches.map(branch => rest.plus(branch.times(weight)))
+  prove every world: World {
+    every at in 0..branches.size {
+      value(all_moved[at], world)
+        == value(rest, world) + weight.value() * value(branches[at], world)
+    }
+  }
+
+  all_moved
+}
+
 // Returns the maximum of some formulas, without those that are plainly covered by another.
+//
+// Supplying units uses this and not `longer`, whose extra steps depend on how far a formula has
+// been simplified. The test here is a partial order that supplying a unit preserves, so a branch
+// that's dropped early would also have been dropped late. That's why supplying units one at a time
+// gives the very same formula as supplying them together.
 pub fn greatest(branches: [Formula]) -> Formula {
   require not branches.is_empty()
 

@@ -93,3 +93,15 @@ test "equal limits are collected, and a negative factor turns a maximum into a m
   expect gap.times(3).minus(gap).minus(gap) == gap
   expect "{gap.times(-2)}" == "min(-10%, -20pt)"
 }
+
+test "nested limits are merged, and compared branch by branch" {
+  at_least = percent(50).max(points(100))
+  expect "{at_least.max(unit(9, em))}" == "max(50%, 9em, 100pt)"
+  expect "{at_least.plus(points(5)).max(percent(60).plus(points(5)))}" == "max(60% + 5pt, 105pt)"
+  expect at_least.min(percent(50)) == percent(50)
+  expect percent(50).min(points(300)).max(percent(100)) == percent(100)
+
+  clamped = at_least.min(points(300))
+  expect "{clamped}" == "min(300pt, max(50%, 100pt))"
+  expect clamped.max(points(100)).min(points(300)) == clamped
+}
