@@ -6,10 +6,10 @@ import big { Integer }
 import ./formula { Atom, Formula }
 import ./integers { Positive, divide_exactly, gcd, one }
 import ./limits { longer }
-import ./meaning { Fraction, World, value }
+import ./meaning { Fraction, World, fraction, max_of_same, sameness_carries, value }
 import ./printing
 import ./ratio
-import ./sizes as known { common_denominator }
+import ./sizes as known { common_denominator, only_growth }
 import ./substitution { substitute }
 import ./units
 
@@ -28,20 +28,39 @@ Missing is Shown {
   }
 }
 
-// A length is always simplified, and `==` compares those simplified forms.
-pub type Length { formula: Formula, denominator: Positive }
+// A length is always simplified, and `==` compares those simplified forms. All of its stretch has
+// the same rank, since lower ranks have been overridden. `rank` is none if it never had any.
+pub type Length { formula: Formula, denominator: Positive, pub readonly rank: Int? = none }
 
 Length is Equal
 
 Length is Shown {
   fn text(self) -> Text {
-    printing.formula_text(@formula, ratio.quotient(one(), @denominator))
+    printing.length_text(@formula, ratio.quotient(one(), @denominator), @rank)
   }
 }
 
 // How long this is in a given world.
-spec fn Length.size(self, world: World) -> Fraction {
-  Fraction { top: value(@formula, world), bottom: @denominator.value() }
+spec fn Length.size(self, world: World) -> Fraction { fraction(@formula, @denominator, world) }
+
+// How long this is when it's combined with the other. If that has a higher rank, this doesn't
+// stretch.
+spec fn Length.size_beside(self, other: Length, world: World) -> Fraction {
+  @size(
+    if other.rank is some(theirs) and not (@rank is some(ours) and ours >= theirs) {
+      world.unstretched()
+    } else {
+      world
+    }
+  )
+}
+
+spec fn Length.has_higher_rank_of(self, a: Length, b: Length) -> Bool {
+  match (a.rank, b.rank) {
+    (some(left), some(right)) => @rank is some(rank) and rank == max(left, right)
+    (some(_), none) => @rank == a.rank
+    (none, _) => @rank == b.rank
+  }
 }
 
 pub fn points(amount: any Amount) -> Length { amount_of(:point, amount.to_ratio()) }
@@ -56,17 +75,25 @@ pub fn percent(amount: any Amount) -> Length { unit(amount, :container).times(Ra
 // An amount of a unit whose size will be supplied later, as in `unit(2, :named("em"))`.
 pub fn unit(amount: any Amount, kind: Unit) -> Length { amount_of(:unit(kind), amount.to_ratio()) }
 
+// A length of 0 points that can grow. Stretches of the same rank grow in proportion to their
+// amounts, and one doesn't grow at all beside a higher rank. An amount of 0 is no stretch, and has
+// no rank.
+pub fn stretch(amount: any Amount, rank: Int = 1) -> Length {
+  Length { ..amount_of(:stretch, Ratio.whole(1)), rank }.times(amount)
+}
+
 fn amount_of(atom: Atom, amount: Ratio) -> Length {
   Length { formula: Formula.of(atom, amount.numerator), denominator: amount.denominator }
 }
 
 pub fn Length.plus(self, other: Length) -> Length {
+  claim result.has_higher_rank_of(self, other)
   claim every world: World {
-    result.size(world).is_same(@size(world).plus(other.size(world)))
+    result.size(world).is_same(@size_beside(other, world).plus(other.size_beside(self, world)))
   }
 
-  formula = @formula.times(other.denominator).plus(other.formula.times(@denominator))
-  reduced(formula, @denominator.mul(other.denominator))
+  pair = aligned(self, other)
+  reduced(pair.left.plus(pair.right), pair.denominator, pair.rank)
 }
 
 pub fn Length.minus(self, other: Length) -> Length { @plus(other.negated()) }
@@ -76,30 +103,53 @@ pub fn Length.times(self, factor: any Amount) -> Length { @scaled(factor.to_rati
 fn Length.scaled(self, factor: Ratio) -> Length {
   claim every world: World { result.size(world).is_same(@size(world).times(factor)) }
 
-  reduced(@formula.times(factor.numerator), @denominator.mul(factor.denominator))
+  rank = if factor.is_zero() { none } else { @rank }
+  reduced(@formula.times(factor.numerator), @denominator.mul(factor.denominator), rank)
 }
 
 // The longer of two lengths, so `length.max(points(100))` is at least 100 points.
 pub fn Length.max(self, other: Length) -> Length {
+  claim result.has_higher_rank_of(self, other)
   claim every world: World {
-    result.size(world).is_same(@size(world).max(other.size(world)))
+    result.size(world).is_same(@size_beside(other, world).max(other.size_beside(self, world)))
   }
 
-  formula = longer(@formula.times(other.denominator), other.formula.times(@denominator))
-  reduced(formula, @denominator.mul(other.denominator))
+  pair = aligned(self, other)
+  formula = longer(pair.left, pair.right)
+  length = reduced(formula, pair.denominator, pair.rank)
+  prove every world: World {
+    length.size(world).is_same(@size_beside(other, world).max(other.size_beside(self, world)))
+  } by {
+    ours = @size_beside(other, world)
+    theirs = other.size_beside(self, world)
+    max_of_same(
+      fraction(pair.left, pair.denominator, world),
+      fraction(pair.right, pair.denominator, world),
+      ours,
+      theirs,
+    )
+    sameness_carries(
+      length.size(world),
+      fraction(formula, pair.denominator, world),
+      ours.max(theirs),
+    )
+  }
+
+  length
 }
 
 // The shorter of two lengths, so `length.min(points(300))` is at most 300 points.
 pub fn Length.min(self, other: Length) -> Length {
+  claim result.has_higher_rank_of(self, other)
   claim every world: World {
-    result.size(world).is_same(@size(world).min(other.size(world)))
+    result.size(world).is_same(@size_beside(other, world).min(other.size_beside(self, world)))
   }
 
   @negated().max(other.negated()).negated()
 }
 
 fn Length.negated(self) -> Length {
-  claim result.denominator == @denominator
+  claim result.denominator == @denominator and result.rank == @rank
   claim every world: World { value(result.formula, world) == -value(@formula, world) }
 
   Length { ..self, formula: @formula.times(Integer.from_int(-1)) }
@@ -117,35 +167,101 @@ pub fn sum(lengths: [Length]) -> Length {
 
 // Replaces the units that have a size, and simplifies what's left. Other sizes are ignored.
 pub fn Length.supply(self, sizes: Sizes) -> Length {
-  claim every world: World {
-    if world.agrees_with(sizes) { result.size(world).is_same(@size(world)) }
+  claim result.rank == @rank
+  claim every world: World, later: World {
+    if world.is_split_into(sizes, later) { result.size(later).is_same(@size(world)) }
   }
 
-  reduced(substitute(@formula, sizes), @denominator.mul(common_denominator(sizes)))
+  reduced(substitute(@formula, sizes), @denominator.mul(common_denominator(sizes)), @rank)
+}
+
+// Returns the length as it is before it stretches.
+pub fn Length.natural(self) -> Length {
+  claim result.rank is none
+  claim every world: World { result.size(world).is_same(@size(world.unstretched())) }
+
+  @grown(Ratio.whole(0))
+}
+
+// Returns the length once a stretch of amount 1 has grown to so many points.
+pub fn Length.grown(self, growth: Ratio) -> Length {
+  require not growth.is_negative()
+
+  Length { ..@supply(only_growth(growth)), rank: none }
 }
 
 // Lists the units that are still in the length, with the container first and then names in order.
 pub fn Length.needs(self) -> List<Unit> { @formula.units() }
 
-// Returns the length in points.
+// Returns the natural length in points.
 pub fn Length.resolve(self, sizes: Sizes) -> Ratio fails Missing {
   claim if succeeds {
     every world: World {
-      if world.agrees_with(sizes) { @size(world).is_same(world.steps_in(result)) }
+      if world.growth == 0 and world.is_split_into(sizes, world) {
+        @size(world).is_same(world.steps_in(result))
+      }
     }
   }
 
-  rest = @supply(sizes)
+  supplied = @supply(sizes)
+  rest = supplied.natural()
   fixed = rest.formula.fixed_points() else fail Missing { units: rest.needs() }
-  ratio.quotient(fixed, rest.denominator)
+  size = ratio.quotient(fixed, rest.denominator)
+  prove every world: World {
+    if world.growth == 0 and world.is_split_into(sizes, world) {
+      @size(world).is_same(world.steps_in(size))
+    }
+  } by {
+    prove identical(world.unstretched(), world)
+    sameness_carries(@size(world), supplied.size(world), rest.size(world))
+    sameness_carries(@size(world), rest.size(world), world.steps_in(size))
+  }
+
+  size
+}
+
+// Two lengths, with one denominator and one rank.
+data Pair { left: Formula, right: Formula, denominator: Positive, rank: Int? }
+
+fn aligned(a: Length, b: Length) -> Pair {
+  claim every world: World {
+    fraction(result.left, result.denominator, world).is_same(a.size_beside(b, world))
+      and fraction(result.right, result.denominator, world).is_same(b.size_beside(a, world))
+  }
+
+  rank = if outranks(b.rank, a.rank) { b.rank } else { a.rank }
+  left = a.under(rank)
+  right = b.under(rank)
+  Pair {
+    left: left.formula.times(right.denominator),
+    right: right.formula.times(left.denominator),
+    denominator: left.denominator.mul(right.denominator),
+    rank,
+  }
+}
+
+// Takes away any stretch that this rank overrides.
+fn Length.under(self, rank: Int?) -> Length {
+  if outranks(rank, @rank) { @natural() } else { self }
+}
+
+fn outranks(rank: Int?, other: Int?) -> Bool {
+  ours = rank else return false
+  theirs = other else return true
+  ours > theirs
 }
 
 // Puts a length in lowest terms.
-fn reduced(formula: Formula, denominator: Positive) -> Length {
+fn reduced(formula: Formula, denominator: Positive, rank: Int?) -> Length {
+  claim result.rank == rank
   claim every world: World {
-    result.size(world).is_same(Fraction { top: value(formula, world), bottom: denominator.value() })
+    result.size(world).is_same(fraction(formula, denominator, world))
   }
 
   factor: Positive = gcd(formula.common_factor(), denominator)
-  Length { formula: formula.divided_by(factor), denominator: divide_exactly(denominator, factor) }
+  Length {
+    formula: formula.divided_by(factor),
+    denominator: divide_exactly(denominator, factor),
+    rank,
+  }
 }

@@ -6,8 +6,9 @@ import ./integers { Positive, divide_exactly, gcd, zero }
 import ./meaning { World, term_value, total, value, weights_scale_total }
 import ./units { Unit, compare_units }
 
+// `stretch` is how far a stretch of amount 1 has grown, which is unknown until a row is laid out.
 // The greatest of some formulas has at least two, in order, and with no common factor.
-pub type Atom = point | unit(Unit) | greatest(Frozen<List<Formula>>)
+pub type Atom = point | unit(Unit) | stretch | greatest(Frozen<List<Formula>>)
 
 pub data Term { atom: Atom, weight: Integer }
 
@@ -116,11 +117,19 @@ pub fn Formula.units(self) -> List<Unit> {
 fn Formula.add_units_to(self, edit found: Set<Unit>) {
   for term in @terms {
     match term.atom {
-      :point => {}
+      :point | :stretch => {}
       :unit(unit) => _ = found.add(unit)
       :greatest(branches) => for branch in branches { branch.add_units_to(edit found) }
     }
   }
+}
+
+pub fn Formula.has_stretch(self) -> Bool {
+  @terms.any(term => match term.atom {
+    :point | :unit(_) => false
+    :stretch => true
+    :greatest(branches) => branches.any(branch => branch.has_stretch())
+  })
 }
 
 // The order of terms, which is also the order that they're printed in. Returns -1, 0 or 1.
@@ -154,5 +163,6 @@ pub fn compare_formulas(a: Formula, b: Formula) -> Int {
 table place(atom: Atom) -> Int {
   :unit(_)     => 0
   :point       => 1
-  :greatest(_) => 2
+  :stretch     => 2
+  :greatest(_) => 3
 }

@@ -1,20 +1,32 @@
 // What a formula means, for claims to use. None of this runs.
 
+import big { Integer }
 import ./formula { Atom, Formula, Term }
 import ./ratio { Ratio }
-import ./sizes { Sizes }
+import ./sizes { Sizes, known_growth }
 import ./units { Unit }
 
 // One way that the unknown sizes could turn out. They're counted in steps as small as you like, of
 // which a point has `point`, so worlds cover all fractional sizes too.
-pub spec data World { point: Int, units: SpecMap<Unit, Int> } where point > 0
+pub spec data World { point: Int, units: SpecMap<Unit, Int>, growth: Int }
+  where point > 0 and growth >= 0
 
 pub spec fn World.size_of(self, unit: Unit) -> Int { max(@units.get(unit) else 0, 0) }
 
-pub spec fn World.agrees_with(self, sizes: Sizes) -> Bool {
-  every unit: Unit {
-    if sizes.get(unit) is some(size) { whole(@size_of(unit)).is_same(@steps_in(size)) }
-  }
+pub spec fn World.unstretched(self) -> World { World { ..self, growth: 0 } }
+
+// Whether the given sizes are right in this world, and `later` matches it in everything else. So
+// `later` may have any sizes at all for what has been supplied.
+pub spec fn World.is_split_into(self, sizes: Sizes, later: World) -> Bool {
+  later.point == @point
+    and @is_either(@growth, known_growth(sizes), later.growth)
+    and every unit: Unit {
+      @is_either(@size_of(unit), sizes.get(unit), later.size_of(unit))
+    }
+}
+
+spec fn World.is_either(self, steps: Int, known: Ratio?, otherwise: Int) -> Bool {
+  if known is some(points) { whole(steps).is_same(@steps_in(points)) } else { steps == otherwise }
 }
 
 pub spec fn World.steps_in(self, points: Ratio) -> Fraction { whole(@point).times(points) }
@@ -31,6 +43,7 @@ pub spec fn atom_value(atom: Atom, world: World) -> Int {
   match atom {
     :point => world.point
     :unit(unit) => world.size_of(unit)
+    :stretch => world.growth
     :greatest(branches) => largest(branches, world)
   }
 }
@@ -62,22 +75,32 @@ pub proof fn weights_scale_total(before: [Term], after: [Term], factor: Int) {
   }
 }
 
-pub proof fn scaling_keeps_largest(before: [Formula], after: [Formula], factor: Int, world: World) {
+pub proof fn scaling_keeps_largest(
+  before: [Formula],
+  world: World,
+  after: [Formula],
+  later: World,
+  factor: Int,
+) {
   require factor >= 0, after.size == before.size
   require every at in 0..before.size {
-    value(after[at], world) == factor * value(before[at], world)
+    value(after[at], later) == factor * value(before[at], world)
   }
 
-  claim largest(after, world) == factor * largest(before, world)
+  claim largest(after, later) == factor * largest(before, world)
 
   if before.size > 1 {
     last = before.size - 1
-    scaling_keeps_largest(before[..last], after[..last], factor, world)
+    scaling_keeps_largest(before[..last], world, after[..last], later, factor)
   }
 }
 
 // An exact number that needn't be in lowest terms. Its bottom is positive wherever it's used.
 pub spec data Fraction { top: Int, bottom: Int }
+
+pub spec fn fraction(formula: Formula, denominator: Integer, world: World) -> Fraction {
+  Fraction { top: value(formula, world), bottom: denominator.value() }
+}
 
 pub spec fn whole(number: Int) -> Fraction { Fraction { top: number, bottom: 1 } }
 
@@ -99,4 +122,20 @@ pub spec fn Fraction.max(self, other: Fraction) -> Fraction {
 
 pub spec fn Fraction.min(self, other: Fraction) -> Fraction {
   if @top * other.bottom <= other.top * @bottom { self } else { other }
+}
+
+pub proof fn sameness_carries(a: Fraction, b: Fraction, c: Fraction) {
+  require b.bottom > 0, a.is_same(b), b.is_same(c)
+
+  claim a.is_same(c)
+}
+
+pub proof fn max_of_same(a: Fraction, b: Fraction, like_a: Fraction, like_b: Fraction) {
+  require a.bottom > 0, b.bottom == a.bottom, like_a.bottom > 0, like_b.bottom > 0
+  require a.is_same(like_a), b.is_same(like_b)
+
+  claim Fraction { top: max(a.top, b.top), bottom: a.bottom }.is_same(like_a.max(like_b))
+
+  prove (a.top - b.top) * (like_a.bottom * like_b.bottom)
+    == (like_a.top * like_b.bottom - like_b.top * like_a.bottom) * a.bottom
 }

@@ -5,11 +5,22 @@ import ./ratio { Ratio, quotient }
 import ./integers { one }
 
 // Writes the formula as it would be if it were multiplied by `scale`.
-pub fn formula_text(formula: Formula, scale: Ratio) -> Text {
+pub fn length_text(formula: Formula, scale: Ratio, rank: Int?) -> Text {
+  text = formula_text(formula, scale, rank)
+
+  // Stretch that can't grow still overrides lower ranks, so it has to show.
+  if rank is not none and not formula.has_stretch() {
+    "{text} + {term_text(:stretch, Ratio.whole(0), rank)}"
+  } else {
+    text
+  }
+}
+
+fn formula_text(formula: Formula, scale: Ratio, rank: Int?) -> Text {
   var text = ""
   for term in formula.terms {
     amount = scale.times(quotient(term.weight, one()))
-    part = term_text(term.atom, amount)
+    part = term_text(term.atom, amount, rank)
     if text.is_empty() {
       text = part
     } else if part.strip_prefix("-") is some(rest) {
@@ -22,13 +33,14 @@ pub fn formula_text(formula: Formula, scale: Ratio) -> Text {
   if text.is_empty() { "0pt" } else { text }
 }
 
-fn term_text(atom: Atom, amount: Ratio) -> Text {
+fn term_text(atom: Atom, amount: Ratio, rank: Int?) -> Text {
   match atom {
     :point => "{amount_text(amount)}pt"
     :unit(:container) => "{amount_text(amount.times(Ratio.whole(100)))}%"
     :unit(:named(name)) => "{amount_text(amount)}{name_text(name)}"
+    :stretch => "stretch({amount}, rank: {rank else panic("stretch has a rank")})"
     :greatest(branches) => {
-      parts = branches.map(branch => formula_text(branch, amount))
+      parts = branches.map(branch => formula_text(branch, amount, rank))
       "{if amount.is_negative() { "min" } else { "max" }}({parts.join(", ")})"
     }
   }

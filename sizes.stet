@@ -4,8 +4,9 @@ import ./integers { Positive, divide_exactly, gcd, one }
 import ./ratio { Amount, Ratio }
 import ./units { Unit }
 
-// Each size is in points. `denominator` is a multiple of every size's denominator.
-pub type Sizes { units: Map<Unit, Ratio>, denominator: Positive }
+// Each size is in points. `denominator` is a multiple of every size's denominator. Only the package
+// itself sets `growth`, which is the size of a stretch of amount 1.
+pub type Sizes { units: Map<Unit, Ratio>, growth: Ratio? = none, denominator: Positive }
 
 pub type BadSize = negative(Unit) | conflicting(Unit)
 
@@ -43,6 +44,14 @@ pub fn Sizes.also(take self, unit: Unit, points: any Amount) -> Sizes fails BadS
 
 // Returns a unit's size in points, if it's known.
 pub fn Sizes.get(self, unit: Unit) -> Ratio? { @units.get(unit) }
+
+pub fn only_growth(growth: Ratio) -> Sizes {
+  require not growth.is_negative()
+
+  Sizes { units: Map(), growth, denominator: growth.denominator }
+}
+
+pub fn known_growth(sizes: Sizes) -> Ratio? { sizes.growth }
 
 // Returns a number that makes every size whole when they're multiplied by it.
 pub fn common_denominator(sizes: Sizes) -> Positive { sizes.denominator }

@@ -4,21 +4,21 @@ import ./formula { Atom, Formula, Term, collect }
 import ./integers { divide_exactly }
 import ./limits { greatest }
 import ./meaning { World, atom_value, largest, scaling_keeps_largest, total, value }
-import ./sizes { Sizes, common_denominator }
+import ./sizes { Sizes, common_denominator, known_growth }
 
 // The result is multiplied by the sizes' common denominator, so that its weights stay whole.
 pub fn substitute(formula: Formula, sizes: Sizes) -> Formula {
-  claim every world: World {
-    if world.agrees_with(sizes) {
-      value(result, world) == common_denominator(sizes).value() * value(formula, world)
+  claim every world: World, later: World {
+    if world.is_split_into(sizes, later) {
+      value(result, later) == common_denominator(sizes).value() * value(formula, world)
     }
   }
 
   var terms = List<Term>()
   for at, term in formula.terms {
-    invariant every world: World {
-      if world.agrees_with(sizes) {
-        total(terms, world) == common_denominator(sizes).value() * total(formula.terms[..at], world)
+    invariant every world: World, later: World {
+      if world.is_split_into(sizes, later) {
+        total(terms, later) == common_denominator(sizes).value() * total(formula.terms[..at], world)
       }
     }
 
@@ -29,9 +29,9 @@ pub fn substitute(formula: Formula, sizes: Sizes) -> Formula {
 }
 
 fn substitute_atom(atom: Atom, sizes: Sizes) -> Formula {
-  claim every world: World {
-    if world.agrees_with(sizes) {
-      value(result, world) == common_denominator(sizes).value() * atom_value(atom, world)
+  claim every world: World, later: World {
+    if world.is_split_into(sizes, later) {
+      value(result, later) == common_denominator(sizes).value() * atom_value(atom, world)
     }
   }
 
@@ -39,6 +39,7 @@ fn substitute_atom(atom: Atom, sizes: Sizes) -> Formula {
   known = match atom {
     :point => none
     :unit(unit) => sizes.get(unit)
+    :stretch => known_growth(sizes)
     :greatest(branches) => return substitute_greatest(branches, sizes)
   }
 
@@ -47,19 +48,19 @@ fn substitute_atom(atom: Atom, sizes: Sizes) -> Formula {
 }
 
 fn substitute_greatest(branches: [Formula], sizes: Sizes) -> Formula {
-  claim every world: World {
-    if world.agrees_with(sizes) {
-      value(result, world) == common_denominator(sizes).value() * largest(branches, world)
+  claim every world: World, later: World {
+    if world.is_split_into(sizes, later) {
+      value(result, later) == common_denominator(sizes).value() * largest(branches, world)
     }
   }
 
   replaced = branches.map(branch => substitute(branch, sizes))
-  prove every world: World {
-    if world.agrees_with(sizes) {
-      largest(replaced, world) == common_denominator(sizes).value() * largest(branches, world)
+  prove every world: World, later: World {
+    if world.is_split_into(sizes, later) {
+      largest(replaced, later) == common_denominator(sizes).value() * largest(branches, world)
     }
   } by {
-    scaling_keeps_largest(branches, replaced, common_denominator(sizes).value(), world)
+    scaling_keeps_largest(branches, world, replaced, later, common_denominator(sizes).value())
   }
 
   greatest(replaced)

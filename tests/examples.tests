@@ -2,7 +2,7 @@
 
 import flexlength {
   Length, Missing, Ratio, Sizes, Unit, centimeters, inches, millimeters, percent, picas, points,
-  sum, unit,
+  stretch, sum, unit,
 }
 
 const em: Unit = :named("em")
@@ -104,4 +104,33 @@ test "nested limits are merged, and compared branch by branch" {
   clamped = at_least.min(points(300))
   expect "{clamped}" == "min(300pt, max(50%, 100pt))"
   expect clamped.max(points(100)).min(points(300)) == clamped
+}
+
+test "stretch of one rank adds up, and a higher rank overrides it" {
+  space = points(4).plus(stretch(2))
+  expect "{space.plus(space)}" == "8pt + stretch(4, rank: 1)"
+
+  spring = stretch(Ratio(1, 1000), rank: 2)
+  expect space.times(1000).plus(spring) == points(4000).plus(spring)
+  expect spring.plus(space).rank == 2
+  expect stretch(1, rank: Int.min_value()).plus(points(1)).rank == Int.min_value()
+}
+
+test "an amount of 0 overrides nothing" {
+  expect stretch(0, rank: 2).plus(stretch(1)) == stretch(1)
+  expect stretch(1, rank: 2).times(0).plus(stretch(1)) == stretch(1)
+}
+
+test "stretch that cancels still overrides, so a sum's order doesn't matter" {
+  spring = stretch(1, rank: 2)
+  expect spring.minus(spring).plus(stretch(1)) == spring.plus(stretch(1)).minus(spring)
+  expect "{spring.minus(spring)}" == "0pt + stretch(0, rank: 2)"
+}
+
+test "limits hold while a length stretches" {
+  length = stretch(2).max(unit(1, em)).min(points(300))
+  sizes = Sizes.of(em, 12)
+  expect length.resolve(sizes) == Ratio.whole(12)
+  expect length.grown(Ratio.whole(50)).resolve(sizes) == Ratio.whole(100)
+  expect length.grown(Ratio.whole(500)) == points(300)
 }

@@ -2,7 +2,7 @@
 // worked out with its own fractions. Only `build` and the conversions call the package.
 
 import big { Integer }
-import flexlength { Length, Ratio, Sizes, Unit, points, unit }
+import flexlength { Length, Ratio, Sizes, Unit, points, stretch, unit }
 import random { Rng }
 
 // The bottom is positive.
@@ -37,23 +37,38 @@ pub const all_units: List<Unit> = [:container, :named("em"), :named("ex")]
 pub type Written =
   | fixed(Int)
   | relative(Int, Size)
+  | stretchy(Int, Int)
   | plus(Written, Written)
   | minus(Written, Written)
   | times(Written, Int, Int)
   | min(Written, Written)
   | max(Written, Written)
 
-// `sizes` has the size of each of `all_units`.
-pub fn Written.size(self, sizes: [Exact]) -> Exact {
+// The highest rank of any stretch in the expression, or -1. Ranks here are never negative.
+pub fn Written.rank(self) -> Int {
+  match self {
+    :fixed(_) | :relative(_, _) => -1
+    :stretchy(amount, rank) => if amount == 0 { -1 } else { rank }
+    :times(a, top, _) => if top == 0 { -1 } else { a.rank() }
+    :plus(a, b) | :minus(a, b) | :min(a, b) | :max(a, b) => max(a.rank(), b.rank())
+  }
+}
+
+// Has the size of each of `all_units`, the one rank that stretches, and how far it has grown.
+pub data Setting { sizes: List<Exact>, rank: Int = -1, growth: Exact = exact(0) }
+
+pub fn Written.size(self, setting: Setting) -> Exact {
   match self {
     :fixed(amount) => exact(amount)
-    :relative(amount, at) => exact(amount).mul(sizes[at])
-    :plus(a, b) => a.size(sizes).add(b.size(sizes))
-    :minus(a, b) => a.size(sizes).add(b.size(sizes).mul(exact(-1)))
-    :times(a, top, bottom) => a.size(sizes).mul(exact(top, bottom))
+    :relative(amount, at) => exact(amount).mul(setting.sizes[at])
+    :stretchy(amount, rank) =>
+      exact(if rank == setting.rank { amount } else { 0 }).mul(setting.growth)
+    :plus(a, b) => a.size(setting).add(b.size(setting))
+    :minus(a, b) => a.size(setting).add(b.size(setting).mul(exact(-1)))
+    :times(a, top, bottom) => a.size(setting).mul(exact(top, bottom))
     :min(a, b) | :max(a, b) => {
-      left = a.size(sizes)
-      right = b.size(sizes)
+      left = a.size(setting)
+      right = b.size(setting)
       if (left.compare(right) < 0) == (self is :min(_, _)) { left } else { right }
     }
   }
@@ -63,6 +78,7 @@ pub fn Written.build(self) -> Length {
   match self {
     :fixed(amount) => points(amount)
     :relative(amount, at) => unit(amount, all_units[at])
+    :stretchy(amount, rank) => stretch(amount, rank)
     :plus(a, b) => a.build().plus(b.build())
     :minus(a, b) => a.build().minus(b.build())
     :times(a, top, bottom) => a.build().times(Ratio(top, bottom))
@@ -75,6 +91,7 @@ pub fn Written.build(self) -> Length {
 pub fn random_written(edit rng: Rng) -> Written {
   var parts = List<Written>()
   for _ in 0..2 { parts.push(:fixed(rng.below(9) - 2)) }
+  for _ in 0..rng.below(4) { parts.push(:stretchy(rng.below(5) - 1, rng.below(3))) }
   for _ in 0..4 {
     parts.push(:relative(rng.below(4) - 1, rng.below(all_units.size)))
   }

@@ -1,8 +1,8 @@
 // Tries the rules in NOTES.md on random lengths.
 
-import flexlength { Sizes, sum }
+import flexlength { Ratio, Sizes, sum }
 import random
-import ./model { all_units, from_ratio, random_sizes, random_written, sizes_for }
+import ./model { Setting, all_units, from_ratio, random_sizes, random_written, sizes_for }
 
 const orders = [[0, 1, 2], [0, 2, 1], [1, 0, 2], [1, 2, 0], [2, 0, 1], [2, 1, 0]]
 
@@ -13,7 +13,7 @@ test "simplifying never changes how long a length is" (seed: u64) {
   for _ in 0..8 {
     sizes = random_sizes(edit rng)
     resolved = length.resolve(sizes_for([0, 1, 2], sizes))
-    expect from_ratio(resolved).compare(written.size(sizes.map(from_ratio))) == 0
+    expect from_ratio(resolved).compare(written.size(Setting { sizes: sizes.map(from_ratio) })) == 0
   }
 }
 
@@ -57,4 +57,24 @@ test "order doesn't matter in a sum, a minimum or a maximum" (seed: u64) {
 
   sizes = sizes_for([rng.below(all_units.size)], random_sizes(edit rng))
   expect a.plus(b).supply(sizes) == a.supply(sizes).plus(b.supply(sizes))
+}
+
+test "only the highest rank stretches" (seed: u64) {
+  var rng = random.new(seed)
+  written = random_written(edit rng)
+  length = written.build()
+  expect length.rank == if written.rank() < 0 { none } else { some(written.rank()) }
+
+  for _ in 0..4 {
+    sizes = random_sizes(edit rng)
+    growth = Ratio(rng.below(30), 1 + rng.below(4))
+    setting = Setting {
+      sizes: sizes.map(from_ratio),
+      rank: written.rank(),
+      growth: from_ratio(growth),
+    }
+
+    resolved = length.grown(growth).resolve(sizes_for([0, 1, 2], sizes))
+    expect from_ratio(resolved).compare(written.size(setting)) == 0
+  }
 }
