@@ -3,6 +3,7 @@
 pub module
 
 import big { Integer }
+import ./curve { Curve }
 import ./formula { Atom, Formula }
 import ./integers { Positive, divide_exactly, gcd, one }
 import ./limits { longer }
@@ -18,6 +19,7 @@ pub trait Amount = ratio.Amount
 pub type Unit = units.Unit
 pub type Sizes = known.Sizes
 pub type BadSize = known.BadSize
+pub type Span = curve.Span
 
 // The units whose sizes a call needed and wasn't given.
 pub data Missing { units: List<Unit> }
@@ -218,6 +220,15 @@ pub fn Length.resolve(self, sizes: Sizes) -> Ratio fails Missing {
   }
 
   size
+}
+
+// Returns the container sizes at which this is no longer than `outer`, in order, as spans that
+// don't touch. Neither length stretches. Other units have to be supplied first, unless they cancel.
+pub fn Length.fit_spans(self, outer: Length) -> List<Span> fails Missing {
+  room = outer.natural().minus(@natural())
+  others = room.needs().filter(each => each != :container)
+  if not others.is_empty() { fail Missing { units: others } }
+  Curve.of(room.formula, :unit(:container)).nonnegative_spans()
 }
 
 // Two lengths, with one denominator and one rank.

@@ -134,3 +134,28 @@ test "limits hold while a length stretches" {
   expect length.grown(Ratio.whole(50)).resolve(sizes) == Ratio.whole(100)
   expect length.grown(Ratio.whole(500)) == points(300)
 }
+
+fn fits(inner: Length, outer: Length) -> Text { "{inner.fit_spans(outer)}" }
+
+test "the container sizes at which one length fits inside another" {
+  column = percent(50).minus(points(24)).max(points(100))
+  expect fits(column, percent(100)) == "[100pt or more]"
+  expect fits(column, points(300)) == "[0pt to 648pt]"
+  expect fits(points(100), percent(30)) == "[1000/3pt or more]"
+  expect fits(column, points(99)) == "[]"
+  expect fits(column, column) == "[0pt or more]"
+}
+
+test "a fit can have gaps, or be a single size" {
+  capped = percent(100).min(points(300))
+  expect fits(capped, percent(50).plus(points(50))) == "[0pt to 100pt, 500pt or more]"
+  expect fits(capped, percent(50)) == "[exactly 0pt, 600pt or more]"
+  expect fits(percent(100).max(points(80)), percent(100).min(points(80))) == "[exactly 80pt]"
+}
+
+test "a fit needs the other units unless they cancel, and ignores stretch" {
+  expect unit(2, em).fit_spans(percent(100)) fails Missing { units: [:named("em")] }
+  expect fits(unit(2, em).plus(points(10)), unit(2, em).plus(percent(50))) == "[20pt or more]"
+  expect fits(points(10).plus(stretch(1)), percent(100).plus(stretch(1, rank: 2)))
+    == "[10pt or more]"
+}

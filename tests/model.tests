@@ -87,6 +87,12 @@ pub fn Written.build(self) -> Length {
   }
 }
 
+// One test only gets a few hundred seeds, so each seed is used for several cases.
+pub fn for_random_cases(seed: u64, check: fn(edit Rng)) {
+  var rng = random.new(seed)
+  for _ in 0..10 { check(edit rng) }
+}
+
 // Small numbers and reused parts make ties and cancellations common.
 pub fn random_written(edit rng: Rng) -> Written {
   var parts = List<Written>()
@@ -94,6 +100,13 @@ pub fn random_written(edit rng: Rng) -> Written {
   for _ in 0..rng.below(4) { parts.push(:stretchy(rng.below(5) - 1, rng.below(3))) }
   for _ in 0..4 {
     parts.push(:relative(rng.below(4) - 1, rng.below(all_units.size)))
+  }
+
+  // These cross one another as the container grows.
+  for _ in 0..rng.below(5) {
+    line = Written.plus(:relative(rng.below(7) - 3, 0), :fixed(rng.below(21) - 10))
+    other = parts[rng.below(parts.size)]
+    parts.push(if rng.below(2) == 0 { :min(line, other) } else { :max(line, other) })
   }
 
   for _ in 0..=rng.below(14) {

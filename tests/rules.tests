@@ -1,80 +1,119 @@
 // Tries the rules in NOTES.md on random lengths.
 
 import flexlength { Ratio, Sizes, sum }
-import random
-import ./model { Setting, all_units, from_ratio, random_sizes, random_written, sizes_for }
+import ./model {
+  Setting, all_units, for_random_cases, from_ratio, random_sizes, random_written, sizes_for,
+}
 
 const orders = [[0, 1, 2], [0, 2, 1], [1, 0, 2], [1, 2, 0], [2, 0, 1], [2, 1, 0]]
 
 test "simplifying never changes how long a length is" (seed: u64) {
-  var rng = random.new(seed)
-  written = random_written(edit rng)
-  length = written.build()
-  for _ in 0..8 {
-    sizes = random_sizes(edit rng)
-    resolved = length.resolve(sizes_for([0, 1, 2], sizes))
-    expect from_ratio(resolved).compare(written.size(Setting { sizes: sizes.map(from_ratio) })) == 0
-  }
+  for_random_cases(seed, (edit rng) => {
+    written = random_written(edit rng)
+    length = written.build()
+    for _ in 0..8 {
+      sizes = random_sizes(edit rng)
+      resolved = length.resolve(sizes_for([0, 1, 2], sizes))
+      expect from_ratio(resolved).compare(written.size(Setting { sizes: sizes.map(from_ratio) }))
+        == 0
+    }
+  })
 }
 
 test "supplying units one at a time, in any order, is the same as supplying them together" (
   seed: u64,
 ) {
-  var rng = random.new(seed)
-  length = random_written(edit rng).build()
-  sizes = random_sizes(edit rng)
-  expect length.supply(Sizes()) == length
+  for_random_cases(seed, (edit rng) => {
+    length = random_written(edit rng).build()
+    sizes = random_sizes(edit rng)
+    expect length.supply(Sizes()) == length
 
-  for order in orders {
-    var staged = length
-    for done, at in order {
-      staged = staged.supply(sizes_for([at], sizes))
-      expect staged == length.supply(sizes_for(order[..=done], sizes))
+    for order in orders {
+      var staged = length
+      for done, at in order {
+        staged = staged.supply(sizes_for([at], sizes))
+        expect staged == length.supply(sizes_for(order[..=done], sizes))
+      }
     }
-  }
+  })
 }
 
 test "a supplied unit is no longer needed, and what's needed is enough" (seed: u64) {
-  var rng = random.new(seed)
-  length = random_written(edit rng).build()
-  sizes = random_sizes(edit rng)
-  first = rng.below(all_units.size)
-  rest = length.supply(sizes_for([first], sizes))
-  expect rest.needs().all(unit => unit != all_units[first] and length.needs().has(unit))
+  for_random_cases(seed, (edit rng) => {
+    length = random_written(edit rng).build()
+    sizes = random_sizes(edit rng)
+    first = rng.below(all_units.size)
+    rest = length.supply(sizes_for([first], sizes))
+    expect rest.needs().all(unit => unit != all_units[first] and length.needs().has(unit))
 
-  needed = [0, 1, 2].filter(at => rest.needs().has(all_units[at]))
-  expect rest.resolve(sizes_for(needed, sizes)) == length.resolve(sizes_for([0, 1, 2], sizes))
+    needed = [0, 1, 2].filter(at => rest.needs().has(all_units[at]))
+    expect rest.resolve(sizes_for(needed, sizes)) == length.resolve(sizes_for([0, 1, 2], sizes))
+  })
 }
 
 test "order doesn't matter in a sum, a minimum or a maximum" (seed: u64) {
-  var rng = random.new(seed)
-  a = random_written(edit rng).build()
-  b = random_written(edit rng).build()
-  c = random_written(edit rng).build()
-  expect a.plus(b).plus(c) == sum([c, a, b])
-  expect a.min(b) == b.min(a) and a.max(b) == b.max(a)
-  expect a.min(a) == a and a.max(a) == a
+  for_random_cases(seed, (edit rng) => {
+    a = random_written(edit rng).build()
+    b = random_written(edit rng).build()
+    c = random_written(edit rng).build()
+    expect a.plus(b).plus(c) == sum([c, a, b])
+    expect a.min(b) == b.min(a) and a.max(b) == b.max(a)
+    expect a.min(a) == a and a.max(a) == a
 
-  sizes = sizes_for([rng.below(all_units.size)], random_sizes(edit rng))
-  expect a.plus(b).supply(sizes) == a.supply(sizes).plus(b.supply(sizes))
+    sizes = sizes_for([rng.below(all_units.size)], random_sizes(edit rng))
+    expect a.plus(b).supply(sizes) == a.supply(sizes).plus(b.supply(sizes))
+  })
 }
 
 test "only the highest rank stretches" (seed: u64) {
-  var rng = random.new(seed)
-  written = random_written(edit rng)
-  length = written.build()
-  expect length.rank == if written.rank() < 0 { none } else { some(written.rank()) }
+  for_random_cases(seed, (edit rng) => {
+    written = random_written(edit rng)
+    length = written.build()
+    expect length.rank == if written.rank() < 0 { none } else { some(written.rank()) }
 
-  for _ in 0..4 {
-    sizes = random_sizes(edit rng)
-    growth = Ratio(rng.below(30), 1 + rng.below(4))
-    setting = Setting {
-      sizes: sizes.map(from_ratio),
-      rank: written.rank(),
-      growth: from_ratio(growth),
+    for _ in 0..4 {
+      sizes = random_sizes(edit rng)
+      growth = Ratio(rng.below(30), 1 + rng.below(4))
+      setting = Setting {
+        sizes: sizes.map(from_ratio),
+        rank: written.rank(),
+        growth: from_ratio(growth),
+      }
+
+      resolved = length.grown(growth).resolve(sizes_for([0, 1, 2], sizes))
+      expect from_ratio(resolved).compare(written.size(setting)) == 0
+    }
+  })
+}
+
+test "the spans have the container sizes that fit, and no others" (seed: u64) {
+  for_random_cases(seed, (edit rng) => {
+    inner = random_written(edit rng)
+    outer = random_written(edit rng)
+    var sizes = random_sizes(edit rng)
+    fonts = sizes_for([1, 2], sizes)
+    spans = inner.build().supply(fonts).fit_spans(outer.build().supply(fonts))
+
+    for at, span in spans {
+      expect not span.from.is_negative() and span.has(span.from)
+      if at > 0 {
+        expect spans[at - 1].to is some(end) and end.compare(span.from) < 0
+      }
     }
 
-    resolved = length.grown(growth).resolve(sizes_for([0, 1, 2], sizes))
-    expect from_ratio(resolved).compare(written.size(setting)) == 0
-  }
+    // Try a grid of sizes, a huge one, and each edge along with the sizes just beside it.
+    hair = Ratio(1, Int.max_value())
+    var containers = List.filled_by(24, at => Ratio(at * at, 6))
+    containers.push(Ratio.whole(Int.max_value()))
+    for edge in spans.map(span => span.from) + spans.filter_map(span => span.to) {
+      containers.extend([edge.minus(hair), edge, edge.plus(hair)])
+    }
+
+    for container in containers.filter(size => not size.is_negative()) {
+      sizes[0] = container
+      setting = Setting { sizes: sizes.map(from_ratio) }
+      does_fit = inner.size(setting).compare(outer.size(setting)) <= 0
+      expect spans.any(span => span.has(container)) == does_fit
+    }
+  })
 }

@@ -1,0 +1,138 @@
+// The graph of a formula that has one unknown, from 0 upward. It's made of straight pieces, so
+// questions about it have exact answers.
+
+import big { Integer }
+import ./formula { Atom, Formula }
+import ./integers { one, zero }
+import ./ratio { Ratio, quotient }
+
+// All sizes from one number of points to another, including both. It has no end if `to` is none.
+pub data Span { from: Ratio, to: Ratio? }
+
+pub fn Span.has(self, size: Ratio) -> Bool {
+  @from.compare(size) <= 0 and not (@to is some(end) and end.compare(size) < 0)
+}
+
+Span is Shown {
+  fn text(self) -> Text {
+    end = @to else return "{@from}pt or more"
+    if end == @from { "exactly {end}pt" } else { "{@from}pt to {end}pt" }
+  }
+}
+
+data Line { slope: Integer, intercept: Integer }
+data Piece { start: Ratio, line: Line }
+
+// The first piece starts at 0, and each runs until the next starts, where the two meet.
+pub type Curve { pieces: List<Piece> } where not pieces.is_empty()
+
+// The formula mustn't have any unknown but this one.
+pub fn Curve.of(formula: Formula, unknown: Atom) -> Curve {
+  merge_all(formula.terms.map(term => curve_of_atom(term.atom, unknown).times(term.weight)), :sum)
+}
+
+fn curve_of_atom(atom: Atom, unknown: Atom) -> Curve {
+  match atom {
+    :point => straight(zero(), one())
+    :unit(_) | :stretch => {
+      if atom != unknown { panic("a curve has one unknown") }
+      straight(one(), zero())
+    }
+    :greatest(branches) => merge_all(branches.map(branch => Curve.of(branch, unknown)), :maximum)
+  }
+}
+
+fn straight(slope: Integer, intercept: Integer) -> Curve {
+  Curve { pieces: [Piece { start: Ratio.whole(0), line: Line { slope, intercept } }] }
+}
+
+fn Curve.times(self, factor: Integer) -> Curve {
+  Curve { pieces: @pieces.map(piece => Piece { ..piece, line: piece.line.times(factor) }) }
+}
+
+type Merge = sum | maximum
+
+// Merging by halves takes n log n steps for a row of n limits.
+fn merge_all(curves: [Curve], how: Merge) -> Curve {
+  claim terminates
+
+  if curves.size <= 1 { return curves.first() else straight(zero(), zero()) }
+  middle = curves.size / 2
+
+  // allow(deep-input): each call halves the list.
+  merge(merge_all(curves[..middle], how), merge_all(curves[middle..], how), how)
+}
+
+fn merge(a: Curve, b: Curve, how: Merge) -> Curve {
+  var starts = (a.pieces + b.pieces).map(piece => piece.start)
+  starts.sort_with((left, right) => left.compare(right) < 0)
+  starts.dedup()
+
+  var pieces = List<Piece>(), in_a = 0, in_b = 0
+  for at, start in starts {
+    if a.end_of(in_a) == start { in_a += 1 }
+    if b.end_of(in_b) == start { in_b += 1 }
+    left = a.pieces[in_a].line
+    right = b.pieces[in_b].line
+    match how {
+      :sum => extend(edit pieces, start, left.plus(right))
+      :maximum => extend_by_higher(edit pieces, start, starts.get(at + 1), left, right)
+    }
+  }
+
+  Curve { pieces }
+}
+
+fn extend(edit pieces: List<Piece>, start: Ratio, line: Line) {
+  if pieces.last()?.line != line { pieces.push(Piece { start, line }) }
+}
+
+fn extend_by_higher(edit pieces: List<Piece>, start: Ratio, end: Ratio?, a: Line, b: Line) {
+  (gentle, steep) = if a.slope.compare(b.slope) <= 0 { (a, b) } else { (b, a) }
+  lead = steep.plus(gentle.times(Integer.from_int(-1)))
+
+  // The gentler line is higher until they cross, and the steeper one is from there on.
+  overtaken = lead.nonnegative_part(Span { from: start, to: end })
+  if overtaken?.from != start { extend(edit pieces, start, gentle) }
+  if overtaken is some(span) and span.from != end { extend(edit pieces, span.from, steep) }
+}
+
+fn Curve.end_of(self, at: Int) -> Ratio? { @pieces.get(at + 1)?.start }
+
+// Returns everywhere that the curve is at least 0, in order, as spans that don't touch.
+pub fn Curve.nonnegative_spans(self) -> List<Span> {
+  var spans = List<Span>()
+  for at, piece in @pieces {
+    span = piece.line.nonnegative_part(Span { from: piece.start, to: @end_of(at) }) else continue
+    if edit spans.last() is some(last) and last.to == span.from {
+      last.to = span.to
+    } else {
+      spans.push(span)
+    }
+  }
+
+  spans
+}
+
+fn Line.plus(self, other: Line) -> Line {
+  Line { slope: @slope.add(other.slope), intercept: @intercept.add(other.intercept) }
+}
+
+fn Line.times(self, factor: Integer) -> Line {
+  Line { slope: @slope.mul(factor), intercept: @intercept.mul(factor) }
+}
+
+// Returns the part of the span where the line is at least 0.
+fn Line.nonnegative_part(self, span: Span) -> Span? {
+  if @slope.is_zero() {
+    return if @intercept.negative { none } else { span }
+  }
+
+  root = quotient(@intercept.neg(), @slope)
+  if span.has(root) {
+    return if @slope.negative { Span { ..span, to: root } } else { Span { ..span, from: root } }
+  }
+
+  is_root_later = span.from.compare(root) < 0
+  if is_root_later == @slope.negative { span } else { none }
+}
