@@ -114,6 +114,24 @@ pub fn Curve.nonnegative_spans(self) -> List<Span> {
   spans
 }
 
+// Returns the first place where the curve is at least 0. If it never is, this returns the first
+// place where it comes closest.
+pub fn Curve.first_approach(self) -> Ratio {
+  if @nonnegative_spans().first() is some(span) { return span.from }
+
+  // The last piece can't be rising, so the peak is at the start of some piece.
+  var peak = @pieces[0]
+  for piece in @pieces {
+    if piece.height().compare(peak.height()) > 0 { peak = piece }
+  }
+
+  peak.start
+}
+
+fn Piece.height(self) -> Ratio {
+  @start.times(quotient(@line.slope, one())).plus(quotient(@line.intercept, one()))
+}
+
 fn Line.plus(self, other: Line) -> Line {
   Line { slope: @slope.add(other.slope), intercept: @intercept.add(other.intercept) }
 }

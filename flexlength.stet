@@ -4,7 +4,7 @@ pub module
 
 import big { Integer }
 import ./curve { Curve }
-import ./formula { Atom, Formula }
+import ./formula { Atom, Formula, units_in }
 import ./integers { Positive, divide_exactly, gcd, one }
 import ./limits { longer }
 import ./meaning { Fraction, World, fraction, max_of_same, sameness_carries, value }
@@ -193,7 +193,7 @@ pub fn Length.grown(self, growth: Ratio) -> Length {
 }
 
 // Lists the units that are still in the length, with the container first and then names in order.
-pub fn Length.needs(self) -> List<Unit> { @formula.units() }
+pub fn Length.needs(self) -> List<Unit> { units_in([@formula]) }
 
 // Returns the natural length in points.
 pub fn Length.resolve(self, sizes: Sizes) -> Ratio fails Missing {
@@ -229,6 +229,25 @@ pub fn Length.fit_spans(self, outer: Length) -> List<Span> fails Missing {
   others = room.needs().filter(each => each != :container)
   if not others.is_empty() { fail Missing { units: others } }
   Curve.of(room.formula, :unit(:container)).nonnegative_spans()
+}
+
+// Returns each length in points, once the row has stretched to fill the container. Only the row's
+// highest rank stretches. If limits keep the row from filling the container, it grows as far as it
+// can. Nothing shrinks, so a row that's already too long keeps its natural sizes.
+pub fn lay_out(row: [Length], sizes: Sizes) -> List<Ratio> fails Missing {
+  var rank: Int? = none
+  for length in row {
+    if outranks(length.rank, rank) { rank = length.rank }
+  }
+
+  lengths = row.map(length => length.supply(sizes).under(rank))
+  container = percent(100).supply(sizes)
+  missing = units_in(lengths.map(length => length.formula) + [container.formula])
+  if not missing.is_empty() { fail Missing { units: missing } }
+
+  overflow = sum(lengths).minus(container)
+  growth = Curve.of(overflow.formula, :stretch).first_approach()
+  lengths.map(length => length.grown(growth).resolve(Sizes()))
 }
 
 // Two lengths, with one denominator and one rank.

@@ -105,10 +105,10 @@ pub fn Formula.fixed_points(self) -> Integer? {
   }
 }
 
-// Lists the units that appear anywhere in the formula, in order.
-pub fn Formula.units(self) -> List<Unit> {
+// Lists the units that appear anywhere in these formulas, in order.
+pub fn units_in(formulas: [Formula]) -> List<Unit> {
   var found = Set<Unit>()
-  @add_units_to(edit found)
+  for formula in formulas { formula.add_units_to(edit found) }
   var units = found.keys()
   units.sort_with((a, b) => compare_units(a, b) < 0)
   units

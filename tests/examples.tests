@@ -1,8 +1,8 @@
 // Worked examples, written as a user of the package would write them.
 
 import flexlength {
-  Length, Missing, Ratio, Sizes, Unit, centimeters, inches, millimeters, percent, picas, points,
-  stretch, sum, unit,
+  Length, Missing, Ratio, Sizes, Unit, centimeters, inches, lay_out, millimeters, percent, picas,
+  points, stretch, sum, unit,
 }
 
 const em: Unit = :named("em")
@@ -158,4 +158,33 @@ test "a fit needs the other units unless they cancel, and ignores stretch" {
   expect fits(unit(2, em).plus(points(10)), unit(2, em).plus(percent(50))) == "[20pt or more]"
   expect fits(points(10).plus(stretch(1)), percent(100).plus(stretch(1, rank: 2)))
     == "[10pt or more]"
+}
+
+fn widths(row: [Length], container: Int) -> Text {
+  "{lay_out(row, Sizes.of(:container, container))}"
+}
+
+test "a row shares its spare room by amount, among its highest rank" {
+  expect widths([percent(10), stretch(1), points(10).plus(stretch(2))], 100) == "[10, 80/3, 190/3]"
+  expect widths([points(5).plus(stretch(1000)), stretch(1, rank: 2)], 100) == "[5, 95]"
+  expect widths([], 100) == "[]"
+}
+
+test "room that a limit turns down goes to the others of that rank" {
+  row = [stretch(1).min(points(100)), stretch(1), stretch(1).max(points(150))]
+  expect widths(row, 250) == "[50, 50, 150]"
+  expect widths(row, 380) == "[100, 130, 150]"
+  expect widths(row, 900) == "[100, 400, 400]"
+}
+
+test "a row that can't fill its container, or is too long for it, is left that way" {
+  expect widths([stretch(1, rank: 2).min(points(30)), stretch(1)], 100) == "[30, 0]"
+  expect widths([points(20), stretch(-1)], 100) == "[20, 0]"
+  expect widths([points(20), points(30)], 100) == "[20, 30]"
+  expect widths([points(80), points(40).plus(stretch(1))], 100) == "[80, 40]"
+}
+
+test "a row needs the container, and each length's units even if they cancel in the total" {
+  row = [unit(1, em), unit(-1, em).plus(stretch(1))]
+  expect lay_out(row, Sizes()) fails Missing { units: [:container, :named("em")] }
 }

@@ -1,8 +1,9 @@
 // Tries the rules in NOTES.md on random lengths.
 
-import flexlength { Ratio, Sizes, sum }
+import flexlength { Ratio, Sizes, lay_out, sum }
 import ./model {
-  Setting, all_units, for_random_cases, from_ratio, random_sizes, random_written, sizes_for,
+  Setting, Written, all_units, exact, for_random_cases, from_ratio, random_sizes, random_written,
+  sizes_for,
 }
 
 const orders = [[0, 1, 2], [0, 2, 1], [1, 0, 2], [1, 2, 0], [2, 0, 1], [2, 1, 0]]
@@ -114,6 +115,44 @@ test "the spans have the container sizes that fit, and no others" (seed: u64) {
       setting = Setting { sizes: sizes.map(from_ratio) }
       does_fit = inner.size(setting).compare(outer.size(setting)) <= 0
       expect spans.any(span => span.has(container)) == does_fit
+    }
+  })
+}
+
+test "a row gets as close to its container as it can, and stays within its limits" (seed: u64) {
+  for_random_cases(seed, (edit rng) => {
+    var row = List<Written>(), caps = List<Int>()
+    for _ in 0..=rng.below(3) {
+      caps.push(rng.below(40))
+      stretchy = Written.plus(random_written(edit rng), :stretchy(rng.below(3), 1 + rng.below(2)))
+      row.push(:min(stretchy, :fixed(caps[caps.size - 1])))
+    }
+
+    var sizes = random_sizes(edit rng)
+    sizes[0] = Ratio(rng.below(100), 2)
+    widths = lay_out(row.map(each => each.build()), sizes_for([0, 1, 2], sizes)).map(from_ratio)
+    for at, width in widths { expect width.compare(exact(caps[at])) <= 0 }
+
+    var whole_row = Written.fixed(0), total = exact(0)
+    for at, each in row {
+      whole_row = :plus(whole_row, each)
+      total = total.add(widths[at])
+    }
+
+    natural = Setting { sizes: sizes.map(from_ratio), rank: whole_row.rank() }
+    container = natural.sizes[0]
+    is_full = whole_row.size(natural).compare(container) >= 0
+    for at, each in row {
+      if is_full or each.rank() < natural.rank {
+        expect widths[at].compare(each.size(natural)) == 0
+      }
+    }
+
+    if is_full { return }
+    expect total.compare(container) <= 0
+    for step in 0..12 {
+      other_total = whole_row.size(Setting { ..natural, growth: exact(step * step * step, 4) })
+      expect total.compare(container) == 0 or total.compare(other_total) >= 0
     }
   })
 }
