@@ -154,7 +154,11 @@ fn Length.negated(self) -> Length {
   claim result.denominator == @denominator and result.rank == @rank
   claim every world: World { value(result.formula, world) == -value(@formula, world) }
 
-  Length { ..self, formula: @formula.times(Integer.from_int(-1)) }
+  Length {
+    formula: @formula.times(Integer.from_int(-1)),
+    denominator: copy @denominator,
+    rank: @rank,
+  }
 }
 
 // Gives the same length as repeated `plus`, but is faster for a long list.

@@ -26,8 +26,14 @@ pub fn Sizes.of(unit: Unit, points: any Amount) -> Sizes fails BadSize {
   Sizes().also(unit, points)
 }
 
-// Returns these sizes and one more.
-pub fn Sizes.also(take self, unit: Unit, points: any Amount) -> Sizes fails BadSize {
+// Returns a copy of these sizes, with one more.
+pub fn Sizes.also(self, unit: Unit, points: any Amount) -> Sizes fails BadSize {
+  var more = copy self
+  more.add(unit, points)
+  more
+}
+
+pub fn Sizes.add(edit self, unit: Unit, points: any Amount) fails BadSize {
   size = points.to_ratio()
 
   // Simplifying counts on this. It takes 2em to be at least as long as 1em, for example.
@@ -39,7 +45,6 @@ pub fn Sizes.also(take self, unit: Unit, points: any Amount) -> Sizes fails BadS
   shared: Positive = gcd(@denominator, size.denominator)
   @denominator = @denominator.mul(divide_exactly(size.denominator, shared))
   @units[unit] = size
-  self
 }
 
 // Returns a unit's size in points, if it's known.

@@ -1,8 +1,8 @@
 // Worked examples, written as a user of the package would write them.
 
 import flexlength {
-  Length, Missing, Ratio, Sizes, Unit, centimeters, inches, lay_out, millimeters, percent, picas,
-  points, stretch, sum, unit,
+  BadSize, Length, Missing, Ratio, Sizes, Unit, centimeters, inches, lay_out, millimeters, percent,
+  picas, points, stretch, sum, unit,
 }
 
 const em: Unit = :named("em")
@@ -54,6 +54,8 @@ test "a missing size is reported, and a unit that cancels isn't needed" {
 test "a size can't be negative, or contradict another" {
   expect Sizes.of(em, Ratio(-1, 1000)) fails :negative(_)
   expect Sizes.of(em, 12).also(em, 10) fails :conflicting(_)
+  expect "{BadSize.negative(em)}" == "the size of em is negative"
+  expect "{BadSize.conflicting(em)}" == "em was given two different sizes"
   expect Sizes.of(em, 12).also(em, 12).get(em) == Ratio.whole(12)
 }
 

@@ -134,6 +134,6 @@ pub fn random_sizes(edit rng: Rng) -> List<Ratio> {
 // Gives sizes to the units at these positions only.
 pub fn sizes_for(positions: [Int], sizes: [Ratio]) -> Sizes {
   var known = Sizes()
-  for at in positions { known = known.also(all_units[at], sizes[at]) }
+  for at in positions { known.add(all_units[at], sizes[at]) }
   known
 }

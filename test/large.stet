@@ -1,0 +1,70 @@
+// Times the package on lengths far larger than a page needs, and checks the answers.
+
+import flexlength { Length, Ratio, Sizes, lay_out, percent, points, stretch, sum, unit }
+
+fn main() {
+  timed("resolve a small length 100,000 times", () => resolve_small(100_000))
+  timed("fit a sum of 10,000 clamped columns", () => fit_wide_sum(10_000))
+  timed("lay out a row of 10,000 capped stretches", () => lay_out_long_row(10_000))
+  timed("add 1,000 clamped columns one by one", () => add_one_by_one(1000))
+  timed("resolve the widest of 1,000 separate units", () => resolve_widest(1000))
+  timed("resolve limits nested 1,000 deep", () => resolve_nested(500))
+}
+
+fn timed<E>(title: Str, is_right: fn() -> Bool fails E) fails E {
+  start = Clock.monotonic()
+  if not is_right() { panic("a wrong answer") }
+  Console.print("{title}: {(Clock.monotonic() - start).ms()} ms")
+}
+
+fn resolve_small(count: Int) -> Bool {
+  column = percent(50).minus(unit(2, :named("em"))).max(points(100))
+  font = Sizes.of(:named("em"), 12)
+  for half in 0..count {
+    if column.resolve(font.also(:container, 2 * half)) != Ratio.whole(max(half - 24, 100)) {
+      return false
+    }
+  }
+
+  true
+}
+
+fn clamped_column(at: Int) -> Length { percent(1).max(points(at + 1)).min(points(2 * at + 3)) }
+
+fn fit_wide_sum(count: Size) -> Bool {
+  row = sum(List.filled_by(count, at => clamped_column(at)))
+  "{row.fit_spans(points(count * (count + 1) / 2))}" == "[0pt to 100pt]"
+}
+
+fn lay_out_long_row(count: Size) -> Bool {
+  row = List.filled_by(count, at => stretch(1).min(points(at + 1)))
+  widths = lay_out(row, Sizes.of(:container, count * (count + 1) / 2 - 1))
+  widths.last() == Ratio.whole(count - 1)
+}
+
+fn add_one_by_one(count: Size) -> Bool {
+  var row = points(0)
+  for at in 0..count { row = row.plus(clamped_column(at)) }
+  row.resolve(Sizes.of(:container, 0)) == Ratio.whole(count * (count + 1) / 2)
+}
+
+fn resolve_widest(count: Int) -> Bool {
+  var widest = points(0), sizes = Sizes()
+  for at in 1..=count {
+    widest = widest.max(unit(1, :named("cell {at}")))
+    sizes.add(:named("cell {at}"), at)
+  }
+
+  widest.supply(Sizes.of(:named("cell 1"), 1)).resolve(sizes) == Ratio.whole(count)
+}
+
+fn resolve_nested(count: Int) -> Bool {
+  var length = percent(100), expected = 700
+  for at in 1..=count {
+    length = length.min(unit(at, :named("em"))).max(unit(at, :named("ex"))).plus(points(1))
+    expected = max(min(expected, at * 9), at * 2) + 1
+  }
+
+  sizes = Sizes.of(:named("em"), 9).also(:named("ex"), 2).also(:container, 700)
+  length.supply(Sizes.of(:named("em"), 9)).resolve(sizes) == Ratio.whole(expected)
+}
