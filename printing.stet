@@ -20,6 +20,11 @@ fn formula_text(formula: Formula, scale: Ratio, rank: Int?) -> Text {
   var text = ""
   for term in formula.terms {
     amount = scale.times(quotient(term.weight, one()))
+    if not text.is_empty() and is_negated_limit(term.atom, amount) {
+      text.add(" - {term_text(term.atom, amount.times(Ratio.whole(-1)), rank)}")
+      continue
+    }
+
     part = term_text(term.atom, amount, rank)
     if text.is_empty() {
       text = part
@@ -31,6 +36,20 @@ fn formula_text(formula: Formula, scale: Ratio, rank: Int?) -> Text {
   }
 
   if text.is_empty() { "0pt" } else { text }
+}
+
+// Whether each branch would begin with a minus sign or be 0, so that "100% + min(-2em, -10pt)" is
+// better written as "100% - max(2em, 10pt)".
+fn is_negated_limit(atom: Atom, amount: Ratio) -> Bool {
+  :greatest(branches) = atom else return false
+  branches.all(branch => {
+    first = branch.terms.first() else return true
+    if first.atom is :greatest(_) {
+      is_negated_limit(first.atom, amount.times(Ratio.whole(first.weight.sign())))
+    } else {
+      first.weight.negative != amount.is_negative()
+    }
+  })
 }
 
 fn term_text(atom: Atom, amount: Ratio, rank: Int?) -> Text {

@@ -190,3 +190,12 @@ test "a row needs the container, and each length's units even if they cancel in 
   row = [unit(1, em), unit(-1, em).plus(stretch(1))]
   expect lay_out(row, Sizes()) fails Missing { units: [:container, :named("em")] }
 }
+
+test "a limit that was subtracted prints that way" {
+  gutter = unit(2, em).max(points(10))
+  clamped = gutter.min(points(30))
+  expect "{percent(100).minus(gutter)}" == "100% - max(2em, 10pt)"
+  expect "{percent(100).minus(clamped)}" == "100% - min(30pt, max(2em, 10pt))"
+  expect "{percent(100).plus(clamped)}" == "100% + min(30pt, max(2em, 10pt))"
+  expect "{points(5).minus(stretch(1).min(points(9)))}" == "5pt - min(9pt, stretch(1, rank: 1))"
+}
