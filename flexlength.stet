@@ -7,7 +7,7 @@ import ./curve { Curve }
 import ./formula { Atom, Formula, units_in }
 import ./integers { Positive, divide_exactly, gcd, one }
 import ./limits { longer }
-import ./meaning { Fraction, World, fraction, max_of_same, sameness_carries, value }
+import ./meaning { Fraction, World, fraction, max_of_same, sameness_carries, value, whole }
 import ./printing
 import ./ratio
 import ./sizes as known { common_denominator, only_growth }
@@ -98,11 +98,19 @@ pub fn Length.plus(self, other: Length) -> Length {
   reduced(pair.left.plus(pair.right), pair.denominator, pair.rank)
 }
 
-pub fn Length.minus(self, other: Length) -> Length { @plus(other.negated()) }
+pub fn Length.minus(self, other: Length) -> Length {
+  claim result.has_higher_rank_of(self, other)
+  claim every world: World {
+    result.size(world).is_same(@size_beside(other, world).minus(other.size_beside(self, world)))
+  }
+
+  @plus(other.negated())
+}
 
 pub fn Length.times(self, factor: any Amount) -> Length { @scaled(factor.to_ratio()) }
 
 fn Length.scaled(self, factor: Ratio) -> Length {
+  claim result.rank == if factor.numerator.value() == 0 { none } else { @rank }
   claim every world: World { result.size(world).is_same(@size(world).times(factor)) }
 
   rank = if factor.is_zero() { none } else { @rank }
@@ -192,6 +200,13 @@ pub fn Length.natural(self) -> Length {
 // Returns the length once a stretch of amount 1 has grown to so many points.
 pub fn Length.grown(self, growth: Ratio) -> Length {
   require not growth.is_negative()
+
+  claim every world: World, later: World {
+    if whole(world.growth).is_same(world.steps_in(growth))
+        and identical(later, World { ..world, growth: later.growth }) {
+      result.size(later).is_same(@size(world))
+    }
+  }
 
   Length { ..@supply(only_growth(growth)), rank: none }
 }

@@ -112,6 +112,10 @@ pub spec fn Fraction.plus(self, other: Fraction) -> Fraction {
   Fraction { top: @top * other.bottom + other.top * @bottom, bottom: @bottom * other.bottom }
 }
 
+pub spec fn Fraction.minus(self, other: Fraction) -> Fraction {
+  Fraction { top: @top * other.bottom - other.top * @bottom, bottom: @bottom * other.bottom }
+}
+
 pub spec fn Fraction.times(self, factor: Ratio) -> Fraction {
   Fraction { top: @top * factor.numerator.value(), bottom: @bottom * factor.denominator.value() }
 }

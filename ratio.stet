@@ -2,7 +2,7 @@
 // the rounding, and so the length.
 
 import big { Integer }
-import ./integers { Positive, divide_exactly, gcd, one }
+import ./integers { Positive, divide_exactly, gcd, one, zero }
 
 // It's kept in lowest terms, so `==` compares values.
 pub type Ratio { pub readonly numerator: Integer, pub readonly denominator: Integer }
@@ -83,7 +83,12 @@ pub fn Ratio.compare(self, other: Ratio) -> Int {
 }
 
 pub fn Ratio.is_zero(self) -> Bool { @numerator.is_zero() }
-pub fn Ratio.is_negative(self) -> Bool { @numerator.negative }
+
+pub fn Ratio.is_negative(self) -> Bool {
+  claim result == (@numerator.value() < 0)
+
+  @numerator.compare(zero()) < 0
+}
 
 // Returns the nearest float, or none if the number is too large for one.
 pub fn Ratio.to_float(self) -> F64? { @numerator.divide_to_float(@denominator) }

@@ -34,7 +34,14 @@ pub fn Sizes.also(self, unit: Unit, points: any Amount) -> Sizes fails BadSize {
 }
 
 pub fn Sizes.add(edit self, unit: Unit, points: any Amount) fails BadSize {
-  size = points.to_ratio()
+  @put(unit, points.to_ratio())
+}
+
+fn Sizes.put(edit self, unit: Unit, size: Ratio) fails BadSize {
+  claim fails
+    == (size.numerator.value() < 0 or ((old self).get(unit) is some(earlier) and earlier != size))
+  claim if succeeds { @get(unit) == size } else { identical(self, old self) }
+  claim every other: Unit { other == unit or @get(other) == (old self).get(other) }
 
   // Simplifying counts on this. It takes 2em to be at least as long as 1em, for example.
   if size.is_negative() { fail :negative(unit) }
