@@ -25,3 +25,13 @@
 ## Other rules
 - The container and other units are never negative, so a negative size is refused. A length itself
   may be negative.
+- Pixels aren't a fixed unit, since they vary by device. They're a named unit like any other, and no
+  name has a built-in size, not even "pt" or "mm".
+- A unit's size is supplied in points, and not in terms of another unit.
+- A stretch of amount 0, or one that's scaled by 0, has no rank and overrides nothing. Stretch that
+  cancelled or can't grow keeps its rank, and prints as `stretch(0, rank: 2)`.
+- An amount of stretch may be negative, as after a subtraction. That length shortens as its row grows.
+- A row grows only until it first fills its container. If it never does, it stops where it first
+  comes closest. A row that's too long isn't shrunk.
+- `lay_out` needs the container's size even if nothing in the row stretches.
+- Equal lengths count as fitting, so a span includes both of its ends.
