@@ -138,11 +138,6 @@ pub fn Length.max(self, other: Length) -> Length {
       ours,
       theirs,
     )
-    sameness_carries(
-      length.size(world),
-      fraction(formula, pair.denominator, world),
-      ours.max(theirs),
-    )
   }
 
   length

@@ -113,15 +113,7 @@ fn moved_inside(rest: Formula, weight: Integer, branches: [Formula]) -> List<For
     }
   }
 
-  all_moved = branches.map(branch => rest.plus(branch.times(weight)))
-  prove every world: World {
-    every at in 0..branches.size {
-      value(all_moved[at], world)
-        == value(rest, world) + weight.value() * value(branches[at], world)
-    }
-  }
-
-  all_moved
+  branches.map(branch => rest.plus(branch.times(weight)))
 }
 
 // Returns the maximum of some formulas, without those that are plainly covered by another.

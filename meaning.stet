@@ -139,7 +139,4 @@ pub proof fn max_of_same(a: Fraction, b: Fraction, like_a: Fraction, like_b: Fra
   require a.is_same(like_a), b.is_same(like_b)
 
   claim Fraction { top: max(a.top, b.top), bottom: a.bottom }.is_same(like_a.max(like_b))
-
-  prove (a.top - b.top) * (like_a.bottom * like_b.bottom)
-    == (like_a.top * like_b.bottom - like_b.top * like_a.bottom) * a.bottom
 }

@@ -60,6 +60,7 @@ fn substitute_greatest(branches: [Formula], sizes: Sizes) -> Formula {
       largest(replaced, later) == common_denominator(sizes).value() * largest(branches, world)
     }
   } by {
+    // Every branch was scaled by the same positive number, so the same one is largest.
     scaling_keeps_largest(branches, world, replaced, later, common_denominator(sizes).value())
   }
 
