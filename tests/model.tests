@@ -124,6 +124,25 @@ pub fn random_written(edit rng: Rng) -> Written {
   parts[parts.size - 1]
 }
 
+// A maximum of many similar branches, some of them minimums. One branch often covers another only
+// once a unit is known, which is where the order of supplying could show.
+pub fn random_close_contest(edit rng: Rng) -> Written {
+  var contest = random_small_sum(edit rng)
+  for _ in 0..2 + rng.below(5) {
+    var branch = random_small_sum(edit rng)
+    for _ in 0..rng.below(3) { branch = :min(branch, random_small_sum(edit rng)) }
+    contest = :max(contest, branch)
+  }
+
+  contest
+}
+
+fn random_small_sum(edit rng: Rng) -> Written {
+  var total = Written.fixed(rng.below(4))
+  for at in 0..all_units.size { total = :plus(total, :relative(rng.below(3), at)) }
+  total
+}
+
 // Returns a size for each of `all_units`. Some are 0, and some dwarf the others.
 pub fn random_sizes(edit rng: Rng) -> List<Ratio> {
   all_units.map(

@@ -1,9 +1,9 @@
 // Tries the rules in NOTES.md on random lengths.
 
-import flexlength { Ratio, Sizes, lay_out, sum }
+import flexlength { Length, Ratio, Sizes, lay_out, sum }
 import ./model {
-  Setting, Written, all_units, exact, for_random_cases, from_ratio, random_sizes, random_written,
-  sizes_for,
+  Setting, Written, all_units, exact, for_random_cases, from_ratio, random_close_contest,
+  random_sizes, random_written, sizes_for,
 }
 
 const orders = [[0, 1, 2], [0, 2, 1], [1, 0, 2], [1, 2, 0], [2, 0, 1], [2, 1, 0]]
@@ -21,22 +21,23 @@ test "simplifying never changes how long a length is" (seed: u64) {
   })
 }
 
-test "supplying units one at a time, in any order, is the same as supplying them together" (
-  seed: u64,
-) {
+test "supplying units one at a time is the same as supplying them together" (seed: u64) {
   for_random_cases(seed, (edit rng) => {
-    length = random_written(edit rng).build()
-    sizes = random_sizes(edit rng)
-    expect length.supply(Sizes()) == length
-
-    for order in orders {
-      var staged = length
-      for done, at in order {
-        staged = staged.supply(sizes_for([at], sizes))
-        expect staged == length.supply(sizes_for(order[..=done], sizes))
-      }
-    }
+    expect_same_in_any_order(random_written(edit rng).build(), random_sizes(edit rng))
+    expect_same_in_any_order(random_close_contest(edit rng).build(), random_sizes(edit rng))
   })
+}
+
+fn expect_same_in_any_order(length: Length, sizes: [Ratio]) {
+  expect length.supply(Sizes()) == length
+
+  for order in orders {
+    var staged = length
+    for done, at in order {
+      staged = staged.supply(sizes_for([at], sizes))
+      expect staged == length.supply(sizes_for(order[..=done], sizes))
+    }
+  }
 }
 
 test "a supplied unit is no longer needed, and what's needed is enough" (seed: u64) {
