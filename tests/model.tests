@@ -31,7 +31,18 @@ pub fn Exact.compare(self, other: Exact) -> Int {
   @top.mul(other.bottom).compare(other.top.mul(@bottom))
 }
 
-pub const all_units: List<Unit> = [:container, :named("em"), :named("ex")]
+// Most tests use only the first three, so that terms often meet. The rest have awkward names, and
+// aren't in the order that the package sorts them in.
+pub const all_units: List<Unit> = [
+  :container,
+  :named("em"),
+  :named("ex"),
+  :named("pt"),
+  :named(""),
+  :named("container"),
+  :named("3d"),
+  :named("é"),
+]
 
 // A unit is given by its position in `all_units`.
 pub type Written =
@@ -54,7 +65,7 @@ pub fn Written.rank(self) -> Int {
   }
 }
 
-// Has the size of each of `all_units`, the one rank that stretches, and how far it has grown.
+// Has the size of each unit in use, the one rank that stretches, and how far it has grown.
 pub data Setting { sizes: List<Exact>, rank: Int = -1, growth: Exact = exact(0) }
 
 pub fn Written.size(self, setting: Setting) -> Exact {
@@ -94,12 +105,12 @@ pub fn for_random_cases(seed: u64, check: fn(edit Rng)) {
 }
 
 // Small numbers and reused parts make ties and cancellations common.
-pub fn random_written(edit rng: Rng) -> Written {
+pub fn random_written(edit rng: Rng, unit_count: Size = 3) -> Written {
   var parts = List<Written>()
   for _ in 0..2 { parts.push(:fixed(rng.below(9) - 2)) }
   for _ in 0..rng.below(4) { parts.push(:stretchy(rng.below(5) - 1, rng.below(3))) }
-  for _ in 0..4 {
-    parts.push(:relative(rng.below(4) - 1, rng.below(all_units.size)))
+  for _ in 0..=unit_count {
+    parts.push(:relative(rng.below(4) - 1, rng.below(unit_count)))
   }
 
   // These cross one another as the container grows.
@@ -139,13 +150,34 @@ pub fn random_close_contest(edit rng: Rng) -> Written {
 
 fn random_small_sum(edit rng: Rng) -> Written {
   var total = Written.fixed(rng.below(4))
-  for at in 0..all_units.size { total = :plus(total, :relative(rng.below(3), at)) }
+  for at in 0..3 { total = :plus(total, :relative(rng.below(3), at)) }
   total
 }
 
-// Returns a size for each of `all_units`. Some are 0, and some dwarf the others.
-pub fn random_sizes(edit rng: Rng) -> List<Ratio> {
-  all_units.map(
+// Limits within limits, whose branches each add just a unit or two. So even with many units,
+// supplying one of them often settles a contest.
+pub fn random_nested_contest(edit rng: Rng, unit_count: Size, depth: Size) -> Written {
+  var total = Written.fixed(rng.below(4))
+  for _ in 0..rng.below(3) {
+    total = :plus(total, :relative(rng.below(4) - 1, rng.below(unit_count)))
+  }
+
+  if rng.below(8) == 0 { total = :plus(total, :stretchy(1 + rng.below(2), 1)) }
+  if depth == 0 or rng.below(4) == 0 { return total }
+
+  is_minimum = rng.below(2) == 0
+  var limit = random_nested_contest(edit rng, unit_count, depth - 1)
+  for _ in 0..=rng.below(3) {
+    branch = random_nested_contest(edit rng, unit_count, depth - 1)
+    limit = if is_minimum { :min(limit, branch) } else { :max(limit, branch) }
+  }
+
+  :plus(total, :times(limit, 1 + rng.below(2), 1 + rng.below(2)))
+}
+
+// Returns a size for each of the first units. Some are 0, and some dwarf the others.
+pub fn random_sizes(edit rng: Rng, unit_count: Size = 3) -> List<Ratio> {
+  all_units[..unit_count].map(
     _ => Ratio(rng.below(5) * if rng.below(6) == 0 { 1000 } else { 1 }, 1 + rng.below(3))
   )
 }

@@ -3,7 +3,7 @@
 import flexlength { Length, Ratio, Sizes, lay_out, sum }
 import ./model {
   Setting, Written, all_units, exact, for_random_cases, from_ratio, random_close_contest,
-  random_sizes, random_written, sizes_for,
+  random_nested_contest, random_sizes, random_written, sizes_for,
 }
 
 const orders = [[0, 1, 2], [0, 2, 1], [1, 0, 2], [1, 2, 0], [2, 0, 1], [2, 1, 0]]
@@ -40,11 +40,42 @@ fn expect_same_in_any_order(length: Length, sizes: [Ratio]) {
   }
 }
 
+test "many units may be supplied in any order, and in groups that overlap" (seed: u64) {
+  for_random_cases(seed, (edit rng) => {
+    unit_count = 4 + rng.below(all_units.size - 3)
+    length = if rng.below(4) == 0 {
+      random_written(edit rng, unit_count).build()
+    } else {
+      random_nested_contest(edit rng, unit_count, 1 + rng.below(3)).build()
+    }
+
+    sizes = random_sizes(edit rng, unit_count)
+    var order = List.filled_by(unit_count, at => at)
+    rng.shuffle(edit order)
+
+    growth = Ratio(rng.below(6), 1 + rng.below(3))
+    var staged = length, done = 0
+    while done < unit_count {
+      from = if rng.below(4) == 0 { rng.below(done + 1) } else { done }
+      done = min(done + 1 + rng.below(2), unit_count)
+      staged = staged.supply(sizes_for(order[from..done], sizes))
+
+      together = sizes_for(order[..done].reversed(), sizes)
+      expect staged == length.supply(together)
+
+      // How far the stretch has grown is one more size, which may come first or last.
+      expect staged.grown(growth) == length.grown(growth).supply(together)
+    }
+
+    expect staged.needs() == []
+  })
+}
+
 test "a supplied unit is no longer needed, and what's needed is enough" (seed: u64) {
   for_random_cases(seed, (edit rng) => {
     length = random_written(edit rng).build()
     sizes = random_sizes(edit rng)
-    first = rng.below(all_units.size)
+    first = rng.below(3)
     rest = length.supply(sizes_for([first], sizes))
     expect rest.needs().all(unit => unit != all_units[first] and length.needs().has(unit))
 
@@ -62,7 +93,7 @@ test "order doesn't matter in a sum, a minimum or a maximum" (seed: u64) {
     expect a.min(b) == b.min(a) and a.max(b) == b.max(a)
     expect a.min(a) == a and a.max(a) == a
 
-    sizes = sizes_for([rng.below(all_units.size)], random_sizes(edit rng))
+    sizes = sizes_for([rng.below(3)], random_sizes(edit rng))
     expect a.plus(b).supply(sizes) == a.supply(sizes).plus(b.supply(sizes))
   })
 }
