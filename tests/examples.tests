@@ -186,6 +186,18 @@ test "a row that can't fill its container, or is too long for it, is left that w
   expect widths([points(80), points(40).plus(stretch(1))], 100) == "[80, 40]"
 }
 
+test "a row stops at the first growth that fills it, or that comes closest" {
+  // The total is 0pt, 10pt, 0pt and 10pt at growths of 0, 10, 20 and 30, and then stays there.
+  up_to_10 = stretch(1).min(points(10))
+  down_from_10 = points(10).minus(stretch(1)).min(points(0)).max(points(-10))
+  up_from_20 = stretch(1).minus(points(20)).max(points(0)).min(points(10))
+  row = [up_to_10, down_from_10, up_from_20]
+  expect widths(row, 6) == "[6, 0, 0]"
+  expect widths(row, 10) == "[10, 0, 0]"
+  expect widths(row, 11) == "[10, 0, 0]"
+  expect widths([stretch(1), stretch(-1)], 11) == "[0, 0]"
+}
+
 test "a row needs the container, and each length's units even if they cancel in the total" {
   row = [unit(1, em), unit(-1, em).plus(stretch(1))]
   expect lay_out(row, Sizes()) fails Missing { units: [:container, :named("em")] }

@@ -23,6 +23,19 @@ pub fn Exact.add(self, other: Exact) -> Exact {
   }
 }
 
+pub fn Exact.sub(self, other: Exact) -> Exact { @add(other.mul(exact(-1))) }
+
+// The result is in lowest terms, so that a chain of divisions doesn't make huge numbers.
+pub fn Exact.div(self, other: Exact) -> Exact {
+  top = @top.mul(other.bottom).mul_int(other.top.sign())
+  bottom = @bottom.mul(other.top.abs())
+  common = top.magnitude.gcd(bottom.magnitude).to_integer()
+  Exact {
+    top: top.div_rem_floor(common)?.quotient else panic("a division by zero"),
+    bottom: bottom.div_rem_floor(common)?.quotient else panic("a division by zero"),
+  }
+}
+
 pub fn Exact.mul(self, other: Exact) -> Exact {
   Exact { top: @top.mul(other.top), bottom: @bottom.mul(other.bottom) }
 }
@@ -82,6 +95,72 @@ pub fn Written.size(self, setting: Setting) -> Exact {
       right = b.size(setting)
       if (left.compare(right) < 0) == (self is :min(_, _)) { left } else { right }
     }
+  }
+}
+
+// A size, how fast it changes with more growth, and a further growth up to which that rate holds.
+data Trend { size: Exact, rate: Exact, reach: Exact? = none }
+
+fn Trend.times(self, factor: Exact) -> Trend {
+  Trend { ..self, size: @size.mul(factor), rate: @rate.mul(factor) }
+}
+
+fn Trend.plus(self, other: Trend) -> Trend {
+  Trend {
+    size: @size.add(other.size),
+    rate: @rate.add(other.rate),
+    reach: nearer(@reach, other.reach),
+  }
+}
+
+fn Trend.max(self, other: Trend) -> Trend {
+  by_size = @size.compare(other.size)
+  if by_size < 0 or (by_size == 0 and @rate.compare(other.rate) < 0) { return other.max(self) }
+
+  var reach = nearer(@reach, other.reach)
+  if other.rate.compare(@rate) > 0 {
+    reach = nearer(reach, @size.sub(other.size).div(other.rate.sub(@rate)))
+  }
+
+  Trend { ..self, reach }
+}
+
+fn nearer(a: Exact?, b: Exact?) -> Exact? {
+  left = a else return b
+  right = b else return a
+  if left.compare(right) <= 0 { a } else { b }
+}
+
+fn Written.trend(self, setting: Setting) -> Trend {
+  flip = exact(-1)
+  match self {
+    :fixed(_) | :relative(_, _) => Trend { size: @size(setting), rate: exact(0) }
+    :stretchy(_, _) => Trend {
+      size: @size(setting),
+      rate: @size(Setting { ..setting, growth: exact(1) }),
+    }
+    :plus(a, b) => a.trend(setting).plus(b.trend(setting))
+    :minus(a, b) => a.trend(setting).plus(b.trend(setting).times(flip))
+    :times(a, top, bottom) => a.trend(setting).times(exact(top, bottom))
+    :min(a, b) => a.trend(setting).times(flip).max(b.trend(setting).times(flip)).times(flip)
+    :max(a, b) => a.trend(setting).max(b.trend(setting))
+  }
+}
+
+// Grows the expression from 0, one straight stretch at a time, until it fills the container. If it
+// never does, this returns the setting in which it was first at its longest.
+pub fn Written.grown_to_fill(self, sizes: List<Exact>) -> Setting {
+  var setting = Setting { sizes, rank: @rank() }
+  var longest = setting
+  loop {
+    trend = @trend(setting)
+    room = sizes[0].sub(trend.size)
+    if room.compare(exact(0)) <= 0 { return setting }
+    if trend.size.compare(@size(longest)) > 0 { longest = setting }
+
+    var step = trend.reach
+    if trend.rate.compare(exact(0)) > 0 { step = nearer(step, room.div(trend.rate)) }
+    setting.growth = setting.growth.add(step else return longest).div(exact(1))
   }
 }
 
@@ -173,6 +252,19 @@ pub fn random_nested_contest(edit rng: Rng, unit_count: Size, depth: Size) -> Wr
   }
 
   :plus(total, :times(limit, 1 + rng.below(2), 1 + rng.below(2)))
+}
+
+// Stretch that rises, rests and falls, so that a row can fill its container more than once, or
+// be equally close to it at several growths.
+pub fn random_hills(edit rng: Rng) -> Written {
+  var hills = Written.fixed(0)
+  for _ in 0..=rng.below(3) {
+    rising = Written.plus(:stretchy(1 + rng.below(3), 2), :fixed(-rng.below(12)))
+    falling = Written.plus(:stretchy(-rng.below(3), 2), :fixed(rng.below(30)))
+    hills = :max(hills, :min(:min(rising, falling), :fixed(2 * rng.below(5))))
+  }
+
+  hills
 }
 
 // Returns a size for each of the first units. Some are 0, and some dwarf the others.

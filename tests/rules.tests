@@ -3,7 +3,7 @@
 import flexlength { Length, Ratio, Sizes, lay_out, sum }
 import ./model {
   Setting, Written, all_units, exact, for_random_cases, from_ratio, random_close_contest,
-  random_nested_contest, random_sizes, random_written, sizes_for,
+  random_hills, random_nested_contest, random_sizes, random_written, sizes_for,
 }
 
 const orders = [[0, 1, 2], [0, 2, 1], [1, 0, 2], [1, 2, 0], [2, 0, 1], [2, 1, 0]]
@@ -185,6 +185,31 @@ test "a row gets as close to its container as it can, and stays within its limit
     for step in 0..12 {
       other_total = whole_row.size(Setting { ..natural, growth: exact(step * step * step, 4) })
       expect total.compare(container) == 0 or total.compare(other_total) >= 0
+    }
+  })
+}
+
+test "a row's lengths all have one growth, the first that fills it or comes closest" (seed: u64) {
+  for_random_cases(seed, (edit rng) => {
+    var row = List<Written>(), whole_row = Written.fixed(0)
+    for _ in 0..=rng.below(4) {
+      each = match rng.below(4) {
+        0 => random_written(edit rng)
+        1 => Written.stretchy(rng.below(4) - 1, 1 + rng.below(2))
+        else => random_hills(edit rng)
+      }
+
+      row.push(each)
+      whole_row = :plus(whole_row, each)
+    }
+
+    var sizes = random_sizes(edit rng)
+    sizes[0] = Ratio(rng.below(40), 2)
+    widths = lay_out(row.map(each => each.build()), sizes_for([0, 1, 2], sizes))
+    setting = whole_row.grown_to_fill(sizes.map(from_ratio))
+    expect widths.size == row.size
+    for at, each in row {
+      expect from_ratio(widths[at]).compare(each.size(setting)) == 0
     }
   })
 }
