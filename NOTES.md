@@ -27,6 +27,8 @@
   may be negative.
 - Pixels aren't a fixed unit, since they vary by device. They're a named unit like any other, and no
   name has a built-in size, not even "pt" or "mm".
+- A name that isn't all ASCII letters, or is "pt", prints in brackets, as in `2[3d]`. A `]` in it is
+  doubled.
 - A unit's size is supplied in points, and not in terms of another unit.
 - A stretch of amount 0, or one that's scaled by 0, has no rank and overrides nothing. Stretch that
   cancelled or can't grow keeps its rank, and prints as `stretch(0, rank: 2)`.

@@ -72,8 +72,9 @@ fn amount_text(amount: Ratio) -> Text {
   if text.strip_prefix("-") is some(rest) { "-({rest})" } else { "({text})" }
 }
 
-// A name is put in brackets if it could be taken for part of the number, or for points.
+// A name is put in brackets if it could be taken for part of the number, or for points. Its own
+// closing brackets are doubled, or the rest of it could be taken for more terms.
 fn name_text(name: Str) -> Text {
   is_plain = name != "" and name != "pt" and name.bytes.all(byte => byte.is_letter())
-  if is_plain { name } else { "[{name}]" }
+  if is_plain { name } else { "[{name.replace("]", "]]")}]" }
 }

@@ -34,6 +34,12 @@ test "a length prints as a sum" {
   expect "{unit(2, :named("3d")).plus(unit(1, :named("pt")))}" == "2[3d] + 1[pt]"
 }
 
+test "a bracket in a name doesn't make one unit print as two" {
+  expect "{unit(1, :named("1")).plus(unit(1, :named("2")))}" == "1[1] + 1[2]"
+  expect "{unit(1, :named("1] + 1[2"))}" == "1[1]] + 1[2]"
+  expect "{unit(1, :named("]["))}" == "1[]][]"
+}
+
 test "supplied units become points, and the rest are still needed" {
   length = sum([unit(1, ex), percent(50), unit(-2, em)])
   expect length.needs() == [:container, em, ex]
