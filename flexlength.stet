@@ -7,7 +7,7 @@ import ./curve { Curve }
 import ./formula { Atom, Formula, units_in }
 import ./integers { Positive, divide_exactly, gcd, one }
 import ./limits { longer }
-import ./meaning { Fraction, World, fraction, max_of_same, sameness_carries, value, whole }
+import ./meaning { Fraction, World, exactly, fraction, max_of_same, sameness_carries, value, whole }
 import ./printing
 import ./ratio
 import ./sizes as known { common_denominator, only_growth }
@@ -65,22 +65,88 @@ spec fn Length.has_higher_rank_of(self, a: Length, b: Length) -> Bool {
   }
 }
 
-pub fn points(amount: any Amount) -> Length { amount_of(:point, amount.to_ratio()) }
-pub fn picas(amount: any Amount) -> Length { points(amount).times(12) }
-pub fn inches(amount: any Amount) -> Length { points(amount).times(72) }
-pub fn millimeters(amount: any Amount) -> Length { inches(amount).times(Ratio(10, 254)) }
-pub fn centimeters(amount: any Amount) -> Length { millimeters(amount).times(10) }
+// Whether this is always `amount` of a unit that's `top / bottom` points long.
+spec fn Length.is_fixed_at(self, amount: Ratio, top: Int, bottom: Int) -> Bool {
+  @rank is none and every world: World {
+    @size(world).is_same(world.steps_in(amount).part(top, bottom))
+  }
+}
+
+pub fn points(amount: any Amount) -> Length {
+  claim result.is_fixed_at(amount.to_ratio(), 1, 1)
+
+  amount_of(:point, amount.to_ratio())
+}
+
+pub fn picas(amount: any Amount) -> Length {
+  claim result.is_fixed_at(amount.to_ratio(), 12, 1)
+
+  points(amount).times(12)
+}
+
+pub fn inches(amount: any Amount) -> Length {
+  claim result.is_fixed_at(amount.to_ratio(), 72, 1)
+
+  points(amount).times(72)
+}
+
+pub fn millimeters(amount: any Amount) -> Length {
+  claim result.is_fixed_at(amount.to_ratio(), 720, 254)
+
+  in_inches = inches(amount)
+  factor = Ratio(10, 254)
+  length = in_inches.times(factor)
+  prove every world: World {
+    length.size(world).is_same(world.steps_in(amount.to_ratio()).part(720, 254))
+  } by {
+    before = in_inches.size(world)
+    prove before.times(factor).is_same(before.part(10, 254))
+    sameness_carries(length.size(world), before.times(factor), before.part(10, 254))
+    sameness_carries(
+      length.size(world),
+      before.part(10, 254),
+      world.steps_in(amount.to_ratio()).part(720, 254),
+    )
+  }
+
+  length
+}
+
+pub fn centimeters(amount: any Amount) -> Length {
+  claim result.is_fixed_at(amount.to_ratio(), 7200, 254)
+
+  millimeters(amount).times(10)
+}
 
 // A share of the container, so `percent(50)` is half of it.
-pub fn percent(amount: any Amount) -> Length { unit(amount, :container).times(Ratio(1, 100)) }
+pub fn percent(amount: any Amount) -> Length {
+  claim result.rank is none
+  claim every world: World {
+    result.size(world).is_same(exactly(amount.to_ratio()).part(world.size_of(:container), 100))
+  }
+
+  unit(amount, :container).times(Ratio(1, 100))
+}
 
 // An amount of a unit whose size will be supplied later, as in `unit(2, :named("em"))`.
-pub fn unit(amount: any Amount, kind: Unit) -> Length { amount_of(:unit(kind), amount.to_ratio()) }
+pub fn unit(amount: any Amount, kind: Unit) -> Length {
+  claim result.rank is none
+  claim every world: World {
+    result.size(world).is_same(whole(world.size_of(kind)).times(amount.to_ratio()))
+  }
+
+  amount_of(:unit(kind), amount.to_ratio())
+}
 
 // A length of 0 points that can grow. Stretches of the same rank grow in proportion to their
 // amounts, and one doesn't grow at all beside a higher rank. An amount of 0 is no stretch, and has
 // no rank.
 pub fn stretch(amount: any Amount, rank: Int = 1) -> Length {
+  claim result.rank == if amount.to_ratio().numerator.value() == 0 { none } else { some(rank) }
+  claim every world: World {
+    result.size(world).is_same(whole(world.growth).times(amount.to_ratio()))
+  }
+
   Length { ..amount_of(:stretch, Ratio.whole(1)), rank }.times(amount)
 }
 
@@ -107,7 +173,14 @@ pub fn Length.minus(self, other: Length) -> Length {
   @plus(other.negated())
 }
 
-pub fn Length.times(self, factor: any Amount) -> Length { @scaled(factor.to_ratio()) }
+pub fn Length.times(self, factor: any Amount) -> Length {
+  claim result.rank == if factor.to_ratio().numerator.value() == 0 { none } else { @rank }
+  claim every world: World {
+    result.size(world).is_same(@size(world).times(factor.to_ratio()))
+  }
+
+  @scaled(factor.to_ratio())
+}
 
 fn Length.scaled(self, factor: Ratio) -> Length {
   claim result.rank == if factor.numerator.value() == 0 { none } else { @rank }

@@ -104,6 +104,18 @@ pub spec fn fraction(formula: Formula, denominator: Integer, world: World) -> Fr
 
 pub spec fn whole(number: Int) -> Fraction { Fraction { top: number, bottom: 1 } }
 
+pub spec fn exactly(ratio: Ratio) -> Fraction {
+  Fraction { top: ratio.numerator.value(), bottom: ratio.denominator.value() }
+}
+
+pub spec fn Fraction.is_below(self, other: Fraction) -> Bool {
+  @top * other.bottom < other.top * @bottom
+}
+
+pub spec fn Fraction.part(self, top: Int, bottom: Int) -> Fraction {
+  Fraction { top: @top * top, bottom: @bottom * bottom }
+}
+
 pub spec fn Fraction.is_same(self, other: Fraction) -> Bool {
   @top * other.bottom == other.top * @bottom
 }

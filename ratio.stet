@@ -3,6 +3,7 @@
 
 import big { Integer }
 import ./integers { Positive, divide_exactly, gcd, one, zero }
+import ./meaning { exactly, whole }
 
 // It's kept in lowest terms, so `==` compares values.
 pub type Ratio { pub readonly numerator: Integer, pub readonly denominator: Integer }
@@ -14,11 +15,19 @@ Ratio is Equal
 pub trait Amount { to_ratio(self) -> Ratio uses nothing }
 
 pub Int is Amount {
-  fn to_ratio(self) -> Ratio { Ratio.whole(self) }
+  fn to_ratio(self) -> Ratio {
+    claim exactly(result) == whole(self)
+
+    Ratio.whole(self)
+  }
 }
 
 pub Ratio is Amount {
-  fn to_ratio(self) -> Ratio { self }
+  fn to_ratio(self) -> Ratio {
+    claim result == self
+
+    self
+  }
 }
 
 pub fn Ratio.whole(number: Int) -> Ratio {
@@ -29,6 +38,8 @@ pub fn Ratio.whole(number: Int) -> Ratio {
 
 pub fn Ratio.new(numerator: Int, denominator: Int) -> Ratio {
   require denominator != 0
+
+  claim result.numerator.value() * denominator == numerator * result.denominator.value()
 
   quotient(Integer.from_int(numerator), Integer.from_int(denominator))
 }
@@ -65,20 +76,35 @@ pub fn quotient(numerator: Integer, denominator: Integer) -> Ratio {
 }
 
 pub fn Ratio.plus(self, other: Ratio) -> Ratio {
+  claim exactly(result).is_same(exactly(self).plus(exactly(other)))
+
   numerator = @numerator.mul(other.denominator).add(other.numerator.mul(@denominator))
   quotient(numerator, @denominator.mul(other.denominator))
 }
 
 pub fn Ratio.minus(self, other: Ratio) -> Ratio {
+  claim exactly(result).is_same(exactly(self).minus(exactly(other)))
+
   @plus(Ratio { ..other, numerator: other.numerator.neg() })
 }
 
 pub fn Ratio.times(self, other: Ratio) -> Ratio {
+  claim exactly(result).is_same(exactly(self).times(other))
+
   quotient(@numerator.mul(other.numerator), @denominator.mul(other.denominator))
 }
 
 // Returns -1, 0 or 1, as this number is less than, equal to or greater than the other.
 pub fn Ratio.compare(self, other: Ratio) -> Int {
+  claim result
+    == if exactly(self).is_below(exactly(other)) {
+      -1
+    } else if exactly(other).is_below(exactly(self)) {
+      1
+    } else {
+      0
+    }
+
   @numerator.mul(other.denominator).compare(other.numerator.mul(@denominator))
 }
 

@@ -7,6 +7,7 @@ import ./units { Unit }
 // Each size is in points. `denominator` is a multiple of every size's denominator. Only the package
 // itself sets `growth`, which is the size of a stretch of amount 1.
 pub type Sizes { units: Map<Unit, Ratio>, growth: Ratio? = none, denominator: Positive }
+  claim every _, size in @units { size.numerator.value() >= 0 }
 
 pub type BadSize = negative(Unit) | conflicting(Unit)
 
@@ -19,29 +20,59 @@ BadSize is Shown {
   }
 }
 
-pub fn Sizes.new() -> Sizes { Sizes { units: Map(), denominator: one() } }
+pub spec fn Sizes.refuses(self, unit: Unit, size: Ratio) -> Bool {
+  size.numerator.value() < 0 or (@get(unit) is some(earlier) and earlier != size)
+}
+
+// Whether this unit has this size here, and nothing else differs from `before`.
+pub spec fn Sizes.only_adds(self, before: Sizes, unit: Unit, size: Ratio) -> Bool {
+  @get(unit) == size
+    and @growth == before.growth
+    and every other: Unit { other == unit or @get(other) == before.get(other) }
+}
+
+pub fn Sizes.new() -> Sizes {
+  claim known_growth(result) is none and every unit: Unit { result.get(unit) is none }
+
+  Sizes { units: Map(), denominator: one() }
+}
 
 // Says that one of this unit is so many points long.
 pub fn Sizes.of(unit: Unit, points: any Amount) -> Sizes fails BadSize {
+  claim fails == (points.to_ratio().numerator.value() < 0)
+  claim if succeeds {
+    known_growth(result) is none and every other: Unit {
+      result.get(other) == if other == unit { some(points.to_ratio()) } else { none }
+    }
+  }
+
   Sizes().also(unit, points)
 }
 
 // Returns a copy of these sizes, with one more.
 pub fn Sizes.also(self, unit: Unit, points: any Amount) -> Sizes fails BadSize {
+  claim fails == @refuses(unit, points.to_ratio())
+  claim if succeeds { result.only_adds(self, unit, points.to_ratio()) }
+
   var more = copy self
   more.add(unit, points)
   more
 }
 
 pub fn Sizes.add(edit self, unit: Unit, points: any Amount) fails BadSize {
+  claim fails == (old self).refuses(unit, points.to_ratio())
+  claim if succeeds {
+    @only_adds(old self, unit, points.to_ratio())
+  } else {
+    identical(self, old self)
+  }
+
   @put(unit, points.to_ratio())
 }
 
 fn Sizes.put(edit self, unit: Unit, size: Ratio) fails BadSize {
-  claim fails
-    == (size.numerator.value() < 0 or ((old self).get(unit) is some(earlier) and earlier != size))
-  claim if succeeds { @get(unit) == size } else { identical(self, old self) }
-  claim every other: Unit { other == unit or @get(other) == (old self).get(other) }
+  claim fails == (old self).refuses(unit, size)
+  claim if succeeds { @only_adds(old self, unit, size) } else { identical(self, old self) }
 
   // Simplifying counts on this. It takes 2em to be at least as long as 1em, for example.
   if size.is_negative() { fail :negative(unit) }
