@@ -2,12 +2,17 @@
 
 pub module
 
+part proofs/lengths
+
 import big { Integer }
 import ./curve { Curve }
 import ./formula { Atom, Formula, units_in }
 import ./integers { Positive, divide_exactly, gcd, one }
 import ./limits { longer }
-import ./meaning { Fraction, World, exactly, fraction, max_of_same, sameness_carries, value, whole }
+import ./meaning {
+  Fraction, World, exactly, fraction, max_of_same, plus_of_same, plus_regroups, sameness_carries,
+  value, whole,
+}
 import ./printing
 import ./ratio
 import ./sizes as known { common_denominator, only_growth }
@@ -45,16 +50,30 @@ Length is Shown {
 // How long this is in a given world.
 spec fn Length.size(self, world: World) -> Fraction { fraction(@formula, @denominator, world) }
 
-// How long this is when it's combined with the other. If that has a higher rank, this doesn't
-// stretch.
+// How long this is beside stretch of some rank. If that's higher than its own, it doesn't stretch.
+spec fn Length.size_under(self, rank: Int?, world: World) -> Fraction {
+  @size(if is_higher(rank, @rank) { world.unstretched() } else { world })
+}
+
 spec fn Length.size_beside(self, other: Length, world: World) -> Fraction {
-  @size(
-    if other.rank is some(theirs) and not (@rank is some(ours) and ours >= theirs) {
-      world.unstretched()
-    } else {
-      world
-    }
-  )
+  @size_under(other.rank, world)
+}
+
+spec fn is_higher(rank: Int?, other: Int?) -> Bool {
+  rank is some(ours) and not (other is some(theirs) and theirs >= ours)
+}
+
+spec fn is_top_rank(rank: Int?, lengths: [Length]) -> Bool {
+  (rank is none or any length in lengths { length.rank == rank })
+    and every length in lengths { not is_higher(length.rank, rank) }
+}
+
+// The sizes of some lengths added up, when only this rank stretches.
+spec fn total_size(lengths: [Length], rank: Int?, world: World) -> Fraction {
+  claim result.bottom > 0
+
+  last = lengths.last() else return whole(0)
+  total_size(lengths[..lengths.size - 1], rank, world).plus(last.size_under(rank, world))
 }
 
 spec fn Length.has_higher_rank_of(self, a: Length, b: Length) -> Bool {
@@ -241,10 +260,35 @@ fn Length.negated(self) -> Length {
 pub fn sum(lengths: [Length]) -> Length {
   // allow(deep-input): each call halves the list.
   claim terminates
+  claim is_top_rank(result.rank, lengths)
+  claim every world: World {
+    result.size(world).is_same(total_size(lengths, result.rank, world))
+  }
 
   if lengths.size <= 1 { return lengths.first() else points(0) }
   middle = lengths.size / 2
-  sum(lengths[..middle]).plus(sum(lengths[middle..]))
+  left = sum(lengths[..middle])
+  right = sum(lengths[middle..])
+  both = left.plus(right)
+  prove every world: World {
+    both.size(world).is_same(total_size(lengths, both.rank, world))
+  } by {
+    part_of_sum(lengths[..middle], left, both.rank, world)
+    part_of_sum(lengths[middle..], right, both.rank, world)
+    prove left.size_beside(right, world) == left.size_under(both.rank, world)
+    prove right.size_beside(left, world) == right.size_under(both.rank, world)
+    halves_add_up(
+      lengths,
+      middle,
+      both.rank,
+      world,
+      left.size_under(both.rank, world),
+      right.size_under(both.rank, world),
+      both.size(world),
+    )
+  }
+
+  both
 }
 
 // Replaces the units that have a size, and simplifies what's left. Other sizes are ignored.

@@ -152,3 +152,13 @@ pub proof fn max_of_same(a: Fraction, b: Fraction, like_a: Fraction, like_b: Fra
 
   claim Fraction { top: max(a.top, b.top), bottom: a.bottom }.is_same(like_a.max(like_b))
 }
+
+pub proof fn plus_of_same(a: Fraction, b: Fraction, like_a: Fraction, like_b: Fraction) {
+  require a.is_same(like_a), b.is_same(like_b)
+
+  claim a.plus(b).is_same(like_a.plus(like_b))
+}
+
+pub proof fn plus_regroups(a: Fraction, b: Fraction, c: Fraction) {
+  claim a.plus(b).plus(c) == a.plus(b.plus(c))
+}
