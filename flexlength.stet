@@ -18,6 +18,7 @@ import ./ratio
 import ./sizes as known { common_denominator, only_growth }
 import ./substitution { substitute }
 import ./units
+import ./unknowns { is_supplied, mentions, others_are_ignored }
 
 pub type Ratio = ratio.Ratio
 pub trait Amount = ratio.Amount
@@ -57,6 +58,18 @@ spec fn Length.size_under(self, rank: Int?, world: World) -> Fraction {
 
 spec fn Length.size_beside(self, other: Length, world: World) -> Fraction {
   @size_under(other.rank, world)
+}
+
+// Whether `needs` lists this unit.
+spec fn Length.has_unit(self, kind: Unit) -> Bool { mentions(@formula, :unit(kind)) }
+
+// Whether this has no unit or stretch but those of the original that weren't supplied.
+spec fn Length.is_left_of(self, original: Length, sizes: Sizes) -> Bool {
+  every unknown: Atom {
+    if mentions(@formula, unknown) {
+      mentions(original.formula, unknown) and not is_supplied(unknown, sizes)
+    }
+  }
 }
 
 spec fn is_higher(rank: Int?, other: Int?) -> Bool {
@@ -294,6 +307,7 @@ pub fn sum(lengths: [Length]) -> Length {
 // Replaces the units that have a size, and simplifies what's left. Other sizes are ignored.
 pub fn Length.supply(self, sizes: Sizes) -> Length {
   claim result.rank == @rank
+  claim result.is_left_of(self, sizes)
   claim every world: World, later: World {
     if world.is_split_into(sizes, later) { result.size(later).is_same(@size(world)) }
   }
@@ -324,7 +338,22 @@ pub fn Length.grown(self, growth: Ratio) -> Length {
 }
 
 // Lists the units that are still in the length, with the container first and then names in order.
-pub fn Length.needs(self) -> List<Unit> { units_in([@formula]) }
+pub fn Length.needs(self) -> List<Unit> {
+  claim every kind: Unit { result.has(kind) == @has_unit(kind) }
+
+  // A unit that isn't listed can't change the size.
+  claim every a: World, b: World {
+    if a.point == b.point
+        and a.growth == b.growth
+        and every kind in result { a.size_of(kind) == b.size_of(kind) } {
+      @size(a) == @size(b)
+    }
+  } by {
+    others_are_ignored(@formula, a, b)
+  }
+
+  units_in([@formula])
+}
 
 // Returns the natural length in points.
 pub fn Length.resolve(self, sizes: Sizes) -> Ratio fails Missing {
@@ -415,6 +444,10 @@ fn outranks(rank: Int?, other: Int?) -> Bool {
 // Puts a length in lowest terms.
 fn reduced(formula: Formula, denominator: Positive, rank: Int?) -> Length {
   claim result.rank == rank
+  claim every unknown: Atom {
+    mentions(result.formula, unknown) == mentions(formula, unknown)
+  }
+
   claim every world: World {
     result.size(world).is_same(fraction(formula, denominator, world))
   }

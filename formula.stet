@@ -5,6 +5,7 @@ import big { Integer }
 import ./integers { Positive, divide_exactly, gcd, zero }
 import ./meaning { World, term_value, total, value, weights_scale_total }
 import ./units { Unit, compare_units }
+import ./unknowns { atom_mentions, has_atom, mentions }
 
 // `stretch` is how far a stretch of amount 1 has grown, which is unknown until a row is laid out.
 // The greatest of some formulas has at least two, in order, and with no common factor.
@@ -21,17 +22,23 @@ pub fn Formula.of(take atom: Atom, take weight: Integer) -> Formula {
     value(result, world) == term_value(Term { atom, weight }, world)
   }
 
+  claim every unknown: Atom {
+    mentions(result, unknown) == (weight.value() != 0 and atom_mentions(atom, unknown))
+  }
+
   if weight.is_zero() { Formula {} } else { Formula { terms: [Term { atom, weight }] } }
 }
 
 // Puts terms in order, and adds up those that have the same atom.
 pub fn collect(take terms: List<Term>) -> Formula {
   claim every world: World { value(result, world) == total(old terms, world) }
+  claim every term in result.terms { has_atom(old terms, term.atom) }
 
   terms.sort_with((a, b) => compare_atoms(a.atom, b.atom) < 0)
   var merged = List<Term>()
   for at, term in terms {
     invariant every world: World { total(merged, world) == total(terms[..at], world) }
+    invariant every each in merged { has_atom(terms, each.atom) }
 
     add_at_end(edit merged, term)
   }
@@ -42,6 +49,10 @@ pub fn collect(take terms: List<Term>) -> Formula {
 fn add_at_end(edit terms: List<Term>, take term: Term) {
   claim every world: World {
     total(terms, world) == total(old terms, world) + term_value(old term, world)
+  }
+
+  claim every each in terms {
+    each.atom == (old term).atom or has_atom(old terms, each.atom)
   }
 
   if terms.last() is some(last) and last.atom == term.atom {
@@ -57,6 +68,10 @@ pub fn Formula.plus(self, other: Formula) -> Formula {
     value(result, world) == value(self, world) + value(other, world)
   }
 
+  claim every term in result.terms {
+    has_atom(@terms, term.atom) or has_atom(other.terms, term.atom)
+  }
+
   collect(@terms + other.terms)
 }
 
@@ -70,6 +85,7 @@ pub fn Formula.minus(self, other: Formula) -> Formula {
 
 pub fn Formula.times(self, factor: Integer) -> Formula {
   claim every world: World { value(result, world) == factor.value() * value(self, world) }
+  claim every term in result.terms { has_atom(@terms, term.atom) }
 
   if factor.is_zero() { return Formula {} }
   terms = @terms.map(term => Term { atom: term.atom, weight: term.weight.mul(factor) })
@@ -86,6 +102,9 @@ pub fn Formula.common_factor(self) -> Integer {
 
 pub fn Formula.divided_by(self, factor: Positive) -> Formula {
   claim every world: World { factor.value() * value(result, world) == value(self, world) }
+  claim result.terms.size == @terms.size
+  claim every at, term in result.terms { term.atom == @terms[at].atom }
+  claim every unknown: Atom { mentions(result, unknown) == mentions(self, unknown) }
 
   terms = @terms.map(term => Term { atom: term.atom, weight: divide_exactly(term.weight, factor) })
   proof weights_scale_total(terms, @terms, factor.value())
@@ -107,19 +126,55 @@ pub fn Formula.fixed_points(self) -> Integer? {
 
 // Lists the units that appear anywhere in these formulas, in order.
 pub fn units_in(formulas: [Formula]) -> List<Unit> {
+  claim every unit: Unit {
+    result.has(unit) == any formula in formulas { mentions(formula, :unit(unit)) }
+  }
+
   var found = Set<Unit>()
-  for formula in formulas { formula.add_units_to(edit found) }
+  for at, formula in formulas {
+    invariant every unit: Unit {
+      found.has(unit) == any done in formulas[..at] { mentions(done, :unit(unit)) }
+    }
+
+    formula.add_units_to(edit found)
+  }
+
   var units = found.keys()
   units.sort_with((a, b) => compare_units(a, b) < 0)
   units
 }
 
 fn Formula.add_units_to(self, edit found: Set<Unit>) {
-  for term in @terms {
-    match term.atom {
-      :point | :stretch => {}
-      :unit(unit) => _ = found.add(unit)
-      :greatest(branches) => for branch in branches { branch.add_units_to(edit found) }
+  claim every unit: Unit {
+    found.has(unit) == ((old found).has(unit) or mentions(self, :unit(unit)))
+  }
+
+  for at, term in @terms {
+    invariant every unit: Unit {
+      found.has(unit)
+        == ((old found).has(unit)
+          or any done in @terms[..at] { atom_mentions(done.atom, :unit(unit)) })
+    }
+
+    add_units_of(term.atom, edit found)
+  }
+}
+
+fn add_units_of(atom: Atom, edit found: Set<Unit>) {
+  claim every unit: Unit {
+    found.has(unit) == ((old found).has(unit) or atom_mentions(atom, :unit(unit)))
+  }
+
+  match atom {
+    :point | :stretch => {}
+    :unit(unit) => _ = found.add(unit)
+    :greatest(branches) => for at, branch in branches {
+      invariant every unit: Unit {
+        found.has(unit)
+          == ((old found).has(unit) or any done in branches[..at] { mentions(done, :unit(unit)) })
+      }
+
+      branch.add_units_to(edit found)
     }
   }
 }

@@ -5,6 +5,7 @@ import big { Integer }
 import ./formula { Atom, Formula, Term, compare_formulas }
 import ./integers { Positive, gcd, one, zero }
 import ./meaning { World, atom_value, largest, term_value, total, value }
+import ./unknowns { atom_mentions, mentions }
 
 // Returns the maximum of two formulas, simplified as far as is cheap.
 pub fn longer(a: Formula, b: Formula) -> Formula {
@@ -126,10 +127,16 @@ pub fn greatest(branches: [Formula]) -> Formula {
   require not branches.is_empty()
 
   claim every world: World { value(result, world) == largest(branches, world) }
+  claim every unknown: Atom {
+    if mentions(result, unknown) {
+      any branch in branches { mentions(branch, unknown) }
+    }
+  }
 
   var kept = List<Formula>()
   for at, branch in branches {
     invariant kept.is_empty() == (at == 0)
+    invariant every each in kept { branches.has(each) }
     invariant every world: World { largest(kept, world) == largest(branches[..at], world) }
 
     if kept.any(other => is_plainly_nonnegative(other.minus(branch))) { continue }
@@ -146,6 +153,9 @@ fn limit_of(take branches: List<Formula>) -> Formula {
   require not branches.is_empty()
 
   claim every world: World { value(result, world) == largest(old branches, world) }
+  claim every unknown: Atom {
+    mentions(result, unknown) == any branch in old branches { mentions(branch, unknown) }
+  }
 
   if branches is [only] { return only }
   branches.sort_with((a, b) => compare_formulas(a, b) < 0)
@@ -153,7 +163,19 @@ fn limit_of(take branches: List<Formula>) -> Formula {
   var common = zero()
   for branch in branches { common = gcd(common, branch.common_factor()) }
   factor: Positive = common
-  Formula.of(:greatest(Frozen.of(branches.map(branch => branch.divided_by(factor)))), factor)
+  divided = branches.map(branch => branch.divided_by(factor))
+  prove every unknown: Atom {
+    every at in 0..branches.size {
+      mentions(divided[at], unknown) == mentions(branches[at], unknown)
+    }
+  }
+
+  prove every unknown: Atom {
+    (any branch in divided { mentions(branch, unknown) })
+      == any branch in branches { mentions(branch, unknown) }
+  }
+
+  Formula.of(:greatest(Frozen.of(divided)), factor)
 }
 
 fn is_plainly_nonnegative(formula: Formula) -> Bool {

@@ -5,6 +5,7 @@ import ./integers { divide_exactly }
 import ./limits { greatest }
 import ./meaning { World, atom_value, largest, scaling_keeps_largest, total, value }
 import ./sizes { Sizes, common_denominator, known_growth }
+import ./unknowns { atom_mentions, is_supplied, mentions }
 
 // The result is multiplied by the sizes' common denominator, so that its weights stay whole.
 pub fn substitute(formula: Formula, sizes: Sizes) -> Formula {
@@ -14,11 +15,25 @@ pub fn substitute(formula: Formula, sizes: Sizes) -> Formula {
     }
   }
 
+  claim every unknown: Atom {
+    if mentions(result, unknown) {
+      mentions(formula, unknown) and not is_supplied(unknown, sizes)
+    }
+  }
+
   var terms = List<Term>()
   for at, term in formula.terms {
     invariant every world: World, later: World {
       if world.is_split_into(sizes, later) {
         total(terms, later) == common_denominator(sizes).value() * total(formula.terms[..at], world)
+      }
+    }
+
+    invariant every unknown: Atom {
+      every each in terms {
+        if atom_mentions(each.atom, unknown) {
+          mentions(formula, unknown) and not is_supplied(unknown, sizes)
+        }
       }
     }
 
@@ -32,6 +47,12 @@ fn substitute_atom(atom: Atom, sizes: Sizes) -> Formula {
   claim every world: World, later: World {
     if world.is_split_into(sizes, later) {
       value(result, later) == common_denominator(sizes).value() * atom_value(atom, world)
+    }
+  }
+
+  claim every unknown: Atom {
+    if mentions(result, unknown) {
+      atom_mentions(atom, unknown) and not is_supplied(unknown, sizes)
     }
   }
 
@@ -51,6 +72,12 @@ fn substitute_greatest(branches: [Formula], sizes: Sizes) -> Formula {
   claim every world: World, later: World {
     if world.is_split_into(sizes, later) {
       value(result, later) == common_denominator(sizes).value() * largest(branches, world)
+    }
+  }
+
+  claim every unknown: Atom {
+    if mentions(result, unknown) {
+      not is_supplied(unknown, sizes) and any branch in branches { mentions(branch, unknown) }
     }
   }
 
