@@ -63,38 +63,51 @@ fn merge_all(curves: [Curve], how: Merge) -> Curve {
   merge(merge_all(curves[..middle], how), merge_all(curves[middle..], how), how)
 }
 
+// Walks along both curves, stopping wherever either of them bends.
 fn merge(a: Curve, b: Curve, how: Merge) -> Curve {
-  var starts = (a.pieces + b.pieces).map(piece => piece.start)
-  starts.sort_with((left, right) => left.compare(right) < 0)
-  starts.dedup()
+  var pieces = List<Piece>(), start = Ratio.whole(0), in_a = 0, in_b = 0
+  loop {
+    decreases a.pieces.size + b.pieces.size - in_a - in_b
+    invariant 0 <= in_a < a.pieces.size and 0 <= in_b < b.pieces.size
 
-  var pieces = List<Piece>(), in_a = 0, in_b = 0
-  for at, start in starts {
-    if a.end_of(in_a) == start { in_a += 1 }
-    if b.end_of(in_b) == start { in_b += 1 }
+    end_a = a.end_of(in_a)
+    end_b = b.end_of(in_b)
+    order = compare_ends(end_a, end_b)
+    span = Span { from: start, to: if order <= 0 { end_a } else { end_b } }
     left = a.pieces[in_a].line
     right = b.pieces[in_b].line
     match how {
-      :sum => extend(edit pieces, start, left.plus(right))
-      :maximum => extend_by_higher(edit pieces, start, starts.get(at + 1), left, right)
+      :sum => extend(edit pieces, span, left.plus(right))
+      :maximum => extend_by_higher(edit pieces, span, left, right)
     }
+
+    start = span.to else return Curve { pieces }
+    if order <= 0 { in_a += 1 }
+    if order >= 0 { in_b += 1 }
   }
-
-  Curve { pieces }
 }
 
-fn extend(edit pieces: List<Piece>, start: Ratio, line: Line) {
-  if pieces.last()?.line != line { pieces.push(Piece { start, line }) }
+// Returns -1, 0 or 1. No end at all comes after every other.
+fn compare_ends(a: Ratio?, b: Ratio?) -> Int {
+  left = a else return if b is none { 0 } else { 1 }
+  right = b else return -1
+  left.compare(right)
 }
 
-fn extend_by_higher(edit pieces: List<Piece>, start: Ratio, end: Ratio?, a: Line, b: Line) {
+fn extend(edit pieces: List<Piece>, span: Span, line: Line) {
+  if pieces.last()?.line != line { pieces.push(Piece { start: span.from, line }) }
+}
+
+fn extend_by_higher(edit pieces: List<Piece>, span: Span, a: Line, b: Line) {
   (gentle, steep) = if a.slope.compare(b.slope) <= 0 { (a, b) } else { (b, a) }
   lead = steep.plus(gentle.times(Integer.from_int(-1)))
 
   // The gentler line is higher until they cross, and the steeper one is from there on.
-  overtaken = lead.nonnegative_part(Span { from: start, to: end })
-  if overtaken?.from != start { extend(edit pieces, start, gentle) }
-  if overtaken is some(span) and span.from != end { extend(edit pieces, span.from, steep) }
+  overtaken = lead.nonnegative_part(span) else return extend(edit pieces, span, gentle)
+  if overtaken.from.compare(span.from) == 0 { return extend(edit pieces, span, steep) }
+  if compare_ends(overtaken.from, span.to) == 0 { return extend(edit pieces, span, gentle) }
+  extend(edit pieces, Span { ..span, to: overtaken.from }, gentle)
+  extend(edit pieces, Span { ..span, from: overtaken.from }, steep)
 }
 
 fn Curve.end_of(self, at: Int) -> Ratio? { @pieces.get(at + 1)?.start }
@@ -104,7 +117,7 @@ pub fn Curve.nonnegative_spans(self) -> List<Span> {
   var spans = List<Span>()
   for at, piece in @pieces {
     span = piece.line.nonnegative_part(Span { from: piece.start, to: @end_of(at) }) else continue
-    if edit spans.last() is some(last) and last.to == span.from {
+    if edit spans.last() is some(last) and compare_ends(last.to, span.from) == 0 {
       last.to = span.to
     } else {
       spans.push(span)

@@ -18,7 +18,7 @@ import ./ratio
 import ./sizes as known { common_denominator, only_growth }
 import ./substitution { substitute }
 import ./units
-import ./unknowns { is_supplied, mentions, others_are_ignored }
+import ./unknowns { is_supplied, is_worked_out, mentions, others_are_ignored }
 
 pub type Ratio = ratio.Ratio
 pub trait Amount = ratio.Amount
@@ -69,6 +69,20 @@ spec fn Length.is_left_of(self, original: Length, sizes: Sizes) -> Bool {
     if mentions(@formula, unknown) {
       mentions(original.formula, unknown) and not is_supplied(unknown, sizes)
     }
+  }
+}
+
+// Whether this has no stretch, and no unit that the original doesn't.
+spec fn Length.is_unstretchable_part_of(self, original: Length) -> Bool {
+  @rank is none and is_worked_out(@formula) and every unknown: Atom {
+    if mentions(@formula, unknown) { unknown is :unit(kind) and original.has_unit(kind) }
+  }
+}
+
+// Whether this lists some units, each of which is in one of the lengths and has no size.
+spec fn Missing.is_lacked_by(self, lengths: [Length], sizes: Sizes) -> Bool {
+  not @units.is_empty() and every kind in @units {
+    sizes.get(kind) is none and any length in lengths { length.has_unit(kind) }
   }
 }
 
@@ -307,7 +321,7 @@ pub fn sum(lengths: [Length]) -> Length {
 // Replaces the units that have a size, and simplifies what's left. Other sizes are ignored.
 pub fn Length.supply(self, sizes: Sizes) -> Length {
   claim result.rank == @rank
-  claim result.is_left_of(self, sizes)
+  claim result.is_left_of(self, sizes) and is_worked_out(result.formula)
   claim every world: World, later: World {
     if world.is_split_into(sizes, later) { result.size(later).is_same(@size(world)) }
   }
@@ -317,7 +331,7 @@ pub fn Length.supply(self, sizes: Sizes) -> Length {
 
 // Returns the length as it is before it stretches.
 pub fn Length.natural(self) -> Length {
-  claim result.rank is none
+  claim result.is_unstretchable_part_of(self)
   claim every world: World { result.size(world).is_same(@size(world.unstretched())) }
 
   @grown(Ratio.whole(0))
@@ -327,6 +341,7 @@ pub fn Length.natural(self) -> Length {
 pub fn Length.grown(self, growth: Ratio) -> Length {
   require not growth.is_negative()
 
+  claim result.is_unstretchable_part_of(self)
   claim every world: World, later: World {
     if whole(world.growth).is_same(world.steps_in(growth))
         and identical(later, World { ..world, growth: later.growth }) {
@@ -357,6 +372,13 @@ pub fn Length.needs(self) -> List<Unit> {
 
 // Returns the natural length in points.
 pub fn Length.resolve(self, sizes: Sizes) -> Ratio fails Missing {
+  claim if every kind: Unit {
+    if @has_unit(kind) { sizes.get(kind) is not none }
+  } {
+    succeeds
+  }
+
+  claim if fails Missing(missing) { missing.is_lacked_by([self], sizes) }
   claim if succeeds {
     every world: World {
       if world.growth == 0 and world.is_split_into(sizes, world) {
@@ -444,6 +466,7 @@ fn outranks(rank: Int?, other: Int?) -> Bool {
 // Puts a length in lowest terms.
 fn reduced(formula: Formula, denominator: Positive, rank: Int?) -> Length {
   claim result.rank == rank
+  claim if is_worked_out(formula) { is_worked_out(result.formula) }
   claim every unknown: Atom {
     mentions(result.formula, unknown) == mentions(formula, unknown)
   }

@@ -5,7 +5,7 @@ import big { Integer }
 import ./integers { Positive, divide_exactly, gcd, zero }
 import ./meaning { World, term_value, total, value, weights_scale_total }
 import ./units { Unit, compare_units }
-import ./unknowns { atom_mentions, has_atom, mentions }
+import ./unknowns { atom_mentions, has_atom, is_merged, is_worked_out, mentions }
 
 // `stretch` is how far a stretch of amount 1 has grown, which is unknown until a row is laid out.
 // The greatest of some formulas has at least two, in order, and with no common factor.
@@ -33,12 +33,14 @@ pub fn Formula.of(take atom: Atom, take weight: Integer) -> Formula {
 pub fn collect(take terms: List<Term>) -> Formula {
   claim every world: World { value(result, world) == total(old terms, world) }
   claim every term in result.terms { has_atom(old terms, term.atom) }
+  claim is_merged(result.terms)
 
   terms.sort_with((a, b) => compare_atoms(a.atom, b.atom) < 0)
   var merged = List<Term>()
   for at, term in terms {
     invariant every world: World { total(merged, world) == total(terms[..at], world) }
     invariant every each in merged { has_atom(terms, each.atom) }
+    invariant is_merged(merged)
 
     add_at_end(edit merged, term)
   }
@@ -54,6 +56,8 @@ fn add_at_end(edit terms: List<Term>, take term: Term) {
   claim every each in terms {
     each.atom == (old term).atom or has_atom(old terms, each.atom)
   }
+
+  claim if is_merged(old terms) { is_merged(terms) }
 
   if terms.last() is some(last) and last.atom == term.atom {
     term.weight = term.weight.add(last.weight)
@@ -115,6 +119,10 @@ pub fn Formula.divided_by(self, factor: Positive) -> Formula {
 pub fn Formula.fixed_points(self) -> Integer? {
   claim if result is some(points) {
     every world: World { value(self, world) == points.value() * world.point }
+  }
+
+  claim if is_worked_out(self) {
+    (result is none) == any unknown: Atom { mentions(self, unknown) }
   }
 
   match @terms {

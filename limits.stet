@@ -5,7 +5,10 @@ import big { Integer }
 import ./formula { Atom, Formula, Term, compare_formulas }
 import ./integers { Positive, gcd, one, zero }
 import ./meaning { World, atom_value, largest, term_value, total, value }
-import ./unknowns { atom_mentions, mentions }
+import ./unknowns {
+  atom_mentions, has_only_open_limits, has_only_points, limit_is_open, make_open_limit, mentions,
+  points_in,
+}
 
 // Returns the maximum of two formulas, simplified as far as is cheap.
 pub fn longer(a: Formula, b: Formula) -> Formula {
@@ -133,18 +136,37 @@ pub fn greatest(branches: [Formula]) -> Formula {
     }
   }
 
+  claim if every branch in branches { has_only_open_limits(branch.terms) } {
+    has_only_open_limits(result.terms)
+  }
+
   var kept = List<Formula>()
   for at, branch in branches {
     invariant kept.is_empty() == (at == 0)
     invariant every each in kept { branches.has(each) }
+
+    // Of two fixed branches, one always covers the other.
+    invariant kept.count(each => has_only_points(each.terms)) <= 1
     invariant every world: World { largest(kept, world) == largest(branches[..at], world) }
 
-    if kept.any(other => is_plainly_nonnegative(other.minus(branch))) { continue }
-    kept.retain(other => not is_plainly_nonnegative(branch.minus(other)))
+    if kept.any(other => plainly_covers(other, branch)) { continue }
+    kept.retain(other => not plainly_covers(branch, other))
     kept.push(branch)
   }
 
   limit_of(kept)
+}
+
+fn plainly_covers(rival: Formula, formula: Formula) -> Bool {
+  claim if result {
+    every world: World { value(formula, world) <= value(rival, world) }
+  }
+
+  claim if has_only_points(rival.terms) and has_only_points(formula.terms) {
+    result == (points_in(formula) <= points_in(rival))
+  }
+
+  is_plainly_nonnegative(rival.minus(formula))
 }
 
 // Returns the maximum of exactly these branches, written in the one way that doesn't depend on
@@ -156,6 +178,8 @@ fn limit_of(take branches: List<Formula>) -> Formula {
   claim every unknown: Atom {
     mentions(result, unknown) == any branch in old branches { mentions(branch, unknown) }
   }
+
+  claim if make_open_limit(old branches) { has_only_open_limits(result.terms) }
 
   if branches is [only] { return only }
   branches.sort_with((a, b) => compare_formulas(a, b) < 0)
@@ -175,7 +199,9 @@ fn limit_of(take branches: List<Formula>) -> Formula {
       == any branch in branches { mentions(branch, unknown) }
   }
 
-  Formula.of(:greatest(Frozen.of(divided)), factor)
+  atom = Atom.greatest(Frozen.of(divided))
+  proof limit_is_open(branches, atom)
+  Formula.of(atom, factor)
 }
 
 fn is_plainly_nonnegative(formula: Formula) -> Bool {
@@ -183,7 +209,9 @@ fn is_plainly_nonnegative(formula: Formula) -> Bool {
     every world: World { value(formula, world) >= 0 }
   }
 
-  bound(formula, :lower) is some(points) and not points.negative
+  claim if has_only_points(formula.terms) { result == (points_in(formula) >= 0) }
+
+  bound(formula, :lower) is some(points) and points.sign() >= 0
 }
 
 type Side = lower | upper
@@ -200,8 +228,16 @@ fn bound(formula: Formula, side: Side) -> Integer? {
     }
   }
 
+  claim if has_only_points(formula.terms) {
+    result is some(points) and points.value() == points_in(formula)
+  }
+
   var points = zero()
   for at, term in formula.terms {
+    invariant if has_only_points(formula.terms) {
+      points.value() == points_in(Formula { terms: formula.terms[..at] })
+    }
+
     invariant every world: World {
       is_within(total(formula.terms[..at], world), side, points.value() * world.point)
     }
@@ -219,6 +255,10 @@ fn term_bound(term: Term, side: Side) -> Integer? {
     }
   }
 
+  claim if term.atom is :point {
+    result is some(points) and points.value() == term.weight.value()
+  }
+
   atom_side: Side = if term.weight.negative == (side == :lower) { :upper } else { :lower }
   term.weight.mul(try atom_bound(term.atom, atom_side))
 }
@@ -229,6 +269,8 @@ fn atom_bound(atom: Atom, side: Side) -> Integer? {
       is_within(atom_value(atom, world), side, points.value() * world.point)
     }
   }
+
+  claim if atom is :point { result is some(points) and points.value() == 1 }
 
   match atom {
     :point => one()

@@ -5,7 +5,7 @@ import ./integers { divide_exactly }
 import ./limits { greatest }
 import ./meaning { World, atom_value, largest, scaling_keeps_largest, total, value }
 import ./sizes { Sizes, common_denominator, known_growth }
-import ./unknowns { atom_mentions, is_supplied, mentions }
+import ./unknowns { atom_mentions, has_only_open_limits, is_supplied, is_worked_out, mentions }
 
 // The result is multiplied by the sizes' common denominator, so that its weights stay whole.
 pub fn substitute(formula: Formula, sizes: Sizes) -> Formula {
@@ -20,6 +20,8 @@ pub fn substitute(formula: Formula, sizes: Sizes) -> Formula {
       mentions(formula, unknown) and not is_supplied(unknown, sizes)
     }
   }
+
+  claim is_worked_out(result)
 
   var terms = List<Term>()
   for at, term in formula.terms {
@@ -36,6 +38,8 @@ pub fn substitute(formula: Formula, sizes: Sizes) -> Formula {
         }
       }
     }
+
+    invariant has_only_open_limits(terms)
 
     terms.append(substitute_atom(term.atom, sizes).times(term.weight).terms)
   }
@@ -55,6 +59,8 @@ fn substitute_atom(atom: Atom, sizes: Sizes) -> Formula {
       atom_mentions(atom, unknown) and not is_supplied(unknown, sizes)
     }
   }
+
+  claim has_only_open_limits(result.terms)
 
   scale = common_denominator(sizes)
   known = match atom {
@@ -80,6 +86,8 @@ fn substitute_greatest(branches: [Formula], sizes: Sizes) -> Formula {
       not is_supplied(unknown, sizes) and any branch in branches { mentions(branch, unknown) }
     }
   }
+
+  claim has_only_open_limits(result.terms)
 
   replaced = branches.map(branch => substitute(branch, sizes))
   prove every world: World, later: World {

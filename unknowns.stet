@@ -29,6 +29,32 @@ pub spec fn has_atom(terms: [Term], atom: Atom) -> Bool {
   any term in terms { term.atom == atom }
 }
 
+// Whether each limit has an unknown in it. Any other could have been worked out.
+pub spec fn has_only_open_limits(terms: [Term]) -> Bool {
+  every term in terms {
+    term.atom is :point or any unknown: Atom { atom_mentions(term.atom, unknown) }
+  }
+}
+
+pub spec fn has_only_points(terms: [Term]) -> Bool {
+  every term in terms { term.atom is :point }
+}
+
+// Whether neighbors that have the same atom have been added up.
+pub spec fn is_merged(terms: [Term]) -> Bool {
+  every at in 1..terms.size { terms[at - 1].atom != terms[at].atom }
+}
+
+// The value of a formula that has only points.
+pub spec fn points_in(formula: Formula) -> Int {
+  value(formula, World { point: 1, units: SpecMap(), growth: 0 })
+}
+
+// Supplying leaves a formula like this, so it's either a number of points or has an unknown.
+pub spec fn is_worked_out(formula: Formula) -> Bool {
+  has_only_open_limits(formula.terms) and is_merged(formula.terms)
+}
+
 // A formula's value only depends on the unknowns that it mentions.
 pub proof fn others_are_ignored(formula: Formula, a: World, b: World) {
   require a.point == b.point
@@ -51,4 +77,30 @@ pub proof fn others_are_ignored(formula: Formula, a: World, b: World) {
   }
 
   sum_same(formula.terms, term => term_value(term, a), term => term_value(term, b))
+}
+
+// Whether these branches have only open limits, and at most one of them is fixed.
+pub spec fn make_open_limit(branches: [Formula]) -> Bool {
+  branches.count(branch => has_only_points(branch.terms)) <= 1
+    and every branch in branches { has_only_open_limits(branch.terms) }
+}
+
+pub proof fn limit_is_open(branches: [Formula], limit: Atom) {
+  require branches.size >= 2
+  require every unknown: Atom {
+    atom_mentions(limit, unknown) == any branch in branches { mentions(branch, unknown) }
+  }
+
+  claim if make_open_limit(branches) {
+    any unknown: Atom { atom_mentions(limit, unknown) }
+  }
+
+  if make_open_limit(branches) {
+    open = if has_only_points(branches[0].terms) { branches[1] } else { branches[0] }
+    prove not has_only_points(open.terms)
+    prove any unknown: Atom { mentions(open, unknown) }
+    prove every unknown: Atom {
+      if mentions(open, unknown) { atom_mentions(limit, unknown) }
+    }
+  }
 }

@@ -57,6 +57,11 @@ test "a missing size is reported, and a unit that cancels isn't needed" {
   expect "{Missing { units: [:container, em] }}" == "no size was given for container, em"
 }
 
+test "needed units are listed once each, with the container first and then names in order" {
+  length = sum([unit(1, ex).max(unit(1, em)), unit(1, :named("a")).min(percent(5)), unit(1, ex)])
+  expect length.needs() == [:container, :named("a"), em, ex]
+}
+
 test "a size can't be negative, or contradict another" {
   expect Sizes.of(em, Ratio(-1, 1000)) fails :negative(_)
   expect Sizes.of(em, 12).also(em, 10) fails :conflicting(_)

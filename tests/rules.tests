@@ -1,6 +1,6 @@
 // Tries the rules in NOTES.md on random lengths.
 
-import flexlength { Length, Ratio, Sizes, lay_out, sum }
+import flexlength { Length, Ratio, Sizes, lay_out, sum, unit }
 import ./model {
   Setting, Written, all_units, exact, for_random_cases, from_ratio, random_close_contest,
   random_hills, random_nested_contest, random_sizes, random_written, sizes_for,
@@ -77,10 +77,28 @@ test "a supplied unit is no longer needed, and what's needed is enough" (seed: u
     sizes = random_sizes(edit rng)
     first = rng.below(3)
     rest = length.supply(sizes_for([first], sizes))
-    expect rest.needs().all(unit => unit != all_units[first] and length.needs().has(unit))
+    expect rest.needs().all(kind => kind != all_units[first] and length.needs().has(kind))
 
     needed = [0, 1, 2].filter(at => rest.needs().has(all_units[at]))
     expect rest.resolve(sizes_for(needed, sizes)) == length.resolve(sizes_for([0, 1, 2], sizes))
+  })
+}
+
+test "supplying what a failure lists is enough" (seed: u64) {
+  for_random_cases(seed, (edit rng) => {
+    count = all_units.size
+    length = random_nested_contest(edit rng, count, 2).build()
+    sizes = random_sizes(edit rng, count)
+    positions = List.filled_by(count, at => at)
+    var given = positions.filter(_ => rng.below(2) == 0)
+    known = sizes_for(given, sizes)
+    _ = length.resolve(known) catch missing {
+      // The units are listed once each, and in the order that `needs` uses.
+      expect missing.units == sum(missing.units.map(kind => unit(1, kind))).needs()
+      given.extend(positions.filter(at => missing.units.has(all_units[at])))
+    }
+
+    expect length.resolve(sizes_for(given, sizes)) == length.resolve(sizes_for(positions, sizes))
   })
 }
 
