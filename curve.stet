@@ -1,15 +1,25 @@
 // The graph of a formula that has one unknown, from 0 upward. It's made of straight pieces, so
 // questions about it have exact answers.
 
+part proofs/curve
+
 import big { Integer }
-import ./formula { Atom, Formula }
+import ./formula { Atom, Formula, Term }
 import ./integers { one, zero }
+import ./meaning { Fraction, World, atom_value, exactly, largest, order_carries, term_value, value }
 import ./ratio { Ratio, quotient }
+import ./unknowns { atom_mentions, mentions }
 
 // All sizes from one number of points to another, including both. It has no end if `to` is none.
 pub data Span { from: Ratio, to: Ratio? }
 
+internal spec fn Span.holds(self, x: Fraction) -> Bool {
+  exactly(@from).is_at_most(x) and (@to is not some(end) or x.is_at_most(exactly(end)))
+}
+
 pub fn Span.has(self, size: Ratio) -> Bool {
+  claim result == @holds(exactly(size))
+
   @from.compare(size) <= 0 and not (@to is some(end) and end.compare(size) < 0)
 }
 
@@ -25,13 +35,37 @@ data Piece { start: Ratio, line: Line }
 
 // The first piece starts at 0, and each runs until the next starts, where the two meet.
 pub type Curve { pieces: List<Piece> } where not pieces.is_empty()
+  claim is_in_order(@pieces, none)
+  claim every x: Fraction { reaches(@pieces, none, x, height_of(@pieces, x)) }
+
+// The curve's height at x, multiplied by x's bottom so that it's whole.
+pub spec fn Curve.height(self, x: Fraction) -> Int { height_of(@pieces, x) }
+
+// The size of an unknown in points, which is where a world is along a curve.
+pub spec fn place_of(unknown: Atom, world: World) -> Fraction {
+  Fraction { top: atom_value(unknown, world), bottom: world.point }
+}
 
 // The formula mustn't have any unknown but this one.
 pub fn Curve.of(formula: Formula, unknown: Atom) -> Curve {
-  merge_all(formula.terms.map(term => curve_of_atom(term.atom, unknown).times(term.weight)), :sum)
+  proved require unknown is :unit(_) | :stretch
+
+  claim every world: World {
+    result.height(place_of(unknown, world)) == value(formula, world)
+  }
+
+  curves = formula.terms.map(term => curve_of_atom(term.atom, unknown).times(term.weight))
+  proof heights_add_up(curves, formula.terms, unknown)
+  merge_all(curves, :sum)
 }
 
 fn curve_of_atom(atom: Atom, unknown: Atom) -> Curve {
+  proved require unknown is :unit(_) | :stretch
+
+  claim every world: World {
+    result.height(place_of(unknown, world)) == atom_value(atom, world)
+  }
+
   match atom {
     :point => straight(zero(), one())
     :unit(_) | :stretch => {
@@ -43,11 +77,17 @@ fn curve_of_atom(atom: Atom, unknown: Atom) -> Curve {
 }
 
 fn straight(slope: Integer, intercept: Integer) -> Curve {
+  claim every x: Fraction { result.height(x) == Line { slope, intercept }.at(x) }
+
   Curve { pieces: [Piece { start: Ratio.whole(0), line: Line { slope, intercept } }] }
 }
 
 fn Curve.times(self, factor: Integer) -> Curve {
-  Curve { pieces: @pieces.map(piece => Piece { ..piece, line: piece.line.times(factor) }) }
+  claim every x: Fraction { result.height(x) == factor.value() * @height(x) }
+
+  pieces = @pieces.map(piece => Piece { ..piece, line: piece.line.times(factor) })
+  proof scaling_keeps_shape(@pieces, pieces, factor.value())
+  Curve { pieces }
 }
 
 type Merge = sum | maximum
@@ -55,6 +95,20 @@ type Merge = sum | maximum
 // Merging by halves takes n log n steps for a row of n limits.
 fn merge_all(curves: [Curve], how: Merge) -> Curve {
   claim terminates
+  claim every x: Fraction {
+    if x.top >= 0 and how == :sum { result.height(x) == curves.sum(curve => curve.height(x)) }
+  }
+
+  claim every x: Fraction {
+    if x.top >= 0 and how == :maximum {
+      (every curve in curves { curve.height(x) <= result.height(x) })
+        and if curves.is_empty() {
+          result.height(x) == 0
+        } else {
+          any curve in curves { curve.height(x) == result.height(x) }
+        }
+    }
+  }
 
   if curves.size <= 1 { return curves.first() else straight(zero(), zero()) }
   middle = curves.size / 2
@@ -65,10 +119,17 @@ fn merge_all(curves: [Curve], how: Merge) -> Curve {
 
 // Walks along both curves, stopping wherever either of them bends.
 fn merge(a: Curve, b: Curve, how: Merge) -> Curve {
+  claim every x: Fraction {
+    if x.top >= 0 { result.height(x) == merged_height(a, b, how, x) }
+  }
+
   var pieces = List<Piece>(), start = Ratio.whole(0), in_a = 0, in_b = 0
   loop {
     decreases a.pieces.size + b.pieces.size - in_a - in_b
     invariant 0 <= in_a < a.pieces.size and 0 <= in_b < b.pieces.size
+    invariant a.is_on(in_a, start) and b.is_on(in_b, start)
+    invariant is_in_order(pieces, start)
+    invariant every x: Fraction { reaches(pieces, start, x, merged_height(a, b, how, x)) }
 
     end_a = a.end_of(in_a)
     end_b = b.end_of(in_b)
@@ -76,12 +137,31 @@ fn merge(a: Curve, b: Curve, how: Merge) -> Curve {
     span = Span { from: start, to: if order <= 0 { end_a } else { end_b } }
     left = a.pieces[in_a].line
     right = b.pieces[in_b].line
+    prove is_before(span.from, span.to)
+    prove every x: Fraction {
+      if span.holds(x) { left.at(x) == a.height(x) and right.at(x) == b.height(x) }
+    } by {
+      on_piece(a, in_a, span, x)
+      on_piece(b, in_b, span, x)
+    }
+
     match how {
       :sum => extend(edit pieces, span, left.plus(right))
       :maximum => extend_by_higher(edit pieces, span, left, right)
     }
 
-    start = span.to else return Curve { pieces }
+    prove every x: Fraction { reaches(pieces, span.to, x, merged_height(a, b, how, x)) }
+    start = span.to else {
+      prove every x: Fraction {
+        reaches(pieces, none, x, height_of(pieces, x))
+          and if x.top >= 0 { height_of(pieces, x) == merged_height(a, b, how, x) }
+      } by {
+        reached_height(pieces, x, merged_height(a, b, how, x))
+      }
+
+      return Curve { pieces }
+    }
+
     if order <= 0 { in_a += 1 }
     if order >= 0 { in_b += 1 }
   }
@@ -89,16 +169,38 @@ fn merge(a: Curve, b: Curve, how: Merge) -> Curve {
 
 // Returns -1, 0 or 1. No end at all comes after every other.
 fn compare_ends(a: Ratio?, b: Ratio?) -> Int {
+  claim (result < 0) == (a is some(end) and is_before(end, b))
+  claim (result > 0) == (b is some(end) and is_before(end, a))
+
   left = a else return if b is none { 0 } else { 1 }
   right = b else return -1
   left.compare(right)
 }
 
 fn extend(edit pieces: List<Piece>, span: Span, line: Line) {
+  proved require is_in_order(pieces, span.from) and is_before(span.from, span.to)
+
+  claim is_in_order(pieces, span.to)
+  claim every x: Fraction, y: Height {
+    if reaches(old pieces, span.from, x, y.steps) and (not span.holds(x) or line.at(x) == y.steps) {
+      reaches(pieces, span.to, x, y.steps)
+    }
+  }
+
   if pieces.last()?.line != line { pieces.push(Piece { start: span.from, line }) }
 }
 
 fn extend_by_higher(edit pieces: List<Piece>, span: Span, a: Line, b: Line) {
+  proved require is_in_order(pieces, span.from) and is_before(span.from, span.to)
+
+  claim is_in_order(pieces, span.to)
+  claim every x: Fraction, y: Height {
+    if reaches(old pieces, span.from, x, y.steps)
+        and (not span.holds(x) or max(a.at(x), b.at(x)) == y.steps) {
+      reaches(pieces, span.to, x, y.steps)
+    }
+  }
+
   (gentle, steep) = if a.slope.compare(b.slope) <= 0 { (a, b) } else { (b, a) }
   lead = steep.plus(gentle.times(Integer.from_int(-1)))
 
@@ -146,24 +248,40 @@ fn Piece.height(self) -> Ratio {
 }
 
 fn Line.plus(self, other: Line) -> Line {
+  claim every x: Fraction { result.at(x) == @at(x) + other.at(x) }
+
   Line { slope: @slope.add(other.slope), intercept: @intercept.add(other.intercept) }
 }
 
 fn Line.times(self, factor: Integer) -> Line {
+  claim every x: Fraction { result.at(x) == factor.value() * @at(x) }
+
   Line { slope: @slope.mul(factor), intercept: @intercept.mul(factor) }
 }
 
 // Returns the part of the span where the line is at least 0.
 fn Line.nonnegative_part(self, span: Span) -> Span? {
+  claim every x: Fraction {
+    (result is some(part) and part.holds(x)) == (span.holds(x) and @at(x) >= 0)
+  }
+
   if @slope.is_zero() {
-    return if @intercept.negative { none } else { span }
+    return if @intercept.sign() < 0 { none } else { span }
   }
 
   root = quotient(@intercept.neg(), @slope)
+  is_falling = @slope.sign() < 0
+  prove every x: Fraction {
+    (@at(x) >= 0)
+      == if is_falling { x.is_at_most(exactly(root)) } else { exactly(root).is_at_most(x) }
+  } by {
+    sign_beside_root(self, exactly(root), x)
+  }
+
   if span.has(root) {
-    return if @slope.negative { Span { ..span, to: root } } else { Span { ..span, from: root } }
+    return if is_falling { Span { ..span, to: root } } else { Span { ..span, from: root } }
   }
 
   is_root_later = span.from.compare(root) < 0
-  if is_root_later == @slope.negative { span } else { none }
+  if is_root_later == is_falling { span } else { none }
 }

@@ -97,8 +97,6 @@ spec fn is_top_rank(rank: Int?, lengths: [Length]) -> Bool {
 
 // The sizes of some lengths added up, when only this rank stretches.
 spec fn total_size(lengths: [Length], rank: Int?, world: World) -> Fraction {
-  claim result.bottom > 0
-
   last = lengths.last() else return whole(0)
   total_size(lengths[..lengths.size - 1], rank, world).plus(last.size_under(rank, world))
 }
@@ -113,6 +111,8 @@ spec fn Length.has_higher_rank_of(self, a: Length, b: Length) -> Bool {
 
 // Whether this is always `amount` of a unit that's `top / bottom` points long.
 spec fn Length.is_fixed_at(self, amount: Ratio, top: Int, bottom: Int) -> Bool {
+  require bottom > 0
+
   @rank is none and every world: World {
     @size(world).is_same(world.steps_in(amount).part(top, bottom))
   }

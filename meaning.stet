@@ -1,7 +1,7 @@
 // What a formula means, for claims to use. None of this runs.
 
-import big { Integer }
 import ./formula { Atom, Formula, Term }
+import ./integers { Positive }
 import ./ratio { Ratio }
 import ./sizes { Sizes, known_growth }
 import ./units { Unit }
@@ -95,10 +95,10 @@ pub proof fn scaling_keeps_largest(
   }
 }
 
-// An exact number that needn't be in lowest terms. Its bottom is positive wherever it's used.
-pub spec data Fraction { top: Int, bottom: Int }
+// An exact number that needn't be in lowest terms.
+pub spec data Fraction { top: Int, bottom: Int } where bottom > 0
 
-pub spec fn fraction(formula: Formula, denominator: Integer, world: World) -> Fraction {
+pub spec fn fraction(formula: Formula, denominator: Positive, world: World) -> Fraction {
   Fraction { top: value(formula, world), bottom: denominator.value() }
 }
 
@@ -112,7 +112,13 @@ pub spec fn Fraction.is_below(self, other: Fraction) -> Bool {
   @top * other.bottom < other.top * @bottom
 }
 
+pub spec fn Fraction.is_at_most(self, other: Fraction) -> Bool {
+  @top * other.bottom <= other.top * @bottom
+}
+
 pub spec fn Fraction.part(self, top: Int, bottom: Int) -> Fraction {
+  require bottom > 0
+
   Fraction { top: @top * top, bottom: @bottom * bottom }
 }
 
@@ -141,13 +147,22 @@ pub spec fn Fraction.min(self, other: Fraction) -> Fraction {
 }
 
 pub proof fn sameness_carries(a: Fraction, b: Fraction, c: Fraction) {
-  require b.bottom > 0, a.is_same(b), b.is_same(c)
+  require a.is_same(b), b.is_same(c)
 
   claim a.is_same(c)
 }
 
+pub proof fn order_carries(a: Fraction, b: Fraction, c: Fraction) {
+  about a.is_at_most(b), b.is_at_most(c)
+
+  claim if a.is_at_most(b) and b.is_at_most(c) { a.is_at_most(c) }
+  claim if a.is_at_most(b) and b.is_at_most(c) and c.is_at_most(a) {
+    b.is_at_most(a) and c.is_at_most(b)
+  }
+}
+
 pub proof fn max_of_same(a: Fraction, b: Fraction, like_a: Fraction, like_b: Fraction) {
-  require a.bottom > 0, b.bottom == a.bottom, like_a.bottom > 0, like_b.bottom > 0
+  require b.bottom == a.bottom
   require a.is_same(like_a), b.is_same(like_b)
 
   claim Fraction { top: max(a.top, b.top), bottom: a.bottom }.is_same(like_a.max(like_b))

@@ -28,7 +28,7 @@ proof fn halves_add_up(
   right: Fraction,
   both: Fraction,
 ) {
-  require 0 <= middle <= lengths.size, left.bottom > 0, right.bottom > 0
+  require 0 <= middle <= lengths.size
   require left.is_same(total_size(lengths[..middle], rank, world))
   require right.is_same(total_size(lengths[middle..], rank, world))
   require both.is_same(left.plus(right))
