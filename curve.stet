@@ -17,6 +17,16 @@ internal spec fn Span.holds(self, x: Fraction) -> Bool {
   exactly(@from).is_at_most(x) and (@to is not some(end) or x.is_at_most(exactly(end)))
 }
 
+// Whether these spans are in order from 0 up, with none empty and a gap between each and the next.
+pub spec fn are_apart(spans: [Span]) -> Bool {
+  (every span in spans {
+    exactly(span.from).top >= 0 and span.holds(exactly(span.from))
+  })
+    and every at in 1..spans.size {
+      spans[at - 1].to is some(end) and not exactly(spans[at].from).is_at_most(exactly(end))
+    }
+}
+
 pub fn Span.has(self, size: Ratio) -> Bool {
   claim result == @holds(exactly(size))
 
@@ -216,17 +226,68 @@ fn Curve.end_of(self, at: Int) -> Ratio? { @pieces.get(at + 1)?.start }
 
 // Returns everywhere that the curve is at least 0, in order, as spans that don't touch.
 pub fn Curve.nonnegative_spans(self) -> List<Span> {
+  claim are_apart(result)
+  claim every x: Fraction {
+    (any span in result { span.holds(x) }) == (x.top >= 0 and @height(x) >= 0)
+  }
+
   var spans = List<Span>()
-  for at, piece in @pieces {
-    span = piece.line.nonnegative_part(Span { from: piece.start, to: @end_of(at) }) else continue
-    if edit spans.last() is some(last) and compare_ends(last.to, span.from) == 0 {
-      last.to = span.to
-    } else {
-      spans.push(span)
+  for at in 0..@pieces.size {
+    invariant are_apart(spans)
+    invariant if at < @pieces.size and spans.last() is some(last) {
+      not is_before(@pieces[at].start, last.to)
     }
+
+    invariant every x: Fraction {
+      (any span in spans { span.holds(x) })
+        == (@height(x) >= 0 and any done in 0..at { covers(@pieces, none, done, x) })
+    }
+
+    add_span(edit spans, @nonnegative_part(at) else continue)
+  }
+
+  prove every x: Fraction {
+    (x.top >= 0) == any at in 0..@pieces.size { covers(@pieces, none, at, x) }
+  } by {
+    covers_from_zero(@pieces, x)
   }
 
   spans
+}
+
+// Returns the part of one piece where the curve is at least 0.
+fn Curve.nonnegative_part(self, at: Int) -> Span? {
+  require 0 <= at < @pieces.size
+
+  claim every x: Fraction {
+    (result is some(part) and part.holds(x)) == (covers(@pieces, none, at, x) and @height(x) >= 0)
+  }
+
+  claim if result is some(part) {
+    part.holds(exactly(part.from))
+      and exactly(part.from).top >= 0
+      and (at + 1 == @pieces.size or not is_before(@pieces[at + 1].start, part.to))
+  }
+
+  @pieces[at].line.nonnegative_part(Span { from: @pieces[at].start, to: @end_of(at) })
+}
+
+// Joins the span to the last one if they touch.
+fn add_span(edit spans: List<Span>, span: Span) {
+  proved require are_apart(spans) and are_apart([span])
+  proved require if spans.last() is some(last) { not is_before(span.from, last.to) }
+
+  claim are_apart(spans) and spans.last() is some(last) and last.to == span.to
+  claim every x: Fraction {
+    (any each in spans { each.holds(x) })
+      == (span.holds(x) or any each in old spans { each.holds(x) })
+  }
+
+  if edit spans.last() is some(last) and compare_ends(last.to, span.from) == 0 {
+    last.to = span.to
+  } else {
+    spans.push(span)
+  }
 }
 
 // Returns the first place where the curve is at least 0. If it never is, this returns the first
@@ -263,6 +324,10 @@ fn Line.times(self, factor: Integer) -> Line {
 fn Line.nonnegative_part(self, span: Span) -> Span? {
   claim every x: Fraction {
     (result is some(part) and part.holds(x)) == (span.holds(x) and @at(x) >= 0)
+  }
+
+  claim if result is some(part) and span.holds(exactly(span.from)) {
+    part.holds(exactly(part.from)) and (span.to is not some(end) or not is_before(end, part.to))
   }
 
   if @slope.is_zero() {

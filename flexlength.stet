@@ -5,13 +5,13 @@ pub module
 part proofs/lengths
 
 import big { Integer }
-import ./curve { Curve }
+import ./curve { Curve, are_apart, place_of }
 import ./formula { Atom, Formula, units_in }
 import ./integers { Positive, divide_exactly, gcd, one }
 import ./limits { longer }
 import ./meaning {
-  Fraction, World, exactly, fraction, max_of_same, plus_of_same, plus_regroups, sameness_carries,
-  value, whole,
+  Fraction, World, exactly, fraction, max_of_same, order_of_same, sign_of_difference, plus_of_same,
+  plus_regroups, sameness_carries, value, whole,
 }
 import ./printing
 import ./ratio
@@ -68,6 +68,15 @@ spec fn Length.is_left_of(self, original: Length, sizes: Sizes) -> Bool {
   every unknown: Atom {
     if mentions(@formula, unknown) {
       mentions(original.formula, unknown) and not is_supplied(unknown, sizes)
+    }
+  }
+}
+
+// Whether each unit or stretch in this is in one of the parts.
+spec fn Length.is_made_from(self, parts: [Length]) -> Bool {
+  every unknown: Atom {
+    if mentions(@formula, unknown) {
+      any part in parts { mentions(part.formula, unknown) }
     }
   }
 }
@@ -201,6 +210,7 @@ fn amount_of(atom: Atom, amount: Ratio) -> Length {
 }
 
 pub fn Length.plus(self, other: Length) -> Length {
+  claim result.is_made_from([self, other])
   claim result.has_higher_rank_of(self, other)
   claim every world: World {
     result.size(world).is_same(@size_beside(other, world).plus(other.size_beside(self, world)))
@@ -211,6 +221,7 @@ pub fn Length.plus(self, other: Length) -> Length {
 }
 
 pub fn Length.minus(self, other: Length) -> Length {
+  claim result.is_made_from([self, other])
   claim result.has_higher_rank_of(self, other)
   claim every world: World {
     result.size(world).is_same(@size_beside(other, world).minus(other.size_beside(self, world)))
@@ -275,6 +286,7 @@ pub fn Length.min(self, other: Length) -> Length {
 fn Length.negated(self) -> Length {
   claim result.denominator == @denominator and result.rank == @rank
   claim every world: World { value(result.formula, world) == -value(@formula, world) }
+  claim result.is_made_from([self])
 
   Length {
     formula: @formula.times(Integer.from_int(-1)),
@@ -407,7 +419,40 @@ pub fn Length.resolve(self, sizes: Sizes) -> Ratio fails Missing {
 // Returns the container sizes at which this is no longer than `outer`, in order, as spans that
 // don't touch. Neither length stretches. Other units have to be supplied first, unless they cancel.
 pub fn Length.fit_spans(self, outer: Length) -> List<Span> fails Missing {
-  room = outer.natural().minus(@natural())
+  claim if succeeds { are_apart(result) }
+  claim if succeeds {
+    every world: World {
+      (any span in result { span.holds(place_of(:unit(:container), world)) })
+        == @size(world.unstretched()).is_at_most(outer.size(world.unstretched()))
+    }
+  }
+
+  claim if every kind: Unit {
+    kind == :container or not (@has_unit(kind) or outer.has_unit(kind))
+  } {
+    succeeds
+  }
+
+  claim if fails Missing(missing) {
+    missing.is_lacked_by([self, outer], Sizes()) and not missing.units.has(:container)
+  }
+
+  ours = @natural()
+  theirs = outer.natural()
+  room = theirs.minus(ours)
+  prove every world: World {
+    (value(room.formula, world) >= 0)
+      == @size(world.unstretched()).is_at_most(outer.size(world.unstretched()))
+  } by {
+    sign_of_difference(room.size(world), theirs.size(world), ours.size(world))
+    order_of_same(
+      ours.size(world),
+      theirs.size(world),
+      @size(world.unstretched()),
+      outer.size(world.unstretched()),
+    )
+  }
+
   others = room.needs().filter(each => each != :container)
   if not others.is_empty() { fail Missing { units: others } }
   Curve.of(room.formula, :unit(:container)).nonnegative_spans()
@@ -436,6 +481,12 @@ pub fn lay_out(row: [Length], sizes: Sizes) -> List<Ratio> fails Missing {
 data Pair { left: Formula, right: Formula, denominator: Positive, rank: Int? }
 
 fn aligned(a: Length, b: Length) -> Pair {
+  claim every unknown: Atom {
+    if mentions(result.left, unknown) or mentions(result.right, unknown) {
+      mentions(a.formula, unknown) or mentions(b.formula, unknown)
+    }
+  }
+
   claim every world: World {
     fraction(result.left, result.denominator, world).is_same(a.size_beside(b, world))
       and fraction(result.right, result.denominator, world).is_same(b.size_beside(a, world))

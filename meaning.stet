@@ -177,3 +177,19 @@ pub proof fn plus_of_same(a: Fraction, b: Fraction, like_a: Fraction, like_b: Fr
 pub proof fn plus_regroups(a: Fraction, b: Fraction, c: Fraction) {
   claim a.plus(b).plus(c) == a.plus(b.plus(c))
 }
+
+pub proof fn sign_of_difference(difference: Fraction, a: Fraction, b: Fraction) {
+  require difference.is_same(a.minus(b))
+
+  claim (difference.top >= 0) == b.is_at_most(a) and (difference.top <= 0) == a.is_at_most(b)
+}
+
+pub proof fn order_of_same(a: Fraction, b: Fraction, like_a: Fraction, like_b: Fraction) {
+  require a.is_same(like_a), b.is_same(like_b)
+
+  claim a.is_at_most(b) == like_a.is_at_most(like_b)
+    and b.is_at_most(a) == like_b.is_at_most(like_a)
+
+  prove a.is_at_most(like_a) and like_a.is_at_most(a)
+  prove b.is_at_most(like_b) and like_b.is_at_most(b)
+}

@@ -100,12 +100,7 @@ proof fn reached_height(pieces: [Piece], x: Fraction, height: Int) {
   claim reaches(pieces, none, x, height_of(pieces, x))
   claim if x.top >= 0 { height_of(pieces, x) == height }
 
-  if x.top >= 0 {
-    prove covers(pieces, none, piece_at(pieces, x), x)
-  } else {
-    prove every piece in pieces { exactly(piece.start).top >= 0 }
-    prove every piece in pieces { not exactly(piece.start).is_at_most(x) }
-  }
+  covers_from_zero(pieces, x)
 }
 
 proof fn scaling_keeps_shape(before: [Piece], after: [Piece], factor: Int) {
@@ -136,4 +131,16 @@ proof fn heights_add_up(curves: [Curve], terms: [Term], unknown: Atom) {
   if terms.size > 0 {
     heights_add_up(curves[..terms.size - 1], terms[..terms.size - 1], unknown)
   }
+}
+
+proof fn covers_from_zero(pieces: [Piece], x: Fraction) {
+  require is_in_order(pieces, none)
+
+  claim if x.top >= 0 {
+    covers(pieces, none, piece_at(pieces, x), x)
+  } else {
+    every at in 0..pieces.size { not covers(pieces, none, at, x) }
+  }
+
+  prove every piece in pieces { exactly(piece.start).top >= 0 }
 }
