@@ -6,7 +6,10 @@ part proofs/curve
 import big { Integer }
 import ./formula { Atom, Formula, Term }
 import ./integers { one, zero }
-import ./meaning { Fraction, World, atom_value, exactly, largest, order_carries, term_value, value }
+import ./meaning {
+  Fraction, World, atom_value, exactly, largest, order_carries, order_of_same, sameness_carries,
+  term_value, value,
+}
 import ./ratio { Ratio, quotient }
 import ./unknowns { atom_mentions, mentions }
 
@@ -50,6 +53,24 @@ pub type Curve { pieces: List<Piece> } where not pieces.is_empty()
 
 // The curve's height at x, multiplied by x's bottom so that it's whole.
 pub spec fn Curve.height(self, x: Fraction) -> Int { height_of(@pieces, x) }
+
+pub spec fn Curve.level(self, x: Fraction) -> Fraction {
+  Fraction { top: @height(x), bottom: x.bottom }
+}
+
+// Whether the curve first reaches 0 here, or never does and is first at its highest here.
+pub spec fn Curve.is_first_approach(self, place: Fraction) -> Bool {
+  place.top >= 0
+    and (place.top == 0 or @height(place) <= 0)
+    and (every x: Fraction {
+      if x.top >= 0 and not place.is_at_most(x) {
+        @height(x) < 0 and not @level(place).is_at_most(@level(x))
+      }
+    })
+    and every x: Fraction {
+      if x.top >= 0 and @height(place) < 0 { @level(x).is_at_most(@level(place)) }
+    }
+}
 
 // The size of an unknown in points, which is where a world is along a curve.
 pub spec fn place_of(unknown: Atom, world: World) -> Fraction {
@@ -265,6 +286,7 @@ fn Curve.nonnegative_part(self, at: Int) -> Span? {
 
   claim if result is some(part) {
     part.holds(exactly(part.from))
+      and (part.from == @pieces[at].start or @pieces[at].line.at(exactly(part.from)) == 0)
       and exactly(part.from).top >= 0
       and (at + 1 == @pieces.size or not is_before(@pieces[at + 1].start, part.to))
   }
@@ -293,19 +315,37 @@ fn add_span(edit spans: List<Span>, span: Span) {
 // Returns the first place where the curve is at least 0. If it never is, this returns the first
 // place where it comes closest.
 pub fn Curve.first_approach(self) -> Ratio {
-  if @nonnegative_spans().first() is some(span) { return span.from }
+  claim @is_first_approach(exactly(result))
 
-  // The last piece can't be rising, so the peak is at the start of some piece.
-  var peak = @pieces[0]
-  for piece in @pieces {
-    if piece.height().compare(peak.height()) > 0 { peak = piece }
+  for at in 0..@pieces.size {
+    invariant @is_negative_on(at)
+
+    if @nonnegative_part(at) is some(span) {
+      proof first_root(self, at, span)
+      return span.from
+    }
   }
 
-  peak.start
+  // The last piece can't be rising, so the peak is at the start of some piece.
+  var peak = 0
+  for at, piece in @pieces {
+    invariant @is_first_peak(peak, at)
+
+    height = piece.height()
+    highest = @pieces[peak].height()
+    proof order_of_same(exactly(height), exactly(highest), piece.level(), @pieces[peak].level())
+    if height.compare(highest) > 0 { peak = at }
+  }
+
+  proof peak_is_closest(self, peak)
+  @pieces[peak].start
 }
 
 fn Piece.height(self) -> Ratio {
-  @start.times(quotient(@line.slope, one())).plus(quotient(@line.intercept, one()))
+  claim exactly(result).is_same(@level())
+
+  top = @line.slope.mul(@start.numerator).add(@line.intercept.mul(@start.denominator))
+  quotient(top, @start.denominator)
 }
 
 fn Line.plus(self, other: Line) -> Line {
@@ -329,6 +369,8 @@ fn Line.nonnegative_part(self, span: Span) -> Span? {
   claim if result is some(part) and span.holds(exactly(span.from)) {
     part.holds(exactly(part.from)) and (span.to is not some(end) or not is_before(end, part.to))
   }
+
+  claim if result is some(part) { part.from == span.from or @at(exactly(part.from)) == 0 }
 
   if @slope.is_zero() {
     return if @intercept.sign() < 0 { none } else { span }

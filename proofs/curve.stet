@@ -144,3 +144,163 @@ proof fn covers_from_zero(pieces: [Piece], x: Fraction) {
 
   prove every piece in pieces { exactly(piece.start).top >= 0 }
 }
+
+spec fn Line.level(self, x: Fraction) -> Fraction { Fraction { top: @at(x), bottom: x.bottom } }
+
+spec fn Piece.level(self) -> Fraction { @line.level(exactly(@start)) }
+
+// Whether the curve is below 0 all along its first pieces.
+spec fn Curve.is_negative_on(self, count: Int) -> Bool {
+  every x: Fraction {
+    every at in 0..count {
+      if covers(@pieces, none, at, x) { @height(x) < 0 }
+    }
+  }
+}
+
+// Whether this is the first piece to start highest, among the first `count` of them.
+spec fn Curve.is_first_peak(self, peak: Int, count: Int) -> Bool {
+  0 <= peak < @pieces.size
+    and count <= @pieces.size
+    and (every at in 0..count { @pieces[at].level().is_at_most(@pieces[peak].level()) })
+    and every at in 0..peak { not @pieces[peak].level().is_at_most(@pieces[at].level()) }
+}
+
+// A line rises or falls by its slope.
+proof fn along_line(line: Line, a: Fraction, b: Fraction) {
+  require a.is_at_most(b)
+
+  claim if line.slope.value() <= 0 { line.level(b).is_at_most(line.level(a)) }
+  claim if line.slope.value() >= 0 { line.level(a).is_at_most(line.level(b)) }
+  claim if line.slope.value() > 0 and not b.is_at_most(a) {
+    not line.level(b).is_at_most(line.level(a))
+  }
+
+  prove line.at(b) * a.bottom - line.at(a) * b.bottom
+    == line.slope.value() * (b.top * a.bottom - a.top * b.bottom)
+}
+
+// A piece's start is on that piece, and on the one before it.
+proof fn at_start(curve: Curve, at: Int) {
+  require 0 <= at < curve.pieces.size
+
+  spec start = exactly(curve.pieces[at].start)
+
+  claim start.top >= 0
+    and covers(curve.pieces, none, at, start)
+    and curve.level(start) == curve.pieces[at].level()
+  claim if at > 0 {
+    covers(curve.pieces, none, at - 1, start)
+      and curve.level(start) == curve.pieces[at - 1].line.level(start)
+  }
+
+  prove covers(curve.pieces, none, at, start)
+  prove at == 0 or covers(curve.pieces, none, at - 1, start)
+}
+
+proof fn first_root(curve: Curve, at: Int, span: Span) {
+  require 0 <= at < curve.pieces.size, curve.is_negative_on(at), span.holds(exactly(span.from))
+  require every x: Fraction {
+    span.holds(x) == (covers(curve.pieces, none, at, x) and curve.height(x) >= 0)
+  }
+
+  require span.from == curve.pieces[at].start or curve.pieces[at].line.at(exactly(span.from)) == 0
+
+  claim curve.is_first_approach(exactly(span.from))
+
+  root = exactly(span.from)
+  at_start(curve, at)
+  covers_from_zero(curve.pieces, root)
+  prove curve.height(root) >= 0 and (root.top == 0 or curve.height(root) == 0)
+  prove every x: Fraction {
+    if x.top >= 0 and not root.is_at_most(x) {
+      curve.height(x) < 0 and not curve.level(root).is_at_most(curve.level(x))
+    }
+  } by {
+    covers_from_zero(curve.pieces, x)
+    prove piece_at(curve.pieces, x) <= at
+    prove not span.holds(x)
+    prove curve.height(x) < 0
+  }
+}
+
+proof fn last_piece_never_rises(curve: Curve) {
+  require curve.is_negative_on(curve.pieces.size)
+
+  spec last = curve.pieces[curve.pieces.size - 1]
+
+  claim last.line.slope.value() <= 0
+
+  // If it did rise, it would have reached 0 by here.
+  start = exactly(last.start)
+  far = Fraction { top: start.top + max(-last.line.at(start), 0), bottom: start.bottom }
+  prove covers(curve.pieces, none, curve.pieces.size - 1, far)
+  prove last.line.at(far) < 0
+  prove last.line.at(far)
+    == last.line.at(start) + last.line.slope.value() * max(-last.line.at(start), 0)
+}
+
+proof fn below_peak(curve: Curve, peak: Int, x: Fraction) {
+  require curve.is_negative_on(curve.pieces.size),
+    curve.is_first_peak(peak, curve.pieces.size),
+    x.top >= 0
+
+  spec top = curve.pieces[peak]
+
+  claim curve.height(x) < 0 and curve.level(x).is_at_most(top.level())
+  claim exactly(top.start).is_at_most(x) or not top.level().is_at_most(curve.level(x))
+
+  covers_from_zero(curve.pieces, x)
+  at = piece_at(curve.pieces, x)
+  piece = curve.pieces[at]
+  prove curve.level(x) == piece.line.level(x)
+  prove exactly(top.start).is_at_most(x) or at < peak
+  if piece.line.slope.value() <= 0 {
+    along_line(piece.line, exactly(piece.start), x)
+    order_carries(curve.level(x), piece.level(), top.level())
+  } else {
+    last_piece_never_rises(curve)
+    next = curve.pieces[at + 1]
+    at_start(curve, at + 1)
+    along_line(piece.line, x, exactly(next.start))
+    order_carries(curve.level(x), next.level(), top.level())
+  }
+}
+
+proof fn peak_is_closest(curve: Curve, peak: Int) {
+  require curve.is_negative_on(curve.pieces.size), curve.is_first_peak(peak, curve.pieces.size)
+
+  spec top = curve.pieces[peak]
+
+  claim curve.is_first_approach(exactly(top.start))
+
+  at_start(curve, peak)
+  prove every x: Fraction {
+    if x.top >= 0 {
+      curve.height(x) < 0
+        and curve.level(x).is_at_most(top.level())
+        and (exactly(top.start).is_at_most(x) or not top.level().is_at_most(curve.level(x)))
+    }
+  } by {
+    below_peak(curve, peak, x)
+  }
+}
+
+// It doesn't matter how a place is written.
+pub proof fn approach_at_same_place(curve: Curve, place: Fraction, same: Fraction) {
+  require curve.is_first_approach(place), same.is_same(place)
+
+  claim curve.is_first_approach(same)
+
+  prove same.is_at_most(place) and place.is_at_most(same)
+  prove same.top >= 0 and (same.top == 0) == (place.top == 0)
+  prove piece_at(curve.pieces, same) == piece_at(curve.pieces, place)
+
+  line = curve.pieces[piece_at(curve.pieces, place)].line
+  along_line(line, same, place)
+  along_line(line, place, same)
+  prove curve.level(same).is_at_most(curve.level(place))
+    and curve.level(place).is_at_most(curve.level(same))
+  prove (curve.height(same) < 0) == (curve.height(place) < 0)
+    and (curve.height(same) <= 0) == (curve.height(place) <= 0)
+}
