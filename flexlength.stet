@@ -2,16 +2,17 @@
 
 pub module
 
-part proofs/lengths
+part proofs/lengths, proofs/rows
 
 import big { Integer }
-import ./curve { Curve, are_apart, place_of }
+import ./curve { Curve, approach_at_same_place, are_apart, place_of }
 import ./formula { Atom, Formula, units_in }
 import ./integers { Positive, divide_exactly, gcd, one }
 import ./limits { longer }
 import ./meaning {
-  Fraction, World, exactly, fraction, max_of_same, order_of_same, sign_of_difference, plus_of_same,
-  plus_regroups, sameness_carries, value, whole,
+  Fraction, World, exactly, fraction, max_of_same, minus_of_same, order_of_differences,
+  order_of_same, sign_of_difference, part_of_same, plus_of_same, plus_regroups, sameness_carries,
+  value, whole,
 }
 import ./printing
 import ./ratio
@@ -63,6 +64,13 @@ spec fn Length.size_beside(self, other: Length, world: World) -> Fraction {
 // Whether `needs` lists this unit.
 spec fn Length.has_unit(self, kind: Unit) -> Bool { mentions(@formula, :unit(kind)) }
 
+// Whether there's a size for each unit that `needs` lists.
+spec fn Length.is_covered_by(self, sizes: Sizes) -> Bool {
+  every kind: Unit {
+    if @has_unit(kind) { sizes.get(kind) is not none }
+  }
+}
+
 // Whether this has no unit or stretch but those of the original that weren't supplied.
 spec fn Length.is_left_of(self, original: Length, sizes: Sizes) -> Bool {
   every unknown: Atom {
@@ -110,6 +118,42 @@ spec fn total_size(lengths: [Length], rank: Int?, world: World) -> Fraction {
   total_size(lengths[..lengths.size - 1], rank, world).plus(last.size_under(rank, world))
 }
 
+// Whether the widths are the row's sizes at this one growth, and the row should stop there.
+spec fn is_laid_out(
+  row: [Length],
+  sizes: Sizes,
+  rank: Int?,
+  growth: Ratio,
+  widths: [Ratio],
+) -> Bool {
+  exactly(growth).top >= 0 and widths.size == row.size and every world: World {
+    if world.agrees_with(sizes) and world.has_grown(growth) {
+      has_widths(row, rank, world, widths) and stops_in(row, rank, world)
+    }
+  }
+}
+
+spec fn has_widths(row: [Length], rank: Int?, world: World, widths: [Ratio]) -> Bool {
+  widths.size == row.size and every at, length in row {
+    length.size_under(rank, world).is_same(world.steps_in(widths[at]))
+  }
+}
+
+// Whether this world's growth is the first that fills the container, or failing that, the first
+// that comes closest.
+spec fn stops_in(row: [Length], rank: Int?, world: World) -> Bool {
+  container = whole(world.size_of(:container))
+  total = total_size(row, rank, world)
+  (world.growth == 0 or total.is_at_most(container)) and every other: World {
+    if identical(other, World { ..world, growth: other.growth }) {
+      other_total = total_size(row, rank, other)
+      (other.growth >= world.growth
+          or not (container.is_at_most(other_total) or total.is_at_most(other_total)))
+        and (container.is_at_most(total) or other_total.is_at_most(total))
+    }
+  }
+}
+
 spec fn Length.has_higher_rank_of(self, a: Length, b: Length) -> Bool {
   match (a.rank, b.rank) {
     (some(left), some(right)) => @rank is some(rank) and rank == max(left, right)
@@ -149,18 +193,16 @@ pub fn millimeters(amount: any Amount) -> Length {
   claim result.is_fixed_at(amount.to_ratio(), 720, 254)
 
   in_inches = inches(amount)
-  factor = Ratio(10, 254)
-  length = in_inches.times(factor)
+  length = in_inches.part(10, 254)
   prove every world: World {
     length.size(world).is_same(world.steps_in(amount.to_ratio()).part(720, 254))
   } by {
-    before = in_inches.size(world)
-    prove before.times(factor).is_same(before.part(10, 254))
-    sameness_carries(length.size(world), before.times(factor), before.part(10, 254))
-    sameness_carries(
+    part_of_same(
       length.size(world),
-      before.part(10, 254),
-      world.steps_in(amount.to_ratio()).part(720, 254),
+      in_inches.size(world),
+      world.steps_in(amount.to_ratio()).part(72, 1),
+      10,
+      254,
     )
   }
 
@@ -180,7 +222,21 @@ pub fn percent(amount: any Amount) -> Length {
     result.size(world).is_same(exactly(amount.to_ratio()).part(world.size_of(:container), 100))
   }
 
-  unit(amount, :container).times(Ratio(1, 100))
+  containers = unit(amount, :container)
+  length = containers.part(1, 100)
+  prove every world: World {
+    length.size(world).is_same(exactly(amount.to_ratio()).part(world.size_of(:container), 100))
+  } by {
+    part_of_same(
+      length.size(world),
+      containers.size(world),
+      whole(world.size_of(:container)).times(amount.to_ratio()),
+      1,
+      100,
+    )
+  }
+
+  length
 }
 
 // An amount of a unit whose size will be supplied later, as in `unit(2, :named("em"))`.
@@ -237,6 +293,21 @@ pub fn Length.times(self, factor: any Amount) -> Length {
   }
 
   @scaled(factor.to_ratio())
+}
+
+fn Length.part(self, top: Int, bottom: Int) -> Length {
+  require top > 0, bottom > 0
+
+  claim result.rank == @rank
+  claim every world: World { result.size(world).is_same(@size(world).part(top, bottom)) }
+
+  factor = Ratio(top, bottom)
+  length = @scaled(factor)
+  prove every world: World { length.size(world).is_same(@size(world).part(top, bottom)) } by {
+    sameness_carries(length.size(world), @size(world).times(factor), @size(world).part(top, bottom))
+  }
+
+  length
 }
 
 fn Length.scaled(self, factor: Ratio) -> Length {
@@ -355,8 +426,7 @@ pub fn Length.grown(self, growth: Ratio) -> Length {
 
   claim result.is_unstretchable_part_of(self)
   claim every world: World, later: World {
-    if whole(world.growth).is_same(world.steps_in(growth))
-        and identical(later, World { ..world, growth: later.growth }) {
+    if world.has_grown(growth) and identical(later, World { ..world, growth: later.growth }) {
       result.size(later).is_same(@size(world))
     }
   }
@@ -384,11 +454,7 @@ pub fn Length.needs(self) -> List<Unit> {
 
 // Returns the natural length in points.
 pub fn Length.resolve(self, sizes: Sizes) -> Ratio fails Missing {
-  claim if every kind: Unit {
-    if @has_unit(kind) { sizes.get(kind) is not none }
-  } {
-    succeeds
-  }
+  claim if @is_covered_by(sizes) { succeeds }
 
   claim if fails Missing(missing) { missing.is_lacked_by([self], sizes) }
   claim if succeeds {
@@ -462,19 +528,160 @@ pub fn Length.fit_spans(self, outer: Length) -> List<Span> fails Missing {
 // highest rank stretches. If limits keep the row from filling the container, it grows as far as it
 // can. Nothing shrinks, so a row that's already too long keeps its natural sizes.
 pub fn lay_out(row: [Length], sizes: Sizes) -> List<Ratio> fails Missing {
+  claim if succeeds {
+    any growth: Ratio { is_laid_out(row, sizes, top_rank(row), growth, result) }
+  }
+
+  claim if sizes.get(:container) is not none
+      and every length in row { length.is_covered_by(sizes) } {
+    succeeds
+  }
+
+  claim if fails Missing(missing) {
+    not missing.units.is_empty() and every kind in missing.units {
+      sizes.get(kind) is none
+        and (kind == :container or any length in row { length.has_unit(kind) })
+    }
+  }
+
+  rank = top_rank(row)
+  lengths = row.map(length => length.in_row(sizes, rank))
+  container = container_in(sizes)
+  formulas = lengths.map(length => length.formula) + [container.formula]
+  missing = units_in(formulas)
+  if not missing.is_empty() { fail Missing { units: missing } }
+
+  prove every at in 0..lengths.size {
+    every kind: Unit { not lengths[at].has_unit(kind) }
+  } by {
+    prove formulas[at] == lengths[at].formula
+    prove not missing.has(kind)
+  }
+
+  overflow = overflow_of(lengths, container)
+  curve = Curve.of(overflow.formula, :stretch)
+  growth = curve.first_approach()
+  widths = widths_at(lengths, growth)
+  prove is_laid_out(row, sizes, rank, growth, widths) by {
+    widths_are_right(row, sizes, rank, lengths, growth, widths)
+    overflow_of_row(row, sizes, rank, lengths, container, overflow)
+    growth_is_right(row, sizes, rank, overflow, curve, growth)
+  }
+
+  widths
+}
+
+fn top_rank(lengths: [Length]) -> Int? {
+  claim is_top_rank(result, lengths)
+
   var rank: Int? = none
-  for length in row {
+  for at, length in lengths {
+    invariant is_top_rank(rank, lengths[..at])
+
     if outranks(length.rank, rank) { rank = length.rank }
   }
 
-  lengths = row.map(length => length.supply(sizes).under(rank))
-  container = percent(100).supply(sizes)
-  missing = units_in(lengths.map(length => length.formula) + [container.formula])
-  if not missing.is_empty() { fail Missing { units: missing } }
+  rank
+}
 
-  overflow = sum(lengths).minus(container)
-  growth = Curve.of(overflow.formula, :stretch).first_approach()
-  lengths.map(length => length.grown(growth).resolve(Sizes()))
+// Puts in the sizes, and takes away any stretch that the row's rank overrides.
+fn Length.in_row(self, sizes: Sizes, rank: Int?) -> Length {
+  claim result.stands_in_for(self, sizes, rank)
+  claim result.is_left_of(self, sizes)
+
+  supplied = @supply(sizes)
+  length = supplied.under(rank)
+  prove every world: World {
+    if world.agrees_with(sizes) { length.size(world).is_same(@size_under(rank, world)) }
+  } by {
+    prove world.unstretched().agrees_with(sizes)
+    sameness_carries(length.size(world), supplied.size_under(rank, world), @size_under(rank, world))
+  }
+
+  length
+}
+
+fn container_in(sizes: Sizes) -> Length {
+  claim result.is_container_in(sizes)
+  claim every kind: Unit {
+    if result.has_unit(kind) { kind == :container and sizes.get(kind) is none }
+  }
+
+  unit(1, :container).supply(sizes)
+}
+
+fn overflow_of(lengths: [Length], container: Length) -> Length {
+  claim every rank: Int?, world: World {
+    if is_top_rank(rank, lengths) and container.rank is none {
+      result.size(world)
+        .is_same(total_size(lengths, rank, world).minus(container.size_under(rank, world)))
+    }
+  }
+
+  total = sum(lengths)
+  overflow = total.minus(container)
+  prove every rank: Int?, world: World {
+    if is_top_rank(rank, lengths) and container.rank is none {
+      overflow.size(world)
+        .is_same(total_size(lengths, rank, world).minus(container.size_under(rank, world)))
+    }
+  } by {
+    prove rank == total.rank
+    room = container.size_under(rank, world)
+    minus_of_same(
+      overflow.size(world),
+      total.size(world),
+      room,
+      total_size(lengths, rank, world),
+      room,
+    )
+  }
+
+  overflow
+}
+
+fn widths_at(lengths: [Length], growth: Ratio) -> List<Ratio> fails Missing {
+  require not growth.is_negative()
+
+  claim if every length in lengths {
+    every kind: Unit { not length.has_unit(kind) }
+  } {
+    succeeds
+  }
+
+  claim if succeeds {
+    result.size == lengths.size
+      and every at, width in result { lengths[at].grows_to(growth, width) }
+  }
+
+  var widths = List<Ratio>()
+  for at, length in lengths {
+    invariant widths.size == at
+      and every done, width in widths { lengths[done].grows_to(growth, width) }
+
+    widths.push(length.points_at(growth))
+  }
+
+  widths
+}
+
+fn Length.points_at(self, growth: Ratio) -> Ratio fails Missing {
+  require not growth.is_negative()
+
+  claim if every kind: Unit { not @has_unit(kind) } { succeeds }
+  claim if succeeds { @grows_to(growth, result) }
+
+  stretched = @grown(growth)
+  size = stretched.resolve(Sizes())
+  prove every world: World {
+    if world.has_grown(growth) { @size(world).is_same(world.steps_in(size)) }
+  } by {
+    prove stretched.size(world.unstretched()).is_same(@size(world))
+    prove stretched.size(world.unstretched()).is_same(world.steps_in(size))
+    sameness_carries(@size(world), stretched.size(world.unstretched()), world.steps_in(size))
+  }
+
+  size
 }
 
 // Two lengths, with one denominator and one rank.

@@ -25,6 +25,15 @@ pub spec fn World.is_split_into(self, sizes: Sizes, later: World) -> Bool {
     }
 }
 
+// Whether the sizes are right in this world. A caller's sizes never have a growth.
+pub spec fn World.agrees_with(self, sizes: Sizes) -> Bool {
+  known_growth(sizes) is none and @is_split_into(sizes, self)
+}
+
+pub spec fn World.has_grown(self, growth: Ratio) -> Bool {
+  whole(@growth).is_same(@steps_in(growth))
+}
+
 spec fn World.is_either(self, steps: Int, known: Ratio?, otherwise: Int) -> Bool {
   if known is some(points) { whole(steps).is_same(@steps_in(points)) } else { steps == otherwise }
 }
@@ -192,4 +201,44 @@ pub proof fn order_of_same(a: Fraction, b: Fraction, like_a: Fraction, like_b: F
 
   prove a.is_at_most(like_a) and like_a.is_at_most(a)
   prove b.is_at_most(like_b) and like_b.is_at_most(b)
+}
+
+pub proof fn minus_of_same(
+  difference: Fraction,
+  a: Fraction,
+  b: Fraction,
+  like_a: Fraction,
+  like_b: Fraction,
+) {
+  require difference.is_same(a.minus(b)), a.is_same(like_a), b.is_same(like_b)
+
+  claim difference.is_same(like_a.minus(like_b))
+
+  prove a.minus(b).is_same(like_a.minus(like_b))
+
+  sameness_carries(difference, a.minus(b), like_a.minus(like_b))
+}
+
+// Taking the same number from two others leaves them in the same order.
+pub proof fn order_of_differences(
+  a: Fraction,
+  b: Fraction,
+  taken: Int,
+  less_a: Fraction,
+  less_b: Fraction,
+) {
+  require less_a.is_same(a.minus(whole(taken))), less_b.is_same(b.minus(whole(taken)))
+
+  claim less_a.is_at_most(less_b) == a.is_at_most(b)
+    and less_b.is_at_most(less_a) == b.is_at_most(a)
+
+  order_of_same(less_a, less_b, a.minus(whole(taken)), b.minus(whole(taken)))
+}
+
+pub proof fn part_of_same(part: Fraction, a: Fraction, like_a: Fraction, top: Int, bottom: Int) {
+  require bottom > 0, part.is_same(a.part(top, bottom)), a.is_same(like_a)
+
+  claim part.is_same(like_a.part(top, bottom))
+
+  sameness_carries(part, a.part(top, bottom), like_a.part(top, bottom))
 }

@@ -1,0 +1,184 @@
+// Lemmas for the claims on `lay_out`.
+
+part of flexlength
+
+// Whether this is the original as it is in a row of this rank.
+spec fn Length.stands_in_for(self, original: Length, sizes: Sizes, rank: Int?) -> Bool {
+  @rank == (if is_higher(rank, original.rank) { none } else { original.rank })
+    and every world: World {
+      if world.agrees_with(sizes) { @size(world).is_same(original.size_under(rank, world)) }
+    }
+}
+
+spec fn Length.is_container_in(self, sizes: Sizes) -> Bool {
+  @rank is none and every world: World {
+    if world.agrees_with(sizes) { @size(world).is_same(whole(world.size_of(:container))) }
+  }
+}
+
+spec fn Length.grows_to(self, growth: Ratio, width: Ratio) -> Bool {
+  every world: World {
+    if world.has_grown(growth) { @size(world).is_same(world.steps_in(width)) }
+  }
+}
+
+spec fn stand_in_for(lengths: [Length], row: [Length], sizes: Sizes, rank: Int?) -> Bool {
+  lengths.size == row.size
+    and every at in 0..row.size { lengths[at].stands_in_for(row[at], sizes, rank) }
+}
+
+spec fn Length.is_overflow_of(self, row: [Length], sizes: Sizes, rank: Int?) -> Bool {
+  every world: World {
+    if world.agrees_with(sizes) {
+      @size(world).is_same(total_size(row, rank, world).minus(whole(world.size_of(:container))))
+    }
+  }
+}
+
+proof fn widths_are_right(
+  row: [Length],
+  sizes: Sizes,
+  rank: Int?,
+  lengths: [Length],
+  growth: Ratio,
+  widths: [Ratio],
+) {
+  require stand_in_for(lengths, row, sizes, rank), widths.size == row.size
+  require every at in 0..row.size { lengths[at].grows_to(growth, widths[at]) }
+
+  claim every world: World {
+    if world.agrees_with(sizes) and world.has_grown(growth) { has_widths(row, rank, world, widths) }
+  } by {
+    prove every at in 0..row.size {
+      row[at].size_under(rank, world).is_same(world.steps_in(widths[at]))
+    } by {
+      sameness_carries(
+        row[at].size_under(rank, world),
+        lengths[at].size(world),
+        world.steps_in(widths[at]),
+      )
+    }
+  }
+}
+
+proof fn total_of_stand_ins(
+  row: [Length],
+  sizes: Sizes,
+  rank: Int?,
+  lengths: [Length],
+  world: World,
+) {
+  require stand_in_for(lengths, row, sizes, rank), world.agrees_with(sizes)
+
+  claim total_size(lengths, rank, world).is_same(total_size(row, rank, world))
+
+  if row.size > 0 {
+    last = row.size - 1
+    total_of_stand_ins(row[..last], sizes, rank, lengths[..last], world)
+    prove world.unstretched().agrees_with(sizes)
+    prove is_higher(rank, lengths[last].rank) == is_higher(rank, row[last].rank)
+    prove lengths[last].size_under(rank, world).is_same(row[last].size_under(rank, world))
+    plus_of_same(
+      total_size(lengths[..last], rank, world),
+      lengths[last].size_under(rank, world),
+      total_size(row[..last], rank, world),
+      row[last].size_under(rank, world),
+    )
+  }
+}
+
+proof fn overflow_of_row(
+  row: [Length],
+  sizes: Sizes,
+  rank: Int?,
+  lengths: [Length],
+  container: Length,
+  overflow: Length,
+) {
+  require is_top_rank(rank, row),
+    stand_in_for(lengths, row, sizes, rank),
+    container.is_container_in(sizes)
+  require every world: World {
+    if is_top_rank(rank, lengths) {
+      overflow.size(world)
+        .is_same(total_size(lengths, rank, world).minus(container.size_under(rank, world)))
+    }
+  }
+
+  claim overflow.is_overflow_of(row, sizes, rank)
+
+  prove every at in 0..row.size {
+    if row[at].rank == rank { lengths[at].rank == rank }
+  }
+
+  prove is_top_rank(rank, lengths)
+  prove every world: World {
+    if world.agrees_with(sizes) {
+      overflow.size(world)
+        .is_same(total_size(row, rank, world).minus(whole(world.size_of(:container))))
+    }
+  } by {
+    prove world.unstretched().agrees_with(sizes)
+    total_of_stand_ins(row, sizes, rank, lengths, world)
+    minus_of_same(
+      overflow.size(world),
+      total_size(lengths, rank, world),
+      container.size_under(rank, world),
+      total_size(row, rank, world),
+      whole(world.size_of(:container)),
+    )
+  }
+}
+
+proof fn growth_is_right(
+  row: [Length],
+  sizes: Sizes,
+  rank: Int?,
+  overflow: Length,
+  curve: Curve,
+  growth: Ratio,
+) {
+  require overflow.is_overflow_of(row, sizes, rank), curve.is_first_approach(exactly(growth))
+  require every world: World {
+    curve.height(place_of(:stretch, world)) == value(overflow.formula, world)
+  }
+
+  claim every world: World {
+    if world.agrees_with(sizes) and world.has_grown(growth) { stops_in(row, rank, world) }
+  } by {
+    here = place_of(:stretch, world)
+    approach_at_same_place(curve, exactly(growth), here)
+    container = whole(world.size_of(:container))
+    total = total_size(row, rank, world)
+    sign_of_difference(overflow.size(world), total, container)
+    prove world.growth == 0 or total.is_at_most(container)
+    prove every other: World {
+      if identical(other, World { ..world, growth: other.growth }) {
+        other_total = total_size(row, rank, other)
+        (other.growth >= world.growth
+            or not (container.is_at_most(other_total) or total.is_at_most(other_total)))
+          and (container.is_at_most(total) or other_total.is_at_most(total))
+      }
+    } by {
+      there = place_of(:stretch, other)
+      prove other.agrees_with(sizes)
+      sign_of_difference(overflow.size(other), total_size(row, rank, other), container)
+      order_of_differences(
+        total,
+        total_size(row, rank, other),
+        container.top,
+        overflow.size(world),
+        overflow.size(other),
+      )
+      prove here.is_at_most(there) == (world.growth <= other.growth) by { same_bottom(here, there) }
+      same_bottom(curve.level(here), curve.level(there))
+      same_bottom(overflow.size(world), overflow.size(other))
+    }
+  }
+}
+
+proof fn same_bottom(a: Fraction, b: Fraction) {
+  require a.bottom == b.bottom
+
+  claim a.is_at_most(b) == (a.top <= b.top) and b.is_at_most(a) == (b.top <= a.top)
+}
