@@ -16,9 +16,10 @@ import ./meaning {
 }
 import ./printing
 import ./ratio
-import ./sizes as known { common_denominator, only_growth }
+import ./sizes as known { common_denominator, known_growth, only_growth }
 import ./substitution { substitute }
 import ./units
+import ./worlds { world_with }
 import ./unknowns { is_supplied, is_worked_out, mentions, others_are_ignored }
 
 pub type Ratio = ratio.Ratio
@@ -151,6 +152,29 @@ spec fn stops_in(row: [Length], rank: Int?, world: World) -> Bool {
           or not (container.is_at_most(other_total) or total.is_at_most(other_total)))
         and (container.is_at_most(total) or other_total.is_at_most(total))
     }
+  }
+}
+
+spec fn added_up(widths: [Ratio]) -> Fraction {
+  last = widths.last() else return whole(0)
+  added_up(widths[..widths.size - 1]).plus(exactly(last))
+}
+
+spec fn are_natural(row: [Length], sizes: Sizes, widths: [Ratio]) -> Bool {
+  every world: World {
+    if world.agrees_with(sizes) and world.growth == 0 { has_widths(row, none, world, widths) }
+  }
+}
+
+// Whether the width keeps to each limit that this has at these sizes, however far it grows.
+spec fn Length.allows(self, sizes: Sizes, width: Ratio) -> Bool {
+  every limit: Ratio {
+    (exactly(width).is_at_most(exactly(limit)) or any world: World {
+      world.agrees_with(sizes) and not @size(world).is_at_most(world.steps_in(limit))
+    })
+      and (exactly(limit).is_at_most(exactly(width)) or any world: World {
+        world.agrees_with(sizes) and not world.steps_in(limit).is_at_most(@size(world))
+      })
   }
 }
 
@@ -544,6 +568,15 @@ pub fn lay_out(row: [Length], sizes: Sizes) -> List<Ratio> fails Missing {
     }
   }
 
+  // Stretching never takes a row past its container, or a length past a limit of its own.
+  claim if succeeds and sizes.get(:container) is some(room) {
+    added_up(result).is_at_most(exactly(room)) or are_natural(row, sizes, result)
+  }
+
+  claim if succeeds and known_growth(sizes) is none {
+    every at, width in result { at < row.size and row[at].allows(sizes, width) }
+  }
+
   rank = top_rank(row)
   lengths = row.map(length => length.in_row(sizes, rank))
   container = container_in(sizes)
@@ -568,6 +601,8 @@ pub fn lay_out(row: [Length], sizes: Sizes) -> List<Ratio> fails Missing {
     growth_is_right(row, sizes, rank, overflow, curve, growth)
   }
 
+  proof stays_in_container(row, sizes, rank, growth, widths)
+  proof stays_within_limits(row, sizes, rank, growth, widths)
   widths
 }
 

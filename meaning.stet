@@ -8,10 +8,22 @@ import ./units { Unit }
 
 // One way that the unknown sizes could turn out. They're counted in steps as small as you like, of
 // which a point has `point`, so worlds cover all fractional sizes too.
-pub spec data World { point: Int, units: SpecMap<Unit, Int>, growth: Int }
+pub spec data World { point: Int, units: List<UnitSize>, growth: Int }
   where point > 0 and growth >= 0
 
-pub spec fn World.size_of(self, unit: Unit) -> Int { max(@units.get(unit) else 0, 0) }
+// These aren't kept in a SpecMap, whose Ints have only 64 bits.
+pub spec data UnitSize { unit: Unit, steps: Int }
+
+pub spec fn World.size_of(self, unit: Unit) -> Int { steps_of(@units, unit) }
+
+pub spec fn steps_of(sizes: [UnitSize], unit: Unit) -> Int {
+  opaque
+
+  claim result >= 0
+
+  last = sizes.last() else return 0
+  if last.unit == unit { max(last.steps, 0) } else { steps_of(sizes[..sizes.size - 1], unit) }
+}
 
 pub spec fn World.unstretched(self) -> World { World { ..self, growth: 0 } }
 

@@ -96,5 +96,14 @@ pub fn only_growth(growth: Ratio) -> Sizes {
 
 pub fn known_growth(sizes: Sizes) -> Ratio? { sizes.growth }
 
+pub spec fn known_units(sizes: Sizes) -> [Unit] {
+  claim every unit: Unit { result.has(unit) == (sizes.get(unit) is not none) }
+  claim every unit: Unit {
+    if sizes.get(unit) is some(size) { size.numerator.value() >= 0 }
+  }
+
+  sizes.units.keys()
+}
+
 // Returns a number that makes every size whole when they're multiplied by it.
 pub fn common_denominator(sizes: Sizes) -> Positive { sizes.denominator }

@@ -47,7 +47,7 @@ pub spec fn is_merged(terms: [Term]) -> Bool {
 
 // The value of a formula that has only points.
 pub spec fn points_in(formula: Formula) -> Int {
-  value(formula, World { point: 1, units: SpecMap(), growth: 0 })
+  value(formula, World { point: 1, units: [], growth: 0 })
 }
 
 // Supplying leaves a formula like this, so it's either a number of points or has an unknown.

@@ -182,3 +182,115 @@ proof fn same_bottom(a: Fraction, b: Fraction) {
 
   claim a.is_at_most(b) == (a.top <= b.top) and b.is_at_most(a) == (b.top <= a.top)
 }
+
+proof fn widths_add_up(row: [Length], rank: Int?, world: World, widths: [Ratio]) {
+  require has_widths(row, rank, world, widths)
+
+  claim total_size(row, rank, world).is_same(added_up(widths).part(world.point, 1))
+
+  if row.size > 0 {
+    last = row.size - 1
+    widths_add_up(row[..last], rank, world, widths[..last])
+    plus_of_same(
+      total_size(row[..last], rank, world),
+      row[last].size_under(rank, world),
+      added_up(widths[..last]).part(world.point, 1),
+      world.steps_in(widths[last]),
+    )
+    prove added_up(widths).part(world.point, 1)
+      == added_up(widths[..last]).part(world.point, 1).plus(world.steps_in(widths[last]))
+  }
+}
+
+// Two numbers of points are in the same order as their numbers of steps.
+proof fn order_in_steps(
+  a: Fraction,
+  b: Fraction,
+  world: World,
+  steps_a: Fraction,
+  steps_b: Fraction,
+) {
+  require steps_a.is_same(a.part(world.point, 1)), steps_b.is_same(b.part(world.point, 1))
+
+  claim a.is_at_most(b) == steps_a.is_at_most(steps_b)
+    and b.is_at_most(a) == steps_b.is_at_most(steps_a)
+
+  order_of_same(steps_a, steps_b, a.part(world.point, 1), b.part(world.point, 1))
+}
+
+proof fn stays_in_container(
+  row: [Length],
+  sizes: Sizes,
+  rank: Int?,
+  growth: Ratio,
+  widths: [Ratio],
+) {
+  require is_laid_out(row, sizes, rank, growth, widths)
+
+  claim if sizes.get(:container) is some(room) {
+    added_up(widths).is_at_most(exactly(room)) or are_natural(row, sizes, widths)
+  }
+
+  if exactly(growth).top == 0 {
+    prove every world: World {
+      if world.growth == 0 {
+        world.has_grown(growth) and identical(world.unstretched(), world)
+      }
+    }
+
+    prove are_natural(row, sizes, widths)
+  } else if known_growth(sizes) is none and sizes.get(:container) is some(room) {
+    world = world_with(sizes, growth)
+    prove world.growth != 0 and stops_in(row, rank, world)
+    widths_add_up(row, rank, world, widths)
+    order_in_steps(
+      added_up(widths),
+      exactly(room),
+      world,
+      total_size(row, rank, world),
+      whole(world.size_of(:container)),
+    )
+  }
+}
+
+proof fn stays_within_limits(
+  row: [Length],
+  sizes: Sizes,
+  rank: Int?,
+  growth: Ratio,
+  widths: [Ratio],
+) {
+  require is_laid_out(row, sizes, rank, growth, widths)
+
+  claim if known_growth(sizes) is none {
+    every at, width in widths { row[at].allows(sizes, width) }
+  }
+
+  if known_growth(sizes) is none {
+    world = world_with(sizes, growth)
+    prove has_widths(row, rank, world, widths) and world.unstretched().agrees_with(sizes)
+    prove every at, width in widths { row[at].allows(sizes, width) } by {
+      own_size_is_allowed(
+        row[at],
+        sizes,
+        width,
+        if is_higher(rank, row[at].rank) { world.unstretched() } else { world },
+      )
+    }
+  }
+}
+
+proof fn own_size_is_allowed(length: Length, sizes: Sizes, width: Ratio, world: World) {
+  require world.agrees_with(sizes), length.size(world).is_same(world.steps_in(width))
+
+  claim length.allows(sizes, width)
+
+  prove every limit: Ratio {
+    exactly(width).is_at_most(exactly(limit))
+        == length.size(world).is_at_most(world.steps_in(limit))
+      and exactly(limit).is_at_most(exactly(width))
+        == world.steps_in(limit).is_at_most(length.size(world))
+  } by {
+    order_in_steps(exactly(width), exactly(limit), world, length.size(world), world.steps_in(limit))
+  }
+}
