@@ -436,6 +436,40 @@ pub fn Length.supply(self, sizes: Sizes) -> Length {
   reduced(substitute(@formula, sizes), @denominator.mul(common_denominator(sizes)), @rank)
 }
 
+// Supplying two sets of sizes in turn gives the same size and rank as supplying them together. That
+// the two lengths are also `==` is only tested.
+pub proof fn supplying_in_turn(length: Length, first: Sizes, second: Sizes, both: Sizes) {
+  require known_growth(first) is none, known_growth(second) is none
+  require every kind: Unit {
+    both.get(kind) == (first.get(kind) else second.get(kind))
+      and (second.get(kind) is none or second.get(kind) == both.get(kind))
+  }
+
+  claim if length.supply(first) returns halfway
+      and halfway.supply(second) returns in_turn
+      and length.supply(both) returns together {
+    in_turn.rank == together.rank
+      and (every kind: Unit {
+        both.get(kind) is none or not (in_turn.has_unit(kind) or together.has_unit(kind))
+      })
+      and every world: World {
+        if world.agrees_with(both) { in_turn.size(world).is_same(together.size(world)) }
+      }
+  }
+
+  if length.supply(first) returns halfway
+      and halfway.supply(second) returns in_turn
+      and length.supply(both) returns together {
+    prove every world: World {
+      if world.agrees_with(both) { in_turn.size(world).is_same(together.size(world)) }
+    } by {
+      prove world.agrees_with(first) and world.agrees_with(second)
+      sameness_carries(in_turn.size(world), halfway.size(world), length.size(world))
+      sameness_carries(in_turn.size(world), length.size(world), together.size(world))
+    }
+  }
+}
+
 // Returns the length as it is before it stretches.
 pub fn Length.natural(self) -> Length {
   claim result.is_unstretchable_part_of(self)

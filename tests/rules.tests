@@ -1,6 +1,7 @@
 // Tries the rules in NOTES.md on random lengths.
 
 import flexlength { Length, Ratio, Sizes, lay_out, sum, unit }
+import random
 import ./model {
   Setting, Written, all_units, exact, for_random_cases, from_ratio, random_close_contest,
   random_hills, random_nested_contest, random_sizes, random_written, sizes_for,
@@ -26,6 +27,19 @@ test "supplying units one at a time is the same as supplying them together" (see
     expect_same_in_any_order(random_written(edit rng).build(), random_sizes(edit rng))
     expect_same_in_any_order(random_close_contest(edit rng).build(), random_sizes(edit rng))
   })
+}
+
+// `==` counts on lowest terms, which take another kind of division once numbers pass 64 bits.
+test "the order of supplying doesn't matter for huge or tiny sizes either" (seed: u64) {
+  var rng = random.new(seed)
+  scales = [Ratio(Int.max_value(), 3), Ratio(7, Int.max_value() - 1), Ratio(1 << 62, 5)]
+  var sizes = random_sizes(edit rng)
+  for edit size in sizes {
+    for _ in 0..rng.below(4) { size = size.times(scales[rng.below(3)]) }
+  }
+
+  length = random_nested_contest(edit rng, 3, 2).build()
+  expect_same_in_any_order(length.times(scales[rng.below(3)]).times(scales[rng.below(3)]), sizes)
 }
 
 fn expect_same_in_any_order(length: Length, sizes: [Ratio]) {
