@@ -157,7 +157,6 @@ fn merge(a: Curve, b: Curve, how: Merge) -> Curve {
   var pieces = List<Piece>(), start = Ratio.whole(0), in_a = 0, in_b = 0
   loop {
     decreases a.pieces.size + b.pieces.size - in_a - in_b
-    invariant 0 <= in_a < a.pieces.size and 0 <= in_b < b.pieces.size
     invariant a.is_on(in_a, start) and b.is_on(in_b, start)
     invariant is_in_order(pieces, start)
     invariant every x: Fraction { reaches(pieces, start, x, merged_height(a, b, how, x)) }
@@ -254,7 +253,6 @@ pub fn Curve.nonnegative_spans(self) -> List<Span> {
 
   var spans = List<Span>()
   for at in 0..@pieces.size {
-    invariant are_apart(spans)
     invariant if at < @pieces.size and spans.last() is some(last) {
       not is_before(@pieces[at].start, last.to)
     }
@@ -318,6 +316,7 @@ pub fn Curve.first_approach(self) -> Ratio {
   claim @is_first_approach(exactly(result))
 
   for at in 0..@pieces.size {
+    // No earlier piece reached 0, so the first place that does is on this one or a later one.
     invariant @is_negative_on(at)
 
     if @nonnegative_part(at) is some(span) {

@@ -11,16 +11,15 @@ import ./integers { Positive, divide_exactly, gcd, one }
 import ./limits { longer }
 import ./meaning {
   Fraction, World, exactly, fraction, max_of_same, minus_of_same, order_of_differences,
-  order_of_same, sign_of_difference, part_of_same, plus_of_same, plus_regroups, sameness_carries,
-  value, whole,
+  order_of_same, part_of_same, sameness_carries, sign_of_difference, value, whole,
 }
 import ./printing
 import ./ratio
 import ./sizes as known { common_denominator, known_growth, only_growth }
 import ./substitution { substitute }
 import ./units
-import ./worlds { world_with }
 import ./unknowns { is_supplied, is_worked_out, mentions, others_are_ignored }
+import ./worlds { world_with }
 
 pub type Ratio = ratio.Ratio
 pub trait Amount = ratio.Amount
@@ -250,14 +249,6 @@ pub fn percent(amount: any Amount) -> Length {
   length = containers.part(1, 100)
   prove every world: World {
     length.size(world).is_same(exactly(amount.to_ratio()).part(world.size_of(:container), 100))
-  } by {
-    part_of_same(
-      length.size(world),
-      containers.size(world),
-      whole(world.size_of(:container)).times(amount.to_ratio()),
-      1,
-      100,
-    )
   }
 
   length
@@ -325,13 +316,7 @@ fn Length.part(self, top: Int, bottom: Int) -> Length {
   claim result.rank == @rank
   claim every world: World { result.size(world).is_same(@size(world).part(top, bottom)) }
 
-  factor = Ratio(top, bottom)
-  length = @scaled(factor)
-  prove every world: World { length.size(world).is_same(@size(world).part(top, bottom)) } by {
-    sameness_carries(length.size(world), @size(world).times(factor), @size(world).part(top, bottom))
-  }
-
-  length
+  @scaled(Ratio(top, bottom))
 }
 
 fn Length.scaled(self, factor: Ratio) -> Length {
@@ -407,9 +392,9 @@ pub fn sum(lengths: [Length]) -> Length {
   prove every world: World {
     both.size(world).is_same(total_size(lengths, both.rank, world))
   } by {
+    // Each half was added up under its own top rank, which the other half may override.
     part_of_sum(lengths[..middle], left, both.rank, world)
     part_of_sum(lengths[middle..], right, both.rank, world)
-    prove left.size_beside(right, world) == left.size_under(both.rank, world)
     prove right.size_beside(left, world) == right.size_under(both.rank, world)
     halves_add_up(
       lengths,
@@ -513,7 +498,6 @@ pub fn Length.needs(self) -> List<Unit> {
 // Returns the natural length in points.
 pub fn Length.resolve(self, sizes: Sizes) -> Ratio fails Missing {
   claim if @is_covered_by(sizes) { succeeds }
-
   claim if fails Missing(missing) { missing.is_lacked_by([self], sizes) }
   claim if succeeds {
     every world: World {
@@ -569,12 +553,6 @@ pub fn Length.fit_spans(self, outer: Length) -> List<Span> fails Missing {
       == @size(world.unstretched()).is_at_most(outer.size(world.unstretched()))
   } by {
     sign_of_difference(room.size(world), theirs.size(world), ours.size(world))
-    order_of_same(
-      ours.size(world),
-      theirs.size(world),
-      @size(world.unstretched()),
-      outer.size(world.unstretched()),
-    )
   }
 
   others = room.needs().filter(each => each != :container)
@@ -644,9 +622,7 @@ fn top_rank(lengths: [Length]) -> Int? {
   claim is_top_rank(result, lengths)
 
   var rank: Int? = none
-  for at, length in lengths {
-    invariant is_top_rank(rank, lengths[..at])
-
+  for length in lengths {
     if outranks(length.rank, rank) { rank = length.rank }
   }
 
@@ -695,7 +671,6 @@ fn overflow_of(lengths: [Length], container: Length) -> Length {
         .is_same(total_size(lengths, rank, world).minus(container.size_under(rank, world)))
     }
   } by {
-    prove rank == total.rank
     room = container.size_under(rank, world)
     minus_of_same(
       overflow.size(world),
@@ -745,9 +720,7 @@ fn Length.points_at(self, growth: Ratio) -> Ratio fails Missing {
   prove every world: World {
     if world.has_grown(growth) { @size(world).is_same(world.steps_in(size)) }
   } by {
-    prove stretched.size(world.unstretched()).is_same(@size(world))
     prove stretched.size(world.unstretched()).is_same(world.steps_in(size))
-    sameness_carries(@size(world), stretched.size(world.unstretched()), world.steps_in(size))
   }
 
   size

@@ -39,8 +39,6 @@ pub fn collect(take terms: List<Term>) -> Formula {
   var merged = List<Term>()
   for at, term in terms {
     invariant every world: World { total(merged, world) == total(terms[..at], world) }
-    invariant every each in merged { has_atom(terms, each.atom) }
-    invariant is_merged(merged)
 
     add_at_end(edit merged, term)
   }
@@ -157,15 +155,7 @@ fn Formula.add_units_to(self, edit found: Set<Unit>) {
     found.has(unit) == ((old found).has(unit) or mentions(self, :unit(unit)))
   }
 
-  for at, term in @terms {
-    invariant every unit: Unit {
-      found.has(unit)
-        == ((old found).has(unit)
-          or any done in @terms[..at] { atom_mentions(done.atom, :unit(unit)) })
-    }
-
-    add_units_of(term.atom, edit found)
-  }
+  for term in @terms { add_units_of(term.atom, edit found) }
 }
 
 fn add_units_of(atom: Atom, edit found: Set<Unit>) {
@@ -176,14 +166,7 @@ fn add_units_of(atom: Atom, edit found: Set<Unit>) {
   match atom {
     :point | :stretch => {}
     :unit(unit) => _ = found.add(unit)
-    :greatest(branches) => for at, branch in branches {
-      invariant every unit: Unit {
-        found.has(unit)
-          == ((old found).has(unit) or any done in branches[..at] { mentions(done, :unit(unit)) })
-      }
-
-      branch.add_units_to(edit found)
-    }
+    :greatest(branches) => for branch in branches { branch.add_units_to(edit found) }
   }
 }
 

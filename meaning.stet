@@ -189,16 +189,6 @@ pub proof fn max_of_same(a: Fraction, b: Fraction, like_a: Fraction, like_b: Fra
   claim Fraction { top: max(a.top, b.top), bottom: a.bottom }.is_same(like_a.max(like_b))
 }
 
-pub proof fn plus_of_same(a: Fraction, b: Fraction, like_a: Fraction, like_b: Fraction) {
-  require a.is_same(like_a), b.is_same(like_b)
-
-  claim a.plus(b).is_same(like_a.plus(like_b))
-}
-
-pub proof fn plus_regroups(a: Fraction, b: Fraction, c: Fraction) {
-  claim a.plus(b).plus(c) == a.plus(b.plus(c))
-}
-
 pub proof fn sign_of_difference(difference: Fraction, a: Fraction, b: Fraction) {
   require difference.is_same(a.minus(b))
 
@@ -210,9 +200,6 @@ pub proof fn order_of_same(a: Fraction, b: Fraction, like_a: Fraction, like_b: F
 
   claim a.is_at_most(b) == like_a.is_at_most(like_b)
     and b.is_at_most(a) == like_b.is_at_most(like_a)
-
-  prove a.is_at_most(like_a) and like_a.is_at_most(a)
-  prove b.is_at_most(like_b) and like_b.is_at_most(b)
 }
 
 pub proof fn minus_of_same(
@@ -225,10 +212,6 @@ pub proof fn minus_of_same(
   require difference.is_same(a.minus(b)), a.is_same(like_a), b.is_same(like_b)
 
   claim difference.is_same(like_a.minus(like_b))
-
-  prove a.minus(b).is_same(like_a.minus(like_b))
-
-  sameness_carries(difference, a.minus(b), like_a.minus(like_b))
 }
 
 // Taking the same number from two others leaves them in the same order.
@@ -251,6 +234,4 @@ pub proof fn part_of_same(part: Fraction, a: Fraction, like_a: Fraction, top: In
   require bottom > 0, part.is_same(a.part(top, bottom)), a.is_same(like_a)
 
   claim part.is_same(like_a.part(top, bottom))
-
-  sameness_carries(part, a.part(top, bottom), like_a.part(top, bottom))
 }

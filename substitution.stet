@@ -39,8 +39,6 @@ pub fn substitute(formula: Formula, sizes: Sizes) -> Formula {
       }
     }
 
-    invariant has_only_open_limits(terms)
-
     terms.append(substitute_atom(term.atom, sizes).times(term.weight).terms)
   }
 

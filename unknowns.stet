@@ -69,14 +69,8 @@ pub proof fn others_are_ignored(formula: Formula, a: World, b: World) {
       prove every branch in branches { value(branch, a) == value(branch, b) } by {
         others_are_ignored(branch, a, b)
       }
-
-      prove largest(branches, a) == largest(branches, b)
-    } else if term.atom is not :point {
-      prove mentions(formula, term.atom)
     }
   }
-
-  sum_same(formula.terms, term => term_value(term, a), term => term_value(term, b))
 }
 
 // Whether these branches have only open limits, and at most one of them is fixed.
@@ -93,14 +87,5 @@ pub proof fn limit_is_open(branches: [Formula], limit: Atom) {
 
   claim if make_open_limit(branches) {
     any unknown: Atom { atom_mentions(limit, unknown) }
-  }
-
-  if make_open_limit(branches) {
-    open = if has_only_points(branches[0].terms) { branches[1] } else { branches[0] }
-    prove not has_only_points(open.terms)
-    prove any unknown: Atom { mentions(open, unknown) }
-    prove every unknown: Atom {
-      if mentions(open, unknown) { atom_mentions(limit, unknown) }
-    }
   }
 }

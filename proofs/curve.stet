@@ -90,8 +90,6 @@ proof fn on_piece(curve: Curve, at: Int, span: Span, x: Fraction) {
   require at + 1 == curve.pieces.size or not is_before(curve.pieces[at + 1].start, span.to)
 
   claim curve.pieces[at].line.at(x) == curve.height(x)
-
-  prove covers(curve.pieces, none, at, x)
 }
 
 proof fn reached_height(pieces: [Piece], x: Fraction, height: Int) {
@@ -99,8 +97,6 @@ proof fn reached_height(pieces: [Piece], x: Fraction, height: Int) {
 
   claim reaches(pieces, none, x, height_of(pieces, x))
   claim if x.top >= 0 { height_of(pieces, x) == height }
-
-  covers_from_zero(pieces, x)
 }
 
 proof fn scaling_keeps_shape(before: [Piece], after: [Piece], factor: Int) {
@@ -111,8 +107,6 @@ proof fn scaling_keeps_shape(before: [Piece], after: [Piece], factor: Int) {
   }
 
   claim every x: Fraction { height_of(after, x) == factor * height_of(before, x) }
-
-  prove every x: Fraction { piece_at(after, x) == piece_at(before, x) }
 }
 
 proof fn heights_add_up(curves: [Curve], terms: [Term], unknown: Atom) {
@@ -141,8 +135,6 @@ proof fn covers_from_zero(pieces: [Piece], x: Fraction) {
   } else {
     every at in 0..pieces.size { not covers(pieces, none, at, x) }
   }
-
-  prove every piece in pieces { exactly(piece.start).top >= 0 }
 }
 
 spec fn Line.level(self, x: Fraction) -> Fraction { Fraction { top: @at(x), bottom: x.bottom } }
@@ -175,9 +167,6 @@ proof fn along_line(line: Line, a: Fraction, b: Fraction) {
   claim if line.slope.value() > 0 and not b.is_at_most(a) {
     not line.level(b).is_at_most(line.level(a))
   }
-
-  prove line.at(b) * a.bottom - line.at(a) * b.bottom
-    == line.slope.value() * (b.top * a.bottom - a.top * b.bottom)
 }
 
 // A piece's start is on that piece, and on the one before it.
@@ -195,7 +184,6 @@ proof fn at_start(curve: Curve, at: Int) {
   }
 
   prove covers(curve.pieces, none, at, start)
-  prove at == 0 or covers(curve.pieces, none, at - 1, start)
 }
 
 proof fn first_root(curve: Curve, at: Int, span: Span) {
@@ -220,7 +208,6 @@ proof fn first_root(curve: Curve, at: Int, span: Span) {
     covers_from_zero(curve.pieces, x)
     prove piece_at(curve.pieces, x) <= at
     prove not span.holds(x)
-    prove curve.height(x) < 0
   }
 }
 
@@ -234,10 +221,7 @@ proof fn last_piece_never_rises(curve: Curve) {
   // If it did rise, it would have reached 0 by here.
   start = exactly(last.start)
   far = Fraction { top: start.top + max(-last.line.at(start), 0), bottom: start.bottom }
-  prove covers(curve.pieces, none, curve.pieces.size - 1, far)
   prove last.line.at(far) < 0
-  prove last.line.at(far)
-    == last.line.at(start) + last.line.slope.value() * max(-last.line.at(start), 0)
 }
 
 proof fn below_peak(curve: Curve, peak: Int, x: Fraction) {
@@ -292,7 +276,6 @@ pub proof fn approach_at_same_place(curve: Curve, place: Fraction, same: Fractio
 
   claim curve.is_first_approach(same)
 
-  prove same.is_at_most(place) and place.is_at_most(same)
   prove same.top >= 0 and (same.top == 0) == (place.top == 0)
   prove piece_at(curve.pieces, same) == piece_at(curve.pieces, place)
 

@@ -11,11 +11,6 @@ proof fn total_splits(lengths: [Length], middle: Int, rank: Int?, world: World) 
   if middle < lengths.size {
     last = lengths.size - 1
     total_splits(lengths[..last], middle, rank, world)
-    plus_regroups(
-      total_size(lengths[..middle], rank, world),
-      total_size(lengths[middle..last], rank, world),
-      lengths[last].size_under(rank, world),
-    )
   }
 }
 
@@ -36,13 +31,6 @@ proof fn halves_add_up(
   claim both.is_same(total_size(lengths, rank, world))
 
   total_splits(lengths, middle, rank, world)
-  plus_of_same(
-    left,
-    right,
-    total_size(lengths[..middle], rank, world),
-    total_size(lengths[middle..], rank, world),
-  )
-  sameness_carries(both, left.plus(right), total_size(lengths, rank, world))
 }
 
 proof fn overridden_total(lengths: [Length], rank: Int?, higher: Int?, world: World) {
@@ -64,9 +52,5 @@ proof fn part_of_sum(lengths: [Length], part: Length, rank: Int?, world: World) 
 
   claim part.size_under(rank, world).is_same(total_size(lengths, rank, world))
 
-  if is_higher(rank, part.rank) {
-    overridden_total(lengths, part.rank, rank, world)
-  } else {
-    prove rank == part.rank
-  }
+  if is_higher(rank, part.rank) { overridden_total(lengths, part.rank, rank, world) }
 }

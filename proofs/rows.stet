@@ -48,16 +48,6 @@ proof fn widths_are_right(
 
   claim every world: World {
     if world.agrees_with(sizes) and world.has_grown(growth) { has_widths(row, rank, world, widths) }
-  } by {
-    prove every at in 0..row.size {
-      row[at].size_under(rank, world).is_same(world.steps_in(widths[at]))
-    } by {
-      sameness_carries(
-        row[at].size_under(rank, world),
-        lengths[at].size(world),
-        world.steps_in(widths[at]),
-      )
-    }
   }
 }
 
@@ -76,14 +66,7 @@ proof fn total_of_stand_ins(
     last = row.size - 1
     total_of_stand_ins(row[..last], sizes, rank, lengths[..last], world)
     prove world.unstretched().agrees_with(sizes)
-    prove is_higher(rank, lengths[last].rank) == is_higher(rank, row[last].rank)
     prove lengths[last].size_under(rank, world).is_same(row[last].size_under(rank, world))
-    plus_of_same(
-      total_size(lengths[..last], rank, world),
-      lengths[last].size_under(rank, world),
-      total_size(row[..last], rank, world),
-      row[last].size_under(rank, world),
-    )
   }
 }
 
@@ -106,10 +89,6 @@ proof fn overflow_of_row(
   }
 
   claim overflow.is_overflow_of(row, sizes, rank)
-
-  prove every at in 0..row.size {
-    if row[at].rank == rank { lengths[at].rank == rank }
-  }
 
   prove is_top_rank(rank, lengths)
   prove every world: World {
@@ -150,8 +129,6 @@ proof fn growth_is_right(
     approach_at_same_place(curve, exactly(growth), here)
     container = whole(world.size_of(:container))
     total = total_size(row, rank, world)
-    sign_of_difference(overflow.size(world), total, container)
-    prove world.growth == 0 or total.is_at_most(container)
     prove every other: World {
       if identical(other, World { ..world, growth: other.growth }) {
         other_total = total_size(row, rank, other)
@@ -170,7 +147,7 @@ proof fn growth_is_right(
         overflow.size(world),
         overflow.size(other),
       )
-      prove here.is_at_most(there) == (world.growth <= other.growth) by { same_bottom(here, there) }
+      prove here.is_at_most(there) == (world.growth <= other.growth)
       same_bottom(curve.level(here), curve.level(there))
       same_bottom(overflow.size(world), overflow.size(other))
     }
@@ -191,14 +168,6 @@ proof fn widths_add_up(row: [Length], rank: Int?, world: World, widths: [Ratio])
   if row.size > 0 {
     last = row.size - 1
     widths_add_up(row[..last], rank, world, widths[..last])
-    plus_of_same(
-      total_size(row[..last], rank, world),
-      row[last].size_under(rank, world),
-      added_up(widths[..last]).part(world.point, 1),
-      world.steps_in(widths[last]),
-    )
-    prove added_up(widths).part(world.point, 1)
-      == added_up(widths[..last]).part(world.point, 1).plus(world.steps_in(widths[last]))
   }
 }
 
@@ -232,12 +201,6 @@ proof fn stays_in_container(
   }
 
   if exactly(growth).top == 0 {
-    prove every world: World {
-      if world.growth == 0 {
-        world.has_grown(growth) and identical(world.unstretched(), world)
-      }
-    }
-
     prove are_natural(row, sizes, widths)
   } else if known_growth(sizes) is none and sizes.get(:container) is some(room) {
     world = world_with(sizes, growth)
