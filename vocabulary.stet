@@ -1,0 +1,148 @@
+// The terms that the claims in flexlength.stet are written in. None of this runs.
+
+part of flexlength
+
+// How long this is in a given world.
+spec fn Length.size(self, world: World) -> Fraction { fraction(@formula, @denominator, world) }
+
+// How long this is beside stretch of some rank. If that's higher than its own, it doesn't stretch.
+spec fn Length.size_under(self, rank: Int?, world: World) -> Fraction {
+  @size(if is_higher(rank, @rank) { world.unstretched() } else { world })
+}
+
+spec fn Length.size_beside(self, other: Length, world: World) -> Fraction {
+  @size_under(other.rank, world)
+}
+
+// Whether `needs` lists this unit.
+spec fn Length.has_unit(self, kind: Unit) -> Bool { mentions(@formula, :unit(kind)) }
+
+// Whether there's a size for each unit that `needs` lists.
+spec fn Length.is_covered_by(self, sizes: Sizes) -> Bool {
+  every kind: Unit {
+    if @has_unit(kind) { sizes.get(kind) is not none }
+  }
+}
+
+// Whether this has no unit or stretch but those of the original that weren't supplied.
+spec fn Length.is_left_of(self, original: Length, sizes: Sizes) -> Bool {
+  every unknown: Atom {
+    if mentions(@formula, unknown) {
+      mentions(original.formula, unknown) and not is_supplied(unknown, sizes)
+    }
+  }
+}
+
+// Whether each unit or stretch in this is in one of the parts.
+spec fn Length.is_made_from(self, parts: [Length]) -> Bool {
+  every unknown: Atom {
+    if mentions(@formula, unknown) {
+      any part in parts { mentions(part.formula, unknown) }
+    }
+  }
+}
+
+// Whether this has no stretch, and no unit that the original doesn't.
+spec fn Length.is_unstretchable_part_of(self, original: Length) -> Bool {
+  @rank is none and is_worked_out(@formula) and every unknown: Atom {
+    if mentions(@formula, unknown) { unknown is :unit(kind) and original.has_unit(kind) }
+  }
+}
+
+// Whether this lists some units, each of which is in one of the lengths and has no size.
+spec fn Missing.is_lacked_by(self, lengths: [Length], sizes: Sizes) -> Bool {
+  not @units.is_empty() and every kind in @units {
+    sizes.get(kind) is none and any length in lengths { length.has_unit(kind) }
+  }
+}
+
+spec fn is_higher(rank: Int?, other: Int?) -> Bool {
+  rank is some(ours) and not (other is some(theirs) and theirs >= ours)
+}
+
+spec fn is_top_rank(rank: Int?, lengths: [Length]) -> Bool {
+  (rank is none or any length in lengths { length.rank == rank })
+    and every length in lengths { not is_higher(length.rank, rank) }
+}
+
+// The sizes of some lengths added up, when only this rank stretches.
+spec fn total_size(lengths: [Length], rank: Int?, world: World) -> Fraction {
+  last = lengths.last() else return whole(0)
+  total_size(lengths[..lengths.size - 1], rank, world).plus(last.size_under(rank, world))
+}
+
+// Whether the widths are the row's sizes at this one growth, and the row should stop there.
+spec fn is_laid_out(
+  row: [Length],
+  sizes: Sizes,
+  rank: Int?,
+  growth: Ratio,
+  widths: [Ratio],
+) -> Bool {
+  exactly(growth).top >= 0 and widths.size == row.size and every world: World {
+    if world.agrees_with(sizes) and world.has_grown(growth) {
+      has_widths(row, rank, world, widths) and stops_in(row, rank, world)
+    }
+  }
+}
+
+spec fn has_widths(row: [Length], rank: Int?, world: World, widths: [Ratio]) -> Bool {
+  widths.size == row.size and every at, length in row {
+    length.size_under(rank, world).is_same(world.steps_in(widths[at]))
+  }
+}
+
+// Whether this world's growth is the first that fills the container, or failing that, the first
+// that comes closest.
+spec fn stops_in(row: [Length], rank: Int?, world: World) -> Bool {
+  container = whole(world.size_of(:container))
+  total = total_size(row, rank, world)
+  (world.growth == 0 or total.is_at_most(container)) and every other: World {
+    if identical(other, World { ..world, growth: other.growth }) {
+      other_total = total_size(row, rank, other)
+      (other.growth >= world.growth
+          or not (container.is_at_most(other_total) or total.is_at_most(other_total)))
+        and (container.is_at_most(total) or other_total.is_at_most(total))
+    }
+  }
+}
+
+spec fn added_up(widths: [Ratio]) -> Fraction {
+  last = widths.last() else return whole(0)
+  added_up(widths[..widths.size - 1]).plus(exactly(last))
+}
+
+spec fn are_natural(row: [Length], sizes: Sizes, widths: [Ratio]) -> Bool {
+  every world: World {
+    if world.agrees_with(sizes) and world.growth == 0 { has_widths(row, none, world, widths) }
+  }
+}
+
+// Whether the width keeps to each limit that this has at these sizes, however far it grows.
+spec fn Length.allows(self, sizes: Sizes, width: Ratio) -> Bool {
+  every limit: Ratio {
+    (exactly(width).is_at_most(exactly(limit)) or any world: World {
+      world.agrees_with(sizes) and not @size(world).is_at_most(world.steps_in(limit))
+    })
+      and (exactly(limit).is_at_most(exactly(width)) or any world: World {
+        world.agrees_with(sizes) and not world.steps_in(limit).is_at_most(@size(world))
+      })
+  }
+}
+
+spec fn Length.has_higher_rank_of(self, a: Length, b: Length) -> Bool {
+  match (a.rank, b.rank) {
+    (some(left), some(right)) => @rank is some(rank) and rank == max(left, right)
+    (some(_), none) => @rank == a.rank
+    (none, _) => @rank == b.rank
+  }
+}
+
+// Whether this is always `amount` of a unit that's `top / bottom` points long.
+spec fn Length.is_fixed_at(self, amount: Ratio, top: Int, bottom: Int) -> Bool {
+  require bottom > 0
+
+  @rank is none and every world: World {
+    @size(world).is_same(world.steps_in(amount).part(top, bottom))
+  }
+}
