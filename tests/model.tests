@@ -216,20 +216,20 @@ pub fn random_written(edit rng: Rng, unit_count: Size = 3) -> Written {
 
 // A maximum of many similar branches, some of them minimums. One branch often covers another only
 // once a unit is known, which is where the order of supplying could show.
-pub fn random_close_contest(edit rng: Rng) -> Written {
-  var contest = random_small_sum(edit rng)
+pub fn random_close_contest(edit rng: Rng, positions: [Size]) -> Written {
+  var contest = random_small_sum(edit rng, positions)
   for _ in 0..2 + rng.below(5) {
-    var branch = random_small_sum(edit rng)
-    for _ in 0..rng.below(3) { branch = :min(branch, random_small_sum(edit rng)) }
+    var branch = random_small_sum(edit rng, positions)
+    for _ in 0..rng.below(3) { branch = :min(branch, random_small_sum(edit rng, positions)) }
     contest = :max(contest, branch)
   }
 
   contest
 }
 
-fn random_small_sum(edit rng: Rng) -> Written {
+fn random_small_sum(edit rng: Rng, positions: [Size]) -> Written {
   var total = Written.fixed(rng.below(4))
-  for at in 0..3 { total = :plus(total, :relative(rng.below(3), at)) }
+  for at in positions { total = :plus(total, :relative(rng.below(3), at)) }
   total
 }
 

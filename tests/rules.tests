@@ -25,7 +25,10 @@ test "simplifying never changes how long a length is" (seed: u64) {
 test "supplying units one at a time is the same as supplying them together" (seed: u64) {
   for_random_cases(seed, (edit rng) => {
     expect_same_in_any_order(random_written(edit rng).build(), random_sizes(edit rng))
-    expect_same_in_any_order(random_close_contest(edit rng).build(), random_sizes(edit rng))
+    expect_same_in_any_order(
+      random_close_contest(edit rng, [0, 1, 2]).build(),
+      random_sizes(edit rng),
+    )
   })
 }
 
@@ -57,10 +60,16 @@ fn expect_same_in_any_order(length: Length, sizes: [Ratio]) {
 test "many units may be supplied in any order, and in groups that overlap" (seed: u64) {
   for_random_cases(seed, (edit rng) => {
     unit_count = 4 + rng.below(all_units.size - 3)
-    length = if rng.below(4) == 0 {
+    var length = if rng.below(4) == 0 {
       random_written(edit rng, unit_count).build()
     } else {
       random_nested_contest(edit rng, unit_count, 1 + rng.below(3)).build()
+    }
+
+    // Close contests are rare among many units, so these each have only a few.
+    for _ in 0..rng.below(5) {
+      few = List.filled_by(3, _ => Size(rng.below(unit_count)))
+      length = length.plus(random_close_contest(edit rng, few).build())
     }
 
     sizes = random_sizes(edit rng, unit_count)
