@@ -62,27 +62,62 @@ twice, so using a length twice in each of many nested steps can double its size 
 
 ## What's proved
 
-These hold for all lengths and all sizes of the units, for calls that return.
+These hold for all lengths and all sizes of the units, however large or fine.
 
-- `plus`, `minus`, scaling, `min` and `max` give exactly the size that they should, whatever is
-  simplified. So a dropped branch could never have mattered.
-- In `plus`, `minus`, `min` and `max`, the result has the higher rank, and the lower-ranked length
-  counts only at its natural size.
-- `supply` doesn't change a length's size, and its result no longer depends on what was supplied.
-  So supplying units one at a time gives the same size as supplying them together.
-- When `resolve` succeeds, its answer is the length's natural size.
-- A size is refused exactly when it's negative or contradicts an earlier one.
+**Building lengths**
+- `points`, `picas`, `inches`, `millimeters`, `centimeters`, `percent`, `unit` and `stretch` have
+  exactly the size and rank that they should.
+- So do `plus`, `minus`, `times`, `sum`, `min` and `max`, whatever is simplified. So a dropped branch
+  could never have mattered.
+- In `plus`, `minus`, `sum`, `min` and `max`, the result has the highest rank, and a lower-ranked
+  length counts only at its natural size.
+- `Ratio(a, b)` and a Ratio's `plus`, `minus`, `times` and `compare` are exact.
 
-That dividing by a common factor leaves no remainder is checked on every call.
+**Supplying and resolving**
+- `Sizes.of`, `also` and `add` refuse a size exactly when it's negative or isn't `==` to an earlier
+  one for that unit. Otherwise they record it, and change no other. A refused `add` changes nothing.
+- `supply` doesn't change a length's size or rank. Its result needs no unit that was supplied, and no
+  new one. Supplying in turn gives the same size and rank as supplying together.
+- `natural` and `grown` give the size at that growth, with no stretch left.
+- A unit that `needs` leaves out can't change the size, and `resolve` succeeds if it's given those
+  that are listed.
+- When `resolve` succeeds, its answer is the natural size, whatever size any other unit has. So
+  nothing is guessed.
+- `Missing` lists at least one unit. Each has no size yet, and is one that a length needs or, in
+  `lay_out`, the container.
+
+**Fitting**
+- The spans from `fit_spans` hold every container size that fits, and no other. They're in order,
+  none is empty, and no two touch. It succeeds if neither length needs any other unit.
+
+**Rows**
+- In `lay_out`, every length of the top rank has one common growth, and the others keep their natural
+  sizes. That growth is the first that fills the container or, if none does, the first that comes
+  closest.
+- The widths add up to no more than the container, unless they're all natural sizes. No width passes
+  a limit that its length keeps to as it grows.
+- It succeeds if it's given the container and what each length needs.
+
+### Where the proofs stop
+- They cover calls that return. They don't show that a call ends, or that it never panics, and
+  "succeeds" above means that it doesn't fail with `Missing`.
+- They assume the claims of `big` and std. `big` doesn't prove its greatest common divisor, so
+  nothing here is proved to be in lowest terms, which `==` on lengths and Ratios counts on.
+- A length's size is that of its simplified form, as meaning.stet defines it. The claims' other terms
+  are in vocabulary.stet, unknowns.stet and curve.stet.
+
+## What's checked on every call
+- Dividing by a common factor leaves no remainder.
+- The formula that `fit_spans` or `lay_out` solves has only one unknown.
 
 ## What's only tested
 
-Examples cover all of these, and most are also tried on random lengths, against a plain model or
-the rule itself.
+Examples cover these, or random lengths do, against a plain model or the rule itself.
 
-- Supplying units one at a time, in any order, gives a length that's `==` to supplying them together.
-- Supplying what `needs` lists is enough for `resolve` to succeed.
-- `fit_spans`, `lay_out` and `sum`.
-- The calls that make a first length, such as `percent`, and `Ratio`'s own arithmetic, conversions
-  and printing.
-- Which branches get dropped, and how a length prints.
+- Supplying units one at a time gives a length that's `==` to supplying them together. That's tried
+  with up to eight units, in any order and in overlapping groups, and with sizes of over 64 bits.
+- Supplying just what `resolve`'s `Missing` lists is enough. Units are listed once each, in order.
+- Which branches get dropped and which units cancel, and so how short the list from `needs` is.
+- `lay_out` needs the container even if nothing stretches.
+- A printed length has the size and rank of the length, when a separate reader works it out.
+- A Ratio's lowest terms, conversions and printing, and which `BadSize` a refusal gives.
