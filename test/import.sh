@@ -15,3 +15,10 @@ sed -n '/^```stet$/,/^```$/p' "$package/README.md" | grep -v '^```' > src/main.s
 stet release
 sed -n 's|.*Console.print.*  // ||p' src/main.stet > expected.txt
 out/main | diff expected.txt -
+
+# No call makes its user prove the package's claims again, which would take minutes.
+sed 's|^import flexlength|import layout/flexlength|' "$package/importers/every_call.stet" \
+  > src/main.stet
+stet release > release.txt
+if grep '^Proved' release.txt; then exit 1; fi
+out/main > /dev/null

@@ -1,0 +1,28 @@
+// Has claims that rest on the package's, for slow/own_claims.sh to prove as a user's program.
+
+import flexlength { Length, Ratio, Sizes, Span, lay_out, percent, points, stretch }
+
+fn widths_of(row: [Length], sizes: Sizes) -> List<Ratio> {
+  claim if succeeds { result.size == row.size }
+
+  lay_out(row, sizes)
+}
+
+fn containers_for(length: Length) -> List<Span> {
+  claim if succeeds {
+    every span in result { span.from.numerator.value() >= 0 }
+  }
+
+  length.fit_spans(percent(100))
+}
+
+fn spring_between(low: Length, high: Length) -> Length {
+  claim result.rank is not none
+
+  stretch(1).max(low).min(high)
+}
+
+fn main() {
+  spring = spring_between(points(10), points(90))
+  Console.print("{containers_for(spring)} {widths_of([spring], Sizes.of(:container, 50))}")
+}
