@@ -79,7 +79,8 @@ pub spec fn place_of(unknown: Atom, world: World) -> Fraction {
 
 // The formula mustn't have any unknown but this one.
 pub fn Curve.of(formula: Formula, unknown: Atom) -> Curve {
-  proved require unknown is :unit(_) | :stretch
+  // If a pub function had a `proved require`, each importer would have to prove its callers again.
+  require unknown is :unit(_) | :stretch
 
   claim every world: World {
     result.height(place_of(unknown, world)) == value(formula, world)
@@ -91,7 +92,7 @@ pub fn Curve.of(formula: Formula, unknown: Atom) -> Curve {
 }
 
 fn curve_of_atom(atom: Atom, unknown: Atom) -> Curve {
-  proved require unknown is :unit(_) | :stretch
+  require unknown is :unit(_) | :stretch
 
   claim every world: World {
     result.height(place_of(unknown, world)) == atom_value(atom, world)
