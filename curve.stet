@@ -5,7 +5,7 @@ part proofs/curve
 
 import big { Integer }
 import ./formula { Atom, Formula, Term }
-import ./integers { one, zero }
+import ./integers { is_negative, one, zero }
 import ./meaning {
   Fraction, World, atom_value, exactly, largest, order_carries, order_of_same, sameness_carries,
   term_value, value,
@@ -373,11 +373,11 @@ fn Line.nonnegative_part(self, span: Span) -> Span? {
   claim if result is some(part) { part.from == span.from or @at(exactly(part.from)) == 0 }
 
   if @slope.is_zero() {
-    return if @intercept.sign() < 0 { none } else { span }
+    return if is_negative(@intercept) { none } else { span }
   }
 
   root = quotient(@intercept.neg(), @slope)
-  is_falling = @slope.sign() < 0
+  is_falling = is_negative(@slope)
   prove every x: Fraction {
     (@at(x) >= 0)
       == if is_falling { x.is_at_most(exactly(root)) } else { exactly(root).is_at_most(x) }

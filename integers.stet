@@ -16,6 +16,13 @@ pub fn one() -> Positive {
   Integer.from_int(1)
 }
 
+// `big` makes no claim about `sign`, so proofs that use it don't carry over to importers.
+pub fn is_negative(number: Integer) -> Bool {
+  claim result == (number.value() < 0)
+
+  number.compare(zero()) < 0
+}
+
 // Returns the greatest common divisor. It's 0 only if both numbers are.
 pub fn gcd(a: Integer, b: Integer) -> Integer { a.magnitude.gcd(b.magnitude).to_integer() }
 

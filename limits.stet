@@ -3,7 +3,7 @@
 
 import big { Integer }
 import ./formula { Atom, Formula, Term, compare_formulas }
-import ./integers { Positive, gcd, one, zero }
+import ./integers { Positive, gcd, is_negative, one, zero }
 import ./meaning { World, atom_value, largest, term_value, total, value }
 import ./unknowns {
   atom_mentions, has_only_open_limits, has_only_points, limit_is_open, make_open_limit, mentions,
@@ -211,7 +211,7 @@ fn is_plainly_nonnegative(formula: Formula) -> Bool {
 
   claim if has_only_points(formula.terms) { result == (points_in(formula) >= 0) }
 
-  bound(formula, :lower) is some(points) and points.sign() >= 0
+  bound(formula, :lower) is some(points) and not is_negative(points)
 }
 
 type Side = lower | upper

@@ -171,6 +171,12 @@ proof fn widths_add_up(row: [Length], rank: Int?, world: World, widths: [Ratio])
   }
 }
 
+proof fn order_of_multiples(a: Fraction, b: Fraction, factor: Int) {
+  require factor > 0
+
+  claim a.part(factor, 1).is_at_most(b.part(factor, 1)) == a.is_at_most(b)
+}
+
 // Two numbers of points are in the same order as their numbers of steps.
 proof fn order_in_steps(
   a: Fraction,
@@ -185,6 +191,10 @@ proof fn order_in_steps(
     and b.is_at_most(a) == steps_b.is_at_most(steps_a)
 
   order_of_same(steps_a, steps_b, a.part(world.point, 1), b.part(world.point, 1))
+
+  // The search finds these by itself here, but not in a program that imports the package.
+  order_of_multiples(a, b, world.point)
+  order_of_multiples(b, a, world.point)
 }
 
 proof fn stays_in_container(
