@@ -9,6 +9,7 @@ fn main() {
   timed("add 1,000 clamped columns one by one", () => add_one_by_one(1000))
   timed("resolve the widest of 1,000 separate units", () => resolve_widest(1000))
   timed("resolve limits nested 1,000 deep", () => resolve_nested(500))
+  timed("lay out 1,000 rows whose column is the widest of 1,000 cells", () => lay_out_table(1000))
 }
 
 fn timed<E>(title: Str, is_right: fn() -> Bool fails E) fails E {
@@ -48,13 +49,19 @@ fn add_one_by_one(count: Size) -> Bool {
   row.resolve(Sizes.of(:container, 0)) == Ratio.whole(count * (count + 1) / 2)
 }
 
-fn resolve_widest(count: Int) -> Bool {
+// Returns the maximum of some separate units, and sizes for them that count up from 1.
+fn widest_cell(count: Int) -> (Length, Sizes) {
   var widest = points(0), sizes = Sizes()
   for at in 1..=count {
     widest = widest.max(unit(1, :named("cell {at}")))
     sizes.add(:named("cell {at}"), at)
   }
 
+  (widest, sizes)
+}
+
+fn resolve_widest(count: Int) -> Bool {
+  (widest, sizes) = widest_cell(count)
   widest.supply(Sizes.of(:named("cell 1"), 1)).resolve(sizes) == Ratio.whole(count)
 }
 
@@ -67,4 +74,27 @@ fn resolve_nested(count: Int) -> Bool {
 
   sizes = Sizes.of(:named("em"), 9).also(:named("ex"), 2).also(:container, 700)
   length.supply(Sizes.of(:named("em"), 9)).resolve(sizes) == Ratio.whole(expected)
+}
+
+// This is long enough for a slow machine, and far too short to compare all pairs of branches again
+// on each call.
+const patience = 20s
+
+fn repeat_quickly<E>(count: Int, is_right: fn() -> Bool fails E) -> Bool fails E {
+  start = Clock.monotonic()
+  for _ in 0..count {
+    if not is_right() { return false }
+    if Clock.monotonic() - start > patience { panic("far too slow") }
+  }
+
+  true
+}
+
+fn lay_out_table(count: Int) -> Bool {
+  (column, cells) = widest_cell(count)
+  sizes = cells.also(:container, 3 * count)
+  repeat_quickly(count, () => {
+    lay_out([column.plus(stretch(1)), column], sizes)
+      == [Ratio.whole(2 * count), Ratio.whole(count)]
+  })
 }
