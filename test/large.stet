@@ -10,6 +10,7 @@ fn main() {
   timed("resolve the widest of 1,000 separate units", () => resolve_widest(1000))
   timed("resolve limits nested 1,000 deep", () => resolve_nested(500))
   timed("lay out 1,000 rows whose column is the widest of 1,000 cells", () => lay_out_table(1000))
+  timed("make calls that leave that column as it is, 1,000 times each", () => keep_widest(1000))
 }
 
 fn timed<E>(title: Str, is_right: fn() -> Bool fails E) fails E {
@@ -97,4 +98,18 @@ fn lay_out_table(count: Int) -> Bool {
     lay_out([column.plus(stretch(1)), column], sizes)
       == [Ratio.whole(2 * count), Ratio.whole(count)]
   })
+}
+
+// A call that changes nothing inside a limit has no reason to simplify it again.
+fn keep_widest(count: Int) -> Bool {
+  (column, _) = widest_cell(count)
+  springy = column.plus(stretch(1))
+  spring = stretch(1, rank: 2)
+  font = Sizes.of(:named("em"), Ratio(25, 2))
+  repeat_quickly(count, () => column.supply(font) == column)
+    and repeat_quickly(count, () => springy.natural() == column)
+    and repeat_quickly(count, () => springy.grown(Ratio.whole(5)) == column.plus(points(5)))
+    and repeat_quickly(count, () => sum([springy, spring]) == column.plus(spring))
+    and repeat_quickly(count, () => springy.min(column.plus(spring)).rank == 2)
+    and repeat_quickly(count, () => "{springy.fit_spans(column)}" == "[0pt or more]")
 }
