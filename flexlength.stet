@@ -95,6 +95,7 @@ pub fn centimeters(amount: any Amount) -> Length {
 
 // A share of the container, so `percent(50)` is half of it.
 pub fn percent(amount: any Amount) -> Length {
+  claim result.has_at_most(:container)
   claim result.rank is none
   claim every world: World {
     result.size(world).is_same(exactly(amount.to_ratio()).part(world.size_of(:container), 100))
@@ -111,6 +112,7 @@ pub fn percent(amount: any Amount) -> Length {
 
 // An amount of a unit whose size will be supplied later, as in `unit(2, :named("em"))`.
 pub fn unit(amount: any Amount, kind: Unit) -> Length {
+  claim result.has_at_most(kind)
   claim result.rank is none
   claim every world: World {
     result.size(world).is_same(whole(world.size_of(kind)).times(amount.to_ratio()))
@@ -123,6 +125,7 @@ pub fn unit(amount: any Amount, kind: Unit) -> Length {
 // amounts, and one doesn't grow at all beside a higher rank. An amount of 0 is no stretch, and has
 // no rank.
 pub fn stretch(amount: any Amount, rank: Int = 1) -> Length {
+  claim result.has_no_units()
   claim result.rank == if amount.to_ratio().numerator.value() == 0 { none } else { some(rank) }
   claim every world: World {
     result.size(world).is_same(whole(world.growth).times(amount.to_ratio()))
@@ -157,6 +160,7 @@ pub fn Length.minus(self, other: Length) -> Length {
 }
 
 pub fn Length.times(self, factor: any Amount) -> Length {
+  claim result.is_made_from([self])
   claim result.rank == if factor.to_ratio().numerator.value() == 0 { none } else { @rank }
   claim every world: World {
     result.size(world).is_same(@size(world).times(factor.to_ratio()))
@@ -168,6 +172,7 @@ pub fn Length.times(self, factor: any Amount) -> Length {
 fn Length.part(self, top: Int, bottom: Int) -> Length {
   require top > 0, bottom > 0
 
+  claim result.is_made_from([self])
   claim result.rank == @rank
   claim every world: World { result.size(world).is_same(@size(world).part(top, bottom)) }
 
@@ -175,6 +180,7 @@ fn Length.part(self, top: Int, bottom: Int) -> Length {
 }
 
 fn Length.scaled(self, factor: Ratio) -> Length {
+  claim result.is_made_from([self])
   claim result.rank == if factor.numerator.value() == 0 { none } else { @rank }
   claim every world: World { result.size(world).is_same(@size(world).times(factor)) }
 
@@ -184,6 +190,7 @@ fn Length.scaled(self, factor: Ratio) -> Length {
 
 // The longer of two lengths, so `length.max(points(100))` is at least 100 points.
 pub fn Length.max(self, other: Length) -> Length {
+  claim result.is_made_from([self, other])
   claim result.has_higher_rank_of(self, other)
   claim every world: World {
     result.size(world).is_same(@size_beside(other, world).max(other.size_beside(self, world)))
@@ -210,6 +217,7 @@ pub fn Length.max(self, other: Length) -> Length {
 
 // The shorter of two lengths, so `length.min(points(300))` is at most 300 points.
 pub fn Length.min(self, other: Length) -> Length {
+  claim result.is_made_from([self, other])
   claim result.has_higher_rank_of(self, other)
   claim every world: World {
     result.size(world).is_same(@size_beside(other, world).min(other.size_beside(self, world)))
@@ -234,6 +242,7 @@ fn Length.negated(self) -> Length {
 pub fn sum(lengths: [Length]) -> Length {
   // allow(deep-input): each call halves the list.
   claim terminates
+  claim result.is_made_from(lengths)
   claim is_top_rank(result.rank, lengths)
   claim every world: World {
     result.size(world).is_same(total_size(lengths, result.rank, world))

@@ -6,12 +6,16 @@ import ./formula { Atom, Formula, Term, compare_formulas }
 import ./integers { Positive, gcd, is_negative, one, zero }
 import ./meaning { World, atom_value, largest, term_value, total, value }
 import ./unknowns {
-  atom_mentions, has_only_open_limits, has_only_points, limit_is_open, make_open_limit, mentions,
-  points_in,
+  atom_mentions, has_no_new_unknowns, has_only_open_limits, has_only_points, limit_is_open,
+  make_open_limit, mentions, points_in,
 }
 
 // Returns the maximum of two formulas, simplified as far as is cheap.
 pub fn longer(a: Formula, b: Formula) -> Formula {
+  claim every unknown: Atom {
+    if mentions(result, unknown) { mentions(a, unknown) or mentions(b, unknown) }
+  }
+
   claim every world: World {
     value(result, world) == max(value(a, world), value(b, world))
   }
@@ -31,12 +35,14 @@ pub fn longer(a: Formula, b: Formula) -> Formula {
 // b).
 fn branches_of(formula: Formula) -> List<Formula> {
   claim not result.is_empty()
+  claim every branch in result { has_no_new_unknowns(branch, formula) }
   claim every world: World { largest(result, world) == value(formula, world) }
 
   if unpacked(formula) is some(:maximum(branches)) { branches } else { [formula] }
 }
 
 fn uncovered(branches: [Formula], rivals: [Formula]) -> List<Formula> {
+  claim every branch in result { branches.has(branch) }
   claim if rivals.is_empty() { result.size == branches.size }
   claim every world: World {
     largest(result + rivals, world) == largest(branches + rivals, world)
@@ -73,6 +79,10 @@ type Limit = maximum(List<Formula>) | minimum(List<Formula>)
 // would multiply their branches, and a row of 30 clamped columns would never finish.
 fn unpacked(formula: Formula) -> Limit? {
   claim if result is some(:maximum(branches)) {
+    every branch in branches { has_no_new_unknowns(branch, formula) }
+  }
+
+  claim if result is some(:maximum(branches)) {
     not branches.is_empty()
       and every world: World { largest(branches, world) == value(formula, world) }
   }
@@ -103,6 +113,12 @@ fn moved_inside(rest: Formula, weight: Integer, branches: [Formula]) -> List<For
   require not branches.is_empty()
 
   claim result.size == branches.size
+  claim every unknown: Atom {
+    every at, moved in result {
+      if mentions(moved, unknown) { mentions(rest, unknown) or mentions(branches[at], unknown) }
+    }
+  }
+
   claim every world: World {
     any moved in result {
       value(moved, world) == value(rest, world) + weight.value() * largest(branches, world)

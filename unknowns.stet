@@ -21,6 +21,12 @@ pub spec fn atom_mentions(atom: Atom, unknown: Atom) -> Bool {
   }
 }
 
+pub spec fn has_no_new_unknowns(formula: Formula, original: Formula) -> Bool {
+  every unknown: Atom {
+    if mentions(formula, unknown) { mentions(original, unknown) }
+  }
+}
+
 pub spec fn is_supplied(unknown: Atom, sizes: Sizes) -> Bool {
   if unknown is :unit(unit) { sizes.get(unit) is not none } else { known_growth(sizes) is not none }
 }

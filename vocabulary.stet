@@ -17,6 +17,15 @@ spec fn Length.size_beside(self, other: Length, world: World) -> Fraction {
 // Whether `needs` lists this unit.
 spec fn Length.has_unit(self, kind: Unit) -> Bool { mentions(@formula, :unit(kind)) }
 
+spec fn Length.has_no_units(self) -> Bool {
+  every kind: Unit { not @has_unit(kind) }
+}
+
+// Whether `needs` lists no unit but this one.
+spec fn Length.has_at_most(self, only: Unit) -> Bool {
+  every kind: Unit { kind == only or not @has_unit(kind) }
+}
+
 // Whether there's a size for each unit that `needs` lists.
 spec fn Length.is_covered_by(self, sizes: Sizes) -> Bool {
   every kind: Unit {
@@ -142,7 +151,7 @@ spec fn Length.has_higher_rank_of(self, a: Length, b: Length) -> Bool {
 spec fn Length.is_fixed_at(self, amount: Ratio, top: Int, bottom: Int) -> Bool {
   require bottom > 0
 
-  @rank is none and every world: World {
+  @rank is none and @has_no_units() and every world: World {
     @size(world).is_same(world.steps_in(amount).part(top, bottom))
   }
 }
