@@ -125,6 +125,36 @@ test "supplying what a failure lists is enough" (seed: u64) {
   })
 }
 
+test "supplying what a failure lists is enough for a fit or a row too" (seed: u64) {
+  for_random_cases(seed, (edit rng) => {
+    count = all_units.size
+    inner = random_nested_contest(edit rng, count, 2).build()
+
+    // Some units cancel between the two, and they have to stay canceled once others are supplied.
+    outer = random_written(edit rng, count).build().plus(inner.times(rng.below(3)))
+    sizes = random_sizes(edit rng, count)
+    positions = List.filled_by(count, at => at)
+
+    var for_fit = Sizes()
+    _ = inner.fit_spans(outer) catch missing {
+      for_fit = sizes_for(positions.filter(at => missing.units.has(all_units[at])), sizes)
+    }
+
+    fonts = sizes_for(positions[1..], sizes)
+    expect inner.supply(for_fit).fit_spans(outer.supply(for_fit))
+      == inner.supply(fonts).fit_spans(outer.supply(fonts))
+
+    var given = positions.filter(_ => rng.below(2) == 0)
+    known = sizes_for(given, sizes)
+    _ = lay_out([inner, outer], known) catch missing {
+      given.extend(positions.filter(at => missing.units.has(all_units[at])))
+    }
+
+    expect lay_out([inner, outer], sizes_for(given, sizes))
+      == lay_out([inner, outer], sizes_for(positions, sizes))
+  })
+}
+
 test "order doesn't matter in a sum, a minimum or a maximum" (seed: u64) {
   for_random_cases(seed, (edit rng) => {
     a = random_written(edit rng).build()
