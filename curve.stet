@@ -159,6 +159,8 @@ fn merge(a: Curve, b: Curve, how: Merge) -> Curve {
   loop {
     decreases a.pieces.size + b.pieces.size - in_a - in_b
     invariant a.is_on(in_a, start) and b.is_on(in_b, start)
+
+    // The pieces so far run from 0 to `start`, and have the merged height all along.
     invariant is_in_order(pieces, start)
     invariant every x: Fraction { reaches(pieces, start, x, merged_height(a, b, how, x)) }
 

@@ -11,7 +11,7 @@ import ./integers { Positive, divide_exactly, gcd, one }
 import ./limits { longer }
 import ./meaning {
   Fraction, World, exactly, fraction, max_of_same, minus_of_same, order_of_differences,
-  order_of_same, part_of_same, sameness_carries, sign_of_difference, value, whole,
+  order_of_same, sameness_carries, sign_of_difference, value, whole,
 }
 import ./printing
 import ./ratio
@@ -70,21 +70,7 @@ pub fn inches(amount: any Amount) -> Length {
 pub fn millimeters(amount: any Amount) -> Length {
   claim result.is_fixed_at(amount.to_ratio(), 720, 254)
 
-  in_inches = inches(amount)
-  length = in_inches.part(10, 254)
-  prove every world: World {
-    length.size(world).is_same(world.steps_in(amount.to_ratio()).part(720, 254))
-  } by {
-    part_of_same(
-      length.size(world),
-      in_inches.size(world),
-      world.steps_in(amount.to_ratio()).part(72, 1),
-      10,
-      254,
-    )
-  }
-
-  length
+  inches(amount).part(10, 254)
 }
 
 pub fn centimeters(amount: any Amount) -> Length {
@@ -101,13 +87,7 @@ pub fn percent(amount: any Amount) -> Length {
     result.size(world).is_same(exactly(amount.to_ratio()).part(world.size_of(:container), 100))
   }
 
-  containers = unit(amount, :container)
-  length = containers.part(1, 100)
-  prove every world: World {
-    length.size(world).is_same(exactly(amount.to_ratio()).part(world.size_of(:container), 100))
-  }
-
-  length
+  unit(amount, :container).part(1, 100)
 }
 
 // An amount of a unit whose size will be supplied later, as in `unit(2, :named("em"))`.
@@ -259,7 +239,6 @@ pub fn sum(lengths: [Length]) -> Length {
     // Each half was added up under its own top rank, which the other half may override.
     part_of_sum(lengths[..middle], left, both.rank, world)
     part_of_sum(lengths[middle..], right, both.rank, world)
-    prove right.size_beside(left, world) == right.size_under(both.rank, world)
     halves_add_up(
       lengths,
       middle,

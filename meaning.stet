@@ -229,9 +229,3 @@ pub proof fn order_of_differences(
 
   order_of_same(less_a, less_b, a.minus(whole(taken)), b.minus(whole(taken)))
 }
-
-pub proof fn part_of_same(part: Fraction, a: Fraction, like_a: Fraction, top: Int, bottom: Int) {
-  require bottom > 0, part.is_same(a.part(top, bottom)), a.is_same(like_a)
-
-  claim part.is_same(like_a.part(top, bottom))
-}

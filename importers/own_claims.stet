@@ -1,6 +1,6 @@
 // Has claims that rest on the package's, for slow/own_claims.sh to prove as a user's program.
 
-import flexlength { Length, Ratio, Sizes, Span, lay_out, percent, points, stretch }
+import flexlength { Length, Ratio, Sizes, Span, centimeters, lay_out, percent, points, stretch }
 
 fn widths_of(row: [Length], sizes: Sizes) -> List<Ratio> {
   claim if succeeds { result.size == row.size }
@@ -22,7 +22,14 @@ fn spring_between(low: Length, high: Length) -> Length {
   stretch(1).max(low).min(high)
 }
 
+fn margin_in_points(width: Int) -> Ratio {
+  claim succeeds
+
+  centimeters(width).max(points(10)).resolve(Sizes())
+}
+
 fn main() {
+  Console.print("{margin_in_points(2)}")
   spring = spring_between(points(10), points(90))
   Console.print("{containers_for(spring)} {widths_of([spring], Sizes.of(:container, 50))}")
 }

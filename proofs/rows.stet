@@ -192,7 +192,7 @@ proof fn order_in_steps(
 
   order_of_same(steps_a, steps_b, a.part(world.point, 1), b.part(world.point, 1))
 
-  // The search finds these by itself here, but not in a program that imports the package.
+  // Without this step, the search reaches its limit in a program that imports the package.
   order_of_multiples(a, b, world.point)
   order_of_multiples(b, a, world.point)
 }
