@@ -11,6 +11,13 @@
   ranks is 0pt, which may surprise.
 - **Does stretch count when one length is fitted inside another?** No. Both are taken at their
   natural sizes, since how far either stretches depends on the row that it's put in.
+- **Do deeply nested boxes have to stay symbolic?** A length that's used twice is worked out twice. So
+  "the parent minus 2em, at least 100pt, and no wider than the parent" doubles the work at each
+  level, and 25 levels take minutes to build and resolve. Working out a shared part once would cure it,
+  but needs a new form for formulas, and new proofs. README.md gives a way around it.
+- **How hard should supplying try to drop branches?** It tries less than `min` and `max` do, so that
+  the order of supplying can't show. It can leave `max(50% + 2pt, min(50% + 1pt, 9ch))`, which needs
+  `ch` although that never matters. Trying harder could break rule 3.
 
 ## Rules that must always hold
 1. Simplifying never changes how long a length is, and nothing is rounded.
@@ -27,8 +34,8 @@
   may be negative.
 - Pixels aren't a fixed unit, since they vary by device. They're a named unit like any other, and no
   name has a built-in size, not even "pt" or "mm".
-- A name that isn't all ASCII letters, or is "pt", prints in brackets, as in `2[3d]`. A `]` in it is
-  doubled.
+- In a printed length, a name that isn't all ASCII letters, or is "pt", is in brackets, as in `2[3d]`.
+  A `]` in it is doubled. A unit by itself, or in `Missing`, prints as its bare name.
 - A unit's size is supplied in points, and not in terms of another unit.
 - A stretch of amount 0, or one that's scaled by 0, has no rank and overrides nothing. Stretch that
   cancelled or can't grow keeps its rank, and prints as `stretch(0, rank: 2)`.

@@ -32,7 +32,7 @@ demo/main.stet lays out a page at several widths. Build it with `stet build demo
 ## Calls
 
 An amount is an Int or a `Ratio`, such as `Ratio(3, 2)`. Results are Ratios, which have `to_float()`
-and `to_int(rounding)`. `Ratio.from_float(x)` takes a measured size in.
+and `to_int(rounding)`. `Ratio.from_float(x)` takes a measured size in. `Ratio(n, 0)` panics.
 
 | Call | What it gives |
 |-|-|
@@ -47,7 +47,7 @@ and `to_int(rounding)`. `Ratio.from_float(x)` takes a measured size in.
 | `a.resolve(sizes)` | Its points, before any stretching |
 | `a.fit_spans(b)` | The spans of container sizes at which `a` is no longer than `b` |
 | `lay_out(row, sizes)` | Each length's points, once the row has stretched to fill the container |
-| `a.rank`, `a.natural()`, `a.grown(points)` | Its stretch's rank, and the length with no growth or with that much for each 1 of stretch |
+| `a.rank`, `a.natural()`, `a.grown(ratio)` | Its stretch's rank, and the length with no growth or with that many points for each 1 of stretch. A negative growth panics |
 
 `resolve`, `fit_spans` and `lay_out` fail with `Missing`, which lists the units that they lack.
 Wherever two ranks of stretch meet, the lower one stays at its natural size.
@@ -56,9 +56,19 @@ Simplifying is cautious. It can keep a branch that never matters, and then `need
 branch's units too. `==` compares simplified forms, so two lengths can always be the same size and
 still differ, as `max(a, b) + min(a, b)` and `a + b` do.
 
-A sum or a row of 10,000 limits takes a fraction of a second. The time grows with the square of how
-deeply limits are nested, and of how many branches one limit keeps. A part that's used twice counts
-twice, so using a length twice in each of many nested steps can double its size every time.
+## Speed
+
+`sum` or `lay_out` on 10,000 limits takes a fraction of a second. These cost more:
+- **Using a length twice in each of many nested steps doubles the time at every step.** With
+  `inner = outer.minus(outer.times(Ratio(1, 10)).max(points(2)))`, resolving takes a second at 20
+  levels, and half a minute at 25. So for deeply nested boxes, resolve each one and give its size to
+  the next as the container.
+- The time grows with the square of how deeply limits are nested, and of how many branches one limit
+  keeps. It grows with the cube if each branch also has many units, as after `y = y.max(a).plus(b)`
+  with new units each time. 400 such steps take about five seconds.
+- Fractions with thousands of different denominators make huge numbers, and a row of 10,000 can then
+  take 15 seconds.
+- Limits that are nested 200,000 deep run out of stack, which panics.
 
 ## What's proved
 
@@ -71,6 +81,7 @@ These hold for all lengths and all sizes of the units, however large or fine.
   could never have mattered.
 - In `plus`, `minus`, `sum`, `min` and `max`, the result has the highest rank, and a lower-ranked
   length counts only at its natural size.
+- A length needs no unit that it wasn't built from.
 - `Ratio(a, b)` and a Ratio's `plus`, `minus`, `times` and `compare` are exact.
 
 **Supplying and resolving**
@@ -116,8 +127,11 @@ Examples cover these, or random lengths do, against a plain model or the rule it
 
 - Supplying units one at a time gives a length that's `==` to supplying them together. That's tried
   with up to eight units, in any order and in overlapping groups, and with sizes of over 64 bits.
-- Supplying just what `resolve`'s `Missing` lists is enough. Units are listed once each, in order.
+- Supplying just what `Missing` lists is enough. Units are listed once each, in order.
 - Which branches get dropped and which units cancel, and so how short the list from `needs` is.
 - `lay_out` needs the container even if nothing stretches.
 - A printed length has the size and rank of the length, when a separate reader works it out.
 - A Ratio's lowest terms, conversions and printing, and which `BadSize` a refusal gives.
+- A program that adds the package can be released. If its own claims rest on the package's, those are
+  proved again there, in about a minute. slow/own_claims.sh tries that, so run it after changing a
+  proof.
