@@ -1,26 +1,11 @@
 # Notes
 
 ## Open questions about the spec
-- **How do limits and stretch combine?** The spec doesn't say. Here a limit also holds while a
-  length stretches, so `min(stretch, 300pt)` grows to 300pt and stops.
-- **Does lower-ranked stretch take over when higher-ranked stretch can't grow?** The spec says
-  "always overrides", so it doesn't, even if the higher rank has reached a limit or was subtracted
-  from itself. Space can then be left over.
-- **What do two ranks mean in a minimum or a maximum?** The spec only covers sums. The same rule is
-  used: the lower rank stays at its natural size. So the minimum of two bare stretches of different
-  ranks is 0pt, which may surprise.
-- **Does stretch count when one length is fitted inside another?** No. Both are taken at their
-  natural sizes, since how far either stretches depends on the row that it's put in.
-- **Do deeply nested boxes have to stay symbolic?** A length that's used twice is worked out twice. So
-  "the parent minus 2em, at least 100pt, and no wider than the parent" doubles the work at each
-  level, and 25 levels take minutes to build and resolve. Working out a shared part once would cure it,
-  but needs a new form for formulas, and new proofs. README.md gives a way around it.
-- **How hard should supplying try to drop branches?** It tries less than `min` and `max` do, so that
-  the order of supplying can't show. It can leave `max(50% + 2pt, min(50% + 1pt, 9ch))`, which needs
-  `ch` although that never matters. Trying harder could break rule 3.
+None.
 
 ## Rules that must always hold
-1. Simplifying never changes how long a length is, and nothing is rounded.
+1. However a length is simplified, it's exactly as long as what was written, at every size of every
+   unit and however far it stretches. Nothing is rounded.
 2. A branch of a minimum or maximum is dropped only when it can never matter.
 3. Supplying units one at a time, in any order, gives exactly the same length as supplying them
    together.
@@ -30,6 +15,16 @@
 7. A row never stretches past its container, and nothing in it stretches past its own limit.
 
 ## Other rules
+- A limit holds while a length stretches, so `min(stretch, 300pt)` grows to 300pt and stops.
+- A higher rank overrides a lower one even when it's capped or has cancelled. Space can then be left
+  over.
+- A minimum or maximum treats two ranks as a sum does: the lower one stays at its natural size. So the
+  minimum of two bare stretches of different ranks is 0pt.
+- Fitting uses natural sizes.
+- Nested boxes stay symbolic and quick to use where each is its parent less an indent, at least a
+  floor, and no wider than its parent. Other ways of using a length twice at each step may be slow.
+- Supplying may leave a branch that never matters, and that branch's units are then still needed, as
+  `ch` is in `max(50% + 2pt, min(50% + 1pt, 9ch))`.
 - The container and other units are never negative, so a negative size is refused. A length itself
   may be negative.
 - Pixels aren't a fixed unit, since they vary by device. They're a named unit like any other, and no
