@@ -154,7 +154,7 @@ test "the container sizes at which one length fits inside another" {
   column = percent(50).minus(points(24)).max(points(100))
   expect fits(column, percent(100)) == "[100pt or more]"
   expect fits(column, points(300)) == "[0pt to 648pt]"
-  expect fits(points(100), percent(30)) == "[1000/3pt or more]"
+  expect fits(points(100), percent(30)) == "[(1000/3)pt or more]"
   expect fits(column, points(99)) == "[]"
   expect fits(column, column) == "[0pt or more]"
 }
@@ -164,6 +164,15 @@ test "a fit can have gaps, or be a single size" {
   expect fits(capped, percent(50).plus(points(50))) == "[0pt to 100pt, 500pt or more]"
   expect fits(capped, percent(50)) == "[exactly 0pt, 600pt or more]"
   expect fits(percent(100).max(points(80)), percent(100).min(points(80))) == "[exactly 80pt]"
+}
+
+test "a fraction at a span's end is in parentheses, and a decimal isn't" {
+  expect fits(percent(30), points(100)) == "[0pt to (1000/3)pt]"
+  expect fits(points(100), percent(30)) == "[(1000/3)pt or more]"
+
+  gap = percent(30).minus(points(100)).max(points(100).minus(percent(30)))
+  expect fits(gap, points(0)) == "[exactly (1000/3)pt]"
+  expect fits(percent(40), points(1)) == "[0pt to 2.5pt]"
 }
 
 test "a fit needs the other units unless they cancel, and ignores stretch" {
