@@ -1,7 +1,7 @@
 // Reads printed lengths back, to see that they mean the lengths that were printed.
 
 import big { Integer }
-import flexlength { Length, Ratio, Sizes, Unit, points, stretch, unit }
+import flexlength { Length, Ratio, Sizes, Span, Unit, points, stretch, unit }
 import ./model {
   Exact, Setting, all_units, exact, for_random_cases, from_ratio, random_nested_contest,
   random_sizes, random_written,
@@ -151,5 +151,15 @@ test "any name and any rank can be read back" (text: Text, parts: List<NamePart>
     odd = Unit.named(name)
     length = unit(Ratio(-1, 3), odd).plus(stretch(2, rank)).max(unit(2, odd).minus(points(1)))
     expect_reads_back(length, [odd], [Ratio.whole(7)], Ratio.whole(each(0, 50)))
+  }
+}
+
+test "each end of a span prints as a length of that many points does" (a: Int, b: Int, parts: u8) {
+  from = Ratio(a, Int(parts) + 1)
+  to = Ratio(b, Int(parts) + 1)
+  expect "{Span { from, to: none }}" == "{points(from)} or more"
+  expect "{Span { from, to: from }}" == "exactly {points(from)}"
+  if a != b {
+    expect "{Span { from, to }}" == "{points(from)} to {points(to)}"
   }
 }
