@@ -39,3 +39,4 @@ None.
   comes closest. A row that's too long isn't shrunk.
 - `lay_out` needs the container's size even if nothing in the row stretches.
 - Equal lengths count as fitting, so a span includes both of its ends.
+- Each end of a span prints as a length of that many points does, as in `0pt to (1000/3)pt`.

@@ -10,6 +10,7 @@ import ./meaning {
   Fraction, World, atom_value, exactly, largest, order_carries, order_of_same, sameness_carries,
   term_value, value,
 }
+import ./printing { points_text }
 import ./ratio { Ratio, quotient }
 import ./unknowns { atom_mentions, mentions }
 
@@ -38,8 +39,9 @@ pub fn Span.has(self, size: Ratio) -> Bool {
 
 Span is Shown {
   fn text(self) -> Text {
-    end = @to else return "{@from}pt or more"
-    if end == @from { "exactly {end}pt" } else { "{@from}pt to {end}pt" }
+    start = points_text(@from)
+    end = @to else return "{start} or more"
+    if end == @from { "exactly {start}" } else { "{start} to {points_text(end)}" }
   }
 }
 

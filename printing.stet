@@ -54,7 +54,7 @@ fn is_negated_limit(atom: Atom, amount: Ratio) -> Bool {
 
 fn term_text(atom: Atom, amount: Ratio, rank: Int?) -> Text {
   match atom {
-    :point => "{amount_text(amount)}pt"
+    :point => points_text(amount)
     :unit(:container) => "{amount_text(amount.times(Ratio.whole(100)))}%"
     :unit(:named(name)) => "{amount_text(amount)}{name_text(name)}"
     :stretch => "stretch({amount}, rank: {rank else panic("stretch has a rank")})"
@@ -64,6 +64,8 @@ fn term_text(atom: Atom, amount: Ratio, rank: Int?) -> Text {
     }
   }
 }
+
+pub fn points_text(amount: Ratio) -> Text { "{amount_text(amount)}pt" }
 
 // Without parentheses, 1/3em would read as one over three ems.
 fn amount_text(amount: Ratio) -> Text {
