@@ -40,6 +40,20 @@ test "a bracket in a name doesn't make one unit print as two" {
   expect "{unit(1, :named("]["))}" == "1[]][]"
 }
 
+test "a unit named container doesn't look like the container" {
+  mistaken = unit(1, :named("container"))
+  length = sum([percent(50), unit(1, :named("3d")), mistaken, unit(1, em)])
+  expect "{length}" == "50% + 1[3d] + 1[container] + 1em"
+  expect refusal(length, Sizes()) == "no size was given for container, [3d], [container], em"
+  expect refusal(percent(50).plus(mistaken), Sizes.of(:container, 600))
+    == "no size was given for [container]"
+}
+
+fn refusal(length: Length, sizes: Sizes) -> Text {
+  size = length.resolve(sizes) catch missing { return "{missing}" }
+  "resolved to {size}"
+}
+
 test "supplied units become points, and the rest are still needed" {
   length = sum([unit(1, ex), percent(50), unit(-2, em)])
   expect length.needs() == [:container, em, ex]
