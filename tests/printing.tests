@@ -1,7 +1,7 @@
 // Reads printed lengths back, to see that they mean the lengths that were printed.
 
 import big { Integer }
-import flexlength { Length, Ratio, Sizes, Span, Unit, points, stretch, unit }
+import flexlength { BadSize, Length, Missing, Ratio, Sizes, Span, Unit, points, stretch, unit }
 import ./model {
   Exact, Setting, all_units, exact, for_random_cases, from_ratio, random_nested_contest,
   random_sizes, random_written,
@@ -133,17 +133,18 @@ test "a printed length has the same size and rank as the length" (seed: u64) {
   })
 }
 
-type NamePart = open | close | plus | digit | letters | points | percent | comma
+type NamePart = open | close | plus | digit | letters | points | percent | comma | container
 
 table text_of(part: NamePart) -> Str {
-  :open    => "["
-  :close   => "]"
-  :plus    => " + "
-  :digit   => "1"
-  :letters => "max"
-  :points  => "pt"
-  :percent => "%"
-  :comma   => ", "
+  :open      => "["
+  :close     => "]"
+  :plus      => " + "
+  :digit     => "1"
+  :letters   => "max"
+  :points    => "pt"
+  :percent   => "%"
+  :comma     => ", "
+  :container => "container"
 }
 
 test "any name and any rank can be read back" (text: Text, parts: List<NamePart>, rank: Int) {
@@ -151,6 +152,21 @@ test "any name and any rank can be read back" (text: Text, parts: List<NamePart>
     odd = Unit.named(name)
     length = unit(Ratio(-1, 3), odd).plus(stretch(2, rank)).max(unit(2, odd).minus(points(1)))
     expect_reads_back(length, [odd], [Ratio.whole(7)], Ratio.whole(each(0, 50)))
+  }
+}
+
+test "a name prints one way everywhere, and like no other unit" (
+  text: Text,
+  parts: List<NamePart>,
+) {
+  for name in [text, parts.map(text_of).join("")] {
+    odd = Unit.named(name)
+    shown = "{unit(1, odd)}".trim_prefix("1")
+    expect "{odd}" == shown
+    expect "{Missing { units: [odd] }}" == "no size was given for {shown}"
+    expect "{BadSize.negative(odd)}" == "the size of {shown} is negative"
+    expect "{BadSize.conflicting(odd)}" == "{shown} was given two different sizes"
+    expect all_units.all(other => other == odd or "{other}" != shown)
   }
 }
 
