@@ -29,8 +29,9 @@ None.
   may be negative.
 - Pixels aren't a fixed unit, since they vary by device. They're a named unit like any other, and no
   name has a built-in size, not even "pt" or "mm".
-- In a printed length, a name that isn't all ASCII letters, or is "pt", is in brackets, as in `2[3d]`.
-  A `]` in it is doubled. A unit by itself, or in `Missing`, prints as its bare name.
+- A named unit prints the same way in a length, by itself and in any message. A name that isn't all
+  ASCII letters, or is empty, "pt" or "container", is in brackets, as in `2[3d]`. A `]` in it is
+  doubled. The real container is `%` in a length, and `container` elsewhere.
 - A unit's size is supplied in points, and not in terms of another unit.
 - A stretch of amount 0, or one that's scaled by 0, has no rank and overrides nothing. Stretch that
   cancelled or can't grow keeps its rank, and prints as `stretch(0, rank: 2)`.

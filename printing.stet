@@ -56,7 +56,7 @@ fn term_text(atom: Atom, amount: Ratio, rank: Int?) -> Text {
   match atom {
     :point => points_text(amount)
     :unit(:container) => "{amount_text(amount.times(Ratio.whole(100)))}%"
-    :unit(:named(name)) => "{amount_text(amount)}{name_text(name)}"
+    :unit(named) => "{amount_text(amount)}{named}"
     :stretch => "stretch({amount}, rank: {rank else panic("stretch has a rank")})"
     :greatest(branches) => {
       parts = branches.map(branch => formula_text(branch, amount, rank))
@@ -72,11 +72,4 @@ fn amount_text(amount: Ratio) -> Text {
   text = "{amount}"
   if not text.contains("/") { return text }
   if text.strip_prefix("-") is some(rest) { "-({rest})" } else { "({text})" }
-}
-
-// A name is put in brackets if it could be taken for part of the number, or for points. Its own
-// closing brackets are doubled, or the rest of it could be taken for more terms.
-fn name_text(name: Str) -> Text {
-  is_plain = name != "" and name != "pt" and name.bytes.all(byte => byte.is_letter())
-  if is_plain { name } else { "[{name.replace("]", "]]")}]" }
 }

@@ -17,7 +17,14 @@ Unit is Shown {
   fn text(self) -> Text {
     match self {
       :container => "container"
-      :named(name) => name
+      :named(name) => name_text(name)
     }
   }
+}
+
+// A name is put in brackets if it could be taken for part of a number, for points or for the
+// container. Its own closing brackets are doubled, or the rest of it could be taken for more terms.
+fn name_text(name: Str) -> Text {
+  is_plain = name is not "" | "pt" | "container" and name.bytes.all(byte => byte.is_letter())
+  if is_plain { name } else { "[{name.replace("]", "]]")}]" }
 }
