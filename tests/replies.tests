@@ -1,6 +1,10 @@
 // Threads of replies. Each reply's width uses its parent's twice, so it could double at each level.
 
 import flexlength { Length, Ratio, Sizes, Unit, lay_out, percent, points, stretch, unit }
+import random { Rng }
+import ./model {
+  Setting, Written, from_ratio, random_nested_contest, random_sizes, random_written, sizes_for,
+}
 
 const em: Unit = :named("em")
 
@@ -68,5 +72,71 @@ test "the first parent may have a limit, and the indents may differ" {
     together = reply.supply(font.also(:container, container))
     expect reply.supply(font).supply(page) == together
     expect reply.supply(page).supply(font) == together
+  }
+}
+
+test "any thread's replies stay short, and are as wide as was written" (seed: u64) {
+  var rng = random.new(seed)
+  first = if rng.below(2) == 0 {
+    random_written(edit rng)
+  } else {
+    random_nested_contest(edit rng, 3, 2)
+  }
+
+  expect_short_thread(edit rng, first, 30)
+}
+
+fn expect_short_thread(edit rng: Rng, first: Written, levels: Int) {
+  floor = random_floor(edit rng)
+  wordings = List.filled_by(2, _ => Wording.all[rng.below(2)])
+  var sizes = random_sizes(edit rng)
+  sizes[0] = Ratio(rng.below(400), 2)
+  growth = Ratio(rng.below(30), 2)
+  setting = Setting { sizes: sizes.map(from_ratio), rank: first.rank(), growth: from_ratio(growth) }
+  known = sizes_for([0, 1, 2], sizes)
+
+  var reply = first.build(), width = first.size(setting)
+  branch_limit = 6 * (branch_count(reply) + branch_count(floor.build()))
+  for _ in 0..levels {
+    indent = random_indent(edit rng)
+    reply = reply_to(reply, indent.build(), floor.build(), wordings[rng.below(2)])
+    expect branch_count(reply) <= branch_limit
+
+    var indented = width.sub(indent.size(setting))
+    if indented.compare(floor.size(setting)) < 0 { indented = floor.size(setting) }
+    if indented.compare(width) < 0 { width = indented }
+    expect from_ratio(reply.grown(growth).resolve(known)).compare(width) == 0
+  }
+
+  var order = [0, 1, 2], staged = reply
+  rng.shuffle(edit order)
+  for done, at in order {
+    staged = staged.supply(sizes_for([at], sizes))
+    expect staged == reply.supply(sizes_for(order[..=done], sizes))
+  }
+}
+
+fn branch_count(length: Length) -> Int { "{length}".count(", ") + 1 }
+
+fn random_indent(edit rng: Rng) -> Written {
+  amount = 1 + rng.below(3)
+  whole: Written = if rng.below(2) == 0 {
+    :fixed(amount)
+  } else {
+    :relative(amount, 1 + rng.below(2))
+  }
+
+  :times(whole, 1, 1 + rng.below(3))
+}
+
+fn random_floor(edit rng: Rng) -> Written {
+  fixed = Written.fixed(rng.below(20))
+  relative = Written.relative(1 + rng.below(5), rng.below(3))
+  match rng.below(6) {
+    0 => relative
+    1 => :plus(fixed, relative)
+    2 => :min(fixed, relative)
+    3 => :max(fixed, relative)
+    else => fixed
   }
 }
