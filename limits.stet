@@ -20,15 +20,138 @@ pub fn longer(a: Formula, b: Formula) -> Formula {
     value(result, world) == max(value(a, world), value(b, world))
   }
 
+  longer_within(a, b, search_depth(a, b))
+}
+
+// How many limits may be opened, one after another, in looking for a branch to drop. The work can
+// double with each, so it's only enough for the two copies of a parent in a nested box.
+//
+// Opening two wide limits compares every pair of their branches, so that's put off while they're
+// shallow. A length that keeps doubling gets deeper too, and is then looked into like any other.
+fn search_depth(a: Formula, b: Formula) -> Int {
+  is_shallow = not is_deeper_than(a, 3) and not is_deeper_than(b, 3)
+  if is_shallow and (is_wider_than(a, 32) or is_wider_than(b, 32)) { 0 } else { 8 }
+}
+
+fn is_deeper_than(formula: Formula, levels: Int) -> Bool {
+  formula.terms.any(term => {
+    :greatest(branches) = term.atom else return false
+    levels == 0 or branches.any(branch => is_deeper_than(branch, levels - 1))
+  })
+}
+
+fn is_wider_than(formula: Formula, count: Int) -> Bool {
+  formula.terms.any(term => {
+    :greatest(branches) = term.atom else return false
+    branches.size > count or branches.any(branch => is_wider_than(branch, count))
+  })
+}
+
+fn longer_within(a: Formula, b: Formula, depth: Int) -> Formula {
+  claim every unknown: Atom {
+    if mentions(result, unknown) { mentions(a, unknown) or mentions(b, unknown) }
+  }
+
+  claim every world: World {
+    value(result, world) == max(value(a, world), value(b, world))
+  }
+
   // Two branches can be equal but written differently. Then the same one wins in either order.
   (first, second) = if compare_formulas(a, b) <= 0 { (a, b) } else { (b, a) }
-  if never_exceeds(second, first) { return first }
-  if never_exceeds(first, second) { return second }
+  if never_exceeds(second, first, depth) { return first }
+  if never_exceeds(first, second, depth) { return second }
+
+  // What's left after trimming may simplify further. The last levels are kept for comparing its
+  // branches, since any that are missed would pile up in a thread of nested boxes.
+  if depth > 4 {
+    left = depth - 1
+    if trimmed(first, second, left) is some(rest) { return longer_within(rest, second, left) }
+    if trimmed(second, first, left) is some(rest) { return longer_within(first, rest, left) }
+  }
 
   // The branches of one side have already been compared with each other.
-  left = branches_of(first)
-  from_right = uncovered(branches_of(second), left)
-  limit_of(uncovered(left, from_right) + from_right)
+  ours = branches_of(first)
+  theirs = uncovered(branches_of(second), ours, depth)
+  limit_of(uncovered(ours, theirs, depth) + theirs)
+}
+
+// Drops inner branches that only win where the rival wins over the whole formula. For example,
+// beside 100pt, min(a, max(b, 90pt)) may as well be min(a, b). Returns none if there are none.
+fn trimmed(formula: Formula, rival: Formula, depth: Int) -> Formula? {
+  claim if result is some(rest) { has_no_new_unknowns(rest, formula) }
+  claim if result is some(rest) {
+    every world: World { is_alike_beside(rest, formula, rival, world) }
+  }
+
+  if not is_deeper_than(formula, 1) { return none }
+  branches = branches_of(formula)
+  rejoined(branches, branches.map(branch => trimmed_minimum(branch, rival, depth)), depth)
+}
+
+spec fn is_alike_beside(a: Formula, b: Formula, rival: Formula, world: World) -> Bool {
+  max(value(a, world), value(rival, world)) == max(value(b, world), value(rival, world))
+}
+
+fn trimmed_minimum(formula: Formula, rival: Formula, depth: Int) -> Formula {
+  claim has_no_new_unknowns(result, formula)
+  claim every world: World { is_alike_beside(result, formula, rival, world) }
+
+  if not is_deeper_than(formula, 1) { return formula }
+  caps = caps_of(formula)
+
+  // To beat the rival, the formula has to beat one of these.
+  hurdles = caps_of(rival).filter(cap => not never_exceeds(formula, cap, depth))
+  lowered = caps.map(cap => trimmed_maximum(cap, hurdles, depth))
+  negated(rejoined(caps.map(negated), lowered.map(negated), depth) else return formula)
+}
+
+// Drops the branches that beat none of the hurdles, unless that's all of them.
+fn trimmed_maximum(formula: Formula, hurdles: [Formula], depth: Int) -> Formula {
+  claim has_no_new_unknowns(result, formula)
+  claim every world: World { value(result, world) <= value(formula, world) }
+  claim every world: World {
+    value(result, world) == value(formula, world)
+      or every hurdle in hurdles { value(formula, world) <= value(hurdle, world) }
+  }
+
+  some(:maximum(branches)) = unpacked(formula) else return formula
+  kept = branches.filter(branch => not hurdles.all(hurdle => never_exceeds(branch, hurdle, depth)))
+  if 0 < kept.size < branches.size { limit_of(kept) } else { formula }
+}
+
+// Returns the maximum of some branches after they've been trimmed, or none if none has changed.
+fn rejoined(before: [Formula], after: [Formula], depth: Int) -> Formula? {
+  require before.size == after.size
+
+  claim if result is some(joined) {
+    every unknown: Atom {
+      if mentions(joined, unknown) {
+        any branch in after { mentions(branch, unknown) }
+      }
+    }
+  }
+
+  claim if result is some(joined) {
+    every world: World { value(joined, world) == largest(after, world) }
+  }
+
+  var untouched = List<Formula>(), changed = List<Formula>()
+  for at, branch in after {
+    if branch == before[at] { untouched.push(branch) } else { changed.push(branch) }
+  }
+
+  // The untouched ones have already been compared with each other.
+  var joined = try changed.first()
+  if not untouched.is_empty() { joined = limit_of(untouched) }
+  for branch in changed { joined = longer_within(joined, branch, depth) }
+  joined
+}
+
+fn negated(formula: Formula) -> Formula {
+  claim has_no_new_unknowns(result, formula)
+  claim every world: World { value(result, world) == -value(formula, world) }
+
+  formula.times(Integer.from_int(-1))
 }
 
 // Returns formulas whose maximum is this one. For example, 1em + max(a, b) is max(1em + a, 1em +
@@ -41,23 +164,54 @@ fn branches_of(formula: Formula) -> List<Formula> {
   if unpacked(formula) is some(:maximum(branches)) { branches } else { [formula] }
 }
 
-fn uncovered(branches: [Formula], rivals: [Formula]) -> List<Formula> {
+// Returns formulas whose minimum is this one.
+fn caps_of(formula: Formula) -> List<Formula> {
+  claim every cap in result { has_no_new_unknowns(cap, formula) }
+  claim every world: World { is_least_of(formula, result, world) }
+
+  if unpacked(formula) is some(:minimum(caps)) { caps } else { [formula] }
+}
+
+spec fn is_least_of(formula: Formula, caps: [Formula], world: World) -> Bool {
+  (any cap in caps { value(cap, world) == value(formula, world) })
+    and every cap in caps { value(cap, world) >= value(formula, world) }
+}
+
+fn uncovered(branches: [Formula], rivals: [Formula], depth: Int) -> List<Formula> {
   claim every branch in result { branches.has(branch) }
   claim if rivals.is_empty() { result.size == branches.size }
   claim every world: World {
     largest(result + rivals, world) == largest(branches + rivals, world)
   }
 
-  branches.filter(branch => not rivals.any(rival => never_exceeds(branch, rival)))
+  branches.filter(branch => not rivals.any(rival => never_exceeds(branch, rival, depth)))
 }
 
 // A false answer only means that this couldn't be shown.
-fn never_exceeds(formula: Formula, rival: Formula) -> Bool {
+fn never_exceeds(formula: Formula, rival: Formula, depth: Int) -> Bool {
   claim if result {
     every world: World { value(formula, world) <= value(rival, world) }
   }
 
-  is_nonnegative(rival.minus(formula))
+  gap = rival.minus(formula)
+  if is_nonnegative(gap) { return true }
+
+  // A gap with several limits can't be unpacked, but each side may be.
+  if depth <= 0 or gap.terms.count(term => term.atom is :greatest(_)) < 2 { return false }
+  left = depth - 1
+  ours = unpacked(formula)
+  if ours is some(:maximum(branches)) {
+    return branches.all(branch => never_exceeds(branch, rival, left))
+  }
+
+  theirs = unpacked(rival)
+  if theirs is some(:minimum(caps)) { return caps.all(cap => never_exceeds(formula, cap, left)) }
+  if ours is some(:minimum(caps)) and caps.any(cap => never_exceeds(cap, rival, left)) {
+    return true
+  }
+
+  theirs is some(:maximum(branches))
+    and branches.any(branch => never_exceeds(formula, branch, left))
 }
 
 fn is_nonnegative(formula: Formula) -> Bool {
@@ -78,7 +232,7 @@ type Limit = maximum(List<Formula>) | minimum(List<Formula>)
 // If just one term is a limit, this moves the others inside it. Doing that with several limits
 // would multiply their branches, and a row of 30 clamped columns would never finish.
 fn unpacked(formula: Formula) -> Limit? {
-  claim if result is some(:maximum(branches)) {
+  claim if result is some(:maximum(branches) | :minimum(branches)) {
     every branch in branches { has_no_new_unknowns(branch, formula) }
   }
 
@@ -88,9 +242,7 @@ fn unpacked(formula: Formula) -> Limit? {
   }
 
   claim if result is some(:minimum(branches)) {
-    every world: World {
-      any branch in branches { value(branch, world) == value(formula, world) }
-    }
+    every world: World { is_least_of(formula, branches, world) }
   }
 
   // Limits are ordered after all other terms.
@@ -129,6 +281,14 @@ fn moved_inside(rest: Formula, weight: Integer, branches: [Formula]) -> List<For
     every world: World {
       every moved in result {
         value(moved, world) <= value(rest, world) + weight.value() * largest(branches, world)
+      }
+    }
+  }
+
+  claim if weight.negative {
+    every world: World {
+      every moved in result {
+        value(moved, world) >= value(rest, world) + weight.value() * largest(branches, world)
       }
     }
   }
