@@ -57,16 +57,18 @@ fn longer_within(a: Formula, b: Formula, depth: Int) -> Formula {
   }
 
   // Two branches can be equal but written differently. Then the same one wins in either order.
-  (first, second) = if compare_formulas(a, b) <= 0 { (a, b) } else { (b, a) }
+  (first, second) = if compare_formulas(a, b) <= 0 { (copy a, b) } else { (b, copy a) }
   if never_exceeds(second, first, depth) { return first }
   if never_exceeds(first, second, depth) { return second }
 
   // What's left after trimming may simplify further. The last levels are kept for comparing its
   // branches, since any that are missed would pile up in a thread of nested boxes.
   if depth > 4 {
-    left = depth - 1
-    if trimmed(first, second, left) is some(rest) { return longer_within(rest, second, left) }
-    if trimmed(second, first, left) is some(rest) { return longer_within(first, rest, left) }
+    less = depth - 1
+
+    // allow(may-not-terminate): each call has less depth.
+    if trimmed(first, second, less) is some(rest) { return longer_within(rest, second, less) }
+    if trimmed(second, first, less) is some(rest) { return longer_within(first, rest, less) }
   }
 
   // The branches of one side have already been compared with each other.
@@ -137,13 +139,33 @@ fn rejoined(before: [Formula], after: [Formula], depth: Int) -> Formula? {
 
   var untouched = List<Formula>(), changed = List<Formula>()
   for at, branch in after {
+    invariant every each in untouched { after.has(each) }
+    invariant every each in changed { after.has(each) }
+    invariant every each in after[..at] { untouched.has(each) or changed.has(each) }
+
     if branch == before[at] { untouched.push(branch) } else { changed.push(branch) }
   }
 
   // The untouched ones have already been compared with each other.
   var joined = try changed.first()
+  spec kept = untouched
   if not untouched.is_empty() { joined = limit_of(untouched) }
-  for branch in changed { joined = longer_within(joined, branch, depth) }
+  for at, branch in changed {
+    invariant every unknown: Atom {
+      if mentions(joined, unknown) {
+        any each in after { mentions(each, unknown) }
+      }
+    }
+
+    invariant every world: World {
+      value(joined, world) <= largest(after, world)
+        and (every each in kept { value(each, world) <= value(joined, world) })
+        and every each in changed[..at] { value(each, world) <= value(joined, world) }
+    }
+
+    joined = longer_within(joined, branch, depth)
+  }
+
   joined
 }
 
@@ -198,20 +220,49 @@ fn never_exceeds(formula: Formula, rival: Formula, depth: Int) -> Bool {
 
   // A gap with several limits can't be unpacked, but each side may be.
   if depth <= 0 or gap.terms.count(term => term.atom is :greatest(_)) < 2 { return false }
-  left = depth - 1
+  is_below_by_branches(formula, rival, depth - 1)
+}
+
+fn is_below_by_branches(formula: Formula, rival: Formula, depth: Int) -> Bool {
+  claim if result {
+    every world: World { value(formula, world) <= value(rival, world) }
+  }
+
   ours = unpacked(formula)
   if ours is some(:maximum(branches)) {
-    return branches.all(branch => never_exceeds(branch, rival, left))
+    // allow(may-not-terminate): each call has less depth.
+    holds = branches.all(branch => never_exceeds(branch, rival, depth))
+    prove every world: World {
+      if holds { value(formula, world) <= value(rival, world) }
+    } by {
+      prove any branch in branches { value(branch, world) == value(formula, world) }
+    }
+
+    return holds
   }
 
   theirs = unpacked(rival)
-  if theirs is some(:minimum(caps)) { return caps.all(cap => never_exceeds(formula, cap, left)) }
-  if ours is some(:minimum(caps)) and caps.any(cap => never_exceeds(cap, rival, left)) {
+  if theirs is some(:minimum(caps)) {
+    holds = caps.all(cap => never_exceeds(formula, cap, depth))
+    prove every world: World {
+      if holds { value(formula, world) <= value(rival, world) }
+    }
+
+    return holds
+  }
+
+  if ours is some(:minimum(caps)) and caps.any(cap => never_exceeds(cap, rival, depth)) {
+    prove every world: World { value(formula, world) <= value(rival, world) }
     return true
   }
 
-  theirs is some(:maximum(branches))
-    and branches.any(branch => never_exceeds(formula, branch, left))
+  some(:maximum(branches)) = theirs else return false
+  holds = branches.any(branch => never_exceeds(formula, branch, depth))
+  prove every world: World {
+    if holds { value(formula, world) <= value(rival, world) }
+  }
+
+  holds
 }
 
 fn is_nonnegative(formula: Formula) -> Bool {
