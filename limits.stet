@@ -5,6 +5,7 @@ import big { Integer }
 import ./formula { Atom, Formula, Term, compare_formulas }
 import ./integers { Positive, gcd, is_negative, one, zero }
 import ./meaning { World, atom_value, largest, term_value, total, value }
+import ./trials { is_seen_above }
 import ./unknowns {
   atom_mentions, has_no_new_unknowns, has_only_open_limits, has_only_points, limit_is_open,
   make_open_limit, mentions, points_in,
@@ -215,11 +216,15 @@ fn never_exceeds(formula: Formula, rival: Formula, depth: Int) -> Bool {
     every world: World { value(formula, world) <= value(rival, world) }
   }
 
+  // Most searches would fail, and trying a few sizes shows that much sooner.
+  may_search = depth > 0 and is_deeper_than(formula, 0) and is_deeper_than(rival, 0)
+  if may_search and is_seen_above(formula, rival) { return false }
+
   gap = rival.minus(formula)
   if is_nonnegative(gap) { return true }
 
   // A gap with several limits can't be unpacked, but each side may be.
-  if depth <= 0 or gap.terms.count(term => term.atom is :greatest(_)) < 2 { return false }
+  if not may_search or gap.terms.count(term => term.atom is :greatest(_)) < 2 { return false }
   is_below_by_branches(formula, rival, depth - 1)
 }
 
