@@ -11,6 +11,8 @@ fn main() {
   timed("resolve limits nested 1,000 deep", () => resolve_nested(500))
   timed("lay out 1,000 rows whose column is the widest of 1,000 cells", () => lay_out_table(1000))
   timed("make calls that leave that column as it is, 1,000 times each", () => keep_widest(1000))
+  timed("use a reply 200 levels deep, with a new unit in each indent", () => use_deep_reply(200))
+  timed("resolve a knockout of 1,024 separate units", () => resolve_knockout(10))
 }
 
 fn timed<E>(title: Str, is_right: fn() -> Bool fails E) fails E {
@@ -112,4 +114,42 @@ fn keep_widest(count: Int) -> Bool {
     and repeat_quickly(count, () => sum([springy, spring]) == column.plus(spring))
     and repeat_quickly(count, () => springy.min(column.plus(spring)).rank == 2)
     and repeat_quickly(count, () => "{springy.fit_spans(column)}" == "[0pt or more]")
+}
+
+fn use_deep_reply(levels: Int) -> Bool {
+  var reply = percent(100).min(unit(400, :named("em"))), fonts = Sizes.of(:named("em"), 10)
+  var level = 0
+  is_built = repeat_quickly(levels, () => {
+    level += 1
+    fonts.add(:named("indent {level}"), 3)
+    reply = reply.minus(unit(1, :named("indent {level}"))).max(points(100)).min(reply)
+    "{reply}".count(", ") < 5
+  })
+
+  page = fonts.also(:container, 5000)
+  is_built
+    and reply.supply(fonts).supply(Sizes.of(:container, 5000)) == reply.supply(page)
+    and "{points(101).fit_spans(reply.supply(fonts))}" == "[{101 + 3 * levels}pt or more]"
+    and "{lay_out([reply, stretch(1)], page)}" == "[{4000 - 3 * levels}, {1000 + 3 * levels}]"
+}
+
+// Minimums and maximums take turns. Both sides of each are limits, and no branch can be dropped.
+fn resolve_knockout(rounds: Size) -> Bool {
+  var players = List<(Length, Int)>(), sizes = Sizes()
+  for at in 0..2.pow(rounds) {
+    size = at * 37 % 101
+    players.push((unit(1, :named("player {at}")), size))
+    sizes.add(:named("player {at}"), size)
+  }
+
+  for round in 0..rounds {
+    players = players.chunks(2).map(pair => {
+      (a, a_size) = pair[0]
+      (b, b_size) = pair[1]
+      if round % 2 == 0 { (a.min(b), min(a_size, b_size)) } else { (a.max(b), max(a_size, b_size)) }
+    })
+  }
+
+  (winner, size) = players[0]
+  winner.resolve(sizes) == Ratio.whole(size)
 }
