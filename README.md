@@ -58,11 +58,21 @@ still differ, as `max(a, b) + min(a, b)` and `a + b` do.
 
 ## Speed
 
-`sum` or `lay_out` on 10,000 limits takes a fraction of a second. These cost more:
-- **Using a length twice in each of many nested steps doubles the time at every step.** With
+`sum` or `lay_out` on 10,000 limits takes a fraction of a second.
+
+So does a thread of replies 200 levels deep, where each is `parent.minus(indent).max(floor).min(parent)`
+or `parent.minus(indent).max(parent.min(floor))`. The indents may be any positive amounts of points or
+named units, the floor is the same at every level, and the first parent may have a limit. From 100%,
+with indents of 2em, the last reply is just `min(100%, max(100% - 400em, 100pt))`.
+
+These cost more:
+- **Other ways of using a length twice in each of many nested steps can double the time at every
+  step.** With a padding that's a share of the parent, as in
   `inner = outer.minus(outer.times(Ratio(1, 10)).max(points(2)))`, resolving takes a second at 20
-  levels, and half a minute at 25. So for deeply nested boxes, resolve each one and give its size to
-  the next as the container.
+  levels, and half a minute at 25. So for such boxes, resolve each one and give its size to the next
+  as the container.
+- A thread of 200 replies can take seconds if its first parent has about 40 branches, or has 10 and
+  every indent is in a new unit. So can one whose floor has limits nested three or more deep.
 - The time grows with the square of how deeply limits are nested, and of how many branches one limit
   keeps. It grows with the cube if each branch also has many units, as after `y = y.max(a).plus(b)`
   with new units each time. 400 such steps take about five seconds.
@@ -129,8 +139,10 @@ Examples cover these, or random lengths do, against a plain model or the rule it
   with up to eight units, in any order and in overlapping groups, and with sizes of over 64 bits.
 - Supplying just what `Missing` lists is enough. Units are listed once each, in order.
 - Which branches get dropped and which units cancel, and so how short the list from `needs` is.
+- A thread of replies stays short, and so is quick to use.
 - `lay_out` needs the container even if nothing stretches.
 - A printed length has the size and rank of the length, when a separate reader works it out.
+- A span's ends print as lengths do, and a named unit prints the same way everywhere.
 - A Ratio's lowest terms, conversions and printing, and which `BadSize` a refusal gives.
 - A program that adds the package can be released. If its own claims rest on the package's, those are
   proved again there, in about a minute. slow/own_claims.sh tries that, so run it after changing a
