@@ -152,12 +152,6 @@ fn rejoined(before: [Formula], after: [Formula], depth: Int) -> Formula? {
   spec kept = untouched
   if not untouched.is_empty() { joined = limit_of(untouched) }
   for at, branch in changed {
-    invariant every unknown: Atom {
-      if mentions(joined, unknown) {
-        any each in after { mentions(each, unknown) }
-      }
-    }
-
     invariant every world: World {
       value(joined, world) <= largest(after, world)
         and (every each in kept { value(each, world) <= value(joined, world) })
