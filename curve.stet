@@ -82,7 +82,7 @@ pub spec fn place_of(unknown: Atom, world: World) -> Fraction {
 // The formula mustn't have any unknown but this one.
 pub fn Curve.of(formula: Formula, unknown: Atom) -> Curve {
   // If a pub function had a `proved require`, each importer would have to prove its callers again.
-  require unknown is :unit(_) | :stretch
+  require unknown is :unit(_) | :stretch | :squeeze
 
   claim every world: World {
     result.height(place_of(unknown, world)) == value(formula, world)
@@ -94,7 +94,7 @@ pub fn Curve.of(formula: Formula, unknown: Atom) -> Curve {
 }
 
 fn curve_of_atom(atom: Atom, unknown: Atom) -> Curve {
-  require unknown is :unit(_) | :stretch
+  require unknown is :unit(_) | :stretch | :squeeze
 
   claim every world: World {
     result.height(place_of(unknown, world)) == atom_value(atom, world)
@@ -102,7 +102,7 @@ fn curve_of_atom(atom: Atom, unknown: Atom) -> Curve {
 
   match atom {
     :point => straight(zero(), one())
-    :unit(_) | :stretch => {
+    :unit(_) | :stretch | :squeeze => {
       if atom != unknown { panic("a curve has one unknown") }
       straight(one(), zero())
     }

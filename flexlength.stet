@@ -1,4 +1,4 @@
-// Lengths that mix fixed units, shares of an unknown container, limits and ranked stretch.
+// Lengths that mix fixed units, shares of an unknown container, limits, stretch and shrink.
 
 pub module
 
@@ -14,8 +14,9 @@ import ./meaning {
   order_of_same, sameness_carries, sign_of_difference, value, whole,
 }
 import ./printing
+import ./ranks { Ranks, outranks }
 import ./ratio
-import ./sizes as known { common_denominator, known_growth, only_growth }
+import ./sizes as known { common_denominator, has_only_units, only_flex }
 import ./substitution { substitute }
 import ./units
 import ./unknowns { is_supplied, is_worked_out, mentions, others_are_ignored }
@@ -38,14 +39,22 @@ Missing is Shown {
 }
 
 // A length is always simplified, and `==` compares those simplified forms. All of its stretch has
-// the same rank, since lower ranks have been overridden. `rank` is none if it never had any.
-pub type Length { formula: Formula, denominator: Positive, pub readonly rank: Int? = none }
+// the same rank, since lower ranks have been overridden. `rank` is none if it never had any. The
+// same goes for its shrink and `shrink_rank`.
+pub type Length {
+  formula: Formula,
+  denominator: Positive,
+  pub readonly rank: Int? = none,
+  pub readonly shrink_rank: Int? = none,
+}
+
+fn Length.ranks(self) -> Ranks { Ranks { stretch: @rank, shrink: @shrink_rank } }
 
 Length is Equal
 
 Length is Shown {
   fn text(self) -> Text {
-    printing.length_text(@formula, ratio.quotient(one(), @denominator), @rank)
+    printing.length_text(@formula, ratio.quotient(one(), @denominator), @ranks())
   }
 }
 
@@ -82,7 +91,7 @@ pub fn centimeters(amount: any Amount) -> Length {
 // A share of the container, so `percent(50)` is half of it.
 pub fn percent(amount: any Amount) -> Length {
   claim result.has_at_most(:container)
-  claim result.rank is none
+  claim result.is_rigid()
   claim every world: World {
     result.size(world).is_same(exactly(amount.to_ratio()).part(world.size_of(:container), 100))
   }
@@ -93,7 +102,7 @@ pub fn percent(amount: any Amount) -> Length {
 // An amount of a unit whose size will be supplied later, as in `unit(2, :named("em"))`.
 pub fn unit(amount: any Amount, kind: Unit) -> Length {
   claim result.has_at_most(kind)
-  claim result.rank is none
+  claim result.is_rigid()
   claim every world: World {
     result.size(world).is_same(whole(world.size_of(kind)).times(amount.to_ratio()))
   }
@@ -105,7 +114,7 @@ pub fn unit(amount: any Amount, kind: Unit) -> Length {
 // amounts, and one doesn't grow at all beside a higher rank. An amount of 0 is no stretch, and has
 // no rank.
 pub fn stretch(amount: any Amount, rank: Int = 1) -> Length {
-  claim result.has_no_units()
+  claim result.has_no_units() and result.shrink_rank is none
   claim result.rank == if amount.to_ratio().numerator.value() == 0 { none } else { some(rank) }
   claim every world: World {
     result.size(world).is_same(whole(world.growth).times(amount.to_ratio()))
@@ -114,24 +123,37 @@ pub fn stretch(amount: any Amount, rank: Int = 1) -> Length {
   Length { ..amount_of(:stretch, Ratio.whole(1)), rank }.times(amount)
 }
 
+// A length of 0 points that can get shorter. At a squeeze of s points, it's `amount` times s
+// shorter. Amounts and ranks work as they do for stretch.
+pub fn shrink(amount: any Amount, rank: Int = 1) -> Length {
+  claim result.has_no_units() and result.rank is none
+  claim result.shrink_rank
+    == if amount.to_ratio().numerator.value() == 0 { none } else { some(rank) }
+  claim every world: World {
+    result.size(world).is_same(whole(-world.squeeze).times(amount.to_ratio()))
+  }
+
+  Length { ..amount_of(:squeeze, Ratio.whole(-1)), shrink_rank: rank }.times(amount)
+}
+
 fn amount_of(atom: Atom, amount: Ratio) -> Length {
   Length { formula: Formula.of(atom, amount.numerator), denominator: amount.denominator }
 }
 
 pub fn Length.plus(self, other: Length) -> Length {
   claim result.is_made_from([self, other])
-  claim result.has_higher_rank_of(self, other)
+  claim result.has_higher_ranks_of(self, other)
   claim every world: World {
     result.size(world).is_same(@size_beside(other, world).plus(other.size_beside(self, world)))
   }
 
   pair = aligned(self, other)
-  reduced(pair.left.plus(pair.right), pair.denominator, pair.rank)
+  reduced(pair.left.plus(pair.right), pair.denominator, pair.ranks)
 }
 
 pub fn Length.minus(self, other: Length) -> Length {
   claim result.is_made_from([self, other])
-  claim result.has_higher_rank_of(self, other)
+  claim result.has_higher_ranks_of(self, other)
   claim every world: World {
     result.size(world).is_same(@size_beside(other, world).minus(other.size_beside(self, world)))
   }
@@ -141,7 +163,7 @@ pub fn Length.minus(self, other: Length) -> Length {
 
 pub fn Length.times(self, factor: any Amount) -> Length {
   claim result.is_made_from([self])
-  claim result.rank == if factor.to_ratio().numerator.value() == 0 { none } else { @rank }
+  claim result.ranks() == if factor.to_ratio().numerator.value() == 0 { Ranks {} } else { @ranks() }
   claim every world: World {
     result.size(world).is_same(@size(world).times(factor.to_ratio()))
   }
@@ -153,7 +175,7 @@ fn Length.part(self, top: Int, bottom: Int) -> Length {
   require top > 0, bottom > 0
 
   claim result.is_made_from([self])
-  claim result.rank == @rank
+  claim result.ranks() == @ranks()
   claim every world: World { result.size(world).is_same(@size(world).part(top, bottom)) }
 
   @scaled(Ratio(top, bottom))
@@ -161,24 +183,24 @@ fn Length.part(self, top: Int, bottom: Int) -> Length {
 
 fn Length.scaled(self, factor: Ratio) -> Length {
   claim result.is_made_from([self])
-  claim result.rank == if factor.numerator.value() == 0 { none } else { @rank }
+  claim result.ranks() == if factor.numerator.value() == 0 { Ranks {} } else { @ranks() }
   claim every world: World { result.size(world).is_same(@size(world).times(factor)) }
 
-  rank = if factor.is_zero() { none } else { @rank }
-  reduced(@formula.times(factor.numerator), @denominator.mul(factor.denominator), rank)
+  ranks = if factor.is_zero() { Ranks {} } else { @ranks() }
+  reduced(@formula.times(factor.numerator), @denominator.mul(factor.denominator), ranks)
 }
 
 // The longer of two lengths, so `length.max(points(100))` is at least 100 points.
 pub fn Length.max(self, other: Length) -> Length {
   claim result.is_made_from([self, other])
-  claim result.has_higher_rank_of(self, other)
+  claim result.has_higher_ranks_of(self, other)
   claim every world: World {
     result.size(world).is_same(@size_beside(other, world).max(other.size_beside(self, world)))
   }
 
   pair = aligned(self, other)
   formula = longer(pair.left, pair.right)
-  length = reduced(formula, pair.denominator, pair.rank)
+  length = reduced(formula, pair.denominator, pair.ranks)
   prove every world: World {
     length.size(world).is_same(@size_beside(other, world).max(other.size_beside(self, world)))
   } by {
@@ -198,7 +220,7 @@ pub fn Length.max(self, other: Length) -> Length {
 // The shorter of two lengths, so `length.min(points(300))` is at most 300 points.
 pub fn Length.min(self, other: Length) -> Length {
   claim result.is_made_from([self, other])
-  claim result.has_higher_rank_of(self, other)
+  claim result.has_higher_ranks_of(self, other)
   claim every world: World {
     result.size(world).is_same(@size_beside(other, world).min(other.size_beside(self, world)))
   }
@@ -207,7 +229,7 @@ pub fn Length.min(self, other: Length) -> Length {
 }
 
 fn Length.negated(self) -> Length {
-  claim result.denominator == @denominator and result.rank == @rank
+  claim result.denominator == @denominator and result.ranks() == @ranks()
   claim every world: World { value(result.formula, world) == -value(@formula, world) }
   claim result.is_made_from([self])
 
@@ -215,6 +237,7 @@ fn Length.negated(self) -> Length {
     formula: @formula.times(Integer.from_int(-1)),
     denominator: copy @denominator,
     rank: @rank,
+    shrink_rank: @shrink_rank,
   }
 }
 
@@ -223,9 +246,9 @@ pub fn sum(lengths: [Length]) -> Length {
   // allow(deep-input): each call halves the list.
   claim terminates
   claim result.is_made_from(lengths)
-  claim is_top_rank(result.rank, lengths)
+  claim are_top_ranks(result.ranks(), lengths)
   claim every world: World {
-    result.size(world).is_same(total_size(lengths, result.rank, world))
+    result.size(world).is_same(total_size(lengths, result.ranks(), world))
   }
 
   if lengths.size <= 1 { return lengths.first() else points(0) }
@@ -234,18 +257,18 @@ pub fn sum(lengths: [Length]) -> Length {
   right = sum(lengths[middle..])
   both = left.plus(right)
   prove every world: World {
-    both.size(world).is_same(total_size(lengths, both.rank, world))
+    both.size(world).is_same(total_size(lengths, both.ranks(), world))
   } by {
-    // Each half was added up under its own top rank, which the other half may override.
-    part_of_sum(lengths[..middle], left, both.rank, world)
-    part_of_sum(lengths[middle..], right, both.rank, world)
+    // Each half was added up under its own top ranks, which the other half may override.
+    part_of_sum(lengths[..middle], left, both.ranks(), world)
+    part_of_sum(lengths[middle..], right, both.ranks(), world)
     halves_add_up(
       lengths,
       middle,
-      both.rank,
+      both.ranks(),
       world,
-      left.size_under(both.rank, world),
-      right.size_under(both.rank, world),
+      left.size_under(both.ranks(), world),
+      right.size_under(both.ranks(), world),
       both.size(world),
     )
   }
@@ -255,19 +278,19 @@ pub fn sum(lengths: [Length]) -> Length {
 
 // Replaces the units that have a size, and simplifies what's left. Other sizes are ignored.
 pub fn Length.supply(self, sizes: Sizes) -> Length {
-  claim result.rank == @rank
+  claim result.ranks() == @ranks()
   claim result.is_left_of(self, sizes) and is_worked_out(result.formula)
   claim every world: World, later: World {
     if world.is_split_into(sizes, later) { result.size(later).is_same(@size(world)) }
   }
 
-  reduced(substitute(@formula, sizes), @denominator.mul(common_denominator(sizes)), @rank)
+  reduced(substitute(@formula, sizes), @denominator.mul(common_denominator(sizes)), @ranks())
 }
 
-// Supplying two sets of sizes in turn gives the same size and rank as supplying them together. That
-// the two lengths are also `==` is only tested.
+// Supplying two sets of sizes in turn gives the same size and ranks as supplying them together.
+// That the two lengths are also `==` is only tested.
 pub proof fn supplying_in_turn(length: Length, first: Sizes, second: Sizes, both: Sizes) {
-  require known_growth(first) is none, known_growth(second) is none
+  require has_only_units(first), has_only_units(second)
   require every kind: Unit {
     both.get(kind) == (first.get(kind) else second.get(kind))
       and (second.get(kind) is none or second.get(kind) == both.get(kind))
@@ -276,7 +299,7 @@ pub proof fn supplying_in_turn(length: Length, first: Sizes, second: Sizes, both
   claim if length.supply(first) returns halfway
       and halfway.supply(second) returns in_turn
       and length.supply(both) returns together {
-    in_turn.rank == together.rank
+    in_turn.ranks() == together.ranks()
       and (every kind: Unit {
         both.get(kind) is none or not (in_turn.has_unit(kind) or together.has_unit(kind))
       })
@@ -298,26 +321,50 @@ pub proof fn supplying_in_turn(length: Length, first: Sizes, second: Sizes, both
   }
 }
 
-// Returns the length as it is before it stretches.
+// Returns the length as it is before it stretches or shrinks.
 pub fn Length.natural(self) -> Length {
-  claim result.is_unstretchable_part_of(self)
-  claim every world: World { result.size(world).is_same(@size(world.unstretched())) }
+  claim result.is_rigid_part_of(self)
+  claim every world: World { result.size(world).is_same(@size(world.at_rest())) }
 
   @grown(Ratio.whole(0))
 }
 
-// Returns the length once a stretch of amount 1 has grown to so many points.
+// Returns the length once a stretch of amount 1 has grown to so many points. It doesn't shrink.
 pub fn Length.grown(self, growth: Ratio) -> Length {
   require not growth.is_negative()
 
-  claim result.is_unstretchable_part_of(self)
+  claim result.is_rigid_part_of(self)
   claim every world: World, later: World {
-    if world.has_grown(growth) and identical(later, World { ..world, growth: later.growth }) {
+    if world.has_grown(growth) and identical(later.at_rest(), world.at_rest()) {
       result.size(later).is_same(@size(world))
     }
   }
 
-  Length { ..@supply(only_growth(growth)), rank: none }
+  @settled(growth, Ratio.whole(0))
+}
+
+// Returns the length once a shrink of amount 1 is so many points shorter, which may be below 0pt.
+// It doesn't stretch.
+pub fn Length.squeezed(self, squeeze: Ratio) -> Length {
+  require not squeeze.is_negative()
+
+  claim result.is_rigid_part_of(self)
+  claim every world: World, later: World {
+    if world.is_squeezed(squeeze) and identical(later.at_rest(), world.at_rest()) {
+      result.size(later).is_same(@size(world))
+    }
+  }
+
+  @settled(Ratio.whole(0), squeeze)
+}
+
+// Puts in a growth, a squeeze or both. Stretch or shrink that's given neither is left as it is.
+fn Length.settled(self, growth: Ratio?, squeeze: Ratio?) -> Length {
+  Length {
+    ..@supply(only_flex(growth, squeeze)),
+    rank: if growth is none { @rank } else { none },
+    shrink_rank: if squeeze is none { @shrink_rank } else { none },
+  }
 }
 
 // Lists the units that are still in the length, with the container first and then names in order.
@@ -328,6 +375,7 @@ pub fn Length.needs(self) -> List<Unit> {
   claim every a: World, b: World {
     if a.point == b.point
         and a.growth == b.growth
+        and a.squeeze == b.squeeze
         and every kind in result { a.size_of(kind) == b.size_of(kind) } {
       @size(a) == @size(b)
     }
@@ -344,7 +392,7 @@ pub fn Length.resolve(self, sizes: Sizes) -> Ratio fails Missing {
   claim if fails Missing(missing) { missing.is_lacked_by([self], sizes) }
   claim if succeeds {
     every world: World {
-      if world.growth == 0 and world.is_split_into(sizes, world) {
+      if world.growth == 0 and world.squeeze == 0 and world.is_split_into(sizes, world) {
         @size(world).is_same(world.steps_in(result))
       }
     }
@@ -355,11 +403,11 @@ pub fn Length.resolve(self, sizes: Sizes) -> Ratio fails Missing {
   fixed = rest.formula.fixed_points() else fail Missing { units: rest.needs() }
   size = ratio.quotient(fixed, rest.denominator)
   prove every world: World {
-    if world.growth == 0 and world.is_split_into(sizes, world) {
+    if world.growth == 0 and world.squeeze == 0 and world.is_split_into(sizes, world) {
       @size(world).is_same(world.steps_in(size))
     }
   } by {
-    prove identical(world.unstretched(), world)
+    prove identical(world.at_rest(), world)
     sameness_carries(@size(world), supplied.size(world), rest.size(world))
     sameness_carries(@size(world), rest.size(world), world.steps_in(size))
   }
@@ -368,13 +416,14 @@ pub fn Length.resolve(self, sizes: Sizes) -> Ratio fails Missing {
 }
 
 // Returns the container sizes at which this is no longer than `outer`, in order, as spans that
-// don't touch. Neither length stretches. Other units have to be supplied first, unless they cancel.
+// don't touch. Both have their natural sizes. Other units have to be supplied first, unless they
+// cancel.
 pub fn Length.fit_spans(self, outer: Length) -> List<Span> fails Missing {
   claim if succeeds { are_apart(result) }
   claim if succeeds {
     every world: World {
       (any span in result { span.holds(place_of(:unit(:container), world)) })
-        == @size(world.unstretched()).is_at_most(outer.size(world.unstretched()))
+        == @size(world.at_rest()).is_at_most(outer.size(world.at_rest()))
     }
   }
 
@@ -393,7 +442,7 @@ pub fn Length.fit_spans(self, outer: Length) -> List<Span> fails Missing {
   room = theirs.minus(ours)
   prove every world: World {
     (value(room.formula, world) >= 0)
-      == @size(world.unstretched()).is_at_most(outer.size(world.unstretched()))
+      == @size(world.at_rest()).is_at_most(outer.size(world.at_rest()))
   } by {
     sign_of_difference(room.size(world), theirs.size(world), ours.size(world))
   }
@@ -408,7 +457,9 @@ pub fn Length.fit_spans(self, outer: Length) -> List<Span> fails Missing {
 // can. Nothing shrinks, so a row that's already too long keeps its natural sizes.
 pub fn lay_out(row: [Length], sizes: Sizes) -> List<Ratio> fails Missing {
   claim if succeeds {
-    any growth: Ratio { is_laid_out(row, sizes, top_rank(row), growth, result) }
+    any growth: Ratio {
+      is_laid_out(row, sizes, Ranks { stretch: top_rank(row) }, growth, result)
+    }
   }
 
   claim if sizes.get(:container) is not none
@@ -428,12 +479,12 @@ pub fn lay_out(row: [Length], sizes: Sizes) -> List<Ratio> fails Missing {
     added_up(result).is_at_most(exactly(room)) or are_natural(row, sizes, result)
   }
 
-  claim if succeeds and known_growth(sizes) is none {
+  claim if succeeds and has_only_units(sizes) {
     every at, width in result { at < row.size and row[at].allows(sizes, width) }
   }
 
-  rank = top_rank(row)
-  lengths = row.map(length => length.in_row(sizes, rank))
+  ranks = Ranks { stretch: top_rank(row) }
+  lengths = row.map(length => length.in_row(sizes, ranks))
   container = container_in(sizes)
   formulas = lengths.map(length => length.formula) + [container.formula]
   missing = units_in(formulas)
@@ -450,14 +501,14 @@ pub fn lay_out(row: [Length], sizes: Sizes) -> List<Ratio> fails Missing {
   curve = Curve.of(overflow.formula, :stretch)
   growth = curve.first_approach()
   widths = widths_at(lengths, growth)
-  prove is_laid_out(row, sizes, rank, growth, widths) by {
-    widths_are_right(row, sizes, rank, lengths, growth, widths)
-    overflow_of_row(row, sizes, rank, lengths, container, overflow)
-    growth_is_right(row, sizes, rank, overflow, curve, growth)
+  prove is_laid_out(row, sizes, ranks, growth, widths) by {
+    widths_are_right(row, sizes, ranks, lengths, growth, widths)
+    overflow_of_row(row, sizes, ranks, lengths, container, overflow)
+    growth_is_right(row, sizes, ranks, overflow, curve, growth)
   }
 
-  proof stays_in_container(row, sizes, rank, growth, widths)
-  proof stays_within_limits(row, sizes, rank, growth, widths)
+  proof stays_in_container(row, sizes, ranks, growth, widths)
+  proof stays_within_limits(row, sizes, ranks, growth, widths)
   widths
 }
 
@@ -472,18 +523,24 @@ fn top_rank(lengths: [Length]) -> Int? {
   rank
 }
 
-// Puts in the sizes, and takes away any stretch that the row's rank overrides.
-fn Length.in_row(self, sizes: Sizes, rank: Int?) -> Length {
-  claim result.stands_in_for(self, sizes, rank)
+// Puts in the sizes, and takes away all shrink, and any stretch that the row's rank overrides.
+fn Length.in_row(self, sizes: Sizes, ranks: Ranks) -> Length {
+  claim result.stands_in_for(self, sizes, ranks)
   claim result.is_left_of(self, sizes)
 
   supplied = @supply(sizes)
-  length = supplied.under(rank)
+  length = supplied.without(outranks(ranks.stretch, @rank), @shrink_rank is not none)
   prove every world: World {
-    if world.agrees_with(sizes) { length.size(world).is_same(@size_under(rank, world)) }
+    if world.agrees_with(sizes) and world.squeeze == 0 {
+      length.size(world).is_same(@size_under(ranks, world))
+    }
   } by {
-    prove world.unstretched().agrees_with(sizes)
-    sameness_carries(length.size(world), supplied.size_under(rank, world), @size_under(rank, world))
+    prove world.at_rest().agrees_with(sizes)
+    sameness_carries(
+      length.size(world),
+      supplied.size_under(ranks, world),
+      @size_under(ranks, world),
+    )
   }
 
   length
@@ -499,27 +556,27 @@ fn container_in(sizes: Sizes) -> Length {
 }
 
 fn overflow_of(lengths: [Length], container: Length) -> Length {
-  claim every rank: Int?, world: World {
-    if is_top_rank(rank, lengths) and container.rank is none {
+  claim every ranks: Ranks, world: World {
+    if are_top_ranks(ranks, lengths) and container.is_rigid() {
       result.size(world)
-        .is_same(total_size(lengths, rank, world).minus(container.size_under(rank, world)))
+        .is_same(total_size(lengths, ranks, world).minus(container.size_under(ranks, world)))
     }
   }
 
   total = sum(lengths)
   overflow = total.minus(container)
-  prove every rank: Int?, world: World {
-    if is_top_rank(rank, lengths) and container.rank is none {
+  prove every ranks: Ranks, world: World {
+    if are_top_ranks(ranks, lengths) and container.is_rigid() {
       overflow.size(world)
-        .is_same(total_size(lengths, rank, world).minus(container.size_under(rank, world)))
+        .is_same(total_size(lengths, ranks, world).minus(container.size_under(ranks, world)))
     }
   } by {
-    room = container.size_under(rank, world)
+    room = container.size_under(ranks, world)
     minus_of_same(
       overflow.size(world),
       total.size(world),
       room,
-      total_size(lengths, rank, world),
+      total_size(lengths, ranks, world),
       room,
     )
   }
@@ -563,14 +620,14 @@ fn Length.points_at(self, growth: Ratio) -> Ratio fails Missing {
   prove every world: World {
     if world.has_grown(growth) { @size(world).is_same(world.steps_in(size)) }
   } by {
-    prove stretched.size(world.unstretched()).is_same(world.steps_in(size))
+    prove stretched.size(world.at_rest()).is_same(world.steps_in(size))
   }
 
   size
 }
 
-// Two lengths, with one denominator and one rank.
-data Pair { left: Formula, right: Formula, denominator: Positive, rank: Int? }
+// Two lengths, with one denominator and the same ranks.
+data Pair { left: Formula, right: Formula, denominator: Positive, ranks: Ranks }
 
 fn aligned(a: Length, b: Length) -> Pair {
   claim every unknown: Atom {
@@ -584,31 +641,33 @@ fn aligned(a: Length, b: Length) -> Pair {
       and fraction(result.right, result.denominator, world).is_same(b.size_beside(a, world))
   }
 
-  rank = if outranks(b.rank, a.rank) { b.rank } else { a.rank }
-  left = a.under(rank)
-  right = b.under(rank)
+  ranks = a.ranks().higher(b.ranks())
+  left = a.under(ranks)
+  right = b.under(ranks)
   Pair {
     left: left.formula.times(right.denominator),
     right: right.formula.times(left.denominator),
     denominator: left.denominator.mul(right.denominator),
-    rank,
+    ranks,
   }
 }
 
-// Takes away any stretch that this rank overrides.
-fn Length.under(self, rank: Int?) -> Length {
-  if outranks(rank, @rank) { @natural() } else { self }
+// Takes away any stretch or shrink that these ranks override.
+fn Length.under(self, ranks: Ranks) -> Length {
+  @without(outranks(ranks.stretch, @rank), outranks(ranks.shrink, @shrink_rank))
 }
 
-fn outranks(rank: Int?, other: Int?) -> Bool {
-  ours = rank else return false
-  theirs = other else return true
-  ours > theirs
+fn Length.without(self, drops_stretch: Bool, drops_shrink: Bool) -> Length {
+  if not drops_stretch and not drops_shrink { return self }
+  @settled(
+    if drops_stretch { some(Ratio.whole(0)) } else { none },
+    if drops_shrink { some(Ratio.whole(0)) } else { none },
+  )
 }
 
 // Puts a length in lowest terms.
-fn reduced(formula: Formula, denominator: Positive, rank: Int?) -> Length {
-  claim result.rank == rank
+fn reduced(formula: Formula, denominator: Positive, ranks: Ranks) -> Length {
+  claim result.ranks() == ranks
   claim if is_worked_out(formula) { is_worked_out(result.formula) }
   claim every unknown: Atom {
     mentions(result.formula, unknown) == mentions(formula, unknown)
@@ -622,6 +681,7 @@ fn reduced(formula: Formula, denominator: Positive, rank: Int?) -> Length {
   Length {
     formula: formula.divided_by(factor),
     denominator: divide_exactly(denominator, factor),
-    rank,
+    rank: ranks.stretch,
+    shrink_rank: ranks.shrink,
   }
 }

@@ -8,8 +8,9 @@ import ./units { Unit, compare_units }
 import ./unknowns { atom_mentions, has_atom, is_merged, is_worked_out, mentions }
 
 // `stretch` is how far a stretch of amount 1 has grown, which is unknown until a row is laid out.
+// `squeeze` is how much shorter a shrink of amount 1 has become, so a shrink's weight is negative.
 // The greatest of some formulas has at least two, in order, and with no common factor.
-pub type Atom = point | unit(Unit) | stretch | greatest(Frozen<List<Formula>>)
+pub type Atom = point | unit(Unit) | stretch | squeeze | greatest(Frozen<List<Formula>>)
 
 pub data Term { atom: Atom, weight: Integer }
 
@@ -164,17 +165,16 @@ fn add_units_of(atom: Atom, edit found: Set<Unit>) {
   }
 
   match atom {
-    :point | :stretch => {}
+    :point | :stretch | :squeeze => {}
     :unit(unit) => _ = found.add(unit)
     :greatest(branches) => for branch in branches { branch.add_units_to(edit found) }
   }
 }
 
-pub fn Formula.has_stretch(self) -> Bool {
-  @terms.any(term => match term.atom {
-    :point | :unit(_) => false
-    :stretch => true
-    :greatest(branches) => branches.any(branch => branch.has_stretch())
+pub fn Formula.has(self, unknown: Atom) -> Bool {
+  @terms.any(term => {
+    :greatest(branches) = term.atom else return term.atom == unknown
+    branches.any(branch => branch.has(unknown))
   })
 }
 
@@ -210,5 +210,6 @@ table place(atom: Atom) -> Int {
   :unit(_)     => 0
   :point       => 1
   :stretch     => 2
-  :greatest(_) => 3
+  :squeeze     => 3
+  :greatest(_) => 4
 }

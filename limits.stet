@@ -500,7 +500,7 @@ fn atom_bound(atom: Atom, side: Side) -> Integer? {
 
   match atom {
     :point => one()
-    :unit(_) | :stretch => if side == :lower { zero() } else { none }
+    :unit(_) | :stretch | :squeeze => if side == :lower { zero() } else { none }
     :greatest(branches) => {
       var best: Integer? = none
       for at, branch in branches {

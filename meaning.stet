@@ -3,13 +3,13 @@
 import ./formula { Atom, Formula, Term }
 import ./integers { Positive }
 import ./ratio { Ratio }
-import ./sizes { Sizes, known_growth }
+import ./sizes { Sizes, has_only_units, known_growth, known_squeeze }
 import ./units { Unit }
 
 // One way that the unknown sizes could turn out. They're counted in steps as small as you like, of
 // which a point has `point`, so worlds cover all fractional sizes too.
-pub spec data World { point: Int, units: List<UnitSize>, growth: Int }
-  where point > 0 and growth >= 0
+pub spec data World { point: Int, units: List<UnitSize>, growth: Int, squeeze: Int }
+  where point > 0 and growth >= 0 and squeeze >= 0
 
 // These aren't kept in a SpecMap, whose Ints have only 64 bits.
 pub spec data UnitSize { unit: Unit, steps: Int }
@@ -25,25 +25,30 @@ pub spec fn steps_of(sizes: [UnitSize], unit: Unit) -> Int {
   if last.unit == unit { max(last.steps, 0) } else { steps_of(sizes[..sizes.size - 1], unit) }
 }
 
-pub spec fn World.unstretched(self) -> World { World { ..self, growth: 0 } }
+pub spec fn World.at_rest(self) -> World { World { ..self, growth: 0, squeeze: 0 } }
 
 // Whether the given sizes are right in this world, and `later` matches it in everything else. So
 // `later` may have any sizes at all for what has been supplied.
 pub spec fn World.is_split_into(self, sizes: Sizes, later: World) -> Bool {
   later.point == @point
     and @is_either(@growth, known_growth(sizes), later.growth)
+    and @is_either(@squeeze, known_squeeze(sizes), later.squeeze)
     and every unit: Unit {
       @is_either(@size_of(unit), sizes.get(unit), later.size_of(unit))
     }
 }
 
-// Whether the sizes are right in this world. A caller's sizes never have a growth.
+// Whether the sizes are right in this world. A caller's sizes never have a growth or a squeeze.
 pub spec fn World.agrees_with(self, sizes: Sizes) -> Bool {
-  known_growth(sizes) is none and @is_split_into(sizes, self)
+  has_only_units(sizes) and @is_split_into(sizes, self)
 }
 
 pub spec fn World.has_grown(self, growth: Ratio) -> Bool {
-  whole(@growth).is_same(@steps_in(growth))
+  whole(@growth).is_same(@steps_in(growth)) and @squeeze == 0
+}
+
+pub spec fn World.is_squeezed(self, squeeze: Ratio) -> Bool {
+  whole(@squeeze).is_same(@steps_in(squeeze)) and @growth == 0
 }
 
 spec fn World.is_either(self, steps: Int, known: Ratio?, otherwise: Int) -> Bool {
@@ -65,6 +70,7 @@ pub spec fn atom_value(atom: Atom, world: World) -> Int {
     :point => world.point
     :unit(unit) => world.size_of(unit)
     :stretch => world.growth
+    :squeeze => world.squeeze
     :greatest(branches) => largest(branches, world)
   }
 }

@@ -1,31 +1,42 @@
 // Writes formulas for people to read.
 
-import ./formula { Atom, Formula }
+import ./formula { Atom, Formula, Term }
+import ./ranks { Ranks }
 import ./ratio { Ratio, quotient }
-import ./integers { one }
+import ./integers { one, zero }
 
 // Writes the formula as it would be if it were multiplied by `scale`.
-pub fn length_text(formula: Formula, scale: Ratio, rank: Int?) -> Text {
-  text = formula_text(formula, scale, rank)
+pub fn length_text(formula: Formula, scale: Ratio, ranks: Ranks) -> Text {
+  var text = formula_text(formula, scale, ranks)
 
-  // Stretch that can't grow still overrides lower ranks, so it has to show.
-  if rank is not none and not formula.has_stretch() {
-    "{text} + {term_text(:stretch, Ratio.whole(0), rank)}"
-  } else {
-    text
+  // Stretch or shrink that can't move still overrides lower ranks, so it has to show.
+  if ranks.stretch is not none and not formula.has(:stretch) {
+    if formula.terms.find_where(term => term.atom is :squeeze) is some(at) {
+      var shown = copy formula
+      shown.terms.insert(at, Term { atom: :stretch, weight: zero() })
+      text = formula_text(shown, scale, ranks)
+    } else {
+      text.add(" + {term_text(:stretch, Ratio.whole(0), ranks)}")
+    }
   }
+
+  if ranks.shrink is not none and not formula.has(:squeeze) {
+    text.add(" + {term_text(:squeeze, Ratio.whole(0), ranks)}")
+  }
+
+  text
 }
 
-fn formula_text(formula: Formula, scale: Ratio, rank: Int?) -> Text {
+fn formula_text(formula: Formula, scale: Ratio, ranks: Ranks) -> Text {
   var text = ""
   for term in formula.terms {
     amount = scale.times(quotient(term.weight, one()))
     if not text.is_empty() and is_negated_limit(term.atom, amount) {
-      text.add(" - {term_text(term.atom, amount.times(Ratio.whole(-1)), rank)}")
+      text.add(" - {term_text(term.atom, amount.times(Ratio.whole(-1)), ranks)}")
       continue
     }
 
-    part = term_text(term.atom, amount, rank)
+    part = term_text(term.atom, amount, ranks)
     if text.is_empty() {
       text = part
     } else if part.strip_prefix("-") is some(rest) {
@@ -46,20 +57,26 @@ fn is_negated_limit(atom: Atom, amount: Ratio) -> Bool {
     first = branch.terms.first() else return true
     if first.atom is :greatest(_) {
       is_negated_limit(first.atom, amount.times(Ratio.whole(first.weight.sign())))
+    } else if first.atom is :squeeze {
+      first.weight.negative == amount.is_negative()
     } else {
       first.weight.negative != amount.is_negative()
     }
   })
 }
 
-fn term_text(atom: Atom, amount: Ratio, rank: Int?) -> Text {
+fn term_text(atom: Atom, amount: Ratio, ranks: Ranks) -> Text {
   match atom {
     :point => points_text(amount)
     :unit(:container) => "{amount_text(amount.times(Ratio.whole(100)))}%"
     :unit(named) => "{amount_text(amount)}{named}"
-    :stretch => "stretch({amount}, rank: {rank else panic("stretch has a rank")})"
+    :stretch => "stretch({amount}, rank: {ranks.stretch else panic("stretch has a rank")})"
+    :squeeze => {
+      rank = ranks.shrink else panic("shrink has a rank")
+      "shrink({amount.times(Ratio.whole(-1))}, rank: {rank})"
+    }
     :greatest(branches) => {
-      parts = branches.map(branch => formula_text(branch, amount, rank))
+      parts = branches.map(branch => formula_text(branch, amount, ranks))
       "{if amount.is_negative() { "min" } else { "max" }}({parts.join(", ")})"
     }
   }

@@ -5,8 +5,14 @@ import ./ratio { Amount, Ratio }
 import ./units { Unit }
 
 // Each size is in points. `denominator` is a multiple of every size's denominator. Only the package
-// itself sets `growth`, which is the size of a stretch of amount 1.
-pub type Sizes { units: Map<Unit, Ratio>, growth: Ratio? = none, denominator: Positive }
+// itself sets `growth` and `squeeze`, which are how far a stretch and a shrink of amount 1 have
+// moved.
+pub type Sizes {
+  units: Map<Unit, Ratio>,
+  growth: Ratio? = none,
+  squeeze: Ratio? = none,
+  denominator: Positive,
+}
   claim every _, size in @units { size.numerator.value() >= 0 }
 
 pub type BadSize = negative(Unit) | conflicting(Unit)
@@ -28,11 +34,12 @@ pub spec fn Sizes.refuses(self, unit: Unit, size: Ratio) -> Bool {
 pub spec fn Sizes.only_adds(self, before: Sizes, unit: Unit, size: Ratio) -> Bool {
   @get(unit) == size
     and @growth == before.growth
+    and @squeeze == before.squeeze
     and every other: Unit { other == unit or @get(other) == before.get(other) }
 }
 
 pub fn Sizes.new() -> Sizes {
-  claim known_growth(result) is none and every unit: Unit { result.get(unit) is none }
+  claim has_only_units(result) and every unit: Unit { result.get(unit) is none }
 
   Sizes { units: Map(), denominator: one() }
 }
@@ -41,7 +48,7 @@ pub fn Sizes.new() -> Sizes {
 pub fn Sizes.of(unit: Unit, points: any Amount) -> Sizes fails BadSize {
   claim fails == (points.to_ratio().numerator.value() < 0)
   claim if succeeds {
-    known_growth(result) is none and every other: Unit {
+    has_only_units(result) and every other: Unit {
       result.get(other) == if other == unit { some(points.to_ratio()) } else { none }
     }
   }
@@ -88,13 +95,17 @@ fn Sizes.put(edit self, unit: Unit, size: Ratio) fails BadSize {
 // Returns a unit's size in points, if it's known.
 pub fn Sizes.get(self, unit: Unit) -> Ratio? { @units.get(unit) }
 
-pub fn only_growth(growth: Ratio) -> Sizes {
-  require not growth.is_negative()
-
-  Sizes { units: Map(), growth, denominator: growth.denominator }
+pub fn only_flex(growth: Ratio?, squeeze: Ratio?) -> Sizes {
+  denominator = (growth?.denominator else one()).mul(squeeze?.denominator else one())
+  Sizes { units: Map(), growth, squeeze, denominator }
 }
 
 pub fn known_growth(sizes: Sizes) -> Ratio? { sizes.growth }
+
+pub fn known_squeeze(sizes: Sizes) -> Ratio? { sizes.squeeze }
+
+// This is true of all sizes that a caller can make.
+pub spec fn has_only_units(sizes: Sizes) -> Bool { sizes.growth is none and sizes.squeeze is none }
 
 pub spec fn known_units(sizes: Sizes) -> [Unit] {
   claim every unit: Unit { result.has(unit) == (sizes.get(unit) is not none) }

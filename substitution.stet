@@ -5,7 +5,7 @@ import ./integers { divide_exactly, one }
 import ./limits { greatest }
 import ./meaning { World, atom_value, largest, scaling_keeps_largest, total, value }
 import ./ratio { Ratio }
-import ./sizes { Sizes, common_denominator, known_growth }
+import ./sizes { Sizes, common_denominator, known_growth, known_squeeze }
 import ./unknowns {
   atom_mentions, has_only_open_limits, is_supplied, is_worked_out, mentions, others_are_ignored,
 }
@@ -78,6 +78,7 @@ fn given_size(atom: Atom, sizes: Sizes) -> Ratio? {
     :point | :greatest(_) => none
     :unit(unit) => sizes.get(unit)
     :stretch => known_growth(sizes)
+    :squeeze => known_squeeze(sizes)
   }
 }
 
@@ -101,7 +102,7 @@ fn has_unknown(atom: Atom, sizes: Sizes, is_given: Bool) -> Bool {
 
   match atom {
     :point => false
-    :unit(_) | :stretch => (given_size(atom, sizes) is not none) == is_given
+    :unit(_) | :stretch | :squeeze => (given_size(atom, sizes) is not none) == is_given
     :greatest(branches) =>
       branches.any(branch => branch.terms.any(term => has_unknown(term.atom, sizes, is_given)))
   }

@@ -30,6 +30,7 @@ fn atom_size_in(atom: Atom, trial: u8) -> Int? {
   match atom {
     :point => arbitrary_size("pt", trial)
     :stretch => arbitrary_size("*", trial)
+    :squeeze => arbitrary_size("-", trial)
     :unit(:container) => arbitrary_size("%", trial)
     :unit(:named(name)) => arbitrary_size(name, trial)
     :greatest(branches) => {

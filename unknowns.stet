@@ -1,22 +1,22 @@
-// Which unknowns a formula has, for claims to use. An unknown is a unit or stretch. None of this
-// runs.
+// Which unknowns a formula has, for claims to use. An unknown is a unit, stretch or squeeze. None
+// of this runs.
 
 import ./formula { Atom, Formula, Term }
 import ./meaning { World, atom_value, largest, term_value, total, value }
-import ./sizes { Sizes, known_growth }
+import ./sizes { Sizes, known_growth, known_squeeze }
 
 pub spec fn mentions(formula: Formula, unknown: Atom) -> Bool {
-  claim if result { unknown is :unit(_) | :stretch }
+  claim if result { unknown is :unit(_) | :stretch | :squeeze }
 
   any term in formula.terms { atom_mentions(term.atom, unknown) }
 }
 
 pub spec fn atom_mentions(atom: Atom, unknown: Atom) -> Bool {
-  claim if result { unknown is :unit(_) | :stretch }
+  claim if result { unknown is :unit(_) | :stretch | :squeeze }
 
   match atom {
     :point => false
-    :unit(_) | :stretch => atom == unknown
+    :unit(_) | :stretch | :squeeze => atom == unknown
     :greatest(branches) => any branch in branches { mentions(branch, unknown) }
   }
 }
@@ -28,7 +28,12 @@ pub spec fn has_no_new_unknowns(formula: Formula, original: Formula) -> Bool {
 }
 
 pub spec fn is_supplied(unknown: Atom, sizes: Sizes) -> Bool {
-  if unknown is :unit(unit) { sizes.get(unit) is not none } else { known_growth(sizes) is not none }
+  match unknown {
+    :unit(unit) => sizes.get(unit) is not none
+    :stretch => known_growth(sizes) is not none
+    :squeeze => known_squeeze(sizes) is not none
+    :point | :greatest(_) => false
+  }
 }
 
 pub spec fn has_atom(terms: [Term], atom: Atom) -> Bool {
@@ -53,7 +58,7 @@ pub spec fn is_merged(terms: [Term]) -> Bool {
 
 // The value of a formula that has only points.
 pub spec fn points_in(formula: Formula) -> Int {
-  value(formula, World { point: 1, units: [], growth: 0 })
+  value(formula, World { point: 1, units: [], growth: 0, squeeze: 0 })
 }
 
 // Supplying leaves a formula like this, so it's either a number of points or has an unknown.

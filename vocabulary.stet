@@ -5,13 +5,23 @@ part of flexlength
 // How long this is in a given world.
 spec fn Length.size(self, world: World) -> Fraction { fraction(@formula, @denominator, world) }
 
-// How long this is beside stretch of some rank. If that's higher than its own, it doesn't stretch.
-spec fn Length.size_under(self, rank: Int?, world: World) -> Fraction {
-  @size(if is_higher(rank, @rank) { world.unstretched() } else { world })
+// How long this is beside some ranks. Its stretch or shrink doesn't move if that's the lower rank.
+spec fn Length.size_under(self, ranks: Ranks, world: World) -> Fraction {
+  @size(overridden(world, @ranks(), ranks))
 }
 
+spec fn overridden(world: World, own: Ranks, others: Ranks) -> World {
+  World {
+    ..world,
+    growth: if is_higher(others.stretch, own.stretch) { 0 } else { world.growth },
+    squeeze: if is_higher(others.shrink, own.shrink) { 0 } else { world.squeeze },
+  }
+}
+
+spec fn Length.is_rigid(self) -> Bool { @rank is none and @shrink_rank is none }
+
 spec fn Length.size_beside(self, other: Length, world: World) -> Fraction {
-  @size_under(other.rank, world)
+  @size_under(other.ranks(), world)
 }
 
 // Whether `needs` lists this unit.
@@ -33,7 +43,7 @@ spec fn Length.is_covered_by(self, sizes: Sizes) -> Bool {
   }
 }
 
-// Whether this has no unit or stretch but those of the original that weren't supplied.
+// Whether this has no unit, stretch or shrink but those of the original that weren't supplied.
 spec fn Length.is_left_of(self, original: Length, sizes: Sizes) -> Bool {
   every unknown: Atom {
     if mentions(@formula, unknown) {
@@ -42,7 +52,7 @@ spec fn Length.is_left_of(self, original: Length, sizes: Sizes) -> Bool {
   }
 }
 
-// Whether each unit or stretch in this is in one of the parts.
+// Whether each unit, stretch or shrink in this is in one of the parts.
 spec fn Length.is_made_from(self, parts: [Length]) -> Bool {
   every unknown: Atom {
     if mentions(@formula, unknown) {
@@ -51,9 +61,9 @@ spec fn Length.is_made_from(self, parts: [Length]) -> Bool {
   }
 }
 
-// Whether this has no stretch, and no unit that the original doesn't.
-spec fn Length.is_unstretchable_part_of(self, original: Length) -> Bool {
-  @rank is none and is_worked_out(@formula) and every unknown: Atom {
+// Whether this has no stretch or shrink, and no unit that the original doesn't.
+spec fn Length.is_rigid_part_of(self, original: Length) -> Bool {
+  @is_rigid() and is_worked_out(@formula) and every unknown: Atom {
     if mentions(@formula, unknown) { unknown is :unit(kind) and original.has_unit(kind) }
   }
 }
@@ -74,41 +84,47 @@ spec fn is_top_rank(rank: Int?, lengths: [Length]) -> Bool {
     and every length in lengths { not is_higher(length.rank, rank) }
 }
 
-// The sizes of some lengths added up, when only this rank stretches.
-spec fn total_size(lengths: [Length], rank: Int?, world: World) -> Fraction {
+spec fn are_top_ranks(ranks: Ranks, lengths: [Length]) -> Bool {
+  is_top_rank(ranks.stretch, lengths)
+    and (ranks.shrink is none or any length in lengths { length.shrink_rank == ranks.shrink })
+    and every length in lengths { not is_higher(length.shrink_rank, ranks.shrink) }
+}
+
+// The sizes of some lengths added up, when only these ranks move.
+spec fn total_size(lengths: [Length], ranks: Ranks, world: World) -> Fraction {
   last = lengths.last() else return whole(0)
-  total_size(lengths[..lengths.size - 1], rank, world).plus(last.size_under(rank, world))
+  total_size(lengths[..lengths.size - 1], ranks, world).plus(last.size_under(ranks, world))
 }
 
 // Whether the widths are the row's sizes at this one growth, and the row should stop there.
 spec fn is_laid_out(
   row: [Length],
   sizes: Sizes,
-  rank: Int?,
+  ranks: Ranks,
   growth: Ratio,
   widths: [Ratio],
 ) -> Bool {
   exactly(growth).top >= 0 and widths.size == row.size and every world: World {
     if world.agrees_with(sizes) and world.has_grown(growth) {
-      has_widths(row, rank, world, widths) and stops_in(row, rank, world)
+      has_widths(row, ranks, world, widths) and stops_in(row, ranks, world)
     }
   }
 }
 
-spec fn has_widths(row: [Length], rank: Int?, world: World, widths: [Ratio]) -> Bool {
+spec fn has_widths(row: [Length], ranks: Ranks, world: World, widths: [Ratio]) -> Bool {
   widths.size == row.size and every at, length in row {
-    length.size_under(rank, world).is_same(world.steps_in(widths[at]))
+    length.size_under(ranks, world).is_same(world.steps_in(widths[at]))
   }
 }
 
 // Whether this world's growth is the first that fills the container, or failing that, the first
 // that comes closest.
-spec fn stops_in(row: [Length], rank: Int?, world: World) -> Bool {
+spec fn stops_in(row: [Length], ranks: Ranks, world: World) -> Bool {
   container = whole(world.size_of(:container))
-  total = total_size(row, rank, world)
+  total = total_size(row, ranks, world)
   (world.growth == 0 or total.is_at_most(container)) and every other: World {
     if identical(other, World { ..world, growth: other.growth }) {
-      other_total = total_size(row, rank, other)
+      other_total = total_size(row, ranks, other)
       (other.growth >= world.growth
           or not (container.is_at_most(other_total) or total.is_at_most(other_total)))
         and (container.is_at_most(total) or other_total.is_at_most(total))
@@ -123,11 +139,14 @@ spec fn added_up(widths: [Ratio]) -> Fraction {
 
 spec fn are_natural(row: [Length], sizes: Sizes, widths: [Ratio]) -> Bool {
   every world: World {
-    if world.agrees_with(sizes) and world.growth == 0 { has_widths(row, none, world, widths) }
+    if world.agrees_with(sizes) and world.growth == 0 and world.squeeze == 0 {
+      has_widths(row, Ranks {}, world, widths)
+    }
   }
 }
 
-// Whether the width keeps to each limit that this has at these sizes, however far it grows.
+// Whether the width keeps to each limit that this has at these sizes, however it's stretched or
+// squeezed.
 spec fn Length.allows(self, sizes: Sizes, width: Ratio) -> Bool {
   every limit: Ratio {
     (exactly(width).is_at_most(exactly(limit)) or any world: World {
@@ -139,11 +158,15 @@ spec fn Length.allows(self, sizes: Sizes, width: Ratio) -> Bool {
   }
 }
 
-spec fn Length.has_higher_rank_of(self, a: Length, b: Length) -> Bool {
-  match (a.rank, b.rank) {
-    (some(left), some(right)) => @rank is some(rank) and rank == max(left, right)
-    (some(_), none) => @rank == a.rank
-    (none, _) => @rank == b.rank
+spec fn Length.has_higher_ranks_of(self, a: Length, b: Length) -> Bool {
+  is_higher_of(@rank, a.rank, b.rank) and is_higher_of(@shrink_rank, a.shrink_rank, b.shrink_rank)
+}
+
+spec fn is_higher_of(rank: Int?, a: Int?, b: Int?) -> Bool {
+  match (a, b) {
+    (some(left), some(right)) => rank is some(higher) and higher == max(left, right)
+    (some(_), none) => rank == a
+    (none, _) => rank == b
   }
 }
 
@@ -151,7 +174,7 @@ spec fn Length.has_higher_rank_of(self, a: Length, b: Length) -> Bool {
 spec fn Length.is_fixed_at(self, amount: Ratio, top: Int, bottom: Int) -> Bool {
   require bottom > 0
 
-  @rank is none and @has_no_units() and every world: World {
+  @is_rigid() and @has_no_units() and every world: World {
     @size(world).is_same(world.steps_in(amount).part(top, bottom))
   }
 }

@@ -3,7 +3,7 @@
 
 import ./meaning { UnitSize, World, exactly, steps_of, whole }
 import ./ratio { Ratio }
-import ./sizes { Sizes, known_growth, known_units }
+import ./sizes { Sizes, has_only_units, known_units }
 import ./units { Unit }
 
 pub spec fn world_with(sizes: Sizes, growth: Ratio) -> World {
@@ -12,7 +12,7 @@ pub spec fn world_with(sizes: Sizes, growth: Ratio) -> World {
   require exactly(growth).top >= 0
 
   claim result.has_grown(growth)
-  claim if known_growth(sizes) is none { result.agrees_with(sizes) }
+  claim if has_only_units(sizes) { result.agrees_with(sizes) }
 
   world_for(known_units(sizes), sizes, growth)
 }
@@ -24,8 +24,13 @@ spec fn world_for(units: [Unit], sizes: Sizes, growth: Ratio) -> World {
   claim result.has_grown(growth)
   claim every unit in units { has_size(result, unit, sizes) }
 
-  last = units.last()
-    else return World { point: exactly(growth).bottom, units: [], growth: exactly(growth).top }
+  last = units.last() else return World {
+    point: exactly(growth).bottom,
+    units: [],
+    growth: exactly(growth).top,
+    squeeze: 0,
+  }
+
   before = world_for(units[..units.size - 1], sizes, growth)
   size = sizes.get(last) else return before
   if exactly(size).top < 0 { return before }
@@ -59,6 +64,7 @@ spec fn with_unit(world: World, unit: Unit, size: Ratio) -> World {
     point: world.point * factor,
     units: finer(world.units, factor) + [UnitSize { unit, steps: world.point * exactly(size).top }],
     growth: world.growth * factor,
+    squeeze: world.squeeze * factor,
   }
 }
 
