@@ -2,7 +2,7 @@
 // worked out with its own fractions. Only `build` and the conversions call the package.
 
 import big { Integer }
-import flexlength { Length, Ratio, Sizes, Unit, points, stretch, unit }
+import flexlength { Length, Ratio, Sizes, Unit, points, shrink, stretch, unit }
 import random { Rng }
 
 // The bottom is positive.
@@ -62,6 +62,7 @@ pub type Written =
   | fixed(Int)
   | relative(Int, Size)
   | stretchy(Int, Int)
+  | shrinky(Int, Int)
   | plus(Written, Written)
   | minus(Written, Written)
   | times(Written, Int, Int)
@@ -71,15 +72,30 @@ pub type Written =
 // The highest rank of any stretch in the expression, or -1. Ranks here are never negative.
 pub fn Written.rank(self) -> Int {
   match self {
-    :fixed(_) | :relative(_, _) => -1
+    :fixed(_) | :relative(_, _) | :shrinky(_, _) => -1
     :stretchy(amount, rank) => if amount == 0 { -1 } else { rank }
     :times(a, top, _) => if top == 0 { -1 } else { a.rank() }
     :plus(a, b) | :minus(a, b) | :min(a, b) | :max(a, b) => max(a.rank(), b.rank())
   }
 }
 
-// Has the size of each unit in use, the one rank that stretches, and how far it has grown.
-pub data Setting { sizes: List<Exact>, rank: Int = -1, growth: Exact = exact(0) }
+pub fn Written.shrink_rank(self) -> Int {
+  match self {
+    :fixed(_) | :relative(_, _) | :stretchy(_, _) => -1
+    :shrinky(amount, rank) => if amount == 0 { -1 } else { rank }
+    :times(a, top, _) => if top == 0 { -1 } else { a.shrink_rank() }
+    :plus(a, b) | :minus(a, b) | :min(a, b) | :max(a, b) => max(a.shrink_rank(), b.shrink_rank())
+  }
+}
+
+// Has the size of each unit in use, the one rank that stretches or shrinks, and how far it does.
+pub data Setting {
+  sizes: List<Exact>,
+  rank: Int = -1,
+  growth: Exact = exact(0),
+  shrink_rank: Int = -1,
+  squeeze: Exact = exact(0),
+}
 
 pub fn Written.size(self, setting: Setting) -> Exact {
   match self {
@@ -87,6 +103,8 @@ pub fn Written.size(self, setting: Setting) -> Exact {
     :relative(amount, at) => exact(amount).mul(setting.sizes[at])
     :stretchy(amount, rank) =>
       exact(if rank == setting.rank { amount } else { 0 }).mul(setting.growth)
+    :shrinky(amount, rank) =>
+      exact(if rank == setting.shrink_rank { -amount } else { 0 }).mul(setting.squeeze)
     :plus(a, b) => a.size(setting).add(b.size(setting))
     :minus(a, b) => a.size(setting).add(b.size(setting).mul(exact(-1)))
     :times(a, top, bottom) => a.size(setting).mul(exact(top, bottom))
@@ -98,7 +116,7 @@ pub fn Written.size(self, setting: Setting) -> Exact {
   }
 }
 
-// A size, how fast it changes with more growth, and a further growth up to which that rate holds.
+// A size, how fast it changes with more growth or squeeze, and for how much more that rate holds.
 data Trend { size: Exact, rate: Exact, reach: Exact? = none }
 
 fn Trend.times(self, factor: Exact) -> Trend {
@@ -135,9 +153,9 @@ fn Written.trend(self, setting: Setting) -> Trend {
   flip = exact(-1)
   match self {
     :fixed(_) | :relative(_, _) => Trend { size: @size(setting), rate: exact(0) }
-    :stretchy(_, _) => Trend {
+    :stretchy(_, _) | :shrinky(_, _) => Trend {
       size: @size(setting),
-      rate: @size(Setting { ..setting, growth: exact(1) }),
+      rate: @size(Setting { ..setting, growth: exact(1), squeeze: exact(1) }),
     }
     :plus(a, b) => a.trend(setting).plus(b.trend(setting))
     :minus(a, b) => a.trend(setting).plus(b.trend(setting).times(flip))
@@ -169,6 +187,7 @@ pub fn Written.build(self) -> Length {
     :fixed(amount) => points(amount)
     :relative(amount, at) => unit(amount, all_units[at])
     :stretchy(amount, rank) => stretch(amount, rank)
+    :shrinky(amount, rank) => shrink(amount, rank)
     :plus(a, b) => a.build().plus(b.build())
     :minus(a, b) => a.build().minus(b.build())
     :times(a, top, bottom) => a.build().times(Ratio(top, bottom))
@@ -184,12 +203,18 @@ pub fn for_random_cases(seed: u64, check: fn(edit Rng)) {
 }
 
 // Small numbers and reused parts make ties and cancellations common.
-pub fn random_written(edit rng: Rng, unit_count: Size = 3) -> Written {
+pub fn random_written(edit rng: Rng, unit_count: Size = 3, has_shrink: Bool = false) -> Written {
   var parts = List<Written>()
   for _ in 0..2 { parts.push(:fixed(rng.below(9) - 2)) }
   for _ in 0..rng.below(4) { parts.push(:stretchy(rng.below(5) - 1, rng.below(3))) }
   for _ in 0..=unit_count {
     parts.push(:relative(rng.below(4) - 1, rng.below(unit_count)))
+  }
+
+  if has_shrink {
+    for _ in 0..=rng.below(3) {
+      parts.push(:plus(parts[rng.below(parts.size)], :shrinky(rng.below(5) - 1, rng.below(3))))
+    }
   }
 
   // These cross one another as the container grows.

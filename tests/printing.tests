@@ -9,7 +9,13 @@ import ./model {
 
 // Works out a printed length as it reads it. It has its own arithmetic, and `setting` has a size
 // for each of `units`.
-type Reader { rest: Text, units: List<Unit>, setting: Setting, ranks: List<Int> = [] }
+type Reader {
+  rest: Text,
+  units: List<Unit>,
+  setting: Setting,
+  ranks: List<Int> = [],
+  shrink_ranks: List<Int> = [],
+}
 
 fn Reader.skip(edit self, prefix: Str) -> Bool {
   @rest = @rest.strip_prefix(prefix) else return false
@@ -60,18 +66,29 @@ fn Reader.term(edit self) -> Exact {
   if @skip("max(") { return @limit(1) }
   if @skip("min(") { return @limit(-1) }
   if @skip("stretch(") {
-    amount = @fraction()
-    @pass(", rank: ")
-    rank = @run_of(byte => byte != ')').to_int() else panic("a rank is a number")
+    (amount, rank) = @amount_and_rank()
     @ranks.push_unique(rank)
-    @pass(")")
     return amount.mul(@setting.growth)
+  }
+
+  if @skip("shrink(") {
+    (amount, rank) = @amount_and_rank()
+    @shrink_ranks.push_unique(rank)
+    return exact(0).sub(amount.mul(@setting.squeeze))
   }
 
   if not @skip("(") { return @decimal().mul(@unit_size()) }
   amount = @fraction()
   @pass(")")
   amount.mul(@unit_size())
+}
+
+fn Reader.amount_and_rank(edit self) -> (Exact, Int) {
+  amount = @fraction()
+  @pass(", rank: ")
+  rank = @run_of(byte => byte != ')').to_int() else panic("a rank is a number")
+  @pass(")")
+  (amount, rank)
 }
 
 // A branch wins if comparing it with the others gives `winning`.
@@ -109,16 +126,24 @@ fn Reader.size_of(self, kind: Unit) -> Exact {
   @setting.sizes[@units.find(kind) else panic("a printed unit isn't in the length")]
 }
 
-fn expect_reads_back(length: Length, units: [Unit], sizes: [Ratio], growth: Ratio) {
-  setting = Setting { sizes: sizes.map(from_ratio), growth: from_ratio(growth) }
-  var reader = Reader { rest: "{length}", units, setting }
-  printed_size = reader.sum()
-  expect reader.rest == ""
-  expect reader.ranks.size <= 1 and reader.ranks.first() == length.rank
-
+// Tries the length when it has grown by this much, and when it's squeezed by this much.
+fn expect_reads_back(length: Length, units: [Unit], sizes: [Ratio], movement: Ratio) {
   var known = Sizes()
   for at, each in units { known.add(each, sizes[at]) }
-  expect printed_size.compare(from_ratio(length.grown(growth).resolve(known))) == 0
+  natural = Setting { sizes: sizes.map(from_ratio) }
+  trials = [
+    (Setting { ..natural, growth: from_ratio(movement) }, length.grown(movement)),
+    (Setting { ..natural, squeeze: from_ratio(movement) }, length.squeezed(movement)),
+  ]
+
+  for (setting, moved) in trials {
+    var reader = Reader { rest: "{length}", units, setting }
+    printed_size = reader.sum()
+    expect reader.rest == ""
+    expect reader.ranks.size <= 1 and reader.ranks.first() == length.rank
+    expect reader.shrink_ranks.size <= 1 and reader.shrink_ranks.first() == length.shrink_rank
+    expect printed_size.compare(from_ratio(moved.resolve(known))) == 0
+  }
 }
 
 test "a printed length has the same size and rank as the length" (seed: u64) {
@@ -129,6 +154,18 @@ test "a printed length has the same size and rank as the length" (seed: u64) {
     for length in [written, contest, written.minus(contest).times(Ratio(1, 1 + rng.below(12)))] {
       growth = Ratio(rng.below(30), 1 + rng.below(4))
       expect_reads_back(length, all_units[..count], random_sizes(edit rng, count), growth)
+    }
+  })
+}
+
+test "a printed length with shrink reads back too, and has no shrink just before stretch" (
+  seed: u64,
+) {
+  for_random_cases(seed, (edit rng) => {
+    length = random_written(edit rng, has_shrink: true).build()
+    expect_reads_back(length, all_units[..3], random_sizes(edit rng), Ratio(rng.below(30), 4))
+    for after in "{length}".split_text("shrink(").list()[1..] {
+      expect not (after.cut(')').1 else "").starts_with(" + stretch(")
     }
   })
 }

@@ -190,6 +190,50 @@ test "only the highest rank stretches" (seed: u64) {
   })
 }
 
+test "only the highest rank shrinks, and stretch and shrink leave each other alone" (seed: u64) {
+  for_random_cases(seed, (edit rng) => {
+    written = random_written(edit rng, has_shrink: true)
+    length = written.build()
+    expect (length.rank else -1) == written.rank()
+    expect (length.shrink_rank else -1) == written.shrink_rank()
+
+    for _ in 0..4 {
+      sizes = random_sizes(edit rng)
+      by = Ratio(rng.below(30), 1 + rng.below(4))
+      natural = Setting { sizes: sizes.map(from_ratio) }
+      squeezed = Setting { ..natural, shrink_rank: written.shrink_rank(), squeeze: from_ratio(by) }
+      grown = Setting { ..natural, rank: written.rank(), growth: from_ratio(by) }
+      trials = [
+        (natural, length.natural()),
+        (squeezed, length.squeezed(by)),
+        (grown, length.grown(by)),
+      ]
+
+      for (setting, moved) in trials {
+        expect moved.rank is none and moved.shrink_rank is none and moved.squeezed(by) == moved
+        resolved = moved.resolve(sizes_for([0, 1, 2], sizes))
+        expect from_ratio(resolved).compare(written.size(setting)) == 0
+      }
+    }
+  })
+}
+
+test "with shrink too, the order of supplying or adding doesn't matter" (seed: u64) {
+  for_random_cases(seed, (edit rng) => {
+    a = random_written(edit rng, has_shrink: true).build()
+    b = random_written(edit rng, has_shrink: true).build()
+    c = random_close_contest(edit rng, [0, 1, 2]).build().max(a)
+    sizes = random_sizes(edit rng)
+    expect_same_in_any_order(c, sizes)
+    expect a.plus(b).plus(c) == sum([c, a, b])
+    expect a.min(b) == b.min(a) and a.max(b) == b.max(a)
+
+    one = sizes_for([rng.below(3)], sizes)
+    squeeze = Ratio(rng.below(6), 1 + rng.below(3))
+    expect c.supply(one).squeezed(squeeze) == c.squeezed(squeeze).supply(one)
+  })
+}
+
 test "the spans have the container sizes that fit, and no others" (seed: u64) {
   for_random_cases(seed, (edit rng) => {
     inner = random_written(edit rng)
