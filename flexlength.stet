@@ -2,7 +2,7 @@
 
 pub module
 
-part vocabulary, proofs/lengths, proofs/rows
+part shrinking, vocabulary, proofs/lengths, proofs/rows
 
 import big { Integer }
 import ./curve { Curve, approach_at_same_place, are_apart, place_of }
@@ -359,12 +359,10 @@ pub fn Length.squeezed(self, squeeze: Ratio) -> Length {
 }
 
 // Puts in a growth, a squeeze or both. Stretch or shrink that's given neither is left as it is.
-fn Length.settled(self, growth: Ratio?, squeeze: Ratio?) -> Length {
-  Length {
-    ..@supply(only_flex(growth, squeeze)),
-    rank: if growth is none { @rank } else { none },
-    shrink_rank: if squeeze is none { @shrink_rank } else { none },
-  }
+fn Length.settled(self, take growth: Ratio?, take squeeze: Ratio?) -> Length {
+  rank = if growth is none { @rank } else { none }
+  shrink_rank = if squeeze is none { @shrink_rank } else { none }
+  Length { ..@supply(only_flex(growth, squeeze)), rank, shrink_rank }
 }
 
 // Lists the units that are still in the length, with the container first and then names in order.
@@ -454,7 +452,10 @@ pub fn Length.fit_spans(self, outer: Length) -> List<Span> fails Missing {
 
 // Returns each length in points, once the row has stretched to fill the container. Only the row's
 // highest rank stretches. If limits keep the row from filling the container, it grows as far as it
-// can. Nothing shrinks, so a row that's already too long keeps its natural sizes.
+// can.
+//
+// A row that's too long shrinks instead. Each rank gives all that it can before the next one down
+// gives anything, and no width goes below 0pt. The row may still be too long after that.
 pub fn lay_out(row: [Length], sizes: Sizes) -> List<Ratio> fails Missing {
   claim if succeeds {
     any growth: Ratio {
@@ -488,7 +489,12 @@ pub fn lay_out(row: [Length], sizes: Sizes) -> List<Ratio> fails Missing {
   container = container_in(sizes)
   formulas = lengths.map(length => length.formula) + [container.formula]
   missing = units_in(formulas)
-  if not missing.is_empty() { fail Missing { units: missing } }
+  shrinkable = row.filter(length => length.shrink_rank is not none)
+  if not missing.is_empty() {
+    // The row may turn out to be too long, so what its shrink needs is listed too.
+    tight = shrinkable.map(length => length.in_tight_row(sizes).formula)
+    fail Missing { units: units_in(formulas + tight) }
+  }
 
   prove every at in 0..lengths.size {
     every kind: Unit { not lengths[at].has_unit(kind) }
@@ -498,6 +504,11 @@ pub fn lay_out(row: [Length], sizes: Sizes) -> List<Ratio> fails Missing {
   }
 
   overflow = overflow_of(lengths, container)
+  if not shrinkable.is_empty() {
+    excess = overflow.points_at(Ratio.whole(0))
+    if excess.compare(Ratio.whole(0)) > 0 { return shrunk(row, sizes, excess) }
+  }
+
   curve = Curve.of(overflow.formula, :stretch)
   growth = curve.first_approach()
   widths = widths_at(lengths, growth)

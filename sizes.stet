@@ -95,8 +95,13 @@ fn Sizes.put(edit self, unit: Unit, size: Ratio) fails BadSize {
 // Returns a unit's size in points, if it's known.
 pub fn Sizes.get(self, unit: Unit) -> Ratio? { @units.get(unit) }
 
-pub fn only_flex(growth: Ratio?, squeeze: Ratio?) -> Sizes {
-  denominator = (growth?.denominator else one()).mul(squeeze?.denominator else one())
+pub fn only_flex(take growth: Ratio?, take squeeze: Ratio?) -> Sizes {
+  denominator = if growth is some(grown) and squeeze is some(squeezed) {
+    grown.denominator.mul(squeezed.denominator)
+  } else {
+    growth?.denominator else squeeze?.denominator else one()
+  }
+
   Sizes { units: Map(), growth, squeeze, denominator }
 }
 

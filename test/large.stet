@@ -1,11 +1,13 @@
 // Times the package on lengths far larger than a page needs, and checks the answers.
 
-import flexlength { Length, Ratio, Sizes, lay_out, percent, points, stretch, sum, unit }
+import flexlength { Length, Ratio, Sizes, lay_out, percent, points, shrink, stretch, sum, unit }
 
 fn main() {
   timed("resolve a small length 100,000 times", () => resolve_small(100_000))
   timed("fit a sum of 10,000 clamped columns", () => fit_wide_sum(10_000))
   timed("lay out a row of 10,000 capped stretches", () => lay_out_long_row(10_000))
+  timed("shrink a row of 10,000 limits, each of its own rank", () => shrink_by_rank())
+  timed("shrink a row of 10,000 limits of one rank", () => shrink_together(10_000))
   timed("add 1,000 clamped columns one by one", () => add_one_by_one(1000))
   timed("resolve the widest of 1,000 separate units", () => resolve_widest(1000))
   timed("resolve limits nested 1,000 deep", () => resolve_nested(500))
@@ -44,6 +46,19 @@ fn lay_out_long_row(count: Size) -> Bool {
   row = List.filled_by(count, at => stretch(1).min(points(at + 1)))
   widths = lay_out(row, Sizes.of(:container, count * (count + 1) / 2 - 1))
   widths.last() == Ratio.whole(count - 1)
+}
+
+fn shrink_by_rank() -> Bool {
+  row = List.filled_by(10_000, at => points(10).plus(shrink(1, rank: at + 1)).max(points(4)))
+  widths = List.filled(5000, 10) + [7] + List.filled(4999, 4)
+  lay_out(row, Sizes.of(:container, 70_003)) == widths.map(width => Ratio.whole(width))
+}
+
+// Each reaches its limit at a different squeeze, and all but the first have to.
+fn shrink_together(count: Size) -> Bool {
+  row = List.filled_by(count, at => points(10).plus(shrink(at + 1)).max(points(4)))
+  widths = [5] + List.filled(count - 1, 4)
+  lay_out(row, Sizes.of(:container, 4 * count + 1)) == widths.map(width => Ratio.whole(width))
 }
 
 fn add_one_by_one(count: Size) -> Bool {
