@@ -182,6 +182,45 @@ pub fn Written.grown_to_fill(self, sizes: List<Exact>) -> Setting {
   }
 }
 
+// Returns the widths of a row that's too long. Each rank is squeezed from 0, one straight stretch
+// at a time, until the row fits. If it never does, that rank stays where the row was first
+// shortest.
+pub fn shrunk_to_fit(row: [Written], sizes: List<Exact>) -> List<Exact> {
+  var widths = row.map(each => each.size(Setting { sizes }))
+  for rank in reverse 0..=(row.map(each => each.shrink_rank()).max() else -1) {
+    var setting = Setting { sizes, shrink_rank: rank }, shortest = copy widths
+    loop {
+      trends = List.filled_by(row.size, at => row[at].trend_in_turn(widths[at], setting))
+      var total = Trend { size: exact(0), rate: exact(0) }
+      for trend in trends { total = total.plus(trend) }
+      if total.size.compare(total_of(shortest)) < 0 { shortest = trends.map(trend => trend.size) }
+
+      room = sizes[0].sub(total.size)
+      if room.compare(exact(0)) >= 0 { return shortest }
+      var step = total.reach
+      if total.rate.compare(exact(0)) < 0 { step = nearer(step, room.div(total.rate)) }
+      setting.squeeze = setting.squeeze.add(step else break).div(exact(1))
+    }
+
+    widths = shortest
+  }
+
+  widths
+}
+
+// `width` is what this had before the turn began.
+fn Written.trend_in_turn(self, width: Exact, setting: Setting) -> Trend {
+  if @shrink_rank() != setting.shrink_rank { return Trend { size: width, rate: exact(0) } }
+  floor = if width.compare(exact(0)) < 0 { width } else { exact(0) }
+  @trend(setting).max(Trend { size: floor, rate: exact(0) })
+}
+
+pub fn total_of(widths: [Exact]) -> Exact {
+  var total = exact(0)
+  for width in widths { total = total.add(width).div(exact(1)) }
+  total
+}
+
 pub fn Written.build(self) -> Length {
   match self {
     :fixed(amount) => points(amount)
@@ -290,6 +329,20 @@ pub fn random_hills(edit rng: Rng) -> Written {
   }
 
   hills
+}
+
+// Shrink that falls, rests and rises, so that a row can fit at several squeezes, or be equally
+// short at several. It may be negative, naturally or on the way.
+pub fn random_valleys(edit rng: Rng) -> Written {
+  rank = rng.below(3)
+  var valleys = Written.fixed(rng.below(16) - 3)
+  for _ in 0..=rng.below(3) {
+    falling = Written.plus(:shrinky(1 + rng.below(3), rank), :fixed(rng.below(24)))
+    rising = Written.plus(:shrinky(-rng.below(3), rank), :fixed(-rng.below(20)))
+    valleys = :min(valleys, :max(:max(falling, rising), :fixed(2 * rng.below(5) - 2)))
+  }
+
+  valleys
 }
 
 // Returns a size for each of the first units. Some are 0, and some dwarf the others.

@@ -1,6 +1,6 @@
 // Threads of replies. Each reply's width uses its parent's twice, so it could double at each level.
 
-import flexlength { Length, Ratio, Sizes, Unit, lay_out, percent, points, stretch, unit }
+import flexlength { Length, Ratio, Sizes, Unit, lay_out, percent, points, shrink, stretch, unit }
 import random { Rng }
 import ./model {
   Setting, Written, from_ratio, random_nested_contest, random_sizes, random_written, sizes_for,
@@ -19,13 +19,19 @@ fn reply_to(parent: Length, indent: Length, floor: Length, wording: Wording) -> 
 }
 
 // The indents are used by turns.
-fn last_reply(first: Length, indents: [Length], levels: Int, wording: Wording) -> Length {
+fn last_reply(
+  first: Length,
+  indents: [Length],
+  levels: Int,
+  wording: Wording,
+  max_text_size: Int = 100,
+) -> Length {
   var reply = first
   for level in 0..levels {
     reply = reply_to(reply, indents[level % indents.size], points(100), wording)
 
     // A width that doubles would otherwise hang the test.
-    expect "{reply}".size < 100
+    expect "{reply}".size < max_text_size
   }
 
   reply
@@ -59,6 +65,14 @@ test "a reply at 200 levels can be fitted and laid out" {
   expect "{points(200).fit_spans(reply.supply(font))}" == "[5000pt or more]"
   expect "{points(100).fit_spans(reply.supply(font))}" == "[100pt or more]"
   expect "{lay_out([reply, stretch(1)], font.also(:container, 5000))}" == "[200, 4800]"
+}
+
+test "a reply at 200 levels can shrink" {
+  first = percent(100).plus(shrink(1))
+  reply = last_reply(first, [unit(2, em)], 200, each(Wording.all), 160)
+  sizes = Sizes.of(em, 12).also(:container, 5000)
+  expect "{lay_out([reply, points(4850)], sizes)}" == "[150, 4850]"
+  expect "{lay_out([reply, points(4950)], sizes)}" == "[50, 4950]"
 }
 
 test "the first parent may have a limit, and the indents may differ" {
