@@ -88,6 +88,18 @@ pub fn Ratio.minus(self, other: Ratio) -> Ratio {
   @plus(Ratio { ..other, numerator: other.numerator.neg() })
 }
 
+// Gives the same as `minus`. It's slower for small numbers, but far quicker if just one is huge,
+// since it only tries to cancel the factors that both denominators have.
+pub fn difference(a: Ratio, b: Ratio) -> Ratio {
+  claim exactly(result).is_same(exactly(a).minus(exactly(b)))
+
+  shared: Positive = gcd(a.denominator, b.denominator)
+  only_a = divide_exactly(a.denominator, shared)
+  only_b = divide_exactly(b.denominator, shared)
+  part = quotient(a.numerator.mul(only_b).sub(b.numerator.mul(only_a)), shared)
+  Ratio { numerator: part.numerator, denominator: part.denominator.mul(only_a).mul(only_b) }
+}
+
 pub fn Ratio.times(self, other: Ratio) -> Ratio {
   claim exactly(result).is_same(exactly(self).times(other))
 
@@ -122,6 +134,11 @@ pub fn Ratio.to_float(self) -> F64? { @numerator.divide_to_float(@denominator) }
 // Rounds to a whole number, or returns none if that's too large for an Int.
 pub fn Ratio.to_int(self, rounding: Round) -> Int? {
   @numerator.div_rounded(@denominator, rounding)?.to_int()
+}
+
+pub fn rounded_up(ratio: Ratio) -> Ratio {
+  top = ratio.numerator.div_rounded(ratio.denominator, :ceiling) else panic("a divisor isn't 0")
+  Ratio { numerator: top, denominator: one() }
 }
 
 // Prints a decimal such as 12.5 if there's an exact one, and otherwise a fraction such as 1/3.

@@ -7,6 +7,7 @@ expect "{Ratio(25, 2)} {Ratio(-1, 80)} {Ratio(1, 1024)}" == "12.5 -0.0125 0.0009
 expect "{Ratio(2, 6)} {Ratio(7, -30)}" == "1/3 -7/30"
 
 expect Ratio(5, 2).to_int(:half_even) == 2 and Ratio(-5, 2).to_int(:floor) == -3
+expect rounded_up(Ratio(7, 3)) == Ratio.whole(3) and rounded_up(Ratio.whole(2)) == Ratio.whole(2)
 expect Ratio.from_float(-12.375) == Ratio(-99, 8)
 expect Ratio.from_float(F64.infinity()) is none
 
@@ -16,6 +17,7 @@ test "arithmetic agrees with the rules for fractions" (a: i8, b: i8, c: i8, d: i
   right = Ratio(c, d)
   expect left.plus(right) == Ratio(Int(a) * d + Int(c) * b, Int(b) * d)
   expect left.minus(right) == Ratio(Int(a) * d - Int(c) * b, Int(b) * d)
+  expect difference(left, right) == left.minus(right)
   expect left.times(right) == Ratio(Int(a) * c, Int(b) * d)
   expect left.compare(right) == ((Int(a) * d - Int(c) * b) * b * d).sign()
 }

@@ -11,11 +11,11 @@ fn shrunk(row: [Length], sizes: Sizes, overflow: Ratio) -> List<Ratio> fails Mis
   var widths = widths_at(lengths, Ratio.whole(0)), excess = overflow
   for turn in turns_of(row) {
     group = turn.positions.map(at => lengths[at].held())
-    spare = room_left_by(group, excess)
-    squeeze = Curve.of(spare.formula, :squeeze).first_approach()
+    given = given_by(group)
+    squeeze = squeeze_for(given, excess)
     for index, at in turn.positions { widths[at] = group[index].points_squeezed(squeeze) }
 
-    excess = Ratio.whole(0).minus(spare.points_squeezed(squeeze))
+    excess = ratio.difference(excess, given.points_squeezed(squeeze))
     if excess.is_zero() { break }
   }
 
@@ -39,10 +39,24 @@ fn turns_of(row: [Length]) -> List<Turn> {
 // Keeps a length from shrinking below 0pt, or at all below a natural size that's negative.
 fn Length.held(self) -> Length { @max(@natural().min(points(0))) }
 
-// Returns the room that's spare in the container as the group is squeezed. It starts at `-excess`.
-fn room_left_by(group: [Length], excess: Ratio) -> Length {
+// Returns how much shorter the group gets as it's squeezed.
+fn given_by(group: [Length]) -> Length {
   total = sum(group)
-  total.natural().minus(points(excess)).minus(total)
+  total.natural().minus(total)
+}
+
+// Returns the first squeeze that gives the excess or, if none does, the first that gives most.
+fn squeeze_for(given: Length, excess: Ratio) -> Ratio fails Missing {
+  // After many turns, the excess may have a huge denominator. Only the last turn needs it, since a
+  // rank that can't give it all stops in the same place for any larger excess.
+  rough = ratio.rounded_up(excess)
+  squeeze = first_squeeze(given, rough)
+  if rough == excess or given.points_squeezed(squeeze).compare(excess) < 0 { return squeeze }
+  first_squeeze(given, excess)
+}
+
+fn first_squeeze(given: Length, excess: Ratio) -> Ratio {
+  Curve.of(given.minus(points(excess)).formula, :squeeze).first_approach()
 }
 
 fn Length.points_squeezed(self, squeeze: Ratio) -> Ratio fails Missing {

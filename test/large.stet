@@ -8,6 +8,10 @@ fn main() {
   timed("lay out a row of 10,000 capped stretches", () => lay_out_long_row(10_000))
   timed("shrink a row of 10,000 limits, each of its own rank", () => shrink_by_rank())
   timed("shrink a row of 10,000 limits of one rank", () => shrink_together(10_000))
+  timed(
+    "shrink 10,000 ranks to limits with different denominators",
+    () => shrink_to_fractions(10_000),
+  )
   timed("add 1,000 clamped columns one by one", () => add_one_by_one(1000))
   timed("resolve the widest of 1,000 separate units", () => resolve_widest(1000))
   timed("resolve limits nested 1,000 deep", () => resolve_nested(500))
@@ -59,6 +63,13 @@ fn shrink_together(count: Size) -> Bool {
   row = List.filled_by(count, at => points(10).plus(shrink(at + 1)).max(points(4)))
   widths = [5] + List.filled(count - 1, 4)
   lay_out(row, Sizes.of(:container, 4 * count + 1)) == widths.map(width => Ratio.whole(width))
+}
+
+// What's left to give after each turn has thousands of digits.
+fn shrink_to_fractions(count: Size) -> Bool {
+  limits = List.filled_by(count, at => Ratio(1, at + 1))
+  row = List.filled_by(count, at => points(10).plus(shrink(1, rank: at)).max(points(limits[at])))
+  repeat_quickly(4, () => lay_out(row, Sizes.of(:container, 10))[1..] == limits[1..])
 }
 
 fn add_one_by_one(count: Size) -> Bool {
