@@ -2,7 +2,7 @@
 
 pub module
 
-part shrinking, vocabulary, proofs/lengths, proofs/rows
+part shrinking, vocabulary, proofs/lengths, proofs/rows, proofs/shrinking
 
 import big { Integer }
 import ./curve { Curve, approach_at_same_place, are_apart, place_of }
@@ -10,8 +10,8 @@ import ./formula { Atom, Formula, units_in }
 import ./integers { Positive, divide_exactly, gcd, one }
 import ./limits { longer }
 import ./meaning {
-  Fraction, World, exactly, fraction, max_of_same, minus_of_same, order_of_differences,
-  order_of_same, sameness_carries, sign_of_difference, value, whole,
+  Fraction, World, exactly, fraction, max_of_same, minus_of_same, order_carries,
+  order_of_differences, order_of_same, sameness_carries, sign_of_difference, value, whole,
 }
 import ./printing
 import ./ranks { Ranks, outranks }
@@ -19,8 +19,8 @@ import ./ratio
 import ./sizes as known { common_denominator, has_only_units, only_flex }
 import ./substitution { substitute }
 import ./units
-import ./unknowns { is_supplied, is_worked_out, mentions, others_are_ignored }
-import ./worlds { world_with }
+import ./unknowns { has_no_new_unknowns, is_supplied, is_worked_out, mentions, others_are_ignored }
+import ./worlds { world_squeezed, world_with }
 
 pub type Ratio = ratio.Ratio
 pub trait Amount = ratio.Amount
@@ -457,7 +457,8 @@ pub fn Length.fit_spans(self, outer: Length) -> List<Span> fails Missing {
 // A row that's too long shrinks instead. Each rank gives all that it can before the next one down
 // gives anything, and no width goes below 0pt. The row may still be too long after that.
 pub fn lay_out(row: [Length], sizes: Sizes) -> List<Ratio> fails Missing {
-  claim if succeeds {
+  claim if succeeds and has_to_shrink(row, sizes) { is_shrunk(row, sizes, result) }
+  claim if succeeds and not has_to_shrink(row, sizes) {
     any growth: Ratio {
       is_laid_out(row, sizes, Ranks { stretch: top_rank(row) }, growth, result)
     }
@@ -475,11 +476,18 @@ pub fn lay_out(row: [Length], sizes: Sizes) -> List<Ratio> fails Missing {
     }
   }
 
-  // Stretching never takes a row past its container, or a length past a limit of its own.
-  claim if succeeds and sizes.get(:container) is some(room) {
+  // Stretching never takes a row past its container.
+  claim if succeeds and not has_to_shrink(row, sizes) and sizes.get(:container) is some(room) {
     added_up(result).is_at_most(exactly(room)) or are_natural(row, sizes, result)
   }
 
+  // Shrinking never leaves room to spare, or takes a width from positive to negative.
+  claim if succeeds and has_to_shrink(row, sizes) {
+    fills_container(sizes, result)
+      and every at, width in result { at < row.size and row[at].keeps_floor(sizes, width) }
+  }
+
+  // Neither takes a length past a limit of its own.
   claim if succeeds and has_only_units(sizes) {
     every at, width in result { at < row.size and row[at].allows(sizes, width) }
   }
@@ -487,40 +495,64 @@ pub fn lay_out(row: [Length], sizes: Sizes) -> List<Ratio> fails Missing {
   ranks = Ranks { stretch: top_rank(row) }
   lengths = row.map(length => length.in_row(sizes, ranks))
   container = container_in(sizes)
-  formulas = lengths.map(length => length.formula) + [container.formula]
-  missing = units_in(formulas)
-  shrinkable = row.filter(length => length.shrink_rank is not none)
-  if not missing.is_empty() {
-    // The row may turn out to be too long, so what its shrink needs is listed too.
-    tight = shrinkable.map(length => length.in_tight_row(sizes).formula)
-    fail Missing { units: units_in(formulas + tight) }
-  }
-
-  prove every at in 0..lengths.size {
-    every kind: Unit { not lengths[at].has_unit(kind) }
-  } by {
-    prove formulas[at] == lengths[at].formula
-    prove not missing.has(kind)
-  }
+  check_sizes(row, sizes, lengths, container)
 
   overflow = overflow_of(lengths, container)
-  if not shrinkable.is_empty() {
+  proof overflow_of_row(row, sizes, ranks, lengths, container, overflow)
+  if row.any(length => length.shrink_rank is not none) {
     excess = overflow.points_at(Ratio.whole(0))
-    if excess.compare(Ratio.whole(0)) > 0 { return shrunk(row, sizes, excess) }
+    proof excess_at_rest(row, sizes, ranks, overflow, excess, Ratio.whole(0))
+    proof sign_of_excess(row, sizes, excess)
+    if excess.compare(Ratio.whole(0)) > 0 {
+      shrunk_widths = shrunk(row, sizes, excess)
+      proof shrinks_within_limits(row, sizes, shrunk_widths)
+      return shrunk_widths
+    }
   }
 
+  prove not has_to_shrink(row, sizes)
   curve = Curve.of(overflow.formula, :stretch)
   growth = curve.first_approach()
   widths = widths_at(lengths, growth)
   prove is_laid_out(row, sizes, ranks, growth, widths) by {
     widths_are_right(row, sizes, ranks, lengths, growth, widths)
-    overflow_of_row(row, sizes, ranks, lengths, container, overflow)
     growth_is_right(row, sizes, ranks, overflow, curve, growth)
   }
 
   proof stays_in_container(row, sizes, ranks, growth, widths)
   proof stays_within_limits(row, sizes, ranks, growth, widths)
   widths
+}
+
+// Fails if the container or any of the row's lengths still has a unit.
+fn check_sizes(row: [Length], sizes: Sizes, lengths: [Length], container: Length) fails Missing {
+  claim succeeds == (container.has_no_units() and every length in lengths { length.has_no_units() })
+  claim if fails Missing(missing) {
+    not missing.units.is_empty() and every kind in missing.units {
+      container.has_unit(kind)
+        or (any length in lengths { length.has_unit(kind) })
+        or (sizes.get(kind) is none and any length in row { length.has_unit(kind) })
+    }
+  }
+
+  if units_of(lengths).is_empty() and units_of([container]).is_empty() { return }
+
+  // The row may turn out to be too long, so what its shrink needs is listed too.
+  shrinkable = row.filter(length => length.shrink_rank is not none)
+  tight = shrinkable.map(length => length.in_tight_row(sizes))
+  fail Missing { units: units_of(lengths + [container] + tight) }
+}
+
+fn units_of(lengths: [Length]) -> List<Unit> {
+  claim every kind: Unit {
+    result.has(kind) == any length in lengths { length.has_unit(kind) }
+  }
+
+  claim result.is_empty() == every length in lengths { length.has_no_units() }
+
+  formulas = lengths.map(length => length.formula)
+  prove every at in 0..lengths.size { formulas[at] == lengths[at].formula }
+  units_in(formulas)
 }
 
 fn top_rank(lengths: [Length]) -> Int? {
@@ -567,6 +599,10 @@ fn container_in(sizes: Sizes) -> Length {
 }
 
 fn overflow_of(lengths: [Length], container: Length) -> Length {
+  claim if container.has_no_units() and every length in lengths { length.has_no_units() } {
+    result.has_no_units()
+  }
+
   claim every ranks: Ranks, world: World {
     if are_top_ranks(ranks, lengths) and container.is_rigid() {
       result.size(world)
@@ -655,6 +691,11 @@ fn aligned(a: Length, b: Length) -> Pair {
   ranks = a.ranks().higher(b.ranks())
   left = a.under(ranks)
   right = b.under(ranks)
+  prove every world: World {
+    left.size(world).is_same(a.size_beside(b, world))
+      and right.size(world).is_same(b.size_beside(a, world))
+  }
+
   Pair {
     left: left.formula.times(right.denominator),
     right: right.formula.times(left.denominator),
@@ -665,6 +706,9 @@ fn aligned(a: Length, b: Length) -> Pair {
 
 // Takes away any stretch or shrink that these ranks override.
 fn Length.under(self, ranks: Ranks) -> Length {
+  claim has_no_new_unknowns(result.formula, @formula)
+  claim every world: World { result.size(world).is_same(@size_under(ranks, world)) }
+
   @without(outranks(ranks.stretch, @rank), outranks(ranks.shrink, @shrink_rank))
 }
 

@@ -137,6 +137,8 @@ pub fn Ratio.to_int(self, rounding: Round) -> Int? {
 }
 
 pub fn rounded_up(ratio: Ratio) -> Ratio {
+  claim exactly(ratio).is_at_most(exactly(result))
+
   top = ratio.numerator.div_rounded(ratio.denominator, :ceiling) else panic("a divisor isn't 0")
   Ratio { numerator: top, denominator: one() }
 }

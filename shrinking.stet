@@ -4,63 +4,199 @@ part of flexlength
 
 // `overflow` is how far the row's natural sizes pass its container.
 fn shrunk(row: [Length], sizes: Sizes, overflow: Ratio) -> List<Ratio> fails Missing {
-  lengths = row.map(length => length.in_tight_row(sizes))
-  missing = units_in(lengths.map(length => length.formula))
-  if not missing.is_empty() { fail Missing { units: missing } }
+  proved require is_natural_excess(row, sizes, overflow) and exactly(overflow).top >= 0
 
-  var widths = widths_at(lengths, Ratio.whole(0)), excess = overflow
-  for turn in turns_of(row) {
-    group = turn.positions.map(at => lengths[at].held())
-    given = given_by(group)
-    squeeze = squeeze_for(given, excess)
-    for index, at in turn.positions { widths[at] = group[index].points_squeezed(squeeze) }
-
-    excess = ratio.difference(excess, given.points_squeezed(squeeze))
-    if excess.is_zero() { break }
+  claim if every length in row { length.is_covered_by(sizes) } { succeeds }
+  claim if fails Missing(missing) { missing.is_lacked_by(row, sizes) }
+  claim if succeeds { result.size == row.size }
+  claim if succeeds and has_only_units(sizes) {
+    is_shrunk(row, sizes, result) and fills_container(sizes, result)
   }
 
+  lengths = row.map(length => length.in_tight_row(sizes))
+  missing = units_of(lengths)
+  if not missing.is_empty() { fail Missing { units: missing } }
+  prove every length in lengths { length.has_no_units() }
+
+  var widths = widths_at(lengths, Ratio.whole(0)), excess = overflow
+  spec room = added_up(widths).minus(exactly(overflow))
+  proof before_any_turn(row, sizes, lengths, widths, overflow, room)
+
+  turns = turns_of(row)
+  for done, turn in turns {
+    invariant widths.size == row.size
+    invariant if has_only_units(sizes) {
+      is_shrunk_above(row, sizes, rank_at(turns, done), widths) and is_excess(excess, widths, room)
+    }
+
+    group = held_at(lengths, turn.positions)
+    outcome = give_way(group, excess)
+    spec before = widths
+    put_at(edit widths, turn.positions, outcome.widths)
+    proof after_turn(row, sizes, lengths, turns, done, group, room, excess, outcome, before, widths)
+    excess = outcome.excess
+  }
+
+  proof excess_fills_container(sizes, widths, excess, room)
   widths
 }
 
 // Puts in the sizes, and takes away all stretch.
-fn Length.in_tight_row(self, sizes: Sizes) -> Length { @supply(sizes).without(true, false) }
+fn Length.in_tight_row(self, sizes: Sizes) -> Length {
+  claim result.is_tight_form_of(self, sizes)
+  claim every kind: Unit {
+    if result.has_unit(kind) { @has_unit(kind) and sizes.get(kind) is none }
+  }
+
+  supplied = @supply(sizes)
+  length = supplied.without(drops_stretch: true, drops_shrink: false)
+  prove every world: World {
+    if world.agrees_with(sizes) and world.growth == 0 { length.size(world).is_same(@size(world)) }
+  } by {
+    sameness_carries(length.size(world), supplied.size(world), @size(world))
+  }
+
+  length
+}
 
 // A rank of shrink, and where in the row its lengths are.
 data Turn { rank: Int, positions: List<Int> }
 
 // Returns a turn for each rank, from the highest down.
 fn turns_of(row: [Length]) -> List<Turn> {
-  positions = List.filled_by(row.size, at => at).group_by(at => row[at].shrink_rank)
-  var ranks = positions.keys().filter_map(rank => rank)
+  claim are_turns_of(result, row)
+
+  var by_rank = Map<Int, List<Int>>()
+  for at, length in row {
+    invariant every rank, positions in by_rank { are_positions_of(positions, row[..at], rank) }
+    invariant every each in row[..at] { each.shrink_rank is not some(rank) or by_rank.has(rank) }
+
+    if length.shrink_rank is some(rank) { by_rank.get_or_insert(rank, []).push(at) }
+  }
+
+  var ranks = by_rank.keys()
   ranks.sort_with((a, b) => a > b)
-  ranks.map(rank => Turn { rank, positions: positions[some(rank)] })
+  ranks.map(rank => Turn { rank, positions: by_rank[rank] })
+}
+
+fn held_at(lengths: [Length], positions: [Int]) -> List<Length> {
+  proved require every at in positions { 0 <= at < lengths.size }
+
+  claim result.size == positions.size
+  claim every index, at in positions { result[index].is_held_form_of(lengths[at]) }
+
+  positions.map(at => lengths[at].held())
 }
 
 // Keeps a length from shrinking below 0pt, or at all below a natural size that's negative.
-fn Length.held(self) -> Length { @max(@natural().min(points(0))) }
+fn Length.held(self) -> Length {
+  claim result.is_held_form_of(self)
+
+  natural = @natural()
+  nothing = points(0)
+  floor = natural.min(nothing)
+  length = @max(floor)
+  proof held_size_is_right(self, natural, nothing, floor, length)
+  length
+}
+
+fn put_at(edit widths: List<Ratio>, positions: [Int], values: [Ratio]) {
+  proved require positions.size == values.size and are_rising(positions)
+  proved require every at in positions { 0 <= at < widths.size }
+
+  claim is_put_at(old widths, positions, values, widths)
+
+  for index, at in positions {
+    invariant is_put_at(old widths, positions[..index], values[..index], widths)
+
+    widths[at] = values[index]
+  }
+}
+
+// Where a turn leaves the lengths that took it, and how much too long the row still is.
+data Outcome { squeeze: Ratio, widths: List<Ratio>, excess: Ratio }
+
+// Squeezes the lengths of one rank. Once there's no excess, they stay as they are.
+fn give_way(group: [Length], excess: Ratio) -> Outcome fails Missing {
+  claim if every length in group { length.has_no_units() } { succeeds }
+  claim if succeeds {
+    any given: Length { result.is_outcome_of(group, given, excess) }
+  }
+
+  given = given_by(group)
+  squeeze = squeeze_for(given, excess)
+  gift = given.points_squeezed(squeeze)
+  left = ratio.difference(excess, gift)
+  proof excess_is_left(given, squeeze, gift, excess, left)
+
+  var widths = List<Ratio>()
+  for at, length in group {
+    invariant widths.size == at
+      and every done, width in widths { group[done].shrinks_to(squeeze, width) }
+
+    widths.push(length.points_squeezed(squeeze))
+  }
+
+  outcome = Outcome { squeeze, widths, excess: left }
+  prove outcome.is_outcome_of(group, given, excess)
+  outcome
+}
 
 // Returns how much shorter the group gets as it's squeezed.
 fn given_by(group: [Length]) -> Length {
+  claim result.is_given_by(group)
+  claim if every length in group { length.has_no_units() } { result.has_no_units() }
+
   total = sum(group)
-  total.natural().minus(total)
+  natural = total.natural()
+  given = natural.minus(total)
+  proof given_is_right(group, total, natural, given)
+  given
 }
 
 // Returns the first squeeze that gives the excess or, if none does, the first that gives most.
 fn squeeze_for(given: Length, excess: Ratio) -> Ratio fails Missing {
+  claim if given.has_no_units() { succeeds }
+  claim if succeeds { given.gives_until(excess, result) }
+
   // After many turns, the excess may have a huge denominator. Only the last turn needs it, since a
   // rank that can't give it all stops in the same place for any larger excess.
   rough = ratio.rounded_up(excess)
   squeeze = first_squeeze(given, rough)
-  if rough == excess or given.points_squeezed(squeeze).compare(excess) < 0 { return squeeze }
-  first_squeeze(given, excess)
+  if rough == excess { return squeeze }
+
+  gift = given.points_squeezed(squeeze)
+  if gift.compare(excess) >= 0 { return first_squeeze(given, excess) }
+  proof stops_short_alike(given, squeeze, gift, rough, excess)
+  squeeze
 }
 
 fn first_squeeze(given: Length, excess: Ratio) -> Ratio {
-  Curve.of(given.minus(points(excess)).formula, :squeeze).first_approach()
+  claim given.gives_until(excess, result)
+
+  wanted = points(excess)
+  spare = given.minus(wanted)
+  curve = Curve.of(spare.formula, :squeeze)
+  squeeze = curve.first_approach()
+  proof spare_is_right(given, excess, wanted, spare)
+  proof squeeze_is_right(given, excess, spare, curve, squeeze)
+  squeeze
 }
 
 fn Length.points_squeezed(self, squeeze: Ratio) -> Ratio fails Missing {
   require not squeeze.is_negative()
 
-  @squeezed(squeeze).resolve(Sizes())
+  claim if @has_no_units() { succeeds }
+  claim if succeeds { @shrinks_to(squeeze, result) }
+
+  squeezed = @squeezed(squeeze)
+  size = squeezed.resolve(Sizes())
+  prove every world: World {
+    if world.is_squeezed(squeeze) { @size(world).is_same(world.steps_in(size)) }
+  } by {
+    prove squeezed.size(world.at_rest()).is_same(world.steps_in(size))
+    sameness_carries(@size(world), squeezed.size(world.at_rest()), world.steps_in(size))
+  }
+
+  size
 }

@@ -158,6 +158,111 @@ spec fn Length.allows(self, sizes: Sizes, width: Ratio) -> Bool {
   }
 }
 
+spec fn has_to_shrink(row: [Length], sizes: Sizes) -> Bool {
+  (any length in row { length.shrink_rank is not none }) and is_too_long(row, sizes)
+}
+
+spec fn is_too_long(row: [Length], sizes: Sizes) -> Bool {
+  any world: World { world.agrees_with(sizes) and is_too_long_in(row, world) }
+}
+
+spec fn is_too_long_in(row: [Length], world: World) -> Bool {
+  not total_size(row, Ranks {}, world.at_rest()).is_at_most(whole(world.size_of(:container)))
+}
+
+// Whether each rank of shrink has had its turn, and a length with none has its natural size.
+spec fn is_shrunk(row: [Length], sizes: Sizes, widths: [Ratio]) -> Bool {
+  is_shrunk_above(row, sizes, none, widths)
+}
+
+spec fn is_shrunk_above(row: [Length], sizes: Sizes, next: Int?, widths: [Ratio]) -> Bool {
+  widths.size == row.size and every at, length in row {
+    if length.shrink_rank is some(rank) and is_higher(length.shrink_rank, next) {
+      has_had_turn(row, sizes, rank, widths)
+    } else {
+      length.rests_at(sizes, widths[at])
+    }
+  }
+}
+
+spec fn Length.rests_at(self, sizes: Sizes, width: Ratio) -> Bool {
+  every world: World {
+    if world.agrees_with(sizes) { @size(world.at_rest()).is_same(world.steps_in(width)) }
+  }
+}
+
+spec fn has_had_turn(row: [Length], sizes: Sizes, rank: Int, widths: [Ratio]) -> Bool {
+  any squeeze: Ratio { takes_turn(row, sizes, rank, squeeze, widths) }
+}
+
+// Whether this rank's widths are its sizes at this one squeeze, and it should stop there.
+spec fn takes_turn(
+  row: [Length],
+  sizes: Sizes,
+  rank: Int,
+  squeeze: Ratio,
+  widths: [Ratio],
+) -> Bool {
+  exactly(squeeze).top >= 0 and every world: World {
+    if world.agrees_with(sizes) and world.is_squeezed(squeeze) {
+      has_held_widths(row, widths, rank, world) and ends_turn(row, widths, rank, world)
+    }
+  }
+}
+
+spec fn has_held_widths(row: [Length], widths: [Ratio], rank: Int, world: World) -> Bool {
+  widths.size == row.size and every at, length in row {
+    if length.shrinks_at(rank) { length.held_size(world).is_same(world.steps_in(widths[at])) }
+  }
+}
+
+// Whether this world's squeeze is the first that makes the row fit, or failing that, the first that
+// makes it shortest.
+spec fn ends_turn(row: [Length], widths: [Ratio], rank: Int, world: World) -> Bool {
+  container = whole(world.size_of(:container))
+  total = total_in_turn(row, widths, rank, world)
+  container.is_at_most(total) and every other: World {
+    if identical(other, World { ..world, squeeze: other.squeeze }) {
+      other_total = total_in_turn(row, widths, rank, other)
+      (other.squeeze >= world.squeeze or not other_total.is_at_most(total))
+        and (total.is_at_most(container) or total.is_at_most(other_total))
+    }
+  }
+}
+
+spec fn total_in_turn(row: [Length], widths: [Ratio], rank: Int, world: World) -> Fraction {
+  if row.is_empty() or widths.size != row.size { return whole(0) }
+  last = row.size - 1
+  total_in_turn(row[..last], widths[..last], rank, world)
+    .plus(row[last].size_in_turn(widths[last], rank, world))
+}
+
+// During a rank's turn, higher ranks have their final widths, and lower ones their natural sizes.
+spec fn Length.size_in_turn(self, width: Ratio, rank: Int, world: World) -> Fraction {
+  if @shrinks_above(rank) { return world.steps_in(width) }
+  if @shrinks_at(rank) { @held_size(world) } else { @size(world.at_rest()) }
+}
+
+spec fn Length.shrinks_at(self, rank: Int) -> Bool { @shrink_rank is some(own) and own == rank }
+
+spec fn Length.shrinks_above(self, rank: Int) -> Bool { @shrink_rank is some(own) and own > rank }
+
+// How long this is in a row, where it's held at 0pt or at a natural size that's negative.
+spec fn Length.held_size(self, world: World) -> Fraction {
+  @size(world).max(@size(world.at_rest()).min(whole(0)))
+}
+
+// Whether the width is at least 0pt, or else at least the natural size.
+spec fn Length.keeps_floor(self, sizes: Sizes, width: Ratio) -> Bool {
+  exactly(width).top >= 0 or any world: World {
+    world.agrees_with(sizes) and @size(world.at_rest()).is_at_most(world.steps_in(width))
+  }
+}
+
+spec fn fills_container(sizes: Sizes, widths: [Ratio]) -> Bool {
+  sizes.get(:container) is not some(room) or exactly(room).is_at_most(added_up(widths))
+}
+
 spec fn Length.has_higher_ranks_of(self, a: Length, b: Length) -> Bool {
   is_higher_of(@rank, a.rank, b.rank) and is_higher_of(@shrink_rank, a.shrink_rank, b.shrink_rank)
 }

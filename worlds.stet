@@ -1,5 +1,5 @@
-// Shows that any sizes and any growth have a world, so a claim about every such world can't be true
-// just for lack of one. None of this runs.
+// Shows that any sizes and any growth or squeeze have a world, so a claim about every such world
+// can't be true just for lack of one. None of this runs.
 
 import ./meaning { UnitSize, World, exactly, steps_of, whole }
 import ./ratio { Ratio }
@@ -15,6 +15,18 @@ pub spec fn world_with(sizes: Sizes, growth: Ratio) -> World {
   claim if has_only_units(sizes) { result.agrees_with(sizes) }
 
   world_for(known_units(sizes), sizes, growth)
+}
+
+pub spec fn world_squeezed(sizes: Sizes, squeeze: Ratio) -> World {
+  opaque
+
+  require exactly(squeeze).top >= 0
+
+  claim result.is_squeezed(squeeze)
+  claim if has_only_units(sizes) { result.agrees_with(sizes) }
+
+  grown = world_with(sizes, squeeze)
+  World { ..grown, growth: 0, squeeze: grown.growth }
 }
 
 // Takes the units one at a time, and makes the steps fine enough for each.

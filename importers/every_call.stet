@@ -2,7 +2,7 @@
 
 import flexlength {
   BadSize, Ratio, Sizes, Unit, centimeters, inches, lay_out, millimeters, percent, picas, points,
-  stretch, sum, unit,
+  shrink, stretch, sum, unit,
 }
 
 const em: Unit = :named("em")
@@ -22,4 +22,7 @@ fn main() {
   Console.print("{length.needs()} {length.natural() == length.grown(Ratio.whole(5))}")
   Console.print("{length.supply(Sizes())} {length.resolve(sizes)} {lay_out([length], sizes)}")
   Console.print("{fixed.fit_spans(percent(100)).map(span => "{span} {span.has(half)}")}")
+
+  narrow = points(700).plus(shrink(half, rank: 2))
+  Console.print("{narrow.shrink_rank is none} {narrow.squeezed(half)} {lay_out([narrow], sizes)}")
 }
