@@ -54,8 +54,8 @@
   that makes it shortest. A row that's still too long after that isn't a failure.
 - In a row, a width is held at 0pt, or at its natural size if that's negative, while the others go on
   shrinking. A negative amount of shrink makes its length longer as its rank is squeezed.
-- A row that's too long needs the units of all its shrink, even of a rank that gets no turn. Whenever
-  `lay_out` fails, it lists those too, so that supplying what it lists is enough.
+- A row that's too long needs the units that any row does, and those of all its shrink, even of a rank
+  that gives nothing. Whenever `lay_out` fails, it lists both, so supplying what it lists is enough.
 - `lay_out` needs the container's size even if nothing in the row stretches.
 - Equal lengths count as fitting, so a span includes both of its ends.
 - Each end of a span prints as a length of that many points does, as in `0pt to (1000/3)pt`.

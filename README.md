@@ -7,7 +7,7 @@ them to points. All arithmetic is on exact fractions of any size.
 Add it with `stet add PATH/TO/flexlength layout/flexlength`, and then:
 
 ```stet
-import layout/flexlength { Sizes, Unit, lay_out, percent, points, stretch, unit }
+import layout/flexlength { Sizes, Unit, lay_out, percent, points, shrink, stretch, unit }
 
 const em: Unit = :named("em")
 
@@ -24,6 +24,10 @@ fn main() {
 
   row = [in_font, stretch(1).min(points(50)), stretch(2)]
   Console.print("{lay_out(row, page)}")              // [276, 50, 274]
+
+  margin = points(40).plus(shrink(1, rank: 2)).max(points(4))
+  tight = [margin, points(620).plus(shrink(1)), margin]
+  Console.print("{lay_out(tight, page)}")            // [4, 592, 4]
 }
 ```
 
@@ -40,17 +44,24 @@ and `to_int(rounding)`. `Ratio.from_float(x)` takes a measured size in. `Ratio(n
 | `percent(n)` | A share of the container |
 | `unit(n, :named("em"))` | An amount of any unit that you name |
 | `stretch(n, rank: 2)` | 0 points that can grow. The rank is any Int, and 1 if it's left out |
+| `shrink(n, rank: 2)` | 0 points that can get shorter, by `n` for each point of squeeze. It's ranked in the same way |
 | `a.plus(b)`, `a.minus(b)`, `a.times(n)`, `sum(list)` | Sums and scaling |
-| `a.max(b)`, `a.min(b)` | At least `b`, and at most `b`. These also hold while a length stretches |
+| `a.max(b)`, `a.min(b)` | At least `b`, and at most `b`. These also hold while a length stretches or shrinks |
 | `Sizes()`, `Sizes.of(unit, n)`, `sizes.also(unit, n)`, `sizes.add(unit, n)` | Known sizes, in points. `add` edits in place. A negative size, or two for one unit, fails with `BadSize` |
 | `a.supply(sizes)`, `a.needs()` | The length with those sizes put in, and the units that it still has |
-| `a.resolve(sizes)` | Its points, before any stretching |
+| `a.resolve(sizes)` | Its points, before any stretching or shrinking |
 | `a.fit_spans(b)` | The spans of container sizes at which `a` is no longer than `b` |
-| `lay_out(row, sizes)` | Each length's points, once the row has stretched to fill the container |
+| `lay_out(row, sizes)` | Each length's points, once the row has stretched to fill the container, or shrunk to fit it |
 | `a.rank`, `a.natural()`, `a.grown(ratio)` | Its stretch's rank, and the length with no growth or with that many points for each 1 of stretch. A negative growth panics |
+| `a.shrink_rank`, `a.squeezed(ratio)` | Its shrink's rank, and the length at that squeeze, which may be below 0pt. A negative squeeze panics |
 
 `resolve`, `fit_spans` and `lay_out` fail with `Missing`, which lists the units that they lack.
-Wherever two ranks of stretch meet, the lower one stays at its natural size.
+Wherever two ranks of stretch meet, the lower one stays at its natural size. The same goes for two
+ranks of shrink in one length. A length may have both stretch and shrink, but never does both at once.
+
+In a row that's too long, nothing stretches. The highest rank of shrink gives way first, and each
+lower rank gives only what the higher ones couldn't. No width shrinks below 0pt, and a negative one
+gets no shorter. If the row still doesn't fit, `lay_out` returns those widths anyway.
 
 Simplifying is cautious. It can keep a branch that never matters, and then `needs` lists that
 branch's units too. `==` compares simplified forms, so two lengths can always be the same size and
@@ -58,7 +69,8 @@ still differ, as `max(a, b) + min(a, b)` and `a + b` do.
 
 ## Speed
 
-`sum` or `lay_out` on 10,000 limits takes a fraction of a second.
+`sum` or `lay_out` on 10,000 limits takes a fraction of a second, even if the row shrinks and each
+length has a rank of its own.
 
 So does a thread of replies 200 levels deep, where each is `parent.minus(indent).max(floor).min(parent)`
 or `parent.minus(indent).max(parent.min(floor))`. The indents may be any positive amounts of points or
@@ -77,7 +89,7 @@ These cost more:
   keeps. It grows with the cube if each branch also has many units, as after `y = y.max(a).plus(b)`
   with new units each time. 400 such steps take about five seconds.
 - Fractions with thousands of different denominators make huge numbers, and a row of 10,000 can then
-  take 15 seconds.
+  take 15 seconds to stretch or shrink. That doesn't happen if they're in separate ranks of shrink.
 - Limits that are nested 200,000 deep run out of stack, which panics.
 
 ## What's proved
@@ -85,21 +97,22 @@ These cost more:
 These hold for all lengths and all sizes of the units, however large or fine.
 
 **Building lengths**
-- `points`, `picas`, `inches`, `millimeters`, `centimeters`, `percent`, `unit` and `stretch` have
-  exactly the size and rank that they should.
+- `points`, `picas`, `inches`, `millimeters`, `centimeters`, `percent`, `unit`, `stretch` and `shrink`
+  have exactly the size and ranks that they should.
 - So do `plus`, `minus`, `times`, `sum`, `min` and `max`, whatever is simplified. So a dropped branch
   could never have mattered.
-- In `plus`, `minus`, `sum`, `min` and `max`, the result has the highest rank, and a lower-ranked
-  length counts only at its natural size.
+- In `plus`, `minus`, `sum`, `min` and `max`, the result has the highest rank of stretch and the
+  highest of shrink. Stretch or shrink of a lower rank counts as 0pt, and neither affects the other.
 - A length needs no unit that it wasn't built from.
 - `Ratio(a, b)` and a Ratio's `plus`, `minus`, `times` and `compare` are exact.
 
 **Supplying and resolving**
 - `Sizes.of`, `also` and `add` refuse a size exactly when it's negative or isn't `==` to an earlier
   one for that unit. Otherwise they record it, and change no other. A refused `add` changes nothing.
-- `supply` doesn't change a length's size or rank. Its result needs no unit that was supplied, and no
-  new one. Supplying in turn gives the same size and rank as supplying together.
-- `natural` and `grown` give the size at that growth, with no stretch left.
+- `supply` doesn't change a length's size or ranks. Its result needs no unit that was supplied, and no
+  new one. Supplying in turn gives the same size and ranks as supplying together.
+- `natural`, `grown` and `squeezed` give the size at that growth or squeeze, with no stretch or shrink
+  left.
 - A unit that `needs` leaves out can't change the size, and `resolve` succeeds if it's given those
   that are listed.
 - When `resolve` succeeds, its answer is the natural size, whatever size any other unit has. So
@@ -112,12 +125,18 @@ These hold for all lengths and all sizes of the units, however large or fine.
   none is empty, and no two touch. It succeeds if neither length needs any other unit.
 
 **Rows**
-- In `lay_out`, every length of the top rank has one common growth, and the others keep their natural
-  sizes. That growth is the first that fills the container or, if none does, the first that comes
-  closest.
-- The widths add up to no more than the container, unless they're all natural sizes. No width passes
-  a limit that its length keeps to as it grows.
-- It succeeds if it's given the container and what each length needs.
+- In a row that fits or has no shrink, nothing shrinks. Every length of the top rank has one common
+  growth, and the others keep their natural sizes. That growth is the first that fills the container
+  or, if none does, the first that comes closest. The widths add up to no more than the container,
+  unless they're all natural sizes.
+- In any other row, nothing stretches, and a length with no shrink keeps its natural size. Each rank
+  of shrink has one common squeeze. With the higher ranks at their final widths and the lower ones at
+  their natural sizes, it's the first that makes the row fit or, if none does, the first that makes
+  it shortest.
+- Such a row never ends up shorter than its container. Each width is at least 0pt, or else at least
+  its natural size.
+- No width passes a limit that its length keeps to however it's stretched or squeezed.
+- `lay_out` succeeds if it's given the container and what each length needs.
 
 ### Where the proofs stop
 - They cover calls that return. They don't show that a call ends, or that it never panics, and
@@ -140,10 +159,14 @@ Examples cover these, or random lengths do, against a plain model or the rule it
 - Supplying just what `Missing` lists is enough. Units are listed once each, in order.
 - Which branches get dropped and which units cancel, and so how short the list from `needs` is.
 - A thread of replies stays short, and so is quick to use.
-- `lay_out` needs the container even if nothing stretches.
-- A printed length has the size and rank of the length, when a separate reader works it out.
+- `lay_out` needs the container even if nothing stretches. A row that fits doesn't need a unit that
+  only matters to its shrink.
+- If a row is left too long, no other squeeze of any rank would shorten it. That follows from the
+  proved rule for each turn, but isn't a claim of its own.
+- A printed length has the size and ranks of the length, when a separate reader works it out. Shrink
+  prints after stretch.
 - A span's ends print as lengths do, and a named unit prints the same way everywhere.
 - A Ratio's lowest terms, conversions and printing, and which `BadSize` a refusal gives.
 - A program that adds the package can be released. If its own claims rest on the package's, those are
-  proved again there, in about a minute. slow/own_claims.sh tries that, so run it after changing a
+  proved again there, in a minute or two. slow/own_claims.sh tries that, so run it after changing a
   proof.

@@ -1,7 +1,7 @@
 #!/bin/sh
 # Releases a user's program whose claims rest on the package's, so that those are proved again there.
 # A proof can pass here and fail there, since proofs/found/ isn't copied and the search goes
-# differently. Run it from the package's folder after changing a proof. It takes about a minute.
+# differently. Run it from the package's folder after changing a proof. It takes a minute or two.
 set -eu
 
 package=$PWD
