@@ -405,7 +405,6 @@ pub fn Length.resolve(self, sizes: Sizes) -> Ratio fails Missing {
       @size(world).is_same(world.steps_in(size))
     }
   } by {
-    prove identical(world.at_rest(), world)
     sameness_carries(@size(world), supplied.size(world), rest.size(world))
     sameness_carries(@size(world), rest.size(world), world.steps_in(size))
   }
@@ -550,9 +549,7 @@ fn units_of(lengths: [Length]) -> List<Unit> {
 
   claim result.is_empty() == every length in lengths { length.has_no_units() }
 
-  formulas = lengths.map(length => length.formula)
-  prove every at in 0..lengths.size { formulas[at] == lengths[at].formula }
-  units_in(formulas)
+  units_in(lengths.map(length => length.formula))
 }
 
 fn top_rank(lengths: [Length]) -> Int? {

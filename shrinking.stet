@@ -16,7 +16,6 @@ fn shrunk(row: [Length], sizes: Sizes, overflow: Ratio) -> List<Ratio> fails Mis
   lengths = row.map(length => length.in_tight_row(sizes))
   missing = units_of(lengths)
   if not missing.is_empty() { fail Missing { units: missing } }
-  prove every length in lengths { length.has_no_units() }
 
   var widths = widths_at(lengths, Ratio.whole(0)), excess = overflow
   spec room = added_up(widths).minus(exactly(overflow))
@@ -24,6 +23,7 @@ fn shrunk(row: [Length], sizes: Sizes, overflow: Ratio) -> List<Ratio> fails Mis
 
   turns = turns_of(row)
   for done, turn in turns {
+    // The higher ranks are done, the rest have their natural sizes, and `excess` is still to give.
     invariant widths.size == row.size
     invariant if has_only_units(sizes) {
       is_shrunk_above(row, sizes, rank_at(turns, done), widths) and is_excess(excess, widths, room)
@@ -52,8 +52,6 @@ fn Length.in_tight_row(self, sizes: Sizes) -> Length {
   length = supplied.without(drops_stretch: true, drops_shrink: false)
   prove every world: World {
     if world.agrees_with(sizes) and world.growth == 0 { length.size(world).is_same(@size(world)) }
-  } by {
-    sameness_carries(length.size(world), supplied.size(world), @size(world))
   }
 
   length
@@ -106,11 +104,7 @@ fn put_at(edit widths: List<Ratio>, positions: [Int], values: [Ratio]) {
 
   claim is_put_at(old widths, positions, values, widths)
 
-  for index, at in positions {
-    invariant is_put_at(old widths, positions[..index], values[..index], widths)
-
-    widths[at] = values[index]
-  }
+  for index, at in positions { widths[at] = values[index] }
 }
 
 // Where a turn leaves the lengths that took it, and how much too long the row still is.
@@ -137,9 +131,7 @@ fn give_way(group: [Length], excess: Ratio) -> Outcome fails Missing {
     widths.push(length.points_squeezed(squeeze))
   }
 
-  outcome = Outcome { squeeze, widths, excess: left }
-  prove outcome.is_outcome_of(group, given, excess)
-  outcome
+  Outcome { squeeze, widths, excess: left }
 }
 
 // Returns how much shorter the group gets as it's squeezed.
@@ -195,7 +187,6 @@ fn Length.points_squeezed(self, squeeze: Ratio) -> Ratio fails Missing {
     if world.is_squeezed(squeeze) { @size(world).is_same(world.steps_in(size)) }
   } by {
     prove squeezed.size(world.at_rest()).is_same(world.steps_in(size))
-    sameness_carries(@size(world), squeezed.size(world.at_rest()), world.steps_in(size))
   }
 
   size

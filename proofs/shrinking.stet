@@ -138,8 +138,6 @@ proof fn limits_of_same(a: Fraction, b: Fraction, like_a: Fraction, like_b: Frac
   require a.is_same(like_a), b.is_same(like_b)
 
   claim a.max(b).is_same(like_a.max(like_b)) and a.min(b).is_same(like_a.min(like_b))
-
-  order_of_same(a, b, like_a, like_b)
 }
 
 proof fn plus_of_same(a: Fraction, b: Fraction, like_a: Fraction, like_b: Fraction) {
@@ -167,19 +165,12 @@ proof fn held_size_is_right(
 
   claim every world: World { held.size(world).is_same(length.held_size(world)) } by {
     beside = overridden(world, floor.ranks(), length.ranks())
-    prove identical(beside.at_rest(), world.at_rest())
     rest = length.size(world.at_rest())
     limits_of_same(natural.size(beside), nothing.size(beside), rest, whole(0))
     sameness_carries(
       floor.size(beside),
       natural.size(beside).min(nothing.size(beside)),
       rest.min(whole(0)),
-    )
-    limits_of_same(length.size(world), floor.size(beside), length.size(world), rest.min(whole(0)))
-    sameness_carries(
-      held.size(world),
-      length.size(world).max(floor.size(beside)),
-      length.held_size(world),
     )
   }
 }
@@ -227,7 +218,6 @@ proof fn spare_is_right(given: Length, excess: Ratio, wanted: Length, spare: Len
   claim every world: World {
     spare.size(world).is_same(given.size(world).minus(world.steps_in(excess)))
   } by {
-    prove wanted.size_beside(given, world).is_same(world.steps_in(excess))
     minus_of_same(
       spare.size(world),
       given.size(world),
@@ -259,8 +249,6 @@ proof fn order_less_same(
 proof fn order_of_minus(a: Fraction, b: Fraction, c: Fraction) {
   claim a.minus(c).is_at_most(b.minus(c)) == a.is_at_most(b)
   claim c.minus(b).is_at_most(c.minus(a)) == a.is_at_most(b)
-
-  order_of_multiples(a, b, c.bottom * c.bottom)
 }
 
 proof fn squeeze_is_right(
@@ -327,7 +315,6 @@ proof fn stops_short_alike(
   } by {
     order_in_steps(exactly(gift), exactly(rough), world, given.size(world), world.steps_in(rough))
     order_in_steps(exactly(gift), exactly(excess), world, given.size(world), world.steps_in(excess))
-    prove given.stops_giving(world.steps_in(rough), world)
   }
 }
 
@@ -335,9 +322,6 @@ proof fn multiples_of_same(a: Fraction, b: Fraction, factor: Int) {
   require factor > 0
 
   claim a.part(factor, 1).is_same(b.part(factor, 1)) == a.is_same(b)
-
-  order_of_multiples(a, b, factor)
-  order_of_multiples(b, a, factor)
 }
 
 // A difference in points is the same difference in steps.
@@ -354,14 +338,6 @@ proof fn difference_in_steps(
   claim left.is_same(a.minus(b)) == left.part(point, 1).is_same(steps_a.minus(steps_b))
 
   multiples_of_same(left, a.minus(b), point)
-  prove a.minus(b).part(point, 1) == a.part(point, 1).minus(b.part(point, 1))
-  minus_of_same(steps_a.minus(steps_b), steps_a, steps_b, a.part(point, 1), b.part(point, 1))
-  order_of_same(
-    left.part(point, 1),
-    steps_a.minus(steps_b),
-    left.part(point, 1),
-    a.minus(b).part(point, 1),
-  )
 }
 
 proof fn excess_is_left(given: Length, squeeze: Ratio, gift: Ratio, excess: Ratio, left: Ratio) {
@@ -416,11 +392,6 @@ proof fn excess_at_rest(
   } by {
     ranks_are_idle(row, ranks, world)
     prove world.has_grown(nothing)
-    sameness_carries(
-      world.steps_in(excess),
-      overflow.size(world),
-      total_size(row, Ranks {}, world).minus(whole(world.size_of(:container))),
-    )
   }
 }
 
@@ -446,12 +417,6 @@ proof fn sign_of_excess(row: [Length], sizes: Sizes, excess: Ratio) {
   }
 }
 
-proof fn minus_swaps(left: Fraction, a: Fraction, b: Fraction) {
-  require left.is_same(a.minus(b))
-
-  claim b.is_same(a.minus(left))
-}
-
 proof fn before_any_turn(
   row: [Length],
   sizes: Sizes,
@@ -473,7 +438,6 @@ proof fn before_any_turn(
   claim every at, length in row { length.rests_at(sizes, widths[at]) }
   claim is_room_in(sizes, room) and exactly(excess).is_same(added_up(widths).minus(room))
 
-  minus_swaps(room, added_up(widths), exactly(excess))
   prove every at, length in row { length.rests_at(sizes, widths[at]) } by {
     prove every world: World {
       if world.agrees_with(sizes) {
@@ -496,15 +460,6 @@ proof fn before_any_turn(
     container = whole(world.size_of(:container))
     prove is_at_rest_in(sizes, rest)
     widths_add_up(row, Ranks {}, rest, widths)
-    minus_swaps(rest.steps_in(excess), total, container)
-    difference_in_steps(
-      room,
-      added_up(widths),
-      exactly(excess),
-      world.point,
-      total,
-      rest.steps_in(excess),
-    )
     sameness_carries(container, total.minus(rest.steps_in(excess)), room.part(world.point, 1))
   }
 }
@@ -523,7 +478,6 @@ proof fn excess_fills_container(sizes: Sizes, widths: [Ratio], excess: Ratio, ro
     sign_of_difference(exactly(excess), added_up(widths), room)
     container = whole(world.size_of(:container))
     order_in_steps(room, exactly(size), world, container, container)
-    order_carries(exactly(size), room, added_up(widths))
   }
 }
 
@@ -551,11 +505,6 @@ proof fn turn_stays_taken(row: [Length], sizes: Sizes, rank: Int, before: [Ratio
   claim has_had_turn(row, sizes, rank, after)
 
   same_higher_widths(row, before, after, rank)
-  prove every squeeze: Ratio {
-    if takes_turn(row, sizes, rank, squeeze, before) {
-      takes_turn(row, sizes, rank, squeeze, after)
-    }
-  }
 }
 
 proof fn turn_adds_up(row: [Length], widths: [Ratio], rank: Int, world: World, now: [Ratio]) {
@@ -581,18 +530,6 @@ proof fn turn_adds_up(row: [Length], widths: [Ratio], rank: Int, world: World, n
   }
 }
 
-proof fn positions_without_last(positions: [Int], row: [Length], rank: Int) {
-  require are_positions_of(positions, row, rank), row.size > 0
-
-  claim if row[row.size - 1].shrinks_at(rank) {
-    positions.size > 0
-      and positions[positions.size - 1] == row.size - 1
-      and are_positions_of(positions[..positions.size - 1], row[..row.size - 1], rank)
-  } else {
-    are_positions_of(positions, row[..row.size - 1], rank)
-  }
-}
-
 proof fn sum_regroups(
   total: Fraction,
   others: Fraction,
@@ -604,10 +541,6 @@ proof fn sum_regroups(
 
   claim total.plus(more).is_same(others.plus(own.plus(like_more)))
   claim total.plus(more).is_same(others.plus(like_more).plus(own))
-
-  plus_of_same(total, more, others.plus(own), like_more)
-  prove others.plus(own).plus(like_more) == others.plus(own.plus(like_more))
-  prove others.plus(own).plus(like_more) == others.plus(like_more).plus(own)
 }
 
 // Whether the group has the row's lengths at these positions, as they're held in this world.
@@ -642,7 +575,6 @@ proof fn turn_splits(
 
   if row.size > 0 {
     last = row.size - 1
-    positions_without_last(positions, row, rank)
     total = total_in_turn(row[..last], widths[..last], rank, world)
     others = others_in_turn(row[..last], widths[..last], rank, world.at_rest())
     more = row[last].size_in_turn(widths[last], rank, world)
@@ -666,11 +598,8 @@ proof fn turn_splits(
       )
     } else {
       turn_splits(row[..last], widths[..last], rank, positions, group, ranks, world)
-      prove more == row[last].size_in_turn(widths[last], rank, world.at_rest())
       sum_regroups(total, others, total_size(group, ranks, world), more, more)
     }
-  } else {
-    prove positions.is_empty()
   }
 }
 
@@ -682,12 +611,6 @@ proof fn held_of_same(length: Length, like: Length, world: World) {
 
   rest = world.at_rest()
   limits_of_same(length.size(rest), whole(0), like.size(rest), whole(0))
-  limits_of_same(
-    length.size(world),
-    length.size(rest).min(whole(0)),
-    like.size(world),
-    like.size(rest).min(whole(0)),
-  )
 }
 
 spec fn Turn.ranks(self) -> Ranks { Ranks { shrink: @rank } }
@@ -716,7 +639,6 @@ proof fn group_is_right(
 
   claim is_group_of(group, turn, row, sizes)
 
-  prove every index in 0..group.size { group[index].ranks() == turn.ranks() }
   prove every world: World {
     if world.agrees_with(sizes) and world.growth == 0 {
       is_group_in(group, turn.positions, row, turn.ranks(), world)
@@ -727,11 +649,6 @@ proof fn group_is_right(
       group[index].size(world).is_same(row[at].held_size(world))
     } by {
       held_of_same(lengths[at], row[at], world)
-      sameness_carries(
-        group[index].size(world),
-        lengths[at].held_size(world),
-        row[at].held_size(world),
-      )
     }
   }
 }
@@ -790,10 +707,7 @@ proof fn excess_less_given(
 
   claim excess.minus(given).is_same(total.minus(container))
 
-  both = natural.minus(container).minus(natural.minus(total))
   minus_of_same(excess.minus(given), excess, given, natural.minus(container), natural.minus(total))
-  prove both.is_same(total.minus(container))
-  sameness_carries(excess.minus(given), both, total.minus(container))
 }
 
 // Whether the lengths that haven't had a turn before this rank's still have their natural sizes.
@@ -801,15 +715,6 @@ spec fn are_waiting(row: [Length], sizes: Sizes, rank: Int, widths: [Ratio]) -> 
   widths.size == row.size and every at, length in row {
     length.shrinks_above(rank) or length.rests_at(sizes, widths[at])
   }
-}
-
-proof fn starts_turn(length: Length, sizes: Sizes, width: Ratio, rank: Int, world: World) {
-  require is_at_rest_in(sizes, world), length.shrinks_above(rank) or length.rests_at(sizes, width)
-
-  claim length.size_in_turn(width, rank, world).is_same(world.steps_in(width))
-
-  prove identical(world.at_rest(), world)
-  prove length.held_size(world) == length.size(world)
 }
 
 proof fn during_turn(
@@ -847,8 +752,6 @@ proof fn during_turn(
     prove is_at_rest_in(sizes, rest) and identical(rest.at_rest(), rest)
     prove every at, length in row {
       length.size_in_turn(widths[at], turn.rank, rest).is_same(rest.steps_in(widths[at]))
-    } by {
-      starts_turn(length, sizes, widths[at], turn.rank, rest)
     }
 
     turn_adds_up(row, widths, turn.rank, rest, widths)
@@ -909,8 +812,6 @@ proof fn turn_ends(
   total = total_in_turn(row, widths, rank, world)
   container = whole(world.size_of(:container))
   sign_of_difference(wanted.minus(given.size(world)), total, container)
-  sign_of_difference(wanted.minus(given.size(world)), wanted, given.size(world))
-  prove given.size(world).is_at_most(wanted)
   prove every other: World {
     if identical(other, World { ..world, squeeze: other.squeeze }) {
       other_total = total_in_turn(row, widths, rank, other)
@@ -957,7 +858,6 @@ proof fn widths_after_turn(
     row[at].held_size(world).is_same(world.steps_in(after[at]))
   } by {
     prove group[index].size_under(turn.ranks(), world) == group[index].size(world)
-    sameness_carries(row[at].held_size(world), group[index].size(world), world.steps_in(after[at]))
   }
 }
 
@@ -1015,23 +915,10 @@ proof fn turn_is_taken(
     turn_ends(row, sizes, turn.rank, before, given, excess, world)
   }
 
-  prove takes_turn(row, sizes, turn.rank, outcome.squeeze, after)
-
   squeezed = world_squeezed(sizes, outcome.squeeze)
-  widths_after_turn(row, sizes, turn, group, outcome, before, after, squeezed)
   turn_adds_up(row, before, turn.rank, squeezed, after)
-  prove ends_turn(row, after, turn.rank, squeezed)
   remaining = squeezed.steps_in(excess).minus(given.size(squeezed))
   excess_after_turn(row, turn.rank, before, after, remaining, outcome.excess, room, squeezed)
-}
-
-proof fn next_rank_down(row: [Length], turns: [Turn], done: Int) {
-  require are_turns_of(turns, row), 0 <= done < turns.size
-
-  claim every length in row {
-    is_higher(length.shrink_rank, rank_at(turns, done + 1))
-      == (length.shrinks_above(turns[done].rank) or length.shrinks_at(turns[done].rank))
-  }
 }
 
 proof fn one_more_rank(
@@ -1089,7 +976,6 @@ proof fn after_turn(
   if has_only_units(sizes) {
     turn = turns[done]
     group_is_right(row, sizes, lengths, turn, group)
-    prove are_waiting(row, sizes, turn.rank, before)
     prove every given: Length {
       if outcome.is_outcome_of(group, given, excess) {
         has_had_turn(row, sizes, turn.rank, after) and is_excess(outcome.excess, after, room)
@@ -1098,7 +984,6 @@ proof fn after_turn(
       turn_is_taken(row, sizes, turn, group, given, room, excess, outcome, before, after)
     }
 
-    next_rank_down(row, turns, done)
     one_more_rank(row, sizes, turn.rank, rank_at(turns, done + 1), before, after)
   }
 }
@@ -1111,8 +996,6 @@ proof fn held_size_is_allowed(length: Length, sizes: Sizes, width: Ratio, world:
   rest = world.at_rest()
   held = length.held_size(world)
   prove rest.agrees_with(sizes)
-  prove length.size(world).is_at_most(held)
-  prove held.is_at_most(length.size(world)) or held.is_at_most(length.size(rest))
   prove every limit: Ratio {
     (exactly(width).is_at_most(exactly(limit))
         or not length.size(world).is_at_most(world.steps_in(limit))
@@ -1122,14 +1005,10 @@ proof fn held_size_is_allowed(length: Length, sizes: Sizes, width: Ratio, world:
         or not rest.steps_in(limit).is_at_most(length.size(rest)))
   } by {
     order_in_steps(exactly(width), exactly(limit), world, held, world.steps_in(limit))
-    order_carries(held, length.size(world), world.steps_in(limit))
-    order_carries(held, length.size(rest), world.steps_in(limit))
-    order_carries(world.steps_in(limit), length.size(world), held)
   }
 
   order_of_same(length.size(rest), held, length.size(rest), world.steps_in(width))
   prove (held.top >= 0) == (exactly(width).top >= 0)
-  prove held.top >= 0 or length.size(rest).is_at_most(held)
 }
 
 proof fn shrinks_within_limits(row: [Length], sizes: Sizes, widths: [Ratio]) {
@@ -1147,14 +1026,11 @@ proof fn shrinks_within_limits(row: [Length], sizes: Sizes, widths: [Ratio]) {
         }
       } by {
         world = world_squeezed(sizes, squeeze)
-        prove has_held_widths(row, widths, rank, world)
         held_size_is_allowed(row[at], sizes, width, world)
       }
     } else {
       rest = world_with(sizes, Ratio.whole(0)).at_rest()
-      prove rest.agrees_with(sizes) and identical(rest.at_rest(), rest)
       prove row[at].held_size(rest) == row[at].size(rest)
-      held_size_is_allowed(row[at], sizes, width, rest)
     }
   }
 }
