@@ -89,7 +89,7 @@ These cost more:
   keeps. It grows with the cube if each branch also has many units, as after `y = y.max(a).plus(b)`
   with new units each time. 400 such steps take about five seconds.
 - Fractions with thousands of different denominators make huge numbers, and a row of 10,000 can then
-  take 15 seconds to stretch or shrink. That doesn't happen if they're in separate ranks of shrink.
+  take 15 seconds if they're in the stretch or the shrink of one rank.
 - Limits that are nested 200,000 deep run out of stack, which panics.
 
 ## What's proved
