@@ -1,9 +1,10 @@
 # Notes
 
 ## Open questions about the spec
-- Should a row that fits need a unit that only matters once a length shrinks, as `em` does in
-  `max(100pt + shrink(1), min(1em, 50pt))`? Here it doesn't, since its shrink plays no part. So such
-  a row can be laid out in a wide container, and fail with `Missing` in a narrow one.
+- What is a share of a parent whose width is negative, as `75% - 2em` is on a very narrow page? Here
+  that parent counts as a container of 0pt, so 50% inside it is `max(0pt, 37.5% - 1em)`. No container
+  is negative, and a child has been simplified on that understanding: `max(50%, 0pt)` is just `50%`.
+  A negative container would take it past its own limit, and break rules 1 and 2.
 
 ## Rules that must always hold
 1. However a length is simplified, it's exactly as long as what was written, at every size of every
@@ -20,6 +21,9 @@
    Otherwise it's as short as its lengths allow, with one squeeze for each rank. No rank gives
    anything while the higher ranks could still make the row shorter.
 9. Nothing in a row shrinks past a limit of its own, or from a positive width to a negative one.
+10. A placed length is exactly as long as the child would be with the parent's natural width as its
+    container, or with 0pt if that width is negative.
+11. A placed length needs only the parent's units and the child's named units.
 
 ## Other rules
 - A limit holds while a length stretches or shrinks, so `min(stretch, 300pt)` grows to 300pt and stops.
@@ -30,8 +34,12 @@
 - A minimum or maximum treats two ranks as a sum does: the lower one stays at its natural size. So the
   minimum of two bare stretches of different ranks is 0pt.
 - Fitting uses natural sizes.
+- A placed length has the child's stretch and shrink, with their amounts and ranks, and none of the
+  parent's. A named unit means the same in both, and a share that's left is of the parent's container.
+- Placing needs no sizes and never fails. A child that doesn't need the container comes back unchanged.
 - Nested boxes stay symbolic and quick to use where each is its parent less an indent, at least a
-  floor, and no wider than its parent. Other ways of using a length twice at each step may be slow.
+  floor, and no wider than its parent, whether that's written out or placed. Other ways of using a
+  length twice at each step may be slow.
 - Supplying may leave a branch that never matters, and that branch's units are then still needed, as
   `ch` is in `max(50% + 2pt, min(50% + 1pt, 9ch))`.
 - The container and other units are never negative, so a negative size is refused. A length itself
@@ -54,6 +62,9 @@
   that makes it shortest. A row that's still too long after that isn't a failure.
 - In a row, a width is held at 0pt, or at its natural size if that's negative, while the others go on
   shrinking. A negative amount of shrink makes its length longer as its rank is squeezed.
+- A row that fits doesn't need a unit that only matters to its shrink, as `em` does in
+  `max(100pt + shrink(1), min(1em, 50pt))`. So it can be laid out in a wide container, and fail with
+  `Missing` in a narrow one.
 - A row that's too long needs the units that any row does, and those of all its shrink, even of a rank
   that gives nothing. Whenever `lay_out` fails, it lists both, so supplying what it lists is enough.
 - `lay_out` needs the container's size even if nothing in the row stretches.
