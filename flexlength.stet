@@ -13,6 +13,7 @@ import ./meaning {
   Fraction, World, exactly, fraction, max_of_same, minus_of_same, order_carries,
   order_of_differences, order_of_same, sameness_carries, sign_of_difference, value, whole,
 }
+import ./placement { with_container }
 import ./printing
 import ./ranks { Ranks, outranks }
 import ./ratio
@@ -319,6 +320,17 @@ pub proof fn supplying_in_turn(length: Length, first: Sizes, second: Sizes, both
       sameness_carries(in_turn.size(world), length.size(world), together.size(world))
     }
   }
+}
+
+// Returns this length with its shares taken of the parent's natural size, or of 0pt where that's
+// negative. Any share in the result is of the parent's own container.
+pub fn Length.placed_in(self, parent: Length) -> Length {
+  if not @formula.has(:unit(:container)) { return self }
+
+  // This was simplified for containers that aren't negative, so max(50%, 0pt) is already just 50%.
+  width = parent.natural().max(points(0))
+  formula = with_container(@formula, width.formula, width.denominator)
+  reduced(formula, @denominator.mul(width.denominator), @ranks())
 }
 
 // Returns the length as it is before it stretches or shrinks.

@@ -22,6 +22,7 @@ fn main() {
   Console.print("{length.needs()} {length.natural() == length.grown(Ratio.whole(5))}")
   Console.print("{length.supply(Sizes())} {length.resolve(sizes)} {lay_out([length], sizes)}")
   Console.print("{fixed.fit_spans(percent(100)).map(span => "{span} {span.has(half)}")}")
+  Console.print("{percent(50).placed_in(length)}")
 
   narrow = points(700).plus(shrink(half, rank: 2))
   Console.print("{narrow.shrink_rank is none} {narrow.squeezed(half)} {lay_out([narrow], sizes)}")
