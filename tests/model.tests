@@ -57,7 +57,7 @@ pub const all_units: List<Unit> = [
   :named("é"),
 ]
 
-// A unit is given by its position in `all_units`.
+// A unit is given by its position in `all_units`. In `placed`, the child comes before the parent.
 pub type Written =
   | fixed(Int)
   | relative(Int, Size)
@@ -68,6 +68,7 @@ pub type Written =
   | times(Written, Int, Int)
   | min(Written, Written)
   | max(Written, Written)
+  | placed(Written, Written)
 
 // The highest rank of any stretch in the expression, or -1. Ranks here are never negative.
 pub fn Written.rank(self) -> Int {
@@ -76,6 +77,7 @@ pub fn Written.rank(self) -> Int {
     :stretchy(amount, rank) => if amount == 0 { -1 } else { rank }
     :times(a, top, _) => if top == 0 { -1 } else { a.rank() }
     :plus(a, b) | :minus(a, b) | :min(a, b) | :max(a, b) => max(a.rank(), b.rank())
+    :placed(child, _) => child.rank()
   }
 }
 
@@ -85,6 +87,7 @@ pub fn Written.shrink_rank(self) -> Int {
     :shrinky(amount, rank) => if amount == 0 { -1 } else { rank }
     :times(a, top, _) => if top == 0 { -1 } else { a.shrink_rank() }
     :plus(a, b) | :minus(a, b) | :min(a, b) | :max(a, b) => max(a.shrink_rank(), b.shrink_rank())
+    :placed(child, _) => child.shrink_rank()
   }
 }
 
@@ -113,7 +116,16 @@ pub fn Written.size(self, setting: Setting) -> Exact {
       right = b.size(setting)
       if (left.compare(right) < 0) == (self is :min(_, _)) { left } else { right }
     }
+    :placed(child, parent) => child.size(setting.within(parent))
   }
+}
+
+// The container becomes the parent's natural size, or 0pt if that's negative.
+fn Setting.within(self, parent: Written) -> Setting {
+  width = parent.size(Setting { sizes: @sizes })
+  var inner = copy self
+  inner.sizes[0] = if width.compare(exact(0)) < 0 { exact(0) } else { width }
+  inner
 }
 
 // A size, how fast it changes with more growth or squeeze, and for how much more that rate holds.
@@ -162,6 +174,7 @@ fn Written.trend(self, setting: Setting) -> Trend {
     :times(a, top, bottom) => a.trend(setting).times(exact(top, bottom))
     :min(a, b) => a.trend(setting).times(flip).max(b.trend(setting).times(flip)).times(flip)
     :max(a, b) => a.trend(setting).max(b.trend(setting))
+    :placed(child, parent) => child.trend(setting.within(parent))
   }
 }
 
@@ -232,6 +245,7 @@ pub fn Written.build(self) -> Length {
     :times(a, top, bottom) => a.build().times(Ratio(top, bottom))
     :min(a, b) => a.build().min(b.build())
     :max(a, b) => a.build().max(b.build())
+    :placed(child, parent) => child.build().placed_in(parent.build())
   }
 }
 
@@ -276,6 +290,23 @@ pub fn random_written(edit rng: Rng, unit_count: Size = 3, has_shrink: Bool = fa
   }
 
   parts[parts.size - 1]
+}
+
+// A child in one parent or two, nested either way. Parents are often negative, and may stretch or
+// shrink.
+pub fn random_placed(edit rng: Rng) -> Written {
+  child = random_box(edit rng)
+  parent = random_box(edit rng)
+  match rng.below(4) {
+    0 => :placed(:placed(child, parent), random_box(edit rng))
+    1 => :placed(child, :placed(parent, random_box(edit rng)))
+    else => :placed(child, parent)
+  }
+}
+
+fn random_box(edit rng: Rng) -> Written {
+  if rng.below(4) == 0 { return random_nested_contest(edit rng, 3, 1) }
+  random_written(edit rng, has_shrink: rng.below(2) == 0)
 }
 
 // A maximum of many similar branches, some of them minimums. One branch often covers another only

@@ -4,7 +4,7 @@ import big { Integer }
 import flexlength { BadSize, Length, Missing, Ratio, Sizes, Span, Unit, points, stretch, unit }
 import ./model {
   Exact, Setting, all_units, exact, for_random_cases, from_ratio, random_nested_contest,
-  random_sizes, random_written,
+  random_placed, random_sizes, random_written,
 }
 
 // Works out a printed length as it reads it. It has its own arithmetic, and `setting` has a size
@@ -167,6 +167,13 @@ test "a printed length with shrink reads back too, and has no shrink just before
     for after in "{length}".split_text("shrink(").list()[1..] {
       expect not (after.cut(')').1 else "").starts_with(" + stretch(")
     }
+  })
+}
+
+test "a placed length reads back too" (seed: u64) {
+  for_random_cases(seed, (edit rng) => {
+    length = random_placed(edit rng).build()
+    expect_reads_back(length, all_units[..3], random_sizes(edit rng), Ratio(rng.below(30), 4))
   })
 }
 

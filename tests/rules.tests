@@ -1,10 +1,11 @@
 // Tries the rules in NOTES.md on random lengths.
 
 import flexlength { Length, Ratio, Sizes, lay_out, sum, unit }
-import random
+import random { Rng }
 import ./model {
   Setting, Written, all_units, exact, for_random_cases, from_ratio, random_close_contest,
-  random_hills, random_nested_contest, random_sizes, random_written, sizes_for,
+  random_hills, random_nested_contest, random_placed, random_sizes, random_written, shrunk_to_fit,
+  sizes_for,
 }
 
 const orders = [[0, 1, 2], [0, 2, 1], [1, 0, 2], [1, 2, 0], [2, 0, 1], [2, 1, 0]]
@@ -192,30 +193,33 @@ test "only the highest rank stretches" (seed: u64) {
 
 test "only the highest rank shrinks, and stretch and shrink leave each other alone" (seed: u64) {
   for_random_cases(seed, (edit rng) => {
-    written = random_written(edit rng, has_shrink: true)
-    length = written.build()
-    expect (length.rank else -1) == written.rank()
-    expect (length.shrink_rank else -1) == written.shrink_rank()
-
-    for _ in 0..4 {
-      sizes = random_sizes(edit rng)
-      by = Ratio(rng.below(30), 1 + rng.below(4))
-      natural = Setting { sizes: sizes.map(from_ratio) }
-      squeezed = Setting { ..natural, shrink_rank: written.shrink_rank(), squeeze: from_ratio(by) }
-      grown = Setting { ..natural, rank: written.rank(), growth: from_ratio(by) }
-      trials = [
-        (natural, length.natural()),
-        (squeezed, length.squeezed(by)),
-        (grown, length.grown(by)),
-      ]
-
-      for (setting, moved) in trials {
-        expect moved.rank is none and moved.shrink_rank is none and moved.squeezed(by) == moved
-        resolved = moved.resolve(sizes_for([0, 1, 2], sizes))
-        expect from_ratio(resolved).compare(written.size(setting)) == 0
-      }
-    }
+    expect_moves_as_written(edit rng, random_written(edit rng, has_shrink: true))
   })
+}
+
+fn expect_moves_as_written(edit rng: Rng, written: Written) {
+  length = written.build()
+  expect (length.rank else -1) == written.rank()
+  expect (length.shrink_rank else -1) == written.shrink_rank()
+
+  for _ in 0..4 {
+    sizes = random_sizes(edit rng)
+    by = Ratio(rng.below(30), 1 + rng.below(4))
+    natural = Setting { sizes: sizes.map(from_ratio) }
+    squeezed = Setting { ..natural, shrink_rank: written.shrink_rank(), squeeze: from_ratio(by) }
+    grown = Setting { ..natural, rank: written.rank(), growth: from_ratio(by) }
+    trials = [
+      (natural, length.natural()),
+      (squeezed, length.squeezed(by)),
+      (grown, length.grown(by)),
+    ]
+
+    for (setting, moved) in trials {
+      expect moved.rank is none and moved.shrink_rank is none and moved.squeezed(by) == moved
+      resolved = moved.resolve(sizes_for([0, 1, 2], sizes))
+      expect from_ratio(resolved).compare(written.size(setting)) == 0
+    }
+  }
 }
 
 test "with shrink too, the order of supplying or adding doesn't matter" (seed: u64) {
@@ -326,5 +330,65 @@ test "a row's lengths all have one growth, the first that fills it or comes clos
     for at, each in row {
       expect from_ratio(widths[at]).compare(each.size(setting)) == 0
     }
+  })
+}
+
+test "a placed length is as long as was written, however it stretches or shrinks" (seed: u64) {
+  for_random_cases(seed, (edit rng) => expect_moves_as_written(edit rng, random_placed(edit rng)))
+}
+
+test "placing is like resolving the parent first, and needs no other units" (seed: u64) {
+  for_random_cases(seed, (edit rng) => {
+    count = all_units.size
+    child = random_written(edit rng, count, has_shrink: true).build()
+    parent = random_written(edit rng, count, has_shrink: true).build()
+    placed = child.placed_in(parent)
+    if not child.needs().has(:container) { expect placed == child }
+    for kind in placed.needs() {
+      expect parent.natural().needs().has(kind) or (kind != :container and child.needs().has(kind))
+    }
+
+    var sizes = random_sizes(edit rng, count)
+    positions = List.filled_by(count, at => at)
+    outer = sizes_for(positions, sizes)
+    width = parent.resolve(outer)
+    sizes[0] = if width.is_negative() { Ratio.whole(0) } else { width }
+    expect placed.resolve(outer) == child.resolve(sizes_for(positions, sizes))
+  })
+}
+
+test "no parent takes a child past its limits" (seed: u64) {
+  for_random_cases(seed, (edit rng) => {
+    low = rng.below(7) - 3
+    high = low + rng.below(7)
+    child = Written.min(:max(random_written(edit rng), :fixed(low)), :fixed(high))
+    placed = child.build().placed_in(random_written(edit rng).build())
+    width = from_ratio(placed.resolve(sizes_for([0, 1, 2], random_sizes(edit rng))))
+    expect width.compare(exact(low)) >= 0 and width.compare(exact(high)) <= 0
+  })
+}
+
+test "a placed length may be supplied in any order" (seed: u64) {
+  for_random_cases(seed, (edit rng) => {
+    expect_same_in_any_order(random_placed(edit rng).build(), random_sizes(edit rng))
+  })
+}
+
+test "a row of placed lengths stretches or shrinks as was written" (seed: u64) {
+  for_random_cases(seed, (edit rng) => {
+    row = List.filled_by(2, _ => random_placed(edit rng))
+    whole_row = Written.plus(row[0], row[1])
+    sizes = random_sizes(edit rng)
+    natural = Setting { sizes: sizes.map(from_ratio) }
+    expected = if whole_row.size(natural).compare(natural.sizes[0]) > 0 {
+      shrunk_to_fit(row, natural.sizes)
+    } else {
+      setting = whole_row.grown_to_fill(natural.sizes)
+      row.map(each => each.size(setting))
+    }
+
+    widths = lay_out(row.map(each => each.build()), sizes_for([0, 1, 2], sizes))
+    expect widths.size == row.size
+    for at, width in widths { expect from_ratio(width).compare(expected[at]) == 0 }
   })
 }
