@@ -19,6 +19,9 @@ fn main() {
   timed("make calls that leave that column as it is, 1,000 times each", () => keep_widest(1000))
   timed("use a reply 200 levels deep, with a new unit in each indent", () => use_deep_reply(200))
   timed("resolve a knockout of 1,024 separate units", () => resolve_knockout(10))
+  timed("place a sum of 10,000 clamped columns, and place a column in it", () => place_sum(10_000))
+  timed("place the widest of 1,000 separate units and a share", () => place_widest(1000))
+  timed("place 200 replies, with a new unit in each indent", () => place_replies(200))
 }
 
 fn timed<E>(title: Str, is_right: fn() -> Bool fails E) fails E {
@@ -178,4 +181,35 @@ fn resolve_knockout(rounds: Size) -> Bool {
 
   (winner, size) = players[0]
   winner.resolve(sizes) == Ratio.whole(size)
+}
+
+fn place_sum(count: Size) -> Bool {
+  row = sum(List.filled_by(count, at => clamped_column(at)))
+  placed = row.placed_in(percent(75).minus(unit(2, :named("em"))))
+  font = Sizes.of(:named("em"), 12)
+  width = row.resolve(Sizes.of(:container, 299_976))
+  page = font.also(:container, 400_000)
+  placed.resolve(page) == width
+    and percent(50).max(points(100)).placed_in(placed).resolve(page) == width.times(Ratio(1, 2))
+}
+
+fn place_widest(count: Int) -> Bool {
+  (widest, cells) = widest_cell(count)
+  placed = widest.max(percent(50)).placed_in(percent(100).min(points(4 * count)))
+  placed.resolve(cells.also(:container, count)) == Ratio.whole(count)
+    and placed.resolve(cells.also(:container, 5 * count)) == Ratio.whole(2 * count)
+}
+
+fn place_replies(levels: Int) -> Bool {
+  var reply = percent(100).min(points(4000)), sizes = Sizes.of(:container, 5000)
+  var level = 0
+  is_built = repeat_quickly(levels, () => {
+    level += 1
+    sizes.add(:named("indent {level}"), 3)
+    indented = percent(100).minus(unit(1, :named("indent {level}")))
+    reply = indented.max(points(100)).min(percent(100)).placed_in(reply)
+    "{reply}".count(", ") < 5
+  })
+
+  is_built and reply.resolve(sizes) == Ratio.whole(4000 - 3 * levels)
 }

@@ -89,6 +89,19 @@ test "the first parent may have a limit, and the indents may differ" {
   }
 }
 
+test "a thread of 200 replies that's placed is as short as one that's written out" {
+  wording = each(Wording.all)
+  is_from_inside = each(false, true)
+  one_level = plain_reply(1, wording)
+  var reply = percent(100)
+  for _ in 0..200 {
+    reply = if is_from_inside { reply.placed_in(one_level) } else { one_level.placed_in(reply) }
+    expect "{reply}".size < 100
+  }
+
+  expect reply == plain_reply(200, wording)
+}
+
 test "any thread's replies stay short, and are as wide as was written" (seed: u64) {
   var rng = random.new(seed)
   first = if rng.below(2) == 0 {
@@ -128,6 +141,33 @@ fn expect_short_thread(edit rng: Rng, first: Written, levels: Int) {
     staged = staged.supply(sizes_for([at], sizes))
     expect staged == reply.supply(sizes_for(order[..=done], sizes))
   }
+}
+
+test "any thread that's placed stays short, from the inside out or the outside in" (seed: u64) {
+  var rng = random.new(seed)
+  first = random_written(edit rng)
+  floor = random_floor(edit rng).build()
+  branch_limit = 6 * (branch_count(first.build().max(points(0))) + branch_count(floor))
+  levels = List.filled_by(20, _ => {
+    reply_to(percent(100), random_indent(edit rng).build(), floor, Wording.all[rng.below(2)])
+  })
+
+  var sizes = random_sizes(edit rng)
+  sizes[0] = Ratio(rng.below(400), 2)
+  known = sizes_for([0, 1, 2], sizes)
+  fonts = sizes_for([1, 2], sizes)
+
+  var outside_in = first.build(), inside_out = percent(100)
+  var width = outside_in.max(points(0)).resolve(known)
+  for at, level in levels {
+    outside_in = level.placed_in(outside_in)
+    inside_out = inside_out.placed_in(levels[levels.size - 1 - at])
+    expect branch_count(outside_in) <= branch_limit and branch_count(inside_out) <= branch_limit
+    width = level.resolve(fonts.also(:container, width))
+  }
+
+  expect outside_in.resolve(known) == width
+  expect inside_out.placed_in(first.build()).resolve(known) == width
 }
 
 fn branch_count(length: Length) -> Int { "{length}".count(", ") + 1 }
