@@ -21,7 +21,7 @@ import ./sizes as known { common_denominator, has_only_units, only_flex }
 import ./substitution { substitute }
 import ./units
 import ./unknowns { has_no_new_unknowns, is_supplied, is_worked_out, mentions, others_are_ignored }
-import ./worlds { world_squeezed, world_with }
+import ./worlds { world_squeezed, world_with, world_within }
 
 pub type Ratio = ratio.Ratio
 pub trait Amount = ratio.Amount
@@ -325,12 +325,89 @@ pub proof fn supplying_in_turn(length: Length, first: Sizes, second: Sizes, both
 // Returns this length with its shares taken of the parent's natural size, or of 0pt where that's
 // negative. Any share in the result is of the parent's own container.
 pub fn Length.placed_in(self, parent: Length) -> Length {
-  if not @formula.has(:unit(:container)) { return self }
+  claim result.ranks() == @ranks()
+  claim @has_unit(:container) or identical(result, self)
+  claim every kind: Unit {
+    if result.has_unit(kind) {
+      parent.has_unit(kind) or (kind != :container and @has_unit(kind))
+    }
+  }
 
-  // This was simplified for containers that aren't negative, so max(50%, 0pt) is already just 50%.
-  width = parent.natural().max(points(0))
+  claim every world: World, inner: World {
+    if world.surrounds(inner, parent.room_in(world)) { result.size(world).is_same(@size(inner)) }
+  }
+
+  if not @formula.has(:unit(:container)) {
+    prove every world: World, inner: World {
+      if world.differs_only_in_container(inner) { @size(world) == @size(inner) }
+    } by {
+      others_are_ignored(@formula, world, inner)
+    }
+
+    return self
+  }
+
+  width = parent.as_container()
   formula = with_container(@formula, width.formula, width.denominator)
-  reduced(formula, @denominator.mul(width.denominator), @ranks())
+  denominator: Positive = @denominator.mul(width.denominator)
+  placed = reduced(formula, denominator, @ranks())
+  prove every world: World, inner: World {
+    if world.surrounds(inner, parent.room_in(world)) { placed.size(world).is_same(@size(inner)) }
+  } by {
+    sameness_carries(whole(inner.size_of(:container)), parent.room_in(world), width.size(world))
+    sameness_carries(placed.size(world), fraction(formula, denominator, world), @size(inner))
+  }
+
+  placed
+}
+
+// A child was simplified for containers that aren't negative, so max(50%, 0pt) is already just 50%.
+// A negative one would take it past its limit.
+fn Length.as_container(self) -> Length {
+  claim every kind: Unit {
+    if result.has_unit(kind) { @has_unit(kind) }
+  }
+
+  claim every world: World { result.size(world).is_same(@room_in(world)) }
+
+  @natural().max(points(0))
+}
+
+// Resolving a placed length gives the same as resolving the parent, and then the child with that
+// width, or 0pt, as its container.
+pub proof fn resolving_in_turn(child: Length, parent: Length, outer: Sizes, inner: Sizes) {
+  require has_only_units(outer), has_only_units(inner)
+  require every kind: Unit { kind == :container or inner.get(kind) == outer.get(kind) }
+
+  claim if parent.resolve(outer) returns width
+      and inner.get(:container) is some(room)
+      and exactly(room).is_same(exactly(width).max(whole(0)))
+      and child.resolve(inner) returns in_turn
+      and child.placed_in(parent) returns placed
+      and placed.resolve(outer) returns at_once {
+    exactly(at_once).is_same(exactly(in_turn))
+  }
+
+  if parent.resolve(outer) returns width
+      and inner.get(:container) is some(room)
+      and exactly(room).is_same(exactly(width).max(whole(0)))
+      and child.resolve(inner) returns in_turn
+      and child.placed_in(parent) returns placed
+      and placed.resolve(outer) returns at_once {
+    // Growing by `room` gives a world whose steps are fine enough to measure it.
+    grown = world_with(outer, room)
+    world = grown.at_rest()
+    within = world_within(world, grown.growth)
+    prove world.agrees_with(outer)
+    prove within.agrees_with(inner)
+    prove parent.size(world).is_same(world.steps_in(width))
+    room_in_steps(parent.size(world), width, room, world)
+    sameness_carries(whole(grown.growth), world.steps_in(room), parent.room_in(world))
+    prove world.surrounds(within, parent.room_in(world))
+    sameness_carries(world.steps_in(at_once), placed.size(world), child.size(within))
+    sameness_carries(world.steps_in(at_once), child.size(within), world.steps_in(in_turn))
+    same_in_steps(at_once, in_turn, world)
+  }
 }
 
 // Returns the length as it is before it stretches or shrinks.

@@ -172,6 +172,8 @@ fn add_units_of(atom: Atom, edit found: Set<Unit>) {
 }
 
 pub fn Formula.has(self, unknown: Atom) -> Bool {
+  claim if unknown is :unit(_) { result == mentions(self, unknown) }
+
   @terms.any(term => {
     :greatest(branches) = term.atom else return term.atom == unknown
     branches.any(branch => branch.has(unknown))

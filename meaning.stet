@@ -43,6 +43,18 @@ pub spec fn World.agrees_with(self, sizes: Sizes) -> Bool {
   has_only_units(sizes) and @is_split_into(sizes, self)
 }
 
+// Whether `inner` is like this world, except that its container is so many steps long.
+pub spec fn World.surrounds(self, inner: World, width: Fraction) -> Bool {
+  @differs_only_in_container(inner) and whole(inner.size_of(:container)).is_same(width)
+}
+
+pub spec fn World.differs_only_in_container(self, inner: World) -> Bool {
+  inner.point == @point
+    and inner.growth == @growth
+    and inner.squeeze == @squeeze
+    and every unit: Unit { unit == :container or inner.size_of(unit) == @size_of(unit) }
+}
+
 pub spec fn World.has_grown(self, growth: Ratio) -> Bool {
   whole(@growth).is_same(@steps_in(growth)) and @squeeze == 0
 }

@@ -24,6 +24,9 @@ spec fn Length.size_beside(self, other: Length, world: World) -> Fraction {
   @size_under(other.ranks(), world)
 }
 
+// How long a container this is for a length that's placed in it.
+spec fn Length.room_in(self, world: World) -> Fraction { @size(world.at_rest()).max(whole(0)) }
+
 // Whether `needs` lists this unit.
 spec fn Length.has_unit(self, kind: Unit) -> Bool { mentions(@formula, :unit(kind)) }
 

@@ -29,6 +29,16 @@ pub spec fn world_squeezed(sizes: Sizes, squeeze: Ratio) -> World {
   World { ..grown, growth: 0, squeeze: grown.growth }
 }
 
+pub spec fn world_within(world: World, steps: Int) -> World {
+  opaque
+
+  require steps >= 0
+
+  claim world.surrounds(result, whole(steps))
+
+  World { ..world, units: world.units + [UnitSize { unit: :container, steps }] }
+}
+
 // Takes the units one at a time, and makes the steps fine enough for each.
 spec fn world_for(units: [Unit], sizes: Sizes, growth: Ratio) -> World {
   require exactly(growth).top >= 0

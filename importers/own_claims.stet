@@ -22,6 +22,12 @@ fn spring_between(low: Length, high: Length) -> Length {
   stretch(1).max(low).min(high)
 }
 
+fn half_of(parent: Length) -> Length {
+  claim result.rank is none
+
+  percent(50).placed_in(parent)
+}
+
 fn margin_in_points(width: Int) -> Ratio {
   claim succeeds
 
@@ -31,5 +37,6 @@ fn margin_in_points(width: Int) -> Ratio {
 fn main() {
   Console.print("{margin_in_points(2)}")
   spring = spring_between(points(10), points(90))
+  Console.print("{half_of(spring)}")
   Console.print("{containers_for(spring)} {widths_of([spring], Sizes.of(:container, 50))}")
 }
