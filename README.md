@@ -28,6 +28,10 @@ fn main() {
   margin = points(40).plus(shrink(1, rank: 2)).max(points(4))
   tight = [margin, points(620).plus(shrink(1)), margin]
   Console.print("{lay_out(tight, page)}")            // [4, 592, 4]
+
+  article = percent(80).plus(unit(2, em))
+  figure = percent(50).placed_in(article)
+  Console.print("{figure}")                          // 40% + 1em
 }
 ```
 
@@ -47,6 +51,7 @@ and `to_int(rounding)`. `Ratio.from_float(x)` takes a measured size in. `Ratio(n
 | `shrink(n, rank: 2)` | 0 points that can get shorter, by `n` for each point of squeeze. It's ranked in the same way |
 | `a.plus(b)`, `a.minus(b)`, `a.times(n)`, `sum(list)` | Sums and scaling |
 | `a.max(b)`, `a.min(b)` | At least `b`, and at most `b`. These also hold while a length stretches or shrinks |
+| `child.placed_in(parent)` | The child, with its shares taken of the parent. Any share that's left is of the parent's own container |
 | `Sizes()`, `Sizes.of(unit, n)`, `sizes.also(unit, n)`, `sizes.add(unit, n)` | Known sizes, in points. `add` edits in place. A negative size, or two for one unit, fails with `BadSize` |
 | `a.supply(sizes)`, `a.needs()` | The length with those sizes put in, and the units that it still has |
 | `a.resolve(sizes)` | Its points, before any stretching or shrinking |
@@ -63,6 +68,11 @@ In a row that's too long, nothing stretches. The highest rank of shrink gives wa
 lower rank gives only what the higher ones couldn't. No width shrinks below 0pt, and a negative one
 gets no shorter. If the row still doesn't fit, `lay_out` returns those widths anyway.
 
+`placed_in` needs no sizes and never fails. A share is of the parent's natural size, and the child
+keeps only its own stretch and shrink. A named unit means the same in both, so to give the child a
+font of its own, supply its em first. No container is negative, so a negative parent counts as
+0pt. That's why 50% placed in `75% - 2em` is `max(0pt, 37.5% - 1em)`.
+
 Simplifying is cautious. It can keep a branch that never matters, and then `needs` lists that
 branch's units too. `==` compares simplified forms, so two lengths can always be the same size and
 still differ, as `max(a, b) + min(a, b)` and `a + b` do.
@@ -75,14 +85,17 @@ length has a rank of its own.
 So does a thread of replies 200 levels deep, where each is `parent.minus(indent).max(floor).min(parent)`
 or `parent.minus(indent).max(parent.min(floor))`. The indents may be any positive amounts of points or
 named units, the floor is the same at every level, and the first parent may have a limit. From 100%,
-with indents of 2em, the last reply is just `min(100%, max(100% - 400em, 100pt))`.
+with indents of 2em, the last reply is just `min(100%, max(100% - 400em, 100pt))`. It's as quick
+to write each level in terms of 100%, and place it in its parent.
+
+Placing a child takes about as long as building it again, with the parent written in place of 100%.
 
 These cost more:
 - **Other ways of using a length twice in each of many nested steps can double the time at every
   step.** With a padding that's a share of the parent, as in
   `inner = outer.minus(outer.times(Ratio(1, 10)).max(points(2)))`, resolving takes a second at 20
-  levels, and half a minute at 25. So for such boxes, resolve each one and give its size to the next
-  as the container.
+  levels, and half a minute at 25. Placing such boxes in one another doubles too, and 20 levels can
+  take ten seconds. So resolve each one, and give its size to the next as the container.
 - A thread of 200 replies can take seconds if its first parent has about 40 branches, or has 10 and
   every indent is in a new unit. So can one whose floor has limits nested three or more deep.
 - The time grows with the square of how deeply limits are nested, and of how many branches one limit
@@ -119,6 +132,13 @@ These hold for all lengths and all sizes of the units, however large or fine.
   nothing is guessed.
 - `Missing` lists at least one unit. Each has no size yet, and is one that a length needs or, in
   `lay_out`, the container.
+
+**Placing**
+- A placed length has the child's ranks. However far it stretches or is squeezed, it's exactly as long
+  as the child would be in a container of the parent's natural size, or of 0pt if that's negative.
+- So resolving it gives the same number as resolving the parent, and then the child in that container.
+- It needs only the parent's units and the child's named units.
+- A child that doesn't need the container comes back unchanged.
 
 **Fitting**
 - The spans from `fit_spans` hold every container size that fits, and no other. They're in order,
@@ -158,7 +178,8 @@ Examples cover these, or random lengths do, against a plain model or the rule it
   with up to eight units, in any order and in overlapping groups, and with sizes of over 64 bits.
 - Supplying just what `Missing` lists is enough. Units are listed once each, in order.
 - Which branches get dropped and which units cancel, and so how short the list from `needs` is.
-- A thread of replies stays short, and so is quick to use.
+- A thread of replies stays short, and so is quick to use, whether it's written out or placed.
+- A placed length doesn't need a unit that drops out of the parent's natural size.
 - `lay_out` needs the container even if nothing stretches. A row that fits doesn't need a unit that
   only matters to its shrink.
 - If a row is left too long, no other squeeze of any rank would shorten it. That follows from the
