@@ -349,13 +349,11 @@ pub fn Length.placed_in(self, parent: Length) -> Length {
 
   width = parent.as_container()
   formula = with_container(@formula, width.formula, width.denominator)
-  denominator: Positive = @denominator.mul(width.denominator)
-  placed = reduced(formula, denominator, @ranks())
+  placed = reduced(formula, @denominator.mul(width.denominator), @ranks())
   prove every world: World, inner: World {
     if world.surrounds(inner, parent.room_in(world)) { placed.size(world).is_same(@size(inner)) }
   } by {
     sameness_carries(whole(inner.size_of(:container)), parent.room_in(world), width.size(world))
-    sameness_carries(placed.size(world), fraction(formula, denominator, world), @size(inner))
   }
 
   placed
@@ -400,10 +398,8 @@ pub proof fn resolving_in_turn(child: Length, parent: Length, outer: Sizes, inne
     within = world_within(world, grown.growth)
     prove world.agrees_with(outer)
     prove within.agrees_with(inner)
-    prove parent.size(world).is_same(world.steps_in(width))
     room_in_steps(parent.size(world), width, room, world)
     sameness_carries(whole(grown.growth), world.steps_in(room), parent.room_in(world))
-    prove world.surrounds(within, parent.room_in(world))
     sameness_carries(world.steps_in(at_once), placed.size(world), child.size(within))
     sameness_carries(world.steps_in(at_once), child.size(within), world.steps_in(in_turn))
     same_in_steps(at_once, in_turn, world)

@@ -97,6 +97,7 @@ fn placed_greatest(branches: [Formula], width: Formula, scale: Positive) -> Form
       largest(placed, world) == scale.value() * largest(branches, inner)
     }
   } by {
+    // Every branch was scaled by the same positive number, so the same one is largest.
     prove every at in 0..branches.size {
       value(placed[at], world) == scale.value() * value(branches[at], inner)
     }
@@ -118,16 +119,6 @@ fn longest(formulas: [Formula]) -> Formula {
   }
 
   var so_far = formulas[0]
-  for at in 1..formulas.size {
-    invariant every world: World { value(so_far, world) == largest(formulas[..at], world) }
-    invariant every unknown: Atom {
-      if mentions(so_far, unknown) {
-        any formula in formulas { mentions(formula, unknown) }
-      }
-    }
-
-    so_far = longer(so_far, formulas[at])
-  }
-
+  for at in 1..formulas.size { so_far = longer(so_far, formulas[at]) }
   so_far
 }

@@ -69,7 +69,6 @@ proof fn room_in_steps(size: Fraction, width: Ratio, room: Ratio, world: World) 
 
   if exactly(width).top >= 0 {
     same_in_steps(room, width, world)
-    sameness_carries(world.steps_in(room), world.steps_in(width), size)
   } else {
     prove exactly(room).top == 0 and size.top < 0
   }
