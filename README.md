@@ -107,7 +107,8 @@ These cost more:
 
 ## What's proved
 
-These hold for all lengths and all sizes of the units, however large or fine.
+These hold for all lengths and all sizes of the units, however large or fine. A length's natural size
+is its size before it stretches or shrinks.
 
 **Building lengths**
 - `points`, `picas`, `inches`, `millimeters`, `centimeters`, `percent`, `unit`, `stretch` and `shrink`
@@ -136,26 +137,27 @@ These hold for all lengths and all sizes of the units, however large or fine.
 **Placing**
 - A placed length has the child's ranks. However far it stretches or is squeezed, it's exactly as long
   as the child would be in a container of the parent's natural size, or of 0pt if that's negative.
-- So resolving it gives the same number as resolving the parent, and then the child in that container.
+- So resolving it gives the same number as resolving the parent, and then the child in that container,
+  as long as none of those calls fails with `Missing`.
 - It needs only the parent's units and the child's named units.
 - A child that doesn't need the container comes back unchanged.
 
 **Fitting**
-- The spans from `fit_spans` hold every container size that fits, and no other. They're in order,
-  none is empty, and no two touch. It succeeds if neither length needs any other unit.
+- The spans from `a.fit_spans(b)` hold every container size at which `a` is no longer than `b`, and no
+  other. That compares natural sizes, so a length that would only fit by shrinking doesn't count.
+- The spans are in order, none is empty, and no two touch.
+- `fit_spans` succeeds if neither length needs any unit but the container.
 
 **Rows**
-- In a row that fits or has no shrink, nothing shrinks. Every length of the top rank has one common
-  growth, and the others keep their natural sizes. That growth is the first that fills the container
-  or, if none does, the first that comes closest. The widths add up to no more than the container,
-  unless they're all natural sizes.
-- In any other row, nothing stretches, and a length with no shrink keeps its natural size. Each rank
-  of shrink has one common squeeze. With the higher ranks at their final widths and the lower ones at
-  their natural sizes, it's the first that makes the row fit or, if none does, the first that makes
-  it shortest.
-- Such a row never ends up shorter than its container. Each width is at least 0pt, or else at least
-  its natural size.
-- No width passes a limit that its length keeps to however it's stretched or squeezed.
+- If a row's natural sizes fit, nothing shrinks, and the row never passes its container. The lengths
+  with the top rank of stretch share one growth, and the others keep their natural sizes. It's the
+  smallest growth that fills the container or, if none does, the smallest that comes closest.
+- If a row is too long, nothing stretches, and a length with no shrink keeps its natural size. The
+  ranks of shrink take turns, from the highest down. In its turn, a rank's lengths share the smallest
+  squeeze that makes the row fit or, if none does, the smallest that makes it shortest.
+- Shrinking never leaves a row shorter than its container. It takes no width below 0pt, and makes no
+  negative width shorter.
+- If a length stays within a limit at every growth and squeeze, so does its width in a row.
 - `lay_out` succeeds if it's given the container and what each length needs.
 
 ### Where the proofs stop
