@@ -71,3 +71,71 @@ Each of these was seen. All but the first are in README.md or NOTES.md, and look
 
 The owner has already accepted that a row can lay out in a wide container, and fail with `Missing` in
 a narrow one.
+
+## 2027-01-07, at e11c401
+
+One more bug in the time that placing takes. No wrong answer or panic was seen. The code hasn't changed
+since the review above, so its bug and its five questions are still open.
+
+### What was tried
+- About 3,300 threads of replies, aiming for 200 levels. Their first parents were nested boxes or wide
+  columns. Their floors were deep, shares of the first parent, or different at each level. Their
+  indents were floats or had limits, and some had stretch or shrink in each position.
+- 60,000 random lengths that were supplied, grown, squeezed or placed partway through being built, with
+  floats and with limits of over 32 branches. Supplying in turn was always `==` to supplying together,
+  and `sum` to repeated `plus`. Each case also printed, fitted and laid out a row without a panic.
+- Tables and trees of up to 10,000 cells, running maximums, limits nested 10,000 deep, and rows of
+  10,000 with thousands of denominators. Some were timed with exact fractions and again with floats.
+- The package inside a web page, with boxes 400 deep, floats and extreme Ints. slow/own_claims.sh passes.
+
+### Bug: placing 15 replies that can stretch takes a minute and a half
+**Input.** A reply is its parent less 2em, at least 100pt and no wider than its parent. It can also
+stretch, up to its parent's width.
+
+```stet
+reply = percent(100).minus(unit(2, em)).plus(stretch(1)).max(points(100)).min(percent(100))
+var placed = percent(100)
+for _ in 0..15 { placed = reply.placed_in(placed) }
+```
+
+**The right answer** takes milliseconds. A parent's stretch isn't passed on, so this has the same size
+as a thread in which only the last reply stretches. Placing 200 levels of that takes 5 ms, and the
+result prints in under 120 bytes.
+
+The same happens in the very thread that README.md's Speed section promises, if its floor is flexible:
+
+```stet
+floor = points(100).plus(stretch(1)).plus(shrink(1))
+reply = percent(100).minus(unit(2, em)).max(floor).min(percent(100))
+```
+
+That floor is the same at every level. Written out, 200 levels take 8 ms, and README.md says "It's as
+quick to write each level in terms of 100%, and place it in its parent."
+
+**What it did.** In a built program, the printed form doubled at each level, and the time more than
+doubled. The widths were right. Both runs were stopped after 280 s.
+
+| Levels | Reply that stretches | Flexible floor | Printed bytes, for either |
+|-|-|-|-|
+| 10 | 0.7 s | 0.1 s | about 28,000 |
+| 15 | 96 s | 6 s | about 885,000 |
+| 16 | 247 s | 14 s | about 1,770,000 |
+| 19 | not reached | 163 s | 14,155,798 for the floor |
+
+- Unlike the bug above, this one needs stretch or shrink. Without them, both threads are quick.
+- Placed from the inside out, by `placed.placed_in(reply)`, both are quick too.
+- With a floor of just `100pt + shrink(1)` or `100pt + stretch(1)`, 200 levels take 1 s, or 6 s to 9 s if
+  each indent is in a new unit. Written out, those take 3 ms and about 0.1 s.
+
+### For the owner to decide
+1. **Should a thread be quick if its indent has a limit, or its floor varies?** NOTES.md promises speed
+   for "an indent" and "a floor", with no conditions. README.md and the ticket about replies promise
+   less. Written out, with an indent of `min(2em, 20pt)`, 20 levels take 79 s and print as 40 MB. With
+   a floor in a new unit at each level, 15 levels take 7 s. Either the code or that line should change.
+2. **May a measured float make building over 20 times slower?** README.md suggests `Ratio.from_float`,
+   and doesn't warn of this. In a tree of 10,000 cells that are each their own unit, let each box be
+   the widest of its 10 children plus 1.2em, with a cap in points. Building it takes 2.3 s if 1.2 is
+   `Ratio(6, 5)`, and 54 s if it's a float. At 1,000 cells, that's 0.1 s and 1.5 s.
+3. **Is the cube in README.md acceptable for a long page?** Stacking blocks of unknown heights, each no
+   higher up than a fixed place, is `y = y.max(points(20 * at)).plus(unit(1, :named("h{at}")))`. That
+   takes 10 s for 400 blocks, and 146 s for 1,000.
