@@ -5,6 +5,7 @@ import random { Rng }
 import ./model {
   Setting, Written, from_ratio, random_nested_contest, random_sizes, random_written, sizes_for,
 }
+import ./nesting { branch_count, widths_in }
 
 const em: Unit = :named("em")
 
@@ -39,10 +40,6 @@ fn last_reply(
 
 fn plain_reply(levels: Int, wording: Wording) -> Length {
   last_reply(percent(100), [unit(2, em)], levels, wording)
-}
-
-fn widths_in(containers: [Int], reply: Length, font: Sizes) -> Text {
-  "{containers.map(container => reply.resolve(font.also(:container, container)))}"
 }
 
 test "a reply prints as its first parent less all the indents" {
@@ -169,8 +166,6 @@ test "any thread that's placed stays short, from the inside out or the outside i
   expect outside_in.resolve(known) == width
   expect inside_out.placed_in(first.build()).resolve(known) == width
 }
-
-fn branch_count(length: Length) -> Int { "{length}".count(", ") + 1 }
 
 fn random_indent(edit rng: Rng) -> Written {
   amount = 1 + rng.below(3)
