@@ -1,7 +1,9 @@
 // Boxes that each use their parent once, placed in one another.
 
 import flexlength { Length, Ratio, Sizes, Unit, percent, points, unit }
-import ./nesting { Order, nested, widths_in }
+import random { Rng }
+import ./model { Written }
+import ./nesting { Order, expect_nested_as_written, nested, random_flex, random_limited, widths_in }
 
 const em: Unit = :named("em")
 
@@ -48,4 +50,44 @@ test "50 boxes with no floor can be placed, though they get negative" {
   nest = boxes(50, padded(), order)
   expect widths_in([10], nest, font) == "[-20]"
   expect nest.resolve(font.also(:container, 100_000)) == innermost_width()
+}
+
+test "any boxes that use their parent once nest with no more limits than were written" (seed: u64) {
+  var rng = random.new(seed)
+  first = random_box(edit rng)
+  is_repeated = rng.below(2) == 0
+  written = List.filled_by(12, _ => if is_repeated { first } else { random_box(edit rng) })
+  levels = written.map(box => box.build())
+
+  // A box has one more limit as a parent, which holds it at 0pt.
+  branch_limit = written.sum(box => limit_count(box) + 1)
+  for order in Order.all {
+    expect_nested_as_written(edit rng, nested(levels, order, branch_limit), written)
+  }
+}
+
+fn random_box(edit rng: Rng) -> Written {
+  var box = Written.relative(1, 0)
+  for _ in 0..=rng.below(6) {
+    other = random_limited(edit rng)
+    box = match rng.below(10) {
+      0 | 1 => :times(box, 5 + rng.below(6), 10)
+      2 | 3 | 4 => :minus(box, other)
+      5 => :minus(:times(other, 100, 1), box)
+      6 => :plus(box, random_flex(edit rng))
+      7 | 8 => :max(box, :times(other, 1 + rng.below(9), 1))
+      else => :min(box, :times(other, 100, 1))
+    }
+  }
+
+  box
+}
+
+fn limit_count(written: Written) -> Int {
+  match written {
+    :fixed(_) | :relative(_, _) | :stretchy(_, _) | :shrinky(_, _) => 0
+    :times(a, _, _) => limit_count(a)
+    :plus(a, b) | :minus(a, b) => limit_count(a) + limit_count(b)
+    :min(a, b) | :max(a, b) | :placed(a, b) => limit_count(a) + limit_count(b) + 1
+  }
 }

@@ -1,7 +1,9 @@
 // Helpers for tests of deeply nested lengths. These count branches where they might have measured
 // time, so that a length that doubles fails its test and doesn't hang it.
 
-import flexlength { Length, Sizes }
+import flexlength { Length, Ratio, Sizes }
+import random { Rng }
+import ./model { Setting, Written, from_ratio, random_sizes, sizes_for }
 
 pub type Order = outside_in | inside_out
 
@@ -17,8 +19,86 @@ pub fn nested(levels: [Length], order: Order, branch_limit: Int) -> Length {
   nest
 }
 
-pub fn branch_count(length: Length) -> Int { "{length}".count(", ") + 1 }
+pub fn branch_count(length: Length) -> Int {
+  text = "{length}"
+  text.count(", ") - text.count(", rank") + 1
+}
 
 pub fn widths_in(containers: [Int], length: Length, font: Sizes) -> Text {
   "{containers.map(container => length.resolve(font.also(:container, container)))}"
+}
+
+// A positive amount of points or of a named unit.
+pub fn random_amount(edit rng: Rng) -> Written {
+  amount = 1 + rng.below(3)
+  whole: Written = if rng.below(2) == 0 {
+    :fixed(amount)
+  } else {
+    :relative(amount, 1 + rng.below(2))
+  }
+
+  :times(whole, 1, 1 + rng.below(3))
+}
+
+// Such an amount, which may have an upper limit, a lower limit or both.
+pub fn random_limited(edit rng: Rng) -> Written {
+  amount = random_amount(edit rng)
+  low = random_amount(edit rng)
+  high = random_amount(edit rng)
+  match rng.below(5) {
+    0 => amount
+    1 => :min(amount, high)
+    2 => :max(amount, low)
+    3 => :max(:min(amount, high), low)
+    else => :min(:max(amount, low), high)
+  }
+}
+
+// Stretch or shrink, whose natural size is 0pt.
+pub fn random_flex(edit rng: Rng) -> Written {
+  stretchy = Written.stretchy(rng.below(4) - 1, rng.below(2))
+  shrinky = Written.shrinky(rng.below(4) - 1, rng.below(2))
+  match rng.below(5) {
+    0 => stretchy
+    1 => shrinky
+    2 => :plus(stretchy, shrinky)
+    3 => :min(stretchy, random_amount(edit rng))
+    else => :max(shrinky, :times(random_amount(edit rng), -1, 1))
+  }
+}
+
+// Checks a nest of these levels against the model, at rest, grown and squeezed, and with its units
+// supplied in turn.
+pub fn expect_nested_as_written(edit rng: Rng, nest: Length, levels: [Written]) {
+  var written = levels[0]
+  for level in levels[1..] { written = :placed(level, written) }
+
+  var sizes = random_sizes(edit rng)
+  sizes[0] = Ratio(rng.below(4000), 2)
+  by = Ratio(rng.below(30), 2)
+  natural = Setting { sizes: sizes.map(from_ratio) }
+  trials = [
+    (natural, nest),
+    (Setting { ..natural, rank: written.rank(), growth: from_ratio(by) }, nest.grown(by)),
+    (
+      Setting { ..natural, shrink_rank: written.shrink_rank(), squeeze: from_ratio(by) },
+      nest.squeezed(by),
+    ),
+  ]
+
+  for (setting, moved) in trials {
+    width = moved.resolve(sizes_for([0, 1, 2], sizes))
+    expect from_ratio(width).compare(written.size(setting)) == 0
+  }
+
+  expect_supplied_in_turn(edit rng, nest, sizes)
+}
+
+pub fn expect_supplied_in_turn(edit rng: Rng, length: Length, sizes: [Ratio]) {
+  var order = [0, 1, 2], staged = length
+  rng.shuffle(edit order)
+  for done, at in order {
+    staged = staged.supply(sizes_for([at], sizes))
+    expect staged == length.supply(sizes_for(order[..=done], sizes))
+  }
 }

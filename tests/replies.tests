@@ -5,7 +5,7 @@ import random { Rng }
 import ./model {
   Setting, Written, from_ratio, random_nested_contest, random_sizes, random_written, sizes_for,
 }
-import ./nesting { branch_count, widths_in }
+import ./nesting { branch_count, expect_supplied_in_turn, random_amount, widths_in }
 
 const em: Unit = :named("em")
 
@@ -122,7 +122,7 @@ fn expect_short_thread(edit rng: Rng, first: Written, levels: Int) {
   var reply = first.build(), width = first.size(setting)
   branch_limit = 6 * (branch_count(reply) + branch_count(floor.build()))
   for _ in 0..levels {
-    indent = random_indent(edit rng)
+    indent = random_amount(edit rng)
     reply = reply_to(reply, indent.build(), floor.build(), wordings[rng.below(2)])
     expect branch_count(reply) <= branch_limit
 
@@ -132,12 +132,7 @@ fn expect_short_thread(edit rng: Rng, first: Written, levels: Int) {
     expect from_ratio(reply.grown(growth).resolve(known)).compare(width) == 0
   }
 
-  var order = [0, 1, 2], staged = reply
-  rng.shuffle(edit order)
-  for done, at in order {
-    staged = staged.supply(sizes_for([at], sizes))
-    expect staged == reply.supply(sizes_for(order[..=done], sizes))
-  }
+  expect_supplied_in_turn(edit rng, reply, sizes)
 }
 
 test "any thread that's placed stays short, from the inside out or the outside in" (seed: u64) {
@@ -146,7 +141,7 @@ test "any thread that's placed stays short, from the inside out or the outside i
   floor = random_floor(edit rng).build()
   branch_limit = 6 * (branch_count(first.build().max(points(0))) + branch_count(floor))
   levels = List.filled_by(20, _ => {
-    reply_to(percent(100), random_indent(edit rng).build(), floor, Wording.all[rng.below(2)])
+    reply_to(percent(100), random_amount(edit rng).build(), floor, Wording.all[rng.below(2)])
   })
 
   var sizes = random_sizes(edit rng)
@@ -165,17 +160,6 @@ test "any thread that's placed stays short, from the inside out or the outside i
 
   expect outside_in.resolve(known) == width
   expect inside_out.placed_in(first.build()).resolve(known) == width
-}
-
-fn random_indent(edit rng: Rng) -> Written {
-  amount = 1 + rng.below(3)
-  whole: Written = if rng.below(2) == 0 {
-    :fixed(amount)
-  } else {
-    :relative(amount, 1 + rng.below(2))
-  }
-
-  :times(whole, 1, 1 + rng.below(3))
 }
 
 fn random_floor(edit rng: Rng) -> Written {
