@@ -86,40 +86,83 @@ fn trimmed(formula: Formula, rival: Formula, depth: Int) -> Formula? {
     every world: World { is_alike_beside(rest, formula, rival, world) }
   }
 
-  if not is_deeper_than(formula, 1) { return none }
-  branches = branches_of(formula)
-  rejoined(branches, branches.map(branch => trimmed_minimum(branch, rival, depth)), depth)
+  // To beat the rival, the formula has to beat one of these.
+  hurdles = caps_of(rival)
+  [limit] = limits_in(formula) else return none
+  trimmed_at(formula, limit, hurdles, 2, depth)
 }
 
 spec fn is_alike_beside(a: Formula, b: Formula, rival: Formula, world: World) -> Bool {
   max(value(a, world), value(rival, world)) == max(value(b, world), value(rival, world))
 }
 
-fn trimmed_minimum(formula: Formula, rival: Formula, depth: Int) -> Formula {
-  claim has_no_new_unknowns(result, formula)
-  claim every world: World { is_alike_beside(result, formula, rival, world) }
-
-  if not is_deeper_than(formula, 1) { return formula }
-  caps = caps_of(formula)
-
-  // To beat the rival, the formula has to beat one of these.
-  hurdles = caps_of(rival).filter(cap => not never_exceeds(formula, cap, depth))
-  lowered = caps.map(cap => trimmed_maximum(cap, hurdles, depth))
-  negated(rejoined(caps.map(negated), lowered.map(negated), depth) else return formula)
+// Whether `after` is as long as `before`, or is only shorter where that beats none of the hurdles.
+spec fn is_trimmed(after: Formula, before: Formula, hurdles: [Formula], world: World) -> Bool {
+  value(after, world) == value(before, world)
+    or (value(after, world) <= value(before, world)
+      and every hurdle in hurdles { value(before, world) <= value(hurdle, world) })
 }
 
-// Drops the branches that beat none of the hurdles, unless that's all of them.
-fn trimmed_maximum(formula: Formula, hurdles: [Formula], depth: Int) -> Formula {
-  claim has_no_new_unknowns(result, formula)
-  claim every world: World { value(result, world) <= value(formula, world) }
-  claim every world: World {
-    value(result, world) == value(formula, world)
-      or every hurdle in hurdles { value(formula, world) <= value(hurdle, world) }
+// Trims one of the formula's limits, and so many levels of those inside it. The other terms stay
+// outside, so nothing is copied.
+fn trimmed_at(
+  formula: Formula,
+  limit: Formula,
+  hurdles: [Formula],
+  levels: Int,
+  depth: Int,
+) -> Formula? {
+  claim if result is some(after) and has_no_new_unknowns(limit, formula) {
+    has_no_new_unknowns(after, formula)
   }
 
-  some(:maximum(branches)) = unpacked(formula) else return formula
-  kept = branches.filter(branch => not hurdles.all(hurdle => never_exceeds(branch, hurdle, depth)))
-  if 0 < kept.size < branches.size { limit_of(kept) } else { formula }
+  claim if result is some(after) {
+    every world: World { is_trimmed(after, formula, hurdles, world) }
+  }
+
+  // A hurdle that the whole formula never beats needn't be tried against its branches.
+  left = hurdles.filter(hurdle => hurdles.size == 1 or not never_exceeds(formula, hurdle, depth))
+  rest = formula.minus(limit)
+  rest.plus(try trimmed_limit(limit, left.map(hurdle => hurdle.minus(rest)), levels, depth))
+}
+
+fn trimmed_limit(limit: Formula, hurdles: [Formula], levels: Int, depth: Int) -> Formula? {
+  claim if result is some(after) { has_no_new_unknowns(after, limit) }
+  claim if result is some(after) {
+    every world: World { is_trimmed(after, limit, hurdles, world) }
+  }
+
+  match try unpacked(limit) {
+    :minimum(caps) => {
+      lowered = caps.map(cap => trimmed_branch(cap, hurdles, levels, depth))
+      negated(try rejoined(caps.map(negated), lowered.map(negated), depth))
+    }
+    :maximum(branches) => {
+      kept = branches.filter(branch => {
+        not hurdles.all(hurdle => never_exceeds(branch, hurdle, depth))
+      })
+
+      if 0 < kept.size < branches.size { return limit_of(kept) }
+      lowered = branches.map(branch => trimmed_branch(branch, hurdles, levels, depth))
+      rejoined(branches, lowered, depth)
+    }
+  }
+}
+
+fn trimmed_branch(branch: Formula, hurdles: [Formula], levels: Int, depth: Int) -> Formula {
+  claim has_no_new_unknowns(result, branch)
+  claim every world: World { is_trimmed(result, branch, hurdles, world) }
+
+  if levels == 0 { return branch }
+  [limit] = limits_in(branch) else return branch
+  trimmed_at(branch, limit, hurdles, levels - 1, depth) else branch
+}
+
+// Returns each term that's a limit, as a formula of its own.
+fn limits_in(formula: Formula) -> List<Formula> {
+  claim every limit in result { has_no_new_unknowns(limit, formula) }
+
+  formula.terms.filter(term => term.atom is :greatest(_)).map(term => Formula { terms: [term] })
 }
 
 // Returns the maximum of some branches after they've been trimmed, or none if none has changed.
@@ -178,7 +221,17 @@ fn branches_of(formula: Formula) -> List<Formula> {
   claim every branch in result { has_no_new_unknowns(branch, formula) }
   claim every world: World { largest(result, world) == value(formula, world) }
 
+  if would_copy_share(formula) { return [formula] }
   if unpacked(formula) is some(:maximum(branches)) { branches } else { [formula] }
+}
+
+// Whether unpacking would put a share into branches that have none, as in 90% - min(2em, 20pt).
+// Placing fills each share with a copy of the parent, so a box that used its parent once would then
+// double at each level.
+fn would_copy_share(formula: Formula) -> Bool {
+  container = Atom.unit(:container)
+  formula.terms.first()?.atom == container
+    and not Formula { terms: formula.terms[1..] }.has(container)
 }
 
 // Returns formulas whose minimum is this one.
