@@ -5,7 +5,7 @@ import random { Rng }
 import ./model {
   Setting, Written, from_ratio, random_nested_contest, random_sizes, random_written, sizes_for,
 }
-import ./nesting { branch_count, expect_supplied_in_turn, random_amount, widths_in }
+import ./nesting { Order, branch_count, expect_supplied_in_turn, nested, random_amount, widths_in }
 
 const em: Unit = :named("em")
 
@@ -97,6 +97,31 @@ test "a thread of 200 replies that's placed is as short as one that's written ou
   }
 
   expect reply == plain_reply(200, wording)
+}
+
+fn placed_thread(reply: Length, order: Order) -> Length {
+  nested(List.filled(200, reply), order, 12)
+}
+
+fn row_in(container: Int, row: [Length]) -> Text {
+  "{lay_out(row, Sizes.of(em, 12).also(:container, container))}"
+}
+
+test "200 replies that stretch beside their indent can be placed" {
+  reply = reply_to(percent(100), unit(2, em).minus(stretch(1)), points(100), each(Wording.all))
+  last = placed_thread(reply, each(Order.all))
+  expect widths_in([80, 4000, 5000], last, Sizes.of(em, 12)) == "[80, 100, 200]"
+  expect row_in(5000, [last]) == "[224]"
+}
+
+test "200 replies whose floor stretches and shrinks can be placed" {
+  floor = points(100).plus(stretch(1)).plus(shrink(1))
+  reply = reply_to(percent(100), unit(2, em), floor, each(Wording.all))
+  last = placed_thread(reply, each(Order.all))
+  expect widths_in([80, 4000, 5000], last, Sizes.of(em, 12)) == "[80, 100, 200]"
+  expect row_in(5000, [last]) == "[224]"
+  expect row_in(600, [last, points(510)]) == "[90, 510]"
+  expect row_in(600, [last, points(560)]) == "[76, 560]"
 }
 
 test "any thread's replies stay short, and are as wide as was written" (seed: u64) {
