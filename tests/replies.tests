@@ -5,7 +5,10 @@ import random { Rng }
 import ./model {
   Setting, Written, from_ratio, random_nested_contest, random_sizes, random_written, sizes_for,
 }
-import ./nesting { Order, branch_count, expect_supplied_in_turn, nested, random_amount, widths_in }
+import ./nesting {
+  Order, branch_count, expect_nested_as_written, expect_supplied_in_turn, nested, random_amount,
+  random_flex, widths_in,
+}
 
 const em: Unit = :named("em")
 
@@ -185,6 +188,46 @@ test "any thread that's placed stays short, from the inside out or the outside i
 
   expect outside_in.resolve(known) == width
   expect inside_out.placed_in(first.build()).resolve(known) == width
+}
+
+test "a placed thread stays short wherever its replies stretch or shrink" (seed: u64) {
+  var rng = random.new(seed)
+  first = random_written(edit rng)
+  floor = random_floor(edit rng)
+  reply = random_flexible_reply(edit rng, random_amount(edit rng), floor)
+  is_repeated = rng.below(2) == 0
+  written = [first] + List.filled_by(16, _ => {
+    if is_repeated {
+      reply
+    } else {
+      random_flexible_reply(edit rng, random_amount(edit rng), floor)
+    }
+  })
+
+  // The last reply has a few copies of its parent, which is as short as in any other thread.
+  levels = written.map(level => level.build())
+  branch_limit = 12 * (branch_count(levels[0].max(points(0))) + branch_count(floor.build()) + 1)
+  for order in Order.all {
+    expect_nested_as_written(edit rng, nested(levels, order, branch_limit), written)
+  }
+}
+
+// Any of its parts may have stretch or shrink added. So may the whole.
+fn random_flexible_reply(edit rng: Rng, indent: Written, floor: Written) -> Written {
+  parent = Written.relative(1, 0)
+  indented = maybe_flexible(edit rng, :minus(parent, indent))
+  low = maybe_flexible(edit rng, floor)
+  high = maybe_flexible(edit rng, parent)
+  reply: Written = match Wording.all[rng.below(2)] {
+    :capped_last => :min(maybe_flexible(edit rng, :max(indented, low)), high)
+    :floored_last => :max(indented, maybe_flexible(edit rng, :min(high, low)))
+  }
+
+  maybe_flexible(edit rng, reply)
+}
+
+fn maybe_flexible(edit rng: Rng, part: Written) -> Written {
+  if rng.below(3) == 0 { :plus(part, random_flex(edit rng)) } else { part }
 }
 
 fn random_floor(edit rng: Rng) -> Written {
