@@ -13,7 +13,7 @@ import ./meaning {
   Fraction, World, exactly, fraction, max_of_same, minus_of_same, order_carries,
   order_of_differences, order_of_same, sameness_carries, sign_of_difference, value, whole,
 }
-import ./placement { with_container }
+import ./placement { resimplified, with_container }
 import ./printing
 import ./ranks { Ranks, outranks }
 import ./ratio
@@ -368,7 +368,8 @@ fn Length.as_container(self) -> Length {
 
   claim every world: World { result.size(world).is_same(@room_in(world)) }
 
-  @natural().max(points(0))
+  natural = @natural()
+  reduced(resimplified(natural.formula, @formula), natural.denominator, Ranks {}).max(points(0))
 }
 
 // Resolving a placed length gives the same as resolving the parent, and then the child with that

@@ -180,6 +180,8 @@ pub fn Formula.has(self, unknown: Atom) -> Bool {
   })
 }
 
+pub fn Formula.is_flexible(self) -> Bool { @has(:stretch) or @has(:squeeze) }
+
 // The order of terms, which is also the order that they're printed in. Returns -1, 0 or 1.
 fn compare_atoms(a: Atom, b: Atom) -> Int {
   match (a, b) {

@@ -34,7 +34,7 @@ fn search_depth(a: Formula, b: Formula) -> Int {
   if is_shallow and (is_wider_than(a, 32) or is_wider_than(b, 32)) { 0 } else { 8 }
 }
 
-fn is_deeper_than(formula: Formula, levels: Int) -> Bool {
+pub fn is_deeper_than(formula: Formula, levels: Int) -> Bool {
   formula.terms.any(term => {
     :greatest(branches) = term.atom else return false
     levels == 0 or branches.any(branch => is_deeper_than(branch, levels - 1))

@@ -1,10 +1,10 @@
-// Replaces the container in a formula with another formula.
+// Replaces the container in a formula with another formula, which is its parent's natural size.
 
 import ./formula { Atom, Formula, Term, collect }
 import ./integers { Positive, one }
-import ./limits { longer }
+import ./limits { greatest, is_deeper_than, longer }
 import ./meaning { World, atom_value, fraction, largest, scaling_keeps_largest, total, value }
-import ./unknowns { atom_mentions, mentions, others_are_ignored }
+import ./unknowns { atom_mentions, has_no_new_unknowns, mentions, others_are_ignored }
 
 // The container becomes `width / scale`, which must never be negative. The result is multiplied by
 // `scale`, so that its weights stay whole.
@@ -75,8 +75,6 @@ fn has_container(atom: Atom) -> Bool {
   branches.any(branch => branch.has(:unit(:container)))
 }
 
-// This simplifies as `max` does. The quicker test that supplying uses would keep every copy of the
-// width, and nested boxes would double at each level.
 fn placed_greatest(branches: [Formula], width: Formula, scale: Positive) -> Formula {
   claim every world: World, inner: World {
     if world.surrounds(inner, fraction(width, scale, world)) {
@@ -105,9 +103,58 @@ fn placed_greatest(branches: [Formula], width: Formula, scale: Positive) -> Form
     scaling_keeps_largest(branches, inner, placed, world, scale.value())
   }
 
+  // Stretch or shrink that's mixed into a nested parent's branches can be hard to get out again.
+  // With the parent left whole, `resimplified` sees just what a child without them would have.
+  if is_deeper_than(width, 1) and placed.any(branch => branch.is_flexible()) {
+    whole = greatest(placed)
+    if whole.is_flexible() { return whole }
+  }
+
   longest(placed)
 }
 
+// Simplifies the limits that have lost their stretch and shrink in a formula's natural size. Those
+// may have kept copies of an earlier parent apart.
+pub fn resimplified(natural: Formula, original: Formula) -> Formula {
+  claim every world: World { value(result, world) == value(natural, world) }
+  claim has_no_new_unknowns(result, natural)
+
+  var rigid = Set<Atom>()
+  add_rigid_limits(original, edit rigid)
+  rebuilt(natural, rigid)
+}
+
+fn add_rigid_limits(formula: Formula, edit found: Set<Atom>) {
+  for term in formula.terms {
+    :greatest(branches) = term.atom else continue
+    if branches.any(branch => branch.is_flexible()) {
+      for branch in branches { add_rigid_limits(branch, edit found) }
+    } else {
+      _ = found.add(term.atom)
+    }
+  }
+}
+
+// Builds each limit again, apart from those that are to be kept.
+fn rebuilt(formula: Formula, kept: Set<Atom>) -> Formula {
+  claim every world: World { value(result, world) == value(formula, world) }
+  claim has_no_new_unknowns(result, formula)
+
+  var terms = List<Term>()
+  for term in formula.terms {
+    if term.atom is :greatest(branches) and not kept.has(term.atom) {
+      limit = longest(branches.map(branch => rebuilt(branch, kept)))
+      terms.append(limit.times(term.weight).terms)
+    } else {
+      terms.push(term)
+    }
+  }
+
+  collect(terms)
+}
+
+// This simplifies as `max` does. The quicker test that supplying uses would keep every copy of a
+// parent, and nested boxes would double at each level.
 fn longest(formulas: [Formula]) -> Formula {
   require not formulas.is_empty()
 

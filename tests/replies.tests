@@ -111,7 +111,7 @@ fn row_in(container: Int, row: [Length]) -> Text {
 }
 
 test "200 replies that stretch beside their indent can be placed" {
-  reply = reply_to(percent(100), unit(2, em).minus(stretch(1)), points(100), each(Wording.all))
+  reply = reply_to(percent(100), unit(2, em).minus(stretch(1)), points(100), :capped_last)
   last = placed_thread(reply, each(Order.all))
   expect widths_in([80, 4000, 5000], last, Sizes.of(em, 12)) == "[80, 100, 200]"
   expect row_in(5000, [last]) == "[224]"
