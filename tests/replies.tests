@@ -127,6 +127,42 @@ test "200 replies whose floor stretches and shrinks can be placed" {
   expect row_in(600, [last, points(560)]) == "[76, 560]"
 }
 
+// Returns the last of 200 replies, written out and placed in each order.
+fn threads_with(indent: Length) -> List<Length> {
+  wording = each(Wording.all)
+  reply = reply_to(percent(100), indent, points(100), wording)
+  [last_reply(percent(100), [indent], 200, wording)]
+    + Order.all.map(order => placed_thread(reply, order))
+}
+
+test "200 replies may have an indent with an upper limit" {
+  for last in threads_with(unit(2, em).min(points(20))) {
+    expect widths_in([80, 600, 5000], last, Sizes.of(em, 12)) == "[80, 100, 1000]"
+    expect widths_in([5000], last, Sizes.of(em, 8)) == "[1800]"
+    expect "{points(200).fit_spans(last.supply(Sizes.of(em, 12)))}" == "[4200pt or more]"
+  }
+}
+
+test "200 replies may have an indent with both limits" {
+  page = Sizes.of(:container, 5000)
+  for last in threads_with(unit(2, em).min(points(20)).max(points(8))) {
+    for (size, width) in [(3, 3400), (8, 1800), (12, 1000)] {
+      font = Sizes.of(em, size)
+      together = last.supply(page.also(em, size))
+      expect together == points(width)
+      expect last.supply(font).supply(page) == together
+      expect last.supply(page).supply(font) == together
+    }
+  }
+}
+
+test "200 replies may have an indent with a lower limit" {
+  for last in threads_with(unit(2, em).max(points(20))) {
+    expect widths_in([5000], last, Sizes.of(em, 12)) == "[200]"
+    expect widths_in([5000], last, Sizes.of(em, 8)) == "[1000]"
+  }
+}
+
 test "any thread's replies stay short, and are as wide as was written" (seed: u64) {
   var rng = random.new(seed)
   first = if rng.below(2) == 0 {
