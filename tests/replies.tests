@@ -3,11 +3,12 @@
 import flexlength { Length, Ratio, Sizes, Unit, lay_out, percent, points, shrink, stretch, unit }
 import random { Rng }
 import ./model {
-  Setting, Written, from_ratio, random_nested_contest, random_sizes, random_written, sizes_for,
+  Exact, Setting, Written, from_ratio, random_nested_contest, random_sizes, random_written,
+  sizes_for,
 }
 import ./nesting {
   Order, branch_count, expect_nested_as_written, expect_supplied_in_turn, nested, random_amount,
-  random_flex, widths_in,
+  random_flex, random_limited, widths_in,
 }
 
 const em: Unit = :named("em")
@@ -190,9 +191,7 @@ fn expect_short_thread(edit rng: Rng, first: Written, levels: Int) {
     reply = reply_to(reply, indent.build(), floor.build(), wordings[rng.below(2)])
     expect branch_count(reply) <= branch_limit
 
-    var indented = width.sub(indent.size(setting))
-    if indented.compare(floor.size(setting)) < 0 { indented = floor.size(setting) }
-    if indented.compare(width) < 0 { width = indented }
+    width = reply_width(width, indent.size(setting), floor.size(setting))
     expect from_ratio(reply.grown(growth).resolve(known)).compare(width) == 0
   }
 
@@ -226,6 +225,47 @@ test "any thread that's placed stays short, from the inside out or the outside i
   expect inside_out.placed_in(first.build()).resolve(known) == width
 }
 
+test "any thread with one limited indent stays short, written out or placed" (seed: u64) {
+  var rng = random.new(seed)
+  first = random_written(edit rng)
+  indent = random_limited(edit rng)
+  floor = random_floor(edit rng)
+  replies = List.filled_by(16, _ => random_reply(edit rng, indent, floor))
+  written = [first] + replies
+  levels = written.map(level => level.build())
+  branch_limit = 6 * [first, indent, floor].sum(part => branch_count(part.build()))
+  for order in Order.all {
+    expect_nested_as_written(edit rng, nested(levels, order, branch_limit), written)
+  }
+
+  // Written out, a share in the floor is of the page and not of the parent.
+  sizes = random_sizes(edit rng)
+  natural = Setting { sizes: sizes.map(from_ratio) }
+  var reply = levels[0], width = first.size(natural)
+  for _ in replies {
+    reply = reply_to(reply, indent.build(), floor.build(), Wording.all[rng.below(2)])
+    expect branch_count(reply) <= branch_limit
+    width = reply_width(width, indent.size(natural), floor.size(natural))
+  }
+
+  expect from_ratio(reply.resolve(sizes_for([0, 1, 2], sizes))).compare(width) == 0
+  expect_supplied_in_turn(edit rng, reply, sizes)
+}
+
+fn reply_width(parent: Exact, indent: Exact, floor: Exact) -> Exact {
+  var indented = parent.sub(indent)
+  if indented.compare(floor) < 0 { indented = floor }
+  if indented.compare(parent) < 0 { indented } else { parent }
+}
+
+fn random_reply(edit rng: Rng, indent: Written, floor: Written) -> Written {
+  parent = Written.relative(1, 0)
+  match Wording.all[rng.below(2)] {
+    :capped_last => :min(:max(:minus(parent, indent), floor), parent)
+    :floored_last => :max(:minus(parent, indent), :min(parent, floor))
+  }
+}
+
 test "a placed thread stays short wherever its replies stretch or shrink" (seed: u64) {
   var rng = random.new(seed)
   first = random_written(edit rng)
@@ -245,6 +285,26 @@ test "a placed thread stays short wherever its replies stretch or shrink" (seed:
   branch_limit = 12 * (branch_count(levels[0].max(points(0))) + branch_count(floor.build()) + 1)
   for order in Order.all {
     expect_nested_as_written(edit rng, nested(levels, order, branch_limit), written)
+  }
+}
+
+test "so does one whose limited indent stretches or shrinks inside its limits" (seed: u64) {
+  var rng = random.new(seed)
+  capped = Written.min(random_flex(edit rng), :times(:relative(1, 0), 1, 10))
+  flex = if rng.below(2) == 0 { capped } else { random_flex(edit rng) }
+  amount = Written.plus(random_amount(edit rng), flex)
+  limit = random_amount(edit rng)
+  indent = match rng.below(3) {
+    0 => Written.min(amount, limit)
+    1 => Written.max(amount, limit)
+    else => Written.max(:min(amount, limit), random_amount(edit rng))
+  }
+
+  floor = Written.times(random_limited(edit rng), 5, 1)
+  written = List.filled_by(16, _ => random_flexible_reply(edit rng, indent, floor))
+  levels = written.map(level => level.build())
+  for order in Order.all {
+    expect_nested_as_written(edit rng, nested(levels, order, 60), written)
   }
 }
 
