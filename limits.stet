@@ -88,8 +88,13 @@ fn trimmed(formula: Formula, rival: Formula, depth: Int) -> Formula? {
 
   // To beat the rival, the formula has to beat one of these.
   hurdles = caps_of(rival)
-  [limit] = limits_in(formula) else return none
-  trimmed_at(formula, limit, hurdles, 2, depth)
+
+  // A parent less its indent may have two limits.
+  for limit in main_limits(formula).first_items(2) {
+    if trimmed_at(formula, limit, hurdles, 2, depth) is some(rest) { return rest }
+  }
+
+  none
 }
 
 spec fn is_alike_beside(a: Formula, b: Formula, rival: Formula, world: World) -> Bool {
@@ -153,6 +158,7 @@ fn trimmed_branch(branch: Formula, hurdles: [Formula], levels: Int, depth: Int) 
   claim has_no_new_unknowns(result, branch)
   claim every world: World { is_trimmed(result, branch, hurdles, world) }
 
+  // A branch with several limits is left whole, so that it still cancels against its other copies.
   if levels == 0 { return branch }
   [limit] = limits_in(branch) else return branch
   trimmed_at(branch, limit, hurdles, levels - 1, depth) else branch
@@ -225,13 +231,13 @@ fn branches_of(formula: Formula) -> List<Formula> {
   if unpacked(formula) is some(:maximum(branches)) { branches } else { [formula] }
 }
 
-// Whether unpacking would put a share into branches that have none, as in 90% - min(2em, 20pt).
+// Whether unpacking would put a share into each branch of a padding, as in 90% - min(2em, 20pt).
 // Placing fills each share with a copy of the parent, so a box that used its parent once would then
-// double at each level.
+// double at each level. A flexible padding counts even with a share, which may only cap its
+// stretch.
 fn would_copy_share(formula: Formula) -> Bool {
-  container = Atom.unit(:container)
-  formula.terms.first()?.atom == container
-    and not Formula { terms: formula.terms[1..] }.has(container)
+  if formula.terms.first()?.atom is not some(:unit(:container)) { return false }
+  limits_in(formula).any(limit => not limit.has(:unit(:container)) or limit.is_flexible())
 }
 
 // Returns formulas whose minimum is this one.
@@ -263,71 +269,92 @@ fn never_exceeds(formula: Formula, rival: Formula, depth: Int) -> Bool {
     every world: World { value(formula, world) <= value(rival, world) }
   }
 
-  // Most searches would fail, and trying a few sizes shows that much sooner.
-  may_search = depth > 0 and is_deeper_than(formula, 0) and is_deeper_than(rival, 0)
-  if may_search and is_seen_above(formula, rival) { return false }
-
-  gap = rival.minus(formula)
-  if is_nonnegative(gap) { return true }
-
-  // A gap with several limits can't be unpacked, but each side may be.
-  if not may_search or gap.terms.count(term => term.atom is :greatest(_)) < 2 { return false }
-  is_below_by_branches(formula, rival, depth - 1)
+  var dead_ends = 0
+  is_nonnegative(rival.minus(formula), depth, edit dead_ends)
 }
 
-fn is_below_by_branches(formula: Formula, rival: Formula, depth: Int) -> Bool {
-  claim if result {
-    every world: World { value(formula, world) <= value(rival, world) }
-  }
+// A search that's going to succeed seldom takes a wrong turn, and one that isn't could take
+// thousands.
+const max_dead_ends = 8
 
-  ours = unpacked(formula)
-  if ours is some(:maximum(branches)) {
-    // allow(may-not-terminate): each call has less depth.
-    holds = branches.all(branch => never_exceeds(branch, rival, depth))
-    prove every world: World {
-      if holds { value(formula, world) <= value(rival, world) }
-    } by {
-      prove any branch in branches { value(branch, world) == value(formula, world) }
-    }
-
-    return holds
-  }
-
-  theirs = unpacked(rival)
-  if theirs is some(:minimum(caps)) {
-    holds = caps.all(cap => never_exceeds(formula, cap, depth))
-    prove every world: World {
-      if holds { value(formula, world) <= value(rival, world) }
-    }
-
-    return holds
-  }
-
-  if ours is some(:minimum(caps)) and caps.any(cap => never_exceeds(cap, rival, depth)) {
-    prove every world: World { value(formula, world) <= value(rival, world) }
-    return true
-  }
-
-  some(:maximum(branches)) = theirs else return false
-  holds = branches.any(branch => never_exceeds(formula, branch, depth))
-  prove every world: World {
-    if holds { value(formula, world) <= value(rival, world) }
-  }
-
-  holds
-}
-
-fn is_nonnegative(formula: Formula) -> Bool {
+fn is_nonnegative(formula: Formula, depth: Int, edit dead_ends: Int) -> Bool {
   claim if result {
     every world: World { value(formula, world) >= 0 }
   }
 
-  match unpacked(formula) {
+  if unpacked(formula) is some(limit) {
     // allow(may-not-terminate): each call has one level of limits fewer.
-    some(:maximum(branches)) => branches.any(branch => is_nonnegative(branch))
-    some(:minimum(branches)) => branches.all(branch => is_nonnegative(branch))
-    none => is_plainly_nonnegative(formula)
+    return is_nonnegative_sum(Formula {}, limit, depth, edit dead_ends)
   }
+
+  if is_plainly_nonnegative(formula) { return true }
+  if depth == 0 or dead_ends >= max_dead_ends or not is_deeper_than(formula, 0) { return false }
+
+  // Most searches would fail, and trying a few sizes shows that much sooner.
+  if is_seen_above(Formula {}, formula) { return false }
+  for limit in limits_to_open(formula) {
+    opened = unpacked(limit) else panic("one limit can be unpacked")
+    if is_nonnegative_sum(formula.minus(limit), opened, depth - 1, edit dead_ends) { return true }
+  }
+
+  dead_ends += 1
+  false
+}
+
+fn is_nonnegative_sum(rest: Formula, limit: Limit, depth: Int, edit dead_ends: Int) -> Bool {
+  claim every world: World {
+    if result and limit is :maximum(branches) {
+      any branch in branches { value(rest, world) + value(branch, world) >= 0 }
+    }
+  }
+
+  claim every world: World {
+    if result and limit is :minimum(caps) {
+      every cap in caps { value(rest, world) + value(cap, world) >= 0 }
+    }
+  }
+
+  match limit {
+    :maximum(branches) => {
+      branches.any(branch => is_nonnegative(rest.plus(branch), depth, edit dead_ends))
+    }
+    :minimum(caps) => caps.all(cap => is_nonnegative(rest.plus(cap), depth, edit dead_ends))
+  }
+}
+
+// Opening a minimum loses nothing, so no other limit need be tried after it. Opening a maximum only
+// helps if one of its branches is enough at every size.
+fn limits_to_open(formula: Formula) -> List<Formula> {
+  limits = main_limits(formula)
+  match limits.find_where(is_minimum) {
+    none => limits.first_items(2)
+    some(0) => [limits[0]]
+    some(at) => [limits[0], limits[at]]
+  }
+}
+
+// Returns the deepest limits in a sum, in that order and with minimums first in a tie. A deep limit
+// may hold copies of the others, which cancel once it's opened. In a row of many columns that are
+// as deep as each other, none is worth opening.
+fn main_limits(formula: Formula) -> List<Formula> {
+  claim every limit in result { has_no_new_unknowns(limit, formula) }
+
+  var limits = limits_in(formula).map(limit => (nesting(limit), limit))
+  limits.sort_by(((levels, limit)) => (-levels, not is_minimum(limit)))
+  crowded = limits.get(4)?.0 else 0
+  limits.filter(((levels, _)) => levels > crowded).map(((_, limit)) => limit)
+}
+
+fn is_minimum(limit: Formula) -> Bool { limit.terms[0].weight.negative }
+
+fn nesting(formula: Formula) -> Int {
+  var deepest = 0
+  for term in formula.terms {
+    :greatest(branches) = term.atom else continue
+    for branch in branches { deepest = max(deepest, 1 + nesting(branch)) }
+  }
+
+  deepest
 }
 
 type Limit = maximum(List<Formula>) | minimum(List<Formula>)
