@@ -5,7 +5,7 @@ import big { Integer }
 import ./formula { Atom, Formula, Term, compare_formulas }
 import ./integers { Positive, gcd, is_negative, one, zero }
 import ./meaning { World, atom_value, largest, term_value, total, value }
-import ./trials { is_seen_above }
+import ./trials { is_seen_negative }
 import ./unknowns {
   atom_mentions, has_no_new_unknowns, has_only_open_limits, has_only_points, limit_is_open,
   make_open_limit, mentions, points_in,
@@ -291,7 +291,7 @@ fn is_nonnegative(formula: Formula, depth: Int, edit dead_ends: Int) -> Bool {
   if depth == 0 or dead_ends >= max_dead_ends or not is_deeper_than(formula, 0) { return false }
 
   // Most searches would fail, and trying a few sizes shows that much sooner.
-  if is_seen_above(Formula {}, formula) { return false }
+  if is_seen_negative(formula) { return false }
   for limit in limits_to_open(formula) {
     opened = unpacked(limit) else panic("one limit can be unpacked")
     if is_nonnegative_sum(formula.minus(limit), opened, depth - 1, edit dead_ends) { return true }

@@ -3,42 +3,47 @@
 import fnv
 import ./formula { Atom, Formula }
 
-// Whether the formula is the longer one in some trial. A false answer shows nothing.
-pub fn is_seen_above(formula: Formula, rival: Formula) -> Bool {
+// Whether the formula is below 0 in some trial. A false answer shows nothing.
+pub fn is_seen_negative(formula: Formula) -> Bool {
   for trial in 0..8 {
-    ours = size_in(formula, u8(trial)) else return false
-    theirs = size_in(rival, u8(trial)) else return false
-    if ours > theirs { return true }
+    size = size_in(formula, u8(trial), rounding_allowance) else return false
+    if size < 0.0 { return true }
   }
 
   false
 }
 
-// Returns none if the size doesn't fit in an Int.
-fn size_in(formula: Formula, trial: u8) -> Int? {
-  var total = 0
+// Trials use floats, since nested shares soon make weights too large for an Int. Each term is
+// raised by this part of itself, which is far more than rounding can take from it.
+const rounding_allowance = 1e-9
+
+// Returns none if the size is too large for a float.
+fn size_in(formula: Formula, trial: u8, allowance: F64) -> F64? {
+  var total = 0.0
   for term in formula.terms {
-    weight = try term.weight.to_int()
-    size = try atom_size_in(term.atom, trial)
-    total = try total.checked_add(try weight.checked_mul(size))
+    weight = try term.weight.to_float()
+    size = try atom_size_in(term.atom, trial, if weight < 0.0 { -allowance } else { allowance })
+    total += weight * size
   }
 
-  total
+  if total.is_finite() { total } else { none }
 }
 
-fn atom_size_in(atom: Atom, trial: u8) -> Int? {
-  match atom {
+fn atom_size_in(atom: Atom, trial: u8, allowance: F64) -> F64? {
+  size = match atom {
     :point => arbitrary_size("pt", trial)
     :stretch => arbitrary_size("*", trial)
     :squeeze => arbitrary_size("-", trial)
     :unit(:container) => arbitrary_size("%", trial)
     :unit(:named(name)) => arbitrary_size(name, trial)
     :greatest(branches) => {
-      var best = Int.min_value()
-      for branch in branches { best = max(best, try size_in(branch, trial)) }
-      best
+      var best = -F64.infinity()
+      for branch in branches { best = max(best, try size_in(branch, trial, allowance)) }
+      return best
     }
   }
+
+  F64(size) * (1.0 + allowance)
 }
 
 // Sizes have from 2 to 20 bits, so that one unit often dwarfs another. The spaces mix the name's

@@ -6,9 +6,29 @@ fn amount(weight: Int, name: Str) -> Formula {
   Formula.of(:unit(:named(name)), Integer.from_int(weight))
 }
 
+fn is_seen_above(formula: Formula, rival: Formula) -> Bool {
+  is_seen_negative(rival.minus(formula))
+}
+
 test "each of two units is seen above the other" {
   expect is_seen_above(amount(1, "em"), amount(1, "ex"))
   expect is_seen_above(amount(1, "ex"), amount(1, "em"))
+}
+
+test "that goes for weights that are too large for an Int" {
+  huge = Integer.from_int(10).pow(100)
+  expect is_seen_above(amount(1, "em").times(huge), amount(1, "ex").times(huge))
+}
+
+test "rounding doesn't make a formula look negative" (a: Int, b: Int) {
+  ours = amount(a, "em").plus(amount(b, "ex"))
+  theirs = amount(b, "em").plus(amount(a, "ex"))
+  shortest = longer(ours.times(Integer.from_int(-1)), theirs.times(Integer.from_int(-1)))
+
+  // max(x, y) + min(x, y) is x + y.
+  nothing = longer(ours, theirs).minus(shortest).minus(ours).minus(theirs)
+  expect not is_seen_negative(nothing)
+  expect not is_seen_above(nothing, Formula {})
 }
 
 // A wrong sighting would keep a branch that could be dropped, and a thread would double again.
