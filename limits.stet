@@ -339,7 +339,9 @@ fn limits_to_open(formula: Formula) -> List<Formula> {
 fn main_limits(formula: Formula) -> List<Formula> {
   claim every limit in result { has_no_new_unknowns(limit, formula) }
 
-  var limits = limits_in(formula).map(limit => (nesting(limit), limit))
+  all = limits_in(formula)
+  if all.size <= 1 { return all }
+  var limits = all.map(limit => (nesting(limit), limit))
   limits.sort_by(((levels, limit)) => (-levels, not is_minimum(limit)))
   crowded = limits.get(4)?.0 else 0
   limits.filter(((levels, _)) => levels > crowded).map(((_, limit)) => limit)

@@ -103,6 +103,10 @@ fn placed_greatest(branches: [Formula], width: Formula, scale: Positive) -> Form
     scaling_keeps_largest(branches, inner, placed, world, scale.value())
   }
 
+  // Far above the container, a limit has nothing new to merge. Searching each one again would make
+  // a deep nest slow to place from the inside out.
+  if not has_share_within(branches, 8) { return greatest(placed) }
+
   // Stretch or shrink that's mixed into a nested parent's branches can be hard to get out again.
   // With the parent left whole, `resimplified` sees just what a child without them would have.
   if is_deeper_than(width, 1) and placed.any(branch => branch.is_flexible()) {
@@ -111,6 +115,13 @@ fn placed_greatest(branches: [Formula], width: Formula, scale: Positive) -> Form
   }
 
   longest(placed)
+}
+
+fn has_share_within(branches: [Formula], levels: Int) -> Bool {
+  branches.any(branch => branch.terms.any(term => {
+    :greatest(inner) = term.atom else return term.atom == :unit(:container)
+    levels > 0 and has_share_within(inner, levels - 1)
+  }))
 }
 
 // Simplifies the limits that have lost their stretch and shrink in a formula's natural size. Those

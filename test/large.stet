@@ -22,6 +22,8 @@ fn main() {
   timed("place a sum of 10,000 clamped columns, and place a column in it", () => place_sum(10_000))
   timed("place the widest of 1,000 separate units and a share", () => place_widest(1000))
   timed("place 200 replies, with a new unit in each indent", () => place_replies(200))
+  timed("place 100 different boxes of four limits, in each order", () => place_boxes(100))
+  timed("place 200 replies that stretch, with a limited indent", () => place_springy_replies(200))
 }
 
 fn timed<E>(title: Str, is_right: fn() -> Bool fails E) fails E {
@@ -212,4 +214,44 @@ fn place_replies(levels: Int) -> Bool {
   })
 
   is_built and reply.resolve(sizes) == Ratio.whole(4000 - 3 * levels)
+}
+
+fn padded_box(parent: Length, level: Int) -> Length {
+  padding = unit(2, :named("em")).min(points(20 + level % 7)).max(unit(1 + level % 3, :named("ch")))
+  floor = unit(10 + level % 5, :named("em"))
+  parent.times(Ratio(99 - level % 4, 100)).minus(padding).min(points(90_000 - level)).max(floor)
+}
+
+fn place_boxes(levels: Size) -> Bool {
+  boxes = List.filled_by(levels, level => padded_box(percent(100), level))
+  var written = percent(100), outside_in = percent(100), inside_out = percent(100), level = 0
+  is_built = repeat_quickly(levels, () => {
+    written = padded_box(written, level)
+    outside_in = boxes[level].placed_in(outside_in)
+    inside_out = inside_out.placed_in(boxes[levels - 1 - level])
+    level += 1
+    true
+  })
+
+  page = Sizes.of(:named("em"), 12).also(:named("ch"), 7).also(:container, 100_000)
+  width = written.resolve(page)
+  is_built and [outside_in, inside_out].all(nest => {
+    "{nest}".count(", ") < 5 * levels and lay_out([nest], page) == [width]
+  })
+}
+
+fn place_springy_replies(levels: Int) -> Bool {
+  indent = unit(2, :named("em")).min(points(20)).max(points(8))
+  reply = percent(100).minus(indent).plus(stretch(1)).max(points(100)).min(percent(100))
+  var outside_in = percent(100), inside_out = reply
+  is_built = repeat_quickly(levels - 1, () => {
+    outside_in = reply.placed_in(outside_in)
+    inside_out = inside_out.placed_in(reply)
+    true
+  })
+
+  page = Sizes.of(:named("em"), 12).also(:container, 5000)
+  is_built and [reply.placed_in(outside_in), inside_out].all(last => {
+    lay_out([last], page) == [Ratio.whole(5000 - 20 * (levels - 1))]
+  })
 }
