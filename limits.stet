@@ -86,15 +86,8 @@ fn trimmed(formula: Formula, rival: Formula, depth: Int) -> Formula? {
     every world: World { is_alike_beside(rest, formula, rival, world) }
   }
 
-  // To beat the rival, the formula has to beat one of these.
-  hurdles = caps_of(rival)
-
-  // A parent less its indent may have two limits.
-  for limit in main_limits(formula).first_items(2) {
-    if trimmed_at(formula, limit, hurdles, 2, depth) is some(rest) { return rest }
-  }
-
-  none
+  // To beat the rival, the formula has to beat one of its caps.
+  trimmed_sum(formula, caps_of(rival), 3, depth)
 }
 
 spec fn is_alike_beside(a: Formula, b: Formula, rival: Formula, world: World) -> Bool {
@@ -108,27 +101,26 @@ spec fn is_trimmed(after: Formula, before: Formula, hurdles: [Formula], world: W
       and every hurdle in hurdles { value(before, world) <= value(hurdle, world) })
 }
 
-// Trims one of the formula's limits, and so many levels of those inside it. The other terms stay
-// outside, so nothing is copied.
-fn trimmed_at(
-  formula: Formula,
-  limit: Formula,
-  hurdles: [Formula],
-  levels: Int,
-  depth: Int,
-) -> Formula? {
-  claim if result is some(after) and has_no_new_unknowns(limit, formula) {
-    has_no_new_unknowns(after, formula)
-  }
-
+// Trims one of the formula's limits, to so many levels. The other terms stay outside it, so nothing
+// is copied.
+fn trimmed_sum(formula: Formula, hurdles: [Formula], levels: Int, depth: Int) -> Formula? {
+  claim if result is some(after) { has_no_new_unknowns(after, formula) }
   claim if result is some(after) {
     every world: World { is_trimmed(after, formula, hurdles, world) }
   }
 
-  // A hurdle that the whole formula never beats needn't be tried against its branches.
-  left = hurdles.filter(hurdle => hurdles.size == 1 or not never_exceeds(formula, hurdle, depth))
-  rest = formula.minus(limit)
-  rest.plus(try trimmed_limit(limit, left.map(hurdle => hurdle.minus(rest)), levels, depth))
+  // A parent less its indent may have two limits. Further in, such a sum is more likely the first
+  // parent, which has to stay whole to cancel against its other copies.
+  if levels == 0 or (levels == 1 and limits_in(formula).size > 1) { return none }
+  for limit in main_limits(formula).first_items(2) {
+    // A hurdle that the whole formula never beats needn't be tried against its branches.
+    left = hurdles.filter(hurdle => hurdles.size == 1 or not never_exceeds(formula, hurdle, depth))
+    rest = formula.minus(limit)
+    shifted = left.map(hurdle => hurdle.minus(rest))
+    if trimmed_limit(limit, shifted, levels - 1, depth) is some(lower) { return rest.plus(lower) }
+  }
+
+  none
 }
 
 fn trimmed_limit(limit: Formula, hurdles: [Formula], levels: Int, depth: Int) -> Formula? {
@@ -158,10 +150,7 @@ fn trimmed_branch(branch: Formula, hurdles: [Formula], levels: Int, depth: Int) 
   claim has_no_new_unknowns(result, branch)
   claim every world: World { is_trimmed(result, branch, hurdles, world) }
 
-  // A branch with several limits is left whole, so that it still cancels against its other copies.
-  if levels == 0 { return branch }
-  [limit] = limits_in(branch) else return branch
-  trimmed_at(branch, limit, hurdles, levels - 1, depth) else branch
+  trimmed_sum(branch, hurdles, levels, depth) else branch
 }
 
 // Returns each term that's a limit, as a formula of its own.

@@ -164,6 +164,21 @@ test "200 replies may have an indent with a lower limit" {
   }
 }
 
+test "they may also have two floors, one of which has a limit" {
+  indent = unit(2, em).min(points(20))
+  floors = [unit(6, :named("ch")), unit(12, em).min(points(100))]
+  var written = percent(100)
+  for _ in 0..50 {
+    written = written.minus(indent).max(floors[0]).max(floors[1]).min(written)
+    expect branch_count(written) <= 12
+  }
+
+  reply = reply_to(percent(100), indent, floors[0].max(floors[1]), each(Wording.all))
+  font = Sizes.of(em, 12).also(:named("ch"), 20)
+  expect widths_in([600, 5000], written, font) == "[120, 4000]"
+  expect widths_in([600, 5000], placed_thread(reply, each(Order.all)), font) == "[120, 1000]"
+}
+
 test "any thread's replies stay short, and are as wide as was written" (seed: u64) {
   var rng = random.new(seed)
   first = if rng.below(2) == 0 {
@@ -229,7 +244,7 @@ test "any thread with one limited indent stays short, written out or placed" (se
   var rng = random.new(seed)
   first = random_written(edit rng)
   indent = random_limited(edit rng)
-  floor = random_floor(edit rng)
+  floor = if rng.below(2) == 0 { random_floor(edit rng) } else { random_limited(edit rng) }
   replies = List.filled_by(16, _ => random_reply(edit rng, indent, floor))
   written = [first] + replies
   levels = written.map(level => level.build())
