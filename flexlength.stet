@@ -369,7 +369,12 @@ fn Length.as_container(self) -> Length {
   claim every world: World { result.size(world).is_same(@room_in(world)) }
 
   natural = @natural()
-  reduced(resimplified(natural.formula, @formula), natural.denominator, Ranks {}).max(points(0))
+  simpler = reduced(resimplified(natural.formula, @formula), natural.denominator, Ranks {})
+  prove every world: World { simpler.size(world).is_same(@size(world.at_rest())) } by {
+    sameness_carries(simpler.size(world), natural.size(world), @size(world.at_rest()))
+  }
+
+  simpler.max(points(0))
 }
 
 // Resolving a placed length gives the same as resolving the parent, and then the child with that

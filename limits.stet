@@ -7,8 +7,8 @@ import ./integers { Positive, gcd, is_negative, one, zero }
 import ./meaning { World, atom_value, largest, term_value, total, value }
 import ./trials { is_seen_negative }
 import ./unknowns {
-  atom_mentions, has_no_new_unknowns, has_only_open_limits, has_only_points, limit_is_open,
-  make_open_limit, mentions, points_in,
+  atom_mentions, has_no_new_unknowns, has_only_open_limits, has_only_points, has_only_unknowns_of,
+  limit_is_open, make_open_limit, mentions, points_in,
 }
 
 // Returns the maximum of two formulas, simplified as far as is cheap.
@@ -94,11 +94,10 @@ spec fn is_alike_beside(a: Formula, b: Formula, rival: Formula, world: World) ->
   max(value(a, world), value(rival, world)) == max(value(b, world), value(rival, world))
 }
 
-// Whether `after` is as long as `before`, or is only shorter where that beats none of the hurdles.
-spec fn is_trimmed(after: Formula, before: Formula, hurdles: [Formula], world: World) -> Bool {
-  value(after, world) == value(before, world)
-    or (value(after, world) <= value(before, world)
-      and every hurdle in hurdles { value(before, world) <= value(hurdle, world) })
+// Whether a size is as it was before, or is only shorter where it beat none of the hurdles.
+spec fn is_trimmed(after: Int, before: Int, hurdles: [Formula], world: World) -> Bool {
+  after == before
+    or (after <= before and every hurdle in hurdles { before <= value(hurdle, world) })
 }
 
 // Trims one of the formula's limits, to so many levels. The other terms stay outside it, so nothing
@@ -106,7 +105,9 @@ spec fn is_trimmed(after: Formula, before: Formula, hurdles: [Formula], world: W
 fn trimmed_sum(formula: Formula, hurdles: [Formula], levels: Int, depth: Int) -> Formula? {
   claim if result is some(after) { has_no_new_unknowns(after, formula) }
   claim if result is some(after) {
-    every world: World { is_trimmed(after, formula, hurdles, world) }
+    every world: World {
+      is_trimmed(value(after, world), value(formula, world), hurdles, world)
+    }
   }
 
   // A parent less its indent may have two limits. Further in, such a sum is more likely the first
@@ -126,29 +127,50 @@ fn trimmed_sum(formula: Formula, hurdles: [Formula], levels: Int, depth: Int) ->
 fn trimmed_limit(limit: Formula, hurdles: [Formula], levels: Int, depth: Int) -> Formula? {
   claim if result is some(after) { has_no_new_unknowns(after, limit) }
   claim if result is some(after) {
-    every world: World { is_trimmed(after, limit, hurdles, world) }
+    every world: World {
+      is_trimmed(value(after, world), value(limit, world), hurdles, world)
+    }
   }
 
   match try unpacked(limit) {
-    :minimum(caps) => {
-      lowered = caps.map(cap => trimmed_branch(cap, hurdles, levels, depth))
-      negated(try rejoined(caps.map(negated), lowered.map(negated), depth))
-    }
-    :maximum(branches) => {
-      kept = branches.filter(branch => {
-        not hurdles.all(hurdle => never_exceeds(branch, hurdle, depth))
-      })
+    :maximum(branches) => trimmed_maximum(branches, hurdles, levels, depth)
+    :minimum(caps) => trimmed_minimum(caps, hurdles, levels, depth)
+  }
+}
 
-      if 0 < kept.size < branches.size { return limit_of(kept) }
-      lowered = branches.map(branch => trimmed_branch(branch, hurdles, levels, depth))
-      rejoined(branches, lowered, depth)
+// Drops the branches that beat none of the hurdles, unless that's all of them.
+fn trimmed_maximum(branches: [Formula], hurdles: [Formula], levels: Int, depth: Int) -> Formula? {
+  claim if result is some(after) { has_only_unknowns_of(after, branches) }
+  claim if result is some(after) {
+    every world: World {
+      is_trimmed(value(after, world), largest(branches, world), hurdles, world)
     }
   }
+
+  kept = branches.filter(branch => not hurdles.all(hurdle => never_exceeds(branch, hurdle, depth)))
+  if 0 < kept.size < branches.size { return limit_of(kept) }
+  rejoined(branches, branches.map(branch => trimmed_branch(branch, hurdles, levels, depth)), depth)
+}
+
+fn trimmed_minimum(caps: [Formula], hurdles: [Formula], levels: Int, depth: Int) -> Formula? {
+  claim if result is some(after) { has_only_unknowns_of(after, caps) }
+  claim if result is some(after) {
+    every least: Formula, world: World {
+      if is_least_of(least, caps, world) {
+        is_trimmed(value(after, world), value(least, world), hurdles, world)
+      }
+    }
+  }
+
+  lowered = caps.map(cap => trimmed_branch(cap, hurdles, levels, depth))
+  negated(try rejoined(caps.map(negated), lowered.map(negated), depth))
 }
 
 fn trimmed_branch(branch: Formula, hurdles: [Formula], levels: Int, depth: Int) -> Formula {
   claim has_no_new_unknowns(result, branch)
-  claim every world: World { is_trimmed(result, branch, hurdles, world) }
+  claim every world: World {
+    is_trimmed(value(result, world), value(branch, world), hurdles, world)
+  }
 
   trimmed_sum(branch, hurdles, levels, depth) else branch
 }

@@ -152,16 +152,36 @@ fn rebuilt(formula: Formula, kept: Set<Atom>) -> Formula {
   claim has_no_new_unknowns(result, formula)
 
   var terms = List<Term>()
-  for term in formula.terms {
-    if term.atom is :greatest(branches) and not kept.has(term.atom) {
-      limit = longest(branches.map(branch => rebuilt(branch, kept)))
-      terms.append(limit.times(term.weight).terms)
-    } else {
-      terms.push(term)
+  for at, term in formula.terms {
+    invariant every world: World { total(terms, world) == total(formula.terms[..at], world) }
+    invariant every unknown: Atom {
+      every each in terms {
+        if atom_mentions(each.atom, unknown) { mentions(formula, unknown) }
+      }
     }
+
+    terms.append(rebuilt_atom(term.atom, kept).times(term.weight).terms)
   }
 
   collect(terms)
+}
+
+fn rebuilt_atom(atom: Atom, kept: Set<Atom>) -> Formula {
+  claim every world: World { value(result, world) == atom_value(atom, world) }
+  claim every unknown: Atom {
+    if mentions(result, unknown) { atom_mentions(atom, unknown) }
+  }
+
+  if atom is :greatest(branches) and not kept.has(atom) {
+    simpler = branches.map(branch => rebuilt(branch, kept))
+    prove every world: World { largest(simpler, world) == largest(branches, world) } by {
+      scaling_keeps_largest(branches, world, simpler, world, 1)
+    }
+
+    return longest(simpler)
+  }
+
+  Formula.of(atom, one())
 }
 
 // This simplifies as `max` does. The quicker test that supplying uses would keep every copy of a

@@ -27,6 +27,14 @@ pub spec fn has_no_new_unknowns(formula: Formula, original: Formula) -> Bool {
   }
 }
 
+pub spec fn has_only_unknowns_of(formula: Formula, parts: [Formula]) -> Bool {
+  every unknown: Atom {
+    if mentions(formula, unknown) {
+      any part in parts { mentions(part, unknown) }
+    }
+  }
+}
+
 pub spec fn is_supplied(unknown: Atom, sizes: Sizes) -> Bool {
   match unknown {
     :unit(unit) => sizes.get(unit) is not none

@@ -234,9 +234,9 @@ fn place_boxes(levels: Size) -> Bool {
   })
 
   page = Sizes.of(:named("em"), 12).also(:named("ch"), 7).also(:container, 100_000)
-  width = written.resolve(page)
+  widths = [written.resolve(page)]
   is_built and [outside_in, inside_out].all(nest => {
-    "{nest}".count(", ") < 5 * levels and lay_out([nest], page) == [width]
+    "{nest}".count(", ") < 5 * levels and lay_out([nest], page) == widths
   })
 }
 
