@@ -34,6 +34,18 @@ fn search_depth(a: Formula, b: Formula) -> Int {
   if is_shallow and (is_wider_than(a, 32) or is_wider_than(b, 32)) { 0 } else { 8 }
 }
 
+// How hard to look for a branch to drop. A sum with more levels of limits than `horizon` isn't
+// searched.
+data Effort { depth: Int, horizon: Int }
+
+fn Effort.less(self) -> Effort { Effort { ..self, depth: @depth - 1 } }
+
+// A search reads all of its sum. If it did so beside a plain amount, each step of building a deep
+// length would read all the steps before it.
+fn horizon_for(a: Formula, b: Formula) -> Int {
+  if is_deeper_than(a, 0) and is_deeper_than(b, 0) { Int.max_value() } else { 8 }
+}
+
 pub fn is_deeper_than(formula: Formula, levels: Int) -> Bool {
   formula.terms.any(term => {
     :greatest(branches) = term.atom else return false
@@ -59,35 +71,36 @@ fn longer_within(a: Formula, b: Formula, depth: Int) -> Formula {
 
   // Two branches can be equal but written differently. Then the same one wins in either order.
   (first, second) = if compare_formulas(a, b) <= 0 { (copy a, b) } else { (b, copy a) }
-  if never_exceeds(second, first, depth) { return first }
-  if never_exceeds(first, second, depth) { return second }
+  effort = Effort { depth, horizon: horizon_for(a, b) }
+  if never_exceeds(second, first, effort) { return first }
+  if never_exceeds(first, second, effort) { return second }
 
   // What's left after trimming may simplify further. The last levels are kept for comparing its
   // branches, since any that are missed would pile up in a thread of nested boxes.
   if depth > 4 {
-    less = depth - 1
+    less = effort.less()
 
     // allow(may-not-terminate): each call has less depth.
-    if trimmed(first, second, less) is some(rest) { return longer_within(rest, second, less) }
-    if trimmed(second, first, less) is some(rest) { return longer_within(first, rest, less) }
+    if trimmed(first, second, less) is some(rest) { return longer_within(rest, second, depth - 1) }
+    if trimmed(second, first, less) is some(rest) { return longer_within(first, rest, depth - 1) }
   }
 
   // The branches of one side have already been compared with each other.
   ours = branches_of(first)
-  theirs = uncovered(branches_of(second), ours, depth)
-  limit_of(uncovered(ours, theirs, depth) + theirs)
+  theirs = uncovered(branches_of(second), ours, effort)
+  limit_of(uncovered(ours, theirs, effort) + theirs)
 }
 
 // Drops inner branches that only win where the rival wins over the whole formula. For example,
 // beside 100pt, min(a, max(b, 90pt)) may as well be min(a, b). Returns none if there are none.
-fn trimmed(formula: Formula, rival: Formula, depth: Int) -> Formula? {
+fn trimmed(formula: Formula, rival: Formula, effort: Effort) -> Formula? {
   claim if result is some(rest) { has_no_new_unknowns(rest, formula) }
   claim if result is some(rest) {
     every world: World { is_alike_beside(rest, formula, rival, world) }
   }
 
   // To beat the rival, the formula has to beat one of its caps.
-  trimmed_sum(formula, caps_of(rival), 3, depth)
+  trimmed_sum(formula, caps_of(rival), 3, effort)
 }
 
 spec fn is_alike_beside(a: Formula, b: Formula, rival: Formula, world: World) -> Bool {
@@ -102,7 +115,7 @@ spec fn is_trimmed(after: Int, before: Int, hurdles: [Formula], world: World) ->
 
 // Trims one of the formula's limits, to so many levels. The other terms stay outside it, so nothing
 // is copied.
-fn trimmed_sum(formula: Formula, hurdles: [Formula], levels: Int, depth: Int) -> Formula? {
+fn trimmed_sum(formula: Formula, hurdles: [Formula], levels: Int, effort: Effort) -> Formula? {
   claim if result is some(after) { has_no_new_unknowns(after, formula) }
   claim if result is some(after) {
     every world: World {
@@ -113,18 +126,18 @@ fn trimmed_sum(formula: Formula, hurdles: [Formula], levels: Int, depth: Int) ->
   // A parent less its indent may have two limits. Further in, such a sum is more likely the first
   // parent, which has to stay whole to cancel against its other copies.
   if levels == 0 or (levels == 1 and limits_in(formula).size > 1) { return none }
-  for limit in main_limits(formula).first_items(2) {
+  for at in main_limits(formula, effort).first_items(2) {
     // A hurdle that the whole formula never beats needn't be tried against its branches.
-    left = hurdles.filter(hurdle => hurdles.size == 1 or not never_exceeds(formula, hurdle, depth))
-    rest = formula.minus(limit)
+    left = hurdles.filter(hurdle => hurdles.size == 1 or not never_exceeds(formula, hurdle, effort))
+    (limit, rest) = split(formula, at)
     shifted = left.map(hurdle => hurdle.minus(rest))
-    if trimmed_limit(limit, shifted, levels - 1, depth) is some(lower) { return rest.plus(lower) }
+    if trimmed_limit(limit, shifted, levels - 1, effort) is some(lower) { return rest.plus(lower) }
   }
 
   none
 }
 
-fn trimmed_limit(limit: Formula, hurdles: [Formula], levels: Int, depth: Int) -> Formula? {
+fn trimmed_limit(limit: Formula, hurdles: [Formula], levels: Int, effort: Effort) -> Formula? {
   claim if result is some(after) { has_no_new_unknowns(after, limit) }
   claim if result is some(after) {
     every world: World {
@@ -133,13 +146,18 @@ fn trimmed_limit(limit: Formula, hurdles: [Formula], levels: Int, depth: Int) ->
   }
 
   match try unpacked(limit) {
-    :maximum(branches) => trimmed_maximum(branches, hurdles, levels, depth)
-    :minimum(caps) => trimmed_minimum(caps, hurdles, levels, depth)
+    :maximum(branches) => trimmed_maximum(branches, hurdles, levels, effort)
+    :minimum(caps) => trimmed_minimum(caps, hurdles, levels, effort)
   }
 }
 
 // Drops the branches that beat none of the hurdles, unless that's all of them.
-fn trimmed_maximum(branches: [Formula], hurdles: [Formula], levels: Int, depth: Int) -> Formula? {
+fn trimmed_maximum(
+  branches: [Formula],
+  hurdles: [Formula],
+  levels: Int,
+  effort: Effort,
+) -> Formula? {
   claim if result is some(after) { has_only_unknowns_of(after, branches) }
   claim if result is some(after) {
     every world: World {
@@ -147,12 +165,13 @@ fn trimmed_maximum(branches: [Formula], hurdles: [Formula], levels: Int, depth: 
     }
   }
 
-  kept = branches.filter(branch => not hurdles.all(hurdle => never_exceeds(branch, hurdle, depth)))
+  kept = branches.filter(branch => not hurdles.all(hurdle => never_exceeds(branch, hurdle, effort)))
   if 0 < kept.size < branches.size { return limit_of(kept) }
-  rejoined(branches, branches.map(branch => trimmed_branch(branch, hurdles, levels, depth)), depth)
+  lowered = branches.map(branch => trimmed_branch(branch, hurdles, levels, effort))
+  rejoined(branches, lowered, effort.depth)
 }
 
-fn trimmed_minimum(caps: [Formula], hurdles: [Formula], levels: Int, depth: Int) -> Formula? {
+fn trimmed_minimum(caps: [Formula], hurdles: [Formula], levels: Int, effort: Effort) -> Formula? {
   claim if result is some(after) { has_only_unknowns_of(after, caps) }
   claim if result is some(after) {
     every least: Formula, world: World {
@@ -162,24 +181,40 @@ fn trimmed_minimum(caps: [Formula], hurdles: [Formula], levels: Int, depth: Int)
     }
   }
 
-  lowered = caps.map(cap => trimmed_branch(cap, hurdles, levels, depth))
-  negated(try rejoined(caps.map(negated), lowered.map(negated), depth))
+  lowered = caps.map(cap => trimmed_branch(cap, hurdles, levels, effort))
+  negated(try rejoined(caps.map(negated), lowered.map(negated), effort.depth))
 }
 
-fn trimmed_branch(branch: Formula, hurdles: [Formula], levels: Int, depth: Int) -> Formula {
+fn trimmed_branch(branch: Formula, hurdles: [Formula], levels: Int, effort: Effort) -> Formula {
   claim has_no_new_unknowns(result, branch)
   claim every world: World {
     is_trimmed(value(result, world), value(branch, world), hurdles, world)
   }
 
-  trimmed_sum(branch, hurdles, levels, depth) else branch
+  trimmed_sum(branch, hurdles, levels, effort) else branch
 }
 
-// Returns each term that's a limit, as a formula of its own.
-fn limits_in(formula: Formula) -> List<Formula> {
-  claim every limit in result { has_no_new_unknowns(limit, formula) }
+// Returns the positions of the terms that are limits.
+fn limits_in(formula: Formula) -> List<Int> {
+  var positions = List<Int>()
+  for at, term in formula.terms {
+    if term.atom is :greatest(_) { positions.push(at) }
+  }
 
-  formula.terms.filter(term => term.atom is :greatest(_)).map(term => Formula { terms: [term] })
+  positions
+}
+
+// Returns one term as a formula of its own, and the other terms.
+fn split(formula: Formula, at: Int) -> (Formula, Formula) {
+  claim has_no_new_unknowns(result.0, formula) and has_no_new_unknowns(result.1, formula)
+  claim every world: World {
+    value(result.0, world) + value(result.1, world) == value(formula, world)
+  }
+
+  (
+    Formula { terms: [formula.terms[at]] },
+    Formula { terms: formula.terms[..at] + formula.terms[at + 1..] },
+  )
 }
 
 // Returns the maximum of some branches after they've been trimmed, or none if none has changed.
@@ -248,7 +283,8 @@ fn branches_of(formula: Formula) -> List<Formula> {
 // stretch.
 fn would_copy_share(formula: Formula) -> Bool {
   if formula.terms.first()?.atom is not some(:unit(:container)) { return false }
-  limits_in(formula).any(limit => not limit.has(:unit(:container)) or limit.is_flexible())
+  rest = Formula { terms: formula.terms[1..] }
+  not rest.has(:unit(:container)) or rest.is_flexible()
 }
 
 // Returns formulas whose minimum is this one.
@@ -264,55 +300,57 @@ spec fn is_least_of(formula: Formula, caps: [Formula], world: World) -> Bool {
     and every cap in caps { value(cap, world) >= value(formula, world) }
 }
 
-fn uncovered(branches: [Formula], rivals: [Formula], depth: Int) -> List<Formula> {
+fn uncovered(branches: [Formula], rivals: [Formula], effort: Effort) -> List<Formula> {
   claim every branch in result { branches.has(branch) }
   claim if rivals.is_empty() { result.size == branches.size }
   claim every world: World {
     largest(result + rivals, world) == largest(branches + rivals, world)
   }
 
-  branches.filter(branch => not rivals.any(rival => never_exceeds(branch, rival, depth)))
+  branches.filter(branch => not rivals.any(rival => never_exceeds(branch, rival, effort)))
 }
 
 // A false answer only means that this couldn't be shown.
-fn never_exceeds(formula: Formula, rival: Formula, depth: Int) -> Bool {
+fn never_exceeds(formula: Formula, rival: Formula, effort: Effort) -> Bool {
   claim if result {
     every world: World { value(formula, world) <= value(rival, world) }
   }
 
   var dead_ends = 0
-  is_nonnegative(rival.minus(formula), depth, edit dead_ends)
+  is_nonnegative(rival.minus(formula), effort, edit dead_ends)
 }
 
 // A search that's going to succeed seldom takes a wrong turn, and one that isn't could take
 // thousands.
 const max_dead_ends = 8
 
-fn is_nonnegative(formula: Formula, depth: Int, edit dead_ends: Int) -> Bool {
+fn is_nonnegative(formula: Formula, effort: Effort, edit dead_ends: Int) -> Bool {
   claim if result {
     every world: World { value(formula, world) >= 0 }
   }
 
   if unpacked(formula) is some(limit) {
     // allow(may-not-terminate): each call has one level of limits fewer.
-    return is_nonnegative_sum(Formula {}, limit, depth, edit dead_ends)
+    return is_nonnegative_sum(Formula {}, limit, effort, edit dead_ends)
   }
 
   if is_plainly_nonnegative(formula) { return true }
-  if depth == 0 or dead_ends >= max_dead_ends or not is_deeper_than(formula, 0) { return false }
+  if effort.depth == 0 or dead_ends >= max_dead_ends { return false }
+  if not is_deeper_than(formula, 0) or is_deeper_than(formula, effort.horizon) { return false }
 
   // Most searches would fail, and trying a few sizes shows that much sooner.
   if is_seen_negative(formula) { return false }
-  for limit in limits_to_open(formula) {
+  for at in limits_to_open(formula, effort) {
+    (limit, rest) = split(formula, at)
     opened = unpacked(limit) else panic("one limit can be unpacked")
-    if is_nonnegative_sum(formula.minus(limit), opened, depth - 1, edit dead_ends) { return true }
+    if is_nonnegative_sum(rest, opened, effort.less(), edit dead_ends) { return true }
   }
 
   dead_ends += 1
   false
 }
 
-fn is_nonnegative_sum(rest: Formula, limit: Limit, depth: Int, edit dead_ends: Int) -> Bool {
+fn is_nonnegative_sum(rest: Formula, limit: Limit, effort: Effort, edit dead_ends: Int) -> Bool {
   claim every world: World {
     if result and limit is :maximum(branches) {
       any branch in branches { value(rest, world) + value(branch, world) >= 0 }
@@ -327,47 +365,48 @@ fn is_nonnegative_sum(rest: Formula, limit: Limit, depth: Int, edit dead_ends: I
 
   match limit {
     :maximum(branches) => {
-      branches.any(branch => is_nonnegative(rest.plus(branch), depth, edit dead_ends))
+      branches.any(branch => is_nonnegative(rest.plus(branch), effort, edit dead_ends))
     }
-    :minimum(caps) => caps.all(cap => is_nonnegative(rest.plus(cap), depth, edit dead_ends))
+    :minimum(caps) => caps.all(cap => is_nonnegative(rest.plus(cap), effort, edit dead_ends))
   }
 }
 
 // Opening a minimum loses nothing, so no other limit need be tried after it. Opening a maximum only
 // helps if one of its branches is enough at every size.
-fn limits_to_open(formula: Formula) -> List<Formula> {
-  limits = main_limits(formula)
-  match limits.find_where(is_minimum) {
+fn limits_to_open(formula: Formula, effort: Effort) -> List<Int> {
+  limits = main_limits(formula, effort)
+  match limits.find_where(at => formula.terms[at].weight.negative) {
     none => limits.first_items(2)
     some(0) => [limits[0]]
-    some(at) => [limits[0], limits[at]]
+    some(minimum) => [limits[0], limits[minimum]]
   }
 }
 
-// Returns the deepest limits in a sum, in that order and with minimums first in a tie. A deep limit
-// may hold copies of the others, which cancel once it's opened. In a row of many columns that are
-// as deep as each other, none is worth opening.
-fn main_limits(formula: Formula) -> List<Formula> {
-  claim every limit in result { has_no_new_unknowns(limit, formula) }
+// Returns the positions of a sum's deepest limits, in that order and with minimums first in a tie.
+// A deep limit may hold copies of the others, which cancel once it's opened. In a row of many
+// columns that are as deep as each other, none is worth opening.
+fn main_limits(formula: Formula, effort: Effort) -> List<Int> {
+  positions = limits_in(formula)
+  if positions.size <= 1 { return positions }
 
-  all = limits_in(formula)
-  if all.size <= 1 { return all }
-  var limits = all.map(limit => (nesting(limit), limit))
-  limits.sort_by(((levels, limit)) => (-levels, not is_minimum(limit)))
+  var limits = positions.map(at => (nesting(formula.terms[at].atom, effort.horizon), at))
+  limits.sort_by(((levels, at)) => (-levels, not formula.terms[at].weight.negative))
   crowded = limits.get(4)?.0 else 0
-  limits.filter(((levels, _)) => levels > crowded).map(((_, limit)) => limit)
+  limits.filter(((levels, _)) => levels > crowded).map(((_, at)) => at)
 }
 
-fn is_minimum(limit: Formula) -> Bool { limit.terms[0].weight.negative }
-
-fn nesting(formula: Formula) -> Int {
-  var deepest = 0
-  for term in formula.terms {
-    :greatest(branches) = term.atom else continue
-    for branch in branches { deepest = max(deepest, 1 + nesting(branch)) }
+// Counts the levels of limits in an atom, up to a most.
+fn nesting(atom: Atom, most: Int) -> Int {
+  :greatest(branches) = atom else return 0
+  var inner = 0
+  for branch in branches {
+    for term in branch.terms {
+      if inner == most - 1 { return most }
+      inner = max(inner, nesting(term.atom, most - 1))
+    }
   }
 
-  deepest
+  inner + 1
 }
 
 type Limit = maximum(List<Formula>) | minimum(List<Formula>)

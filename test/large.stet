@@ -15,6 +15,7 @@ fn main() {
   timed("add 1,000 clamped columns one by one", () => add_one_by_one(1000))
   timed("resolve the widest of 1,000 separate units", () => resolve_widest(1000))
   timed("resolve limits nested 1,000 deep", () => resolve_nested(500))
+  timed("build padded boxes 20,000 deep, with floors that take turns", () => build_padded(20_000))
   timed("lay out 1,000 rows whose column is the widest of 1,000 cells", () => lay_out_table(1000))
   timed("make calls that leave that column as it is, 1,000 times each", () => keep_widest(1000))
   timed("use a reply 200 levels deep, with a new unit in each indent", () => use_deep_reply(200))
@@ -122,6 +123,19 @@ fn repeat_quickly<E>(count: Int, is_right: fn() -> Bool fails E) -> Bool fails E
   }
 
   true
+}
+
+// No step reads the whole of the length so far.
+fn build_padded(levels: Int) -> Bool {
+  padding = unit(2, :named("em")).min(points(20))
+  var box = percent(100), level = 0
+  is_built = repeat_quickly(levels, () => {
+    level += 1
+    box = box.minus(padding).max(unit(1, :named("floor {level % 7}")))
+    true
+  })
+
+  is_built and box.needs().size == 9
 }
 
 fn lay_out_table(count: Int) -> Bool {
