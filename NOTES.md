@@ -1,10 +1,7 @@
 # Notes
 
 ## Open questions about the spec
-- What is a share of a parent whose width is negative, as `75% - 2em` is on a very narrow page? Here
-  that parent counts as a container of 0pt, so 50% inside it is `max(0pt, 37.5% - 1em)`. No container
-  is negative, and a child has been simplified on that understanding: `max(50%, 0pt)` is just `50%`.
-  A negative container would take it past its own limit, and break rules 1 and 2.
+None.
 
 ## Rules that must always hold
 1. However a length is simplified, it's exactly as long as what was written, at every size of every
@@ -37,9 +34,9 @@
 - A placed length has the child's stretch and shrink, with their amounts and ranks, and none of the
   parent's. A named unit means the same in both, and a share that's left is of the parent's container.
 - Placing needs no sizes and never fails. A child that doesn't need the container comes back unchanged.
-- Nested boxes stay symbolic and quick to use where each is its parent less an indent, at least a
-  floor, and no wider than its parent, whether that's written out or placed. Other ways of using a
-  length twice at each step may be slow.
+- 50 boxes that each use their parent once stay symbolic and quick to use, written out or placed in
+  either order. So does a thread of 200 replies, but only with the indents, floors, stretch and shrink
+  that README.md's Speed section allows. Other nests may be slow.
 - Supplying may leave a branch that never matters, and that branch's units are then still needed, as
   `ch` is in `max(50% + 2pt, min(50% + 1pt, 9ch))`.
 - The container and other units are never negative, so a negative size is refused. A length itself

@@ -82,25 +82,41 @@ still differ, as `max(a, b) + min(a, b)` and `a + b` do.
 `sum` or `lay_out` on 10,000 limits takes a fraction of a second, even if the row shrinks and each
 length has a rank of its own.
 
-So does a thread of replies 200 levels deep, where each is `parent.minus(indent).max(floor).min(parent)`
-or `parent.minus(indent).max(parent.min(floor))`. The indents may be any positive amounts of points or
-named units, the floor is the same at every level, and the first parent may have a limit. From 100%,
-with indents of 2em, the last reply is just `min(100%, max(100% - 400em, 100pt))`. It's as quick
-to write each level in terms of 100%, and place it in its parent.
+Two kinds of nest are quick too. Building one takes a second or so at most, and so does printing,
+supplying, resolving, comparing, fitting or laying it out. Each may be written out, or have its levels
+written in terms of 100% and placed, from the outside in or from the inside out.
 
-Placing a child takes about as long as building it again, with the parent written in place of 100%.
+- **50 boxes that each use their parent once.** They and their paddings may have any limits, and may
+  differ from level to level.
+- **A thread of 200 replies,** where each is `parent.minus(indent).max(floor).min(parent)` or
+  `parent.minus(indent).max(parent.min(floor))`. From 100%, with indents of 2em, the last reply is just
+  `min(100%, max(100% - 400em, 100pt))`.
+  - Each indent is a positive amount of points or named units. If it's the same at every level, it may
+    have an upper limit, a lower limit or both, of that same kind.
+  - The floor is the same at every level, and has no share if the thread is placed.
+  - The first parent may have a limit.
+  - If the thread is placed, its replies may have stretch or shrink anywhere.
 
 These cost more:
+- A thread whose floor differs from level to level can double at each one. With a new unit in each
+  floor, 20 levels take over ten seconds.
+- A placed thread whose floor has a share, such as `max(25%, 100pt)`, takes seconds at 200 levels, and
+  far longer from the inside out.
+- A written-out thread that adds stretch at every level can double too, and 15 levels take seconds.
+  Place its replies instead, if each needn't stretch with its parent.
+- Amounts from floats. `Ratio.from_float(1.2)` has a 16-digit denominator, and scaling by such an
+  amount at each level of a nest makes it many times slower to use. Write `Ratio(6, 5)`, and round a
+  measured amount to the precision that you need, as in `Ratio(1203, 1000)`.
 - **Other ways of using a length twice in each of many nested steps can double the time at every
   step.** With a padding that's a share of the parent, as in
   `inner = outer.minus(outer.times(Ratio(1, 10)).max(points(2)))`, resolving takes a second at 20
   levels, and half a minute at 25. Placing such boxes in one another doubles too, and 20 levels can
-  take ten seconds. So resolve each one, and give its size to the next as the container.
+  take over ten seconds. So resolve each one, and give its size to the next as the container.
 - A thread of 200 replies can take seconds if its first parent has about 40 branches, or has 10 and
   every indent is in a new unit. So can one whose floor has limits nested three or more deep.
 - The time grows with the square of how deeply limits are nested, and of how many branches one limit
   keeps. It grows with the cube if each branch also has many units, as after `y = y.max(a).plus(b)`
-  with new units each time. 400 such steps take about five seconds.
+  with new units each time. 300 such steps take about five seconds.
 - Fractions with thousands of different denominators make huge numbers, and a row of 10,000 can then
   take 15 seconds if they're in the stretch or the shrink of one rank.
 - Limits that are nested 200,000 deep run out of stack, which panics.
@@ -180,7 +196,8 @@ Examples cover these, or random lengths do, against a plain model or the rule it
   with up to eight units, in any order and in overlapping groups, and with sizes of over 64 bits.
 - Supplying just what `Missing` lists is enough. Units are listed once each, in order.
 - Which branches get dropped and which units cancel, and so how short the list from `needs` is.
-- A thread of replies stays short, and so is quick to use, whether it's written out or placed.
+- The boxes and threads under Speed stay short, and so are quick to use, whether they're written out or
+  placed.
 - A placed length doesn't need a unit that drops out of the parent's natural size.
 - `lay_out` needs the container even if nothing stretches. A row that fits doesn't need a unit that
   only matters to its shrink.

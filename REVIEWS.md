@@ -1,5 +1,7 @@
 # Reviews
 
+Both bugs below are fixed, and the owner has settled every question. README.md says what's quick today.
+
 ## 2027-01-07, at b14f2bf
 
 One bug, which is in the time that placing takes. No wrong answer or panic was seen.
