@@ -174,9 +174,7 @@ fn rebuilt_atom(atom: Atom, kept: Set<Atom>) -> Formula {
 
   if atom is :greatest(branches) and not kept.has(atom) {
     simpler = branches.map(branch => rebuilt(branch, kept))
-    prove every world: World { largest(simpler, world) == largest(branches, world) } by {
-      scaling_keeps_largest(branches, world, simpler, world, 1)
-    }
+    prove every world: World { largest(simpler, world) == largest(branches, world) }
 
     return longest(simpler)
   }
