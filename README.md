@@ -49,13 +49,13 @@ and `to_int(rounding)`. `Ratio.from_float(x)` takes a measured size in. `Ratio(n
 | `unit(n, :named("em"))` | An amount of any unit that you name |
 | `stretch(n, rank: 2)` | 0 points that can grow. The rank is any Int, and 1 if it's left out |
 | `shrink(n, rank: 2)` | 0 points that can get shorter, by `n` for each point of squeeze. It's ranked in the same way |
-| `a.plus(b)`, `a.minus(b)`, `a.times(n)`, `sum(list)` | Sums and scaling |
+| `a.plus(b)`, `a.minus(b)`, `a.times(n)`, `sum(list)` | Sums and scaling. A length may be negative |
 | `a.max(b)`, `a.min(b)` | At least `b`, and at most `b`. These also hold while a length stretches or shrinks |
 | `child.placed_in(parent)` | The child, with its shares taken of the parent. Any share that's left is of the parent's own container |
-| `Sizes()`, `Sizes.of(unit, n)`, `sizes.also(unit, n)`, `sizes.add(unit, n)` | Known sizes, in points. `add` edits in place. A negative size, or two for one unit, fails with `BadSize` |
+| `Sizes()`, `Sizes.of(unit, n)`, `sizes.also(unit, n)`, `sizes.add(unit, n)` | Known sizes, in points and never in another unit. `add` edits in place. A negative size, or two for one unit, fails with `BadSize` |
 | `a.supply(sizes)`, `a.needs()` | The length with those sizes put in, and the units that it still has |
 | `a.resolve(sizes)` | Its points, before any stretching or shrinking |
-| `a.fit_spans(b)` | The spans of container sizes at which `a` is no longer than `b` |
+| `a.fit_spans(b)` | The spans of container sizes at which `a` is no longer than `b`, at their natural sizes. A span includes both of its ends |
 | `lay_out(row, sizes)` | Each length's points, once the row has stretched to fill the container, or shrunk to fit it |
 | `a.rank`, `a.natural()`, `a.grown(ratio)` | Its stretch's rank, and the length with no growth or with that many points for each 1 of stretch. A negative growth panics |
 | `a.shrink_rank`, `a.squeezed(ratio)` | Its shrink's rank, and the length at that squeeze, which may be below 0pt. A negative squeeze panics |
@@ -73,9 +73,10 @@ keeps only its own stretch and shrink. A named unit means the same in both, so t
 font of its own, supply its em first. No container is negative, so a negative parent counts as
 0pt. That's why 50% placed in `75% - 2em` is `max(0pt, 37.5% - 1em)`.
 
-Simplifying is cautious. It can keep a branch that never matters, and then `needs` lists that
-branch's units too. `==` compares simplified forms, so two lengths can always be the same size and
-still differ, as `max(a, b) + min(a, b)` and `a + b` do.
+Simplifying is cautious, so a length may need a unit that can't change its size. Supplying can leave a
+branch that never matters, and `ch` is still needed in `max(50% + 2pt, min(50% + 1pt, 9ch))`. Likewise
+`max(50%, 100pt) + min(50%, 100pt) - 50%` is always 100pt, but won't resolve without a container.
+`==` compares simplified forms, so that length isn't equal to `points(100)`.
 
 ## Speed
 
