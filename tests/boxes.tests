@@ -1,11 +1,10 @@
 // Boxes that each use their parent once, placed in one another.
 
-import flexlength { Length, Ratio, Sizes, Unit, percent, points, unit }
+import flexlength { Length, Ratio, Sizes, percent, points, unit }
 import random { Rng }
+import ./helpers { em, widths_in }
 import ./model { Written }
-import ./nesting { Order, expect_nested_as_written, nested, random_flex, random_limited, widths_in }
-
-const em: Unit = :named("em")
+import ./nesting { Order, expect_nested_as_written, nested, random_flex, random_limited }
 
 fn padded() -> Length { percent(90).minus(unit(2, em).min(points(20))) }
 

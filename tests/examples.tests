@@ -1,12 +1,10 @@
 // Worked examples, written as a user of the package would write them.
 
 import flexlength {
-  BadSize, Length, Missing, Ratio, Sizes, Unit, centimeters, inches, lay_out, millimeters, percent,
-  picas, points, stretch, sum, unit,
+  BadSize, Length, Missing, Ratio, Sizes, centimeters, inches, lay_out, millimeters, percent, picas,
+  points, stretch, sum, unit,
 }
-
-const em: Unit = :named("em")
-const ex: Unit = :named("ex")
+import ./helpers { em, ex, refusal, row_widths }
 
 test "fixed units convert exactly" {
   expect inches(1) == points(72) and picas(6) == inches(1)
@@ -47,11 +45,6 @@ test "a unit named container doesn't look like the container" {
   expect refusal(length, Sizes()) == "no size was given for container, [3d], [container], em"
   expect refusal(percent(50).plus(mistaken), Sizes.of(:container, 600))
     == "no size was given for [container]"
-}
-
-fn refusal(length: Length, sizes: Sizes) -> Text {
-  size = length.resolve(sizes) catch missing { return "{missing}" }
-  "resolved to {size}"
 }
 
 test "supplied units become points, and the rest are still needed" {
@@ -196,28 +189,25 @@ test "a fit needs the other units unless they cancel, and ignores stretch" {
     == "[10pt or more]"
 }
 
-fn widths(row: [Length], container: Int) -> Text {
-  "{lay_out(row, Sizes.of(:container, container))}"
-}
-
 test "a row shares its spare room by amount, among its highest rank" {
-  expect widths([percent(10), stretch(1), points(10).plus(stretch(2))], 100) == "[10, 80/3, 190/3]"
-  expect widths([points(5).plus(stretch(1000)), stretch(1, rank: 2)], 100) == "[5, 95]"
-  expect widths([], 100) == "[]"
+  expect row_widths([percent(10), stretch(1), points(10).plus(stretch(2))], 100)
+    == "[10, 80/3, 190/3]"
+  expect row_widths([points(5).plus(stretch(1000)), stretch(1, rank: 2)], 100) == "[5, 95]"
+  expect row_widths([], 100) == "[]"
 }
 
 test "room that a limit turns down goes to the others of that rank" {
   row = [stretch(1).min(points(100)), stretch(1), stretch(1).max(points(150))]
-  expect widths(row, 250) == "[50, 50, 150]"
-  expect widths(row, 380) == "[100, 130, 150]"
-  expect widths(row, 900) == "[100, 400, 400]"
+  expect row_widths(row, 250) == "[50, 50, 150]"
+  expect row_widths(row, 380) == "[100, 130, 150]"
+  expect row_widths(row, 900) == "[100, 400, 400]"
 }
 
 test "a row that can't fill its container, or is too long for it, is left that way" {
-  expect widths([stretch(1, rank: 2).min(points(30)), stretch(1)], 100) == "[30, 0]"
-  expect widths([points(20), stretch(-1)], 100) == "[20, 0]"
-  expect widths([points(20), points(30)], 100) == "[20, 30]"
-  expect widths([points(80), points(40).plus(stretch(1))], 100) == "[80, 40]"
+  expect row_widths([stretch(1, rank: 2).min(points(30)), stretch(1)], 100) == "[30, 0]"
+  expect row_widths([points(20), stretch(-1)], 100) == "[20, 0]"
+  expect row_widths([points(20), points(30)], 100) == "[20, 30]"
+  expect row_widths([points(80), points(40).plus(stretch(1))], 100) == "[80, 40]"
 }
 
 test "a row stops at the first growth that fills it, or that comes closest" {
@@ -226,10 +216,10 @@ test "a row stops at the first growth that fills it, or that comes closest" {
   down_from_10 = points(10).minus(stretch(1)).min(points(0)).max(points(-10))
   up_from_20 = stretch(1).minus(points(20)).max(points(0)).min(points(10))
   row = [up_to_10, down_from_10, up_from_20]
-  expect widths(row, 6) == "[6, 0, 0]"
-  expect widths(row, 10) == "[10, 0, 0]"
-  expect widths(row, 11) == "[10, 0, 0]"
-  expect widths([stretch(1), stretch(-1)], 11) == "[0, 0]"
+  expect row_widths(row, 6) == "[6, 0, 0]"
+  expect row_widths(row, 10) == "[10, 0, 0]"
+  expect row_widths(row, 11) == "[10, 0, 0]"
+  expect row_widths([stretch(1), stretch(-1)], 11) == "[0, 0]"
 }
 
 test "a row needs the container, and each length's units even if they cancel in the total" {

@@ -1,7 +1,7 @@
 // Helpers for tests of deeply nested lengths. These count branches where they might have measured
 // time, so that a length that doubles fails its test and doesn't hang it.
 
-import flexlength { Length, Ratio, Sizes }
+import flexlength { Length, Ratio }
 import random { Rng }
 import ./model { Setting, Written, from_ratio, random_sizes, sizes_for }
 
@@ -22,10 +22,6 @@ pub fn nested(levels: [Length], order: Order, branch_limit: Int) -> Length {
 pub fn branch_count(length: Length) -> Int {
   text = "{length}"
   text.count(", ") - text.count(", rank") + 1
-}
-
-pub fn widths_in(containers: [Int], length: Length, font: Sizes) -> Text {
-  "{containers.map(container => length.resolve(font.also(:container, container)))}"
 }
 
 // A positive amount of points or of a named unit.

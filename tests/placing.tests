@@ -1,17 +1,9 @@
 // Worked examples of placing, written as a user of the package would write them.
 
-import flexlength {
-  Length, Missing, Ratio, Sizes, Unit, lay_out, percent, points, shrink, stretch, sum, unit,
-}
-
-const em: Unit = :named("em")
-const ch: Unit = :named("ch")
+import flexlength { Missing, Ratio, Sizes, percent, points, shrink, stretch, sum, unit }
+import ./helpers { ch, em, refusal, row_widths, widths_in }
 
 fn font() -> Sizes { Sizes.of(em, 12) }
-
-fn widths_in(containers: [Int], length: Length) -> Text {
-  "{containers.map(container => length.resolve(font().also(:container, container)))}"
-}
 
 test "a share is of the parent" {
   fixed = percent(50).placed_in(points(400))
@@ -23,13 +15,13 @@ test "a named unit means the same in the child and the parent" {
   placed = percent(50).plus(unit(1, em)).placed_in(percent(80).plus(unit(2, em)))
   expect "{placed}" == "40% + 2em"
   expect placed.needs() == [:container, em]
-  expect widths_in([500], placed) == "[224]"
+  expect widths_in([500], placed, font()) == "[224]"
 }
 
 test "the child's limits hold, and so do the parent's" {
   column = percent(50).minus(unit(2, em)).max(points(100))
   placed = column.placed_in(percent(100).min(points(800)))
-  expect widths_in([200, 600, 1200], placed) == "[100, 276, 376]"
+  expect widths_in([200, 600, 1200], placed, font()) == "[100, 276, 376]"
   expect "{placed.supply(font()).fit_spans(points(300))}" == "[0pt to 648pt]"
   expect "{placed.supply(font()).fit_spans(points(400))}" == "[0pt or more]"
 }
@@ -38,8 +30,8 @@ test "boxes may be placed from the inside out, or from the outside in" {
   figure = percent(50)
   article = percent(75).minus(unit(2, em))
   page = percent(100).min(points(960))
-  expect widths_in([800, 1200], figure.placed_in(article).placed_in(page)) == "[288, 348]"
-  expect widths_in([800, 1200], figure.placed_in(article.placed_in(page))) == "[288, 348]"
+  expect widths_in([800, 1200], figure.placed_in(article).placed_in(page), font()) == "[288, 348]"
+  expect widths_in([800, 1200], figure.placed_in(article.placed_in(page)), font()) == "[288, 348]"
 }
 
 test "a child that doesn't need the container comes back unchanged" {
@@ -52,8 +44,8 @@ test "the child keeps its stretch and shrink, and gets none of the parent's" {
   child = sum([percent(50), stretch(1), shrink(1)])
   placed = child.placed_in(sum([points(200), stretch(1, rank: 3), shrink(2, rank: 2)]))
   expect "{placed}" == "100pt + stretch(1, rank: 1) + shrink(1, rank: 1)"
-  expect "{lay_out([placed, points(50)], Sizes.of(:container, 300))}" == "[250, 50]"
-  expect "{lay_out([placed, points(50)], Sizes.of(:container, 120))}" == "[70, 50]"
+  expect row_widths([placed, points(50)], 300) == "[250, 50]"
+  expect row_widths([placed, points(50)], 120) == "[70, 50]"
 }
 
 test "a parent with no share leaves no need for a container" {
@@ -61,10 +53,7 @@ test "a parent with no share leaves no need for a container" {
   expect "{placed}" == "16em"
   expect placed.resolve(font()) == Ratio.whole(192)
   expect placed.resolve(Sizes()) fails Missing { units: [em] }
-
-  var message = ""
-  _ = placed.resolve(Sizes()) catch missing { message = "{missing}" }
-  expect message == "no size was given for em"
+  expect refusal(placed, Sizes()) == "no size was given for em"
 }
 
 test "a child whose em is supplied first has a font of its own" {
@@ -76,7 +65,8 @@ test "a child whose em is supplied first has a font of its own" {
 test "a parent that's negative is a container of 0pt, so the child's limits still hold" {
   article = percent(75).minus(unit(2, em))
   expect "{percent(50).placed_in(article)}" == "max(0pt, 37.5% - 1em)"
-  expect widths_in([0, 32, 40], percent(50).max(points(0)).placed_in(article)) == "[0, 0, 3]"
+  expect widths_in([0, 32, 40], percent(50).max(points(0)).placed_in(article), font())
+    == "[0, 0, 3]"
 
   // Each of these has a limit that was dropped when it was built.
   expect percent(50).plus(points(10)).max(points(5)).placed_in(points(-100)) == points(10)
@@ -99,7 +89,7 @@ test "a placed length is simplified as if it had been written out" {
 test "a share limits the child's stretch, whose rank outlasts any room to grow" {
   child = stretch(2, rank: 2).min(percent(25))
   row = [child.placed_in(percent(50)), stretch(1, rank: 2)]
-  expect "{lay_out(row, Sizes.of(:container, 800))}" == "[100, 700]"
+  expect row_widths(row, 800) == "[100, 700]"
   expect "{child.placed_in(points(0))}" == "0pt + stretch(0, rank: 2)"
 }
 

@@ -1,17 +1,16 @@
 // Threads of replies. Each reply's width uses its parent's twice, so it could double at each level.
 
-import flexlength { Length, Ratio, Sizes, Unit, lay_out, percent, points, shrink, stretch, unit }
+import flexlength { Length, Ratio, Sizes, percent, points, shrink, stretch, unit }
 import random { Rng }
+import ./helpers { ch, em, row_widths, widths_in }
 import ./model {
   Exact, Setting, Written, from_ratio, random_nested_contest, random_sizes, random_written,
   sizes_for,
 }
 import ./nesting {
   Order, branch_count, expect_nested_as_written, expect_supplied_in_turn, nested, random_amount,
-  random_flex, random_limited, widths_in,
+  random_flex, random_limited,
 }
-
-const em: Unit = :named("em")
 
 // Two ways to write "the parent less the indent, at least the floor, and no wider than the parent".
 type Wording = capped_last | floored_last
@@ -65,15 +64,15 @@ test "a reply at 200 levels can be fitted and laid out" {
   font = Sizes.of(em, 12)
   expect "{points(200).fit_spans(reply.supply(font))}" == "[5000pt or more]"
   expect "{points(100).fit_spans(reply.supply(font))}" == "[100pt or more]"
-  expect "{lay_out([reply, stretch(1)], font.also(:container, 5000))}" == "[200, 4800]"
+  expect row_widths([reply, stretch(1)], 5000, font) == "[200, 4800]"
 }
 
 test "a reply at 200 levels can shrink" {
   first = percent(100).plus(shrink(1))
   reply = last_reply(first, [unit(2, em)], 200, each(Wording.all), 160)
-  sizes = Sizes.of(em, 12).also(:container, 5000)
-  expect "{lay_out([reply, points(4850)], sizes)}" == "[150, 4850]"
-  expect "{lay_out([reply, points(4950)], sizes)}" == "[50, 4950]"
+  font = Sizes.of(em, 12)
+  expect row_widths([reply, points(4850)], 5000, font) == "[150, 4850]"
+  expect row_widths([reply, points(4950)], 5000, font) == "[50, 4950]"
 }
 
 test "the first parent may have a limit, and the indents may differ" {
@@ -107,25 +106,23 @@ fn placed_thread(reply: Length, order: Order) -> Length {
   nested(List.filled(200, reply), order, 12)
 }
 
-fn row_in(container: Int, row: [Length]) -> Text {
-  "{lay_out(row, Sizes.of(em, 12).also(:container, container))}"
-}
-
 test "200 replies that stretch beside their indent can be placed" {
   reply = reply_to(percent(100), unit(2, em).minus(stretch(1)), points(100), :capped_last)
   last = placed_thread(reply, each(Order.all))
-  expect widths_in([80, 4000, 5000], last, Sizes.of(em, 12)) == "[80, 100, 200]"
-  expect row_in(5000, [last]) == "[224]"
+  font = Sizes.of(em, 12)
+  expect widths_in([80, 4000, 5000], last, font) == "[80, 100, 200]"
+  expect row_widths([last], 5000, font) == "[224]"
 }
 
 test "200 replies whose floor stretches and shrinks can be placed" {
   floor = points(100).plus(stretch(1)).plus(shrink(1))
   reply = reply_to(percent(100), unit(2, em), floor, each(Wording.all))
   last = placed_thread(reply, each(Order.all))
-  expect widths_in([80, 4000, 5000], last, Sizes.of(em, 12)) == "[80, 100, 200]"
-  expect row_in(5000, [last]) == "[224]"
-  expect row_in(600, [last, points(510)]) == "[90, 510]"
-  expect row_in(600, [last, points(560)]) == "[76, 560]"
+  font = Sizes.of(em, 12)
+  expect widths_in([80, 4000, 5000], last, font) == "[80, 100, 200]"
+  expect row_widths([last], 5000, font) == "[224]"
+  expect row_widths([last, points(510)], 600, font) == "[90, 510]"
+  expect row_widths([last, points(560)], 600, font) == "[76, 560]"
 }
 
 // Returns the last of 200 replies, written out and placed in each order.
@@ -166,7 +163,7 @@ test "200 replies may have an indent with a lower limit" {
 
 test "they may also have two floors, one of which has a limit" {
   indent = unit(2, em).min(points(20))
-  floors = [unit(6, :named("ch")), unit(12, em).min(points(100))]
+  floors = [unit(6, ch), unit(12, em).min(points(100))]
   var written = percent(100)
   for _ in 0..50 {
     written = written.minus(indent).max(floors[0]).max(floors[1]).min(written)
@@ -174,7 +171,7 @@ test "they may also have two floors, one of which has a limit" {
   }
 
   reply = reply_to(percent(100), indent, floors[0].max(floors[1]), each(Wording.all))
-  font = Sizes.of(em, 12).also(:named("ch"), 20)
+  font = Sizes.of(em, 12).also(ch, 20)
   expect widths_in([600, 5000], written, font) == "[120, 4000]"
   expect widths_in([600, 5000], placed_thread(reply, each(Order.all)), font) == "[120, 1000]"
 }

@@ -1,10 +1,7 @@
 // Worked examples of shrink, written as a user of the package would write them.
 
-import flexlength {
-  Length, Missing, Ratio, Sizes, Unit, lay_out, percent, points, shrink, stretch, sum, unit,
-}
-
-const em: Unit = :named("em")
+import flexlength { Length, Ratio, Sizes, lay_out, percent, points, shrink, stretch, sum, unit }
+import ./helpers { em, row_refusal, row_widths }
 
 test "a length has a rank of stretch and a rank of shrink, and never does both" {
   length = sum([points(100), stretch(1, rank: 5), shrink(3), shrink(2, rank: 2)])
@@ -65,29 +62,25 @@ test "shrink prints after stretch, even if either has cancelled" {
   expect "{no_shrink.plus(no_stretch)}" == "0pt + stretch(0, rank: 1) + shrink(0, rank: 1)"
 }
 
-fn widths(row: [Length], container: Int) -> Text {
-  "{lay_out(row, Sizes.of(em, 12).also(:container, container))}"
-}
-
 fn shrinkable(size: Int, amount: Int = 1, rank: Int = 1) -> Length {
   points(size).plus(shrink(amount, rank))
 }
 
 test "shrink plays no part in a row that fits" {
-  expect widths([shrinkable(20, rank: 9), stretch(1).plus(shrink(1))], 100) == "[20, 80]"
+  expect row_widths([shrinkable(20, rank: 9), stretch(1).plus(shrink(1))], 100) == "[20, 80]"
 }
 
 test "a row that's too long shares the excess by amount" {
   row = [1, 1, 2].map(amount => shrinkable(200, amount).plus(stretch(1)))
-  expect widths(row, 500) == "[175, 175, 150]"
-  expect widths(row, 600) == "[200, 200, 200]"
-  expect widths(row, 900) == "[300, 300, 300]"
+  expect row_widths(row, 500) == "[175, 175, 150]"
+  expect row_widths(row, 600) == "[200, 200, 200]"
+  expect row_widths(row, 900) == "[300, 300, 300]"
 }
 
 test "the others go on shrinking while one is held at its limit, and may not be enough" {
   row = [shrinkable(200).max(points(180)), shrinkable(200), points(100)]
-  expect widths(row, 400) == "[180, 120, 100]"
-  expect widths(row, 250) == "[180, 0, 100]"
+  expect row_widths(row, 400) == "[180, 120, 100]"
+  expect row_widths(row, 250) == "[180, 0, 100]"
 }
 
 test "the margins close first, then the sidebar narrows, and only then the article" {
@@ -95,58 +88,54 @@ test "the margins close first, then the sidebar narrows, and only then the artic
   sidebar = shrinkable(100, rank: 2).max(points(80))
   article = sum([unit(20, em), stretch(3), shrink(1)]).max(unit(15, em))
   row = [margin, sidebar, article, margin]
-  expect widths(row, 464) == "[32, 100, 300, 32]"
-  expect widths(row, 354) == "[7, 100, 240, 7]"
-  expect widths(row, 340) == "[4, 92, 240, 4]"
-  expect widths(row, 320) == "[4, 80, 232, 4]"
-  expect widths(row, 200) == "[4, 80, 180, 4]"
+  font = Sizes.of(em, 12)
+  expect row_widths(row, 464, font) == "[32, 100, 300, 32]"
+  expect row_widths(row, 354, font) == "[7, 100, 240, 7]"
+  expect row_widths(row, 340, font) == "[4, 92, 240, 4]"
+  expect row_widths(row, 320, font) == "[4, 80, 232, 4]"
+  expect row_widths(row, 200, font) == "[4, 80, 180, 4]"
 }
 
 test "a length whose shrink has cancelled gives nothing, and the next rank gets its turn" {
   higher = shrink(1, rank: 2)
   cancelled = shrinkable(100).plus(higher).minus(higher)
-  expect widths([cancelled], 50) == "[100]"
-  expect widths([shrinkable(100).plus(shrink(0, rank: 2))], 50) == "[50]"
-  expect widths([cancelled, shrinkable(100)], 150) == "[100, 50]"
+  expect row_widths([cancelled], 50) == "[100]"
+  expect row_widths([shrinkable(100).plus(shrink(0, rank: 2))], 50) == "[50]"
+  expect row_widths([cancelled, shrinkable(100)], 150) == "[100, 50]"
 }
 
 test "no width shrinks below 0pt, and a negative one gets no shorter" {
-  expect widths([shrinkable(-10), shrinkable(10), shrinkable(200)], 100) == "[-10, 0, 110]"
-  expect widths([shrink(1), shrinkable(10)], 0) == "[0, 0]"
+  expect row_widths([shrinkable(-10), shrinkable(10), shrinkable(200)], 100) == "[-10, 0, 110]"
+  expect row_widths([shrink(1), shrinkable(10)], 0) == "[0, 0]"
 }
 
 test "a rank that can't make the row fit stops where the row is first shortest" {
   row = [shrinkable(100, 3).max(points(40)), shrinkable(100, -1)]
-  expect widths(row, 180) == "[70, 110]"
-  expect widths(row, 100) == "[40, 120]"
-  expect widths(row + [shrinkable(50, rank: 0)], 180) == "[40, 120, 20]"
-  expect widths([shrinkable(100), shrinkable(100, -1)], 150) == "[100, 100]"
+  expect row_widths(row, 180) == "[70, 110]"
+  expect row_widths(row, 100) == "[40, 120]"
+  expect row_widths(row + [shrinkable(50, rank: 0)], 180) == "[40, 120, 20]"
+  expect row_widths([shrinkable(100), shrinkable(100, -1)], 150) == "[100, 100]"
 }
 
 test "any Int is a rank of shrink" {
   row = [Int.min_value(), Int.max_value(), 0].map(rank => shrinkable(10, rank: rank))
-  expect widths(row, 15) == "[10, 0, 5]"
-  expect widths(row, 5) == "[5, 0, 0]"
+  expect row_widths(row, 15) == "[10, 0, 5]"
+  expect row_widths(row, 5) == "[5, 0, 0]"
 }
 
 test "nothing stretches in a row that's too long, even if that would shorten it" {
-  expect widths([shrinkable(100).max(points(90)).plus(stretch(-1))], 50) == "[90]"
+  expect row_widths([shrinkable(100).max(points(90)).plus(stretch(-1))], 50) == "[90]"
 }
 
 test "a row that shrinks needs its units" {
   row = [percent(50).plus(shrink(1)).max(unit(10, em)), points(250)]
-  expect widths(row, 400) == "[150, 250]"
-  expect refusal(row, Sizes.of(:container, 400)) == "no size was given for em"
+  expect row_widths(row, 400, Sizes.of(em, 12)) == "[150, 250]"
+  expect row_refusal(row, Sizes.of(:container, 400)) == "no size was given for em"
 }
 
 test "a unit that only limits shrink is needed unless the row is known to fit" {
   row = [shrinkable(100).max(unit(1, em).min(points(50)))]
   expect "{lay_out(row, Sizes.of(:container, 100))}" == "[100]"
-  expect refusal(row, Sizes.of(:container, 99)) == "no size was given for em"
-  expect refusal(row, Sizes()) == "no size was given for container, em"
-}
-
-fn refusal(row: [Length], sizes: Sizes) -> Text {
-  laid_out = lay_out(row, sizes) catch missing { return "{missing}" }
-  "laid out as {laid_out}"
+  expect row_refusal(row, Sizes.of(:container, 99)) == "no size was given for em"
+  expect row_refusal(row, Sizes()) == "no size was given for container, em"
 }
