@@ -19,6 +19,16 @@ fn innermost_width() -> Ratio {
   width.minus(Ratio.whole(200))
 }
 
+test "a padded box that's placed in itself has just one padding and one floor" {
+  box = padded().max(unit(10, em))
+  expect "{box}" == "max(90% - min(2em, 20pt), 10em)"
+  expect "{box.placed_in(box)}" == "max(81% - min(3.8em, 38pt), 10em)"
+
+  in_font = box.placed_in(box).supply(Sizes.of(em, 12))
+  expect "{in_font}" == "max(81% - 38pt, 120pt)"
+  expect "{in_font.fit_spans(points(772))}" == "[0pt to 1000pt]"
+}
+
 test "50 boxes whose padding has an upper limit can be placed" {
   order = each(Order.all)
   box = padded().max(unit(10, em))

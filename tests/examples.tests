@@ -1,8 +1,8 @@
 // Worked examples, written as a user of the package would write them.
 
 import flexlength {
-  BadSize, Length, Missing, Ratio, Sizes, centimeters, inches, lay_out, millimeters, percent, picas,
-  points, stretch, sum, unit,
+  BadSize, Length, Missing, Ratio, Sizes, Unit, centimeters, inches, lay_out, millimeters, percent,
+  picas, points, stretch, sum, unit,
 }
 import ./helpers { em, ex, refusal, row_widths }
 
@@ -67,6 +67,39 @@ test "a missing size is reported, and a unit that cancels isn't needed" {
 test "needed units are listed once each, with the container first and then names in order" {
   length = sum([unit(1, ex).max(unit(1, em)), unit(1, :named("a")).min(percent(5)), unit(1, ex)])
   expect length.needs() == [:container, :named("a"), em, ex]
+}
+
+test "a unit named mm isn't a millimeter" {
+  mm = Unit.named("mm")
+  length = unit(3, mm)
+  expect length.needs() == [mm] and length != millimeters(3)
+  expect refusal(length, Sizes()) == "no size was given for mm"
+  expect length.resolve(Sizes.of(mm, 2)) == Ratio.whole(6)
+  expect length.plus(millimeters(3)).resolve(Sizes.of(mm, 2)) == Ratio(1842, 127)
+}
+
+test "a float comes in exactly as it is, which may not be the decimal that was written" {
+  measured = Ratio.from_float(1.2) else panic("1.2 is finite")
+  expect "{measured}" == "1.1999999999999999555910790149937383830547332763671875"
+  expect measured != Ratio(6, 5)
+
+  font = Sizes.of(em, 10)
+  width = unit(measured, em).resolve(font)
+  expect width.to_int(:floor) == 11 and width.to_int(:half_even) == 12
+  expect unit(Ratio(6, 5), em).resolve(font) == Ratio.whole(12)
+}
+
+test "sizes are left as they were by a refusal, and by adding to a copy" {
+  var sizes = Sizes.of(em, 12)
+  expect sizes.add(em, 10) fails :conflicting(_)
+  expect sizes.add(ex, -1) fails :negative(_)
+  sizes.add(em, Ratio(24, 2))
+
+  more = sizes.also(ex, 5)
+  length = unit(1, em).plus(unit(1, ex))
+  expect length.resolve(more) == Ratio.whole(17)
+  expect "{length.supply(sizes)}" == "1ex + 12pt"
+  expect refusal(length, sizes) == "no size was given for ex"
 }
 
 test "a size can't be negative, or contradict another" {
@@ -145,6 +178,13 @@ test "stretch that cancels still overrides, so a sum's order doesn't matter" {
   spring = stretch(1, rank: 2)
   expect spring.minus(spring).plus(stretch(1)) == spring.plus(stretch(1)).minus(spring)
   expect "{spring.minus(spring)}" == "0pt + stretch(0, rank: 2)"
+}
+
+test "in a minimum or a maximum, the lower rank of stretch stays at its natural size" {
+  shorter = stretch(3).min(stretch(1, rank: 2))
+  expect "{shorter}" == "0pt + stretch(0, rank: 2)"
+  expect "{stretch(3).max(stretch(1, rank: 2))}" == "stretch(1, rank: 2)"
+  expect row_widths([shorter, stretch(1)], 100) == "[0, 0]"
 }
 
 test "limits hold while a length stretches" {

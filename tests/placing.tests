@@ -48,6 +48,13 @@ test "the child keeps its stretch and shrink, and gets none of the parent's" {
   expect row_widths([placed, points(50)], 120) == "[70, 50]"
 }
 
+test "placing scales the child's share, but not its stretch or shrink" {
+  placed = sum([percent(50), stretch(1), shrink(2)]).placed_in(percent(Ratio(100, 3)))
+  expect "{placed}" == "(50/3)% + stretch(1, rank: 1) + shrink(2, rank: 1)"
+  expect widths_in([600], placed.grown(Ratio.whole(10)), Sizes()) == "[110]"
+  expect widths_in([600], placed.squeezed(Ratio.whole(10)), Sizes()) == "[80]"
+}
+
 test "a parent with no share leaves no need for a container" {
   placed = percent(50).plus(unit(1, em)).placed_in(unit(30, em))
   expect "{placed}" == "16em"

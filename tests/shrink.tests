@@ -104,6 +104,12 @@ test "a length whose shrink has cancelled gives nothing, and the next rank gets 
   expect row_widths([cancelled, shrinkable(100)], 150) == "[100, 50]"
 }
 
+test "a lower rank of shrink gets a turn in a row, but not in a sum" {
+  row = [shrinkable(100, rank: 2).max(points(90)), shrinkable(100)]
+  expect row_widths(row, 150) == "[90, 60]"
+  expect row_widths([sum(row)], 150) == "[190]"
+}
+
 test "no width shrinks below 0pt, and a negative one gets no shorter" {
   expect row_widths([shrinkable(-10), shrinkable(10), shrinkable(200)], 100) == "[-10, 0, 110]"
   expect row_widths([shrink(1), shrinkable(10)], 0) == "[0, 0]"
@@ -138,4 +144,15 @@ test "a unit that only limits shrink is needed unless the row is known to fit" {
   expect "{lay_out(row, Sizes.of(:container, 100))}" == "[100]"
   expect row_refusal(row, Sizes.of(:container, 99)) == "no size was given for em"
   expect row_refusal(row, Sizes()) == "no size was given for container, em"
+}
+
+test "a row that's too long needs the units of a rank that would give nothing" {
+  row = [shrinkable(100, rank: 2), shrinkable(100).max(unit(1, em).min(points(50)))]
+  expect row_widths(row, 200) == "[100, 100]"
+  expect row_refusal(row, Sizes.of(:container, 190)) == "no size was given for em"
+
+  font = Sizes.of(em, 12)
+  expect row_widths(row, 190, font) == "[90, 100]"
+  expect row_widths(row, 40, font) == "[0, 40]"
+  expect row_widths(row, 10, font) == "[0, 12]"
 }
