@@ -178,9 +178,19 @@ fn Written.trend(self, setting: Setting) -> Trend {
   }
 }
 
+// Returns the widths of a row, which shrinks if it's too long and otherwise grows as one sum.
+pub fn laid_out(row: [Written], sizes: List<Exact>) -> List<Exact> {
+  var whole_row = Written.fixed(0)
+  for each in row { whole_row = :plus(whole_row, each) }
+  if whole_row.size(Setting { sizes }).compare(sizes[0]) > 0 { return shrunk_to_fit(row, sizes) }
+
+  grown = whole_row.grown_to_fill(sizes)
+  row.map(each => each.size(grown))
+}
+
 // Grows the expression from 0, one straight stretch at a time, until it fills the container. If it
 // never does, this returns the setting in which it was first at its longest.
-pub fn Written.grown_to_fill(self, sizes: List<Exact>) -> Setting {
+fn Written.grown_to_fill(self, sizes: List<Exact>) -> Setting {
   var setting = Setting { sizes, rank: @rank() }
   var longest = setting
   loop {
@@ -198,7 +208,7 @@ pub fn Written.grown_to_fill(self, sizes: List<Exact>) -> Setting {
 // Returns the widths of a row that's too long. Each rank is squeezed from 0, one straight stretch
 // at a time, until the row fits. If it never does, that rank stays where the row was first
 // shortest.
-pub fn shrunk_to_fit(row: [Written], sizes: List<Exact>) -> List<Exact> {
+fn shrunk_to_fit(row: [Written], sizes: List<Exact>) -> List<Exact> {
   var widths = row.map(each => each.size(Setting { sizes }))
   for rank in reverse 0..=(row.map(each => each.shrink_rank()).max() else -1) {
     var setting = Setting { sizes, shrink_rank: rank }, shortest = copy widths

@@ -3,7 +3,8 @@
 
 import flexlength { Length, Ratio }
 import random { Rng }
-import ./model { Setting, Written, from_ratio, random_sizes, sizes_for }
+import ./checks { expect_moves_as_written, expect_same_in_one_order }
+import ./model { Written, random_sizes }
 
 pub type Order = outside_in | inside_out
 
@@ -71,30 +72,6 @@ pub fn expect_nested_as_written(edit rng: Rng, nest: Length, levels: [Written]) 
 
   var sizes = random_sizes(edit rng)
   sizes[0] = Ratio(rng.below(4000), 2)
-  by = Ratio(rng.below(30), 2)
-  natural = Setting { sizes: sizes.map(from_ratio) }
-  trials = [
-    (natural, nest),
-    (Setting { ..natural, rank: written.rank(), growth: from_ratio(by) }, nest.grown(by)),
-    (
-      Setting { ..natural, shrink_rank: written.shrink_rank(), squeeze: from_ratio(by) },
-      nest.squeezed(by),
-    ),
-  ]
-
-  for (setting, moved) in trials {
-    width = moved.resolve(sizes_for([0, 1, 2], sizes))
-    expect from_ratio(width).compare(written.size(setting)) == 0
-  }
-
-  expect_supplied_in_turn(edit rng, nest, sizes)
-}
-
-pub fn expect_supplied_in_turn(edit rng: Rng, length: Length, sizes: [Ratio]) {
-  var order = [0, 1, 2], staged = length
-  rng.shuffle(edit order)
-  for done, at in order {
-    staged = staged.supply(sizes_for([at], sizes))
-    expect staged == length.supply(sizes_for(order[..=done], sizes))
-  }
+  expect_moves_as_written(nest, written, sizes, Ratio(rng.below(30), 2))
+  expect_same_in_one_order(edit rng, nest, sizes)
 }

@@ -2,14 +2,14 @@
 
 import flexlength { Length, Ratio, Sizes, percent, points, shrink, stretch, unit }
 import random { Rng }
+import ./checks { expect_same_in_one_order }
 import ./helpers { ch, em, row_widths, widths_in }
 import ./model {
   Exact, Setting, Written, from_ratio, random_nested_contest, random_sizes, random_written,
   sizes_for,
 }
 import ./nesting {
-  Order, branch_count, expect_nested_as_written, expect_supplied_in_turn, nested, random_amount,
-  random_flex, random_limited,
+  Order, branch_count, expect_nested_as_written, nested, random_amount, random_flex, random_limited,
 }
 
 // Two ways to write "the parent less the indent, at least the floor, and no wider than the parent".
@@ -207,7 +207,7 @@ fn expect_short_thread(edit rng: Rng, first: Written, levels: Int) {
     expect from_ratio(reply.grown(growth).resolve(known)).compare(width) == 0
   }
 
-  expect_supplied_in_turn(edit rng, reply, sizes)
+  expect_same_in_one_order(edit rng, reply, sizes)
 }
 
 test "any thread that's placed stays short, from the inside out or the outside in" (seed: u64) {
@@ -258,7 +258,7 @@ test "any thread with one limited indent stays short, written out or placed" (se
   }
 
   expect from_ratio(reply.resolve(sizes_for([0, 1, 2], sizes))).compare(width) == 0
-  expect_supplied_in_turn(edit rng, reply, sizes)
+  expect_same_in_one_order(edit rng, reply, sizes)
 }
 
 // A placed floor that has a share may double at each level. So only the first few levels of such a

@@ -1,14 +1,12 @@
 // Tries the rules in NOTES.md on random lengths.
 
-import flexlength { Length, Ratio, Sizes, lay_out, sum, unit }
+import flexlength { Ratio, Sizes, lay_out, sum, unit }
 import random { Rng }
+import ./checks { expect_laid_out_as_written, expect_moves_as_written, expect_same_in_any_order }
 import ./model {
   Setting, Written, all_units, exact, for_random_cases, from_ratio, random_close_contest,
-  random_hills, random_nested_contest, random_placed, random_sizes, random_written, shrunk_to_fit,
-  sizes_for,
+  random_hills, random_nested_contest, random_placed, random_sizes, random_written, sizes_for,
 }
-
-const orders = [[0, 1, 2], [0, 2, 1], [1, 0, 2], [1, 2, 0], [2, 0, 1], [2, 1, 0]]
 
 test "simplifying never changes how long a length is" (seed: u64) {
   for_random_cases(seed, (edit rng) => {
@@ -44,18 +42,6 @@ test "the order of supplying doesn't matter for huge or tiny sizes either" (seed
 
   length = random_nested_contest(edit rng, 3, 2).build()
   expect_same_in_any_order(length.times(scales[rng.below(3)]).times(scales[rng.below(3)]), sizes)
-}
-
-fn expect_same_in_any_order(length: Length, sizes: [Ratio]) {
-  expect length.supply(Sizes()) == length
-
-  for order in orders {
-    var staged = length
-    for done, at in order {
-      staged = staged.supply(sizes_for([at], sizes))
-      expect staged == length.supply(sizes_for(order[..=done], sizes))
-    }
-  }
 }
 
 test "many units may be supplied in any order, and in groups that overlap" (seed: u64) {
@@ -193,32 +179,15 @@ test "only the highest rank stretches" (seed: u64) {
 
 test "only the highest rank shrinks, and stretch and shrink leave each other alone" (seed: u64) {
   for_random_cases(seed, (edit rng) => {
-    expect_moves_as_written(edit rng, random_written(edit rng, has_shrink: true))
+    expect_random_moves_as_written(edit rng, random_written(edit rng, has_shrink: true))
   })
 }
 
-fn expect_moves_as_written(edit rng: Rng, written: Written) {
+fn expect_random_moves_as_written(edit rng: Rng, written: Written) {
   length = written.build()
-  expect (length.rank else -1) == written.rank()
-  expect (length.shrink_rank else -1) == written.shrink_rank()
-
   for _ in 0..4 {
     sizes = random_sizes(edit rng)
-    by = Ratio(rng.below(30), 1 + rng.below(4))
-    natural = Setting { sizes: sizes.map(from_ratio) }
-    squeezed = Setting { ..natural, shrink_rank: written.shrink_rank(), squeeze: from_ratio(by) }
-    grown = Setting { ..natural, rank: written.rank(), growth: from_ratio(by) }
-    trials = [
-      (natural, length.natural()),
-      (squeezed, length.squeezed(by)),
-      (grown, length.grown(by)),
-    ]
-
-    for (setting, moved) in trials {
-      expect moved.rank is none and moved.shrink_rank is none and moved.squeezed(by) == moved
-      resolved = moved.resolve(sizes_for([0, 1, 2], sizes))
-      expect from_ratio(resolved).compare(written.size(setting)) == 0
-    }
+    expect_moves_as_written(length, written, sizes, Ratio(rng.below(30), 1 + rng.below(4)))
   }
 }
 
@@ -310,31 +279,22 @@ test "a row gets as close to its container as it can, and stays within its limit
 
 test "a row's lengths all have one growth, the first that fills it or comes closest" (seed: u64) {
   for_random_cases(seed, (edit rng) => {
-    var row = List<Written>(), whole_row = Written.fixed(0)
-    for _ in 0..=rng.below(4) {
-      each = match rng.below(4) {
-        0 => random_written(edit rng)
-        1 => Written.stretchy(rng.below(4) - 1, 1 + rng.below(2))
-        else => random_hills(edit rng)
-      }
-
-      row.push(each)
-      whole_row = :plus(whole_row, each)
-    }
+    row = List.filled_by(1 + rng.below(4), _ => match rng.below(4) {
+      0 => random_written(edit rng)
+      1 => Written.stretchy(rng.below(4) - 1, 1 + rng.below(2))
+      else => random_hills(edit rng)
+    })
 
     var sizes = random_sizes(edit rng)
     sizes[0] = Ratio(rng.below(40), 2)
-    widths = lay_out(row.map(each => each.build()), sizes_for([0, 1, 2], sizes))
-    setting = whole_row.grown_to_fill(sizes.map(from_ratio))
-    expect widths.size == row.size
-    for at, each in row {
-      expect from_ratio(widths[at]).compare(each.size(setting)) == 0
-    }
+    expect_laid_out_as_written(row, sizes)
   })
 }
 
 test "a placed length is as long as was written, however it stretches or shrinks" (seed: u64) {
-  for_random_cases(seed, (edit rng) => expect_moves_as_written(edit rng, random_placed(edit rng)))
+  for_random_cases(seed, (edit rng) => {
+    expect_random_moves_as_written(edit rng, random_placed(edit rng))
+  })
 }
 
 test "placing is like resolving the parent first, and needs no other units" (seed: u64) {
@@ -377,18 +337,6 @@ test "a placed length may be supplied in any order" (seed: u64) {
 test "a row of placed lengths stretches or shrinks as was written" (seed: u64) {
   for_random_cases(seed, (edit rng) => {
     row = List.filled_by(2, _ => random_placed(edit rng))
-    whole_row = Written.plus(row[0], row[1])
-    sizes = random_sizes(edit rng)
-    natural = Setting { sizes: sizes.map(from_ratio) }
-    expected = if whole_row.size(natural).compare(natural.sizes[0]) > 0 {
-      shrunk_to_fit(row, natural.sizes)
-    } else {
-      setting = whole_row.grown_to_fill(natural.sizes)
-      row.map(each => each.size(setting))
-    }
-
-    widths = lay_out(row.map(each => each.build()), sizes_for([0, 1, 2], sizes))
-    expect widths.size == row.size
-    for at, width in widths { expect from_ratio(width).compare(expected[at]) == 0 }
+    expect_laid_out_as_written(row, random_sizes(edit rng))
   })
 }

@@ -2,9 +2,10 @@
 
 import flexlength { Ratio, lay_out }
 import random { Rng }
+import ./checks { expect_laid_out_as_written }
 import ./model {
   Exact, Setting, Written, all_units, exact, for_random_cases, from_ratio, random_sizes,
-  random_valleys, random_written, shrunk_to_fit, sizes_for, total_of,
+  random_valleys, random_written, sizes_for, total_of,
 }
 
 fn random_row(edit rng: Rng) -> List<Written> {
@@ -30,21 +31,7 @@ fn widths_of(row: [Written], sizes: [Ratio]) -> List<Exact> {
 test "a row shrinks as the model's does, or else only stretches" (seed: u64) {
   for_random_cases(seed, (edit rng) => {
     row = random_row(edit rng)
-    sizes = tight_sizes(edit rng)
-    natural = Setting { sizes: sizes.map(from_ratio) }
-    var whole_row = Written.fixed(0)
-    for each in row { whole_row = :plus(whole_row, each) }
-
-    expected = if whole_row.size(natural).compare(natural.sizes[0]) > 0 {
-      shrunk_to_fit(row, natural.sizes)
-    } else {
-      grown = whole_row.grown_to_fill(natural.sizes)
-      row.map(each => each.size(grown))
-    }
-
-    widths = widths_of(row, sizes)
-    expect widths.size == row.size
-    for at, width in widths { expect width.compare(expected[at]) == 0 }
+    expect_laid_out_as_written(row, tight_sizes(edit rng))
   })
 }
 
