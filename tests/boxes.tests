@@ -2,9 +2,10 @@
 
 import flexlength { Length, Ratio, Sizes, percent, points, unit }
 import random { Rng }
+import ./generators { random_flex, random_limited }
 import ./helpers { em, widths_in }
 import ./model { Written }
-import ./nesting { Order, expect_nested_as_written, nested, random_flex, random_limited }
+import ./nesting { Order, expect_nested_as_written, nested }
 
 fn padded() -> Length { percent(90).minus(unit(2, em).min(points(20))) }
 
@@ -63,9 +64,14 @@ test "50 boxes with no floor can be placed, though they get negative" {
 
 test "any boxes that use their parent once nest with no more limits than were written" (seed: u64) {
   var rng = random.new(seed)
-  first = random_box(edit rng)
+  first = random_box_using_parent_once(edit rng)
   is_repeated = rng.below(2) == 0
-  written = List.filled_by(12, _ => if is_repeated { first } else { random_box(edit rng) })
+  written = List.filled_by(12, _ => if is_repeated {
+    first
+  } else {
+    random_box_using_parent_once(edit rng)
+  })
+
   levels = written.map(box => box.build())
 
   // A box has one more limit as a parent, which holds it at 0pt.
@@ -75,7 +81,7 @@ test "any boxes that use their parent once nest with no more limits than were wr
   }
 }
 
-fn random_box(edit rng: Rng) -> Written {
+fn random_box_using_parent_once(edit rng: Rng) -> Written {
   var box = Written.relative(1, 0)
   for _ in 0..=rng.below(6) {
     other = random_limited(edit rng)

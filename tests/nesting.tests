@@ -4,7 +4,8 @@
 import flexlength { Length, Ratio }
 import random { Rng }
 import ./checks { expect_moves_as_written, expect_same_in_one_order }
-import ./model { Written, random_sizes }
+import ./generators { random_sizes }
+import ./model { Written }
 
 pub type Order = outside_in | inside_out
 
@@ -23,45 +24,6 @@ pub fn nested(levels: [Length], order: Order, branch_limit: Int) -> Length {
 pub fn branch_count(length: Length) -> Int {
   text = "{length}"
   text.count(", ") - text.count(", rank") + 1
-}
-
-// A positive amount of points or of a named unit.
-pub fn random_amount(edit rng: Rng) -> Written {
-  amount = 1 + rng.below(3)
-  whole: Written = if rng.below(2) == 0 {
-    :fixed(amount)
-  } else {
-    :relative(amount, 1 + rng.below(2))
-  }
-
-  :times(whole, 1, 1 + rng.below(3))
-}
-
-// Such an amount, which may have an upper limit, a lower limit or both.
-pub fn random_limited(edit rng: Rng) -> Written {
-  amount = random_amount(edit rng)
-  low = random_amount(edit rng)
-  high = random_amount(edit rng)
-  match rng.below(5) {
-    0 => amount
-    1 => :min(amount, high)
-    2 => :max(amount, low)
-    3 => :max(:min(amount, high), low)
-    else => :min(:max(amount, low), high)
-  }
-}
-
-// Stretch or shrink, whose natural size is 0pt.
-pub fn random_flex(edit rng: Rng) -> Written {
-  stretchy = Written.stretchy(rng.below(4) - 1, rng.below(2))
-  shrinky = Written.shrinky(rng.below(4) - 1, rng.below(2))
-  match rng.below(5) {
-    0 => stretchy
-    1 => shrinky
-    2 => :plus(stretchy, shrinky)
-    3 => :min(stretchy, random_amount(edit rng))
-    else => :max(shrinky, :times(random_amount(edit rng), -1, 1))
-  }
 }
 
 // Checks a nest of these levels against the model, at rest, grown and squeezed, and with its units

@@ -2,10 +2,10 @@
 
 import big { Integer }
 import flexlength { BadSize, Length, Missing, Ratio, Sizes, Span, Unit, points, stretch, unit }
-import ./model {
-  Exact, Setting, all_units, exact, for_random_cases, from_ratio, random_nested_contest,
-  random_placed, random_sizes, random_written,
+import ./generators {
+  for_random_cases, random_nested_contest, random_placed, random_sizes, random_written,
 }
+import ./model { Exact, Setting, all_units, exact, from_ratio }
 
 // Works out a printed length as it reads it. It has its own arithmetic, and `setting` has a size
 // for each of `units`.

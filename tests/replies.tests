@@ -3,14 +3,12 @@
 import flexlength { Length, Ratio, Sizes, percent, points, shrink, stretch, unit }
 import random { Rng }
 import ./checks { expect_same_in_one_order }
+import ./generators {
+  random_amount, random_flex, random_limited, random_nested_contest, random_sizes, random_written,
+}
 import ./helpers { ch, em, row_widths, widths_in }
-import ./model {
-  Exact, Setting, Written, from_ratio, random_nested_contest, random_sizes, random_written,
-  sizes_for,
-}
-import ./nesting {
-  Order, branch_count, expect_nested_as_written, nested, random_amount, random_flex, random_limited,
-}
+import ./model { Exact, Setting, Written, from_ratio, sizes_for }
+import ./nesting { Order, branch_count, expect_nested_as_written, nested }
 
 // Two ways to write "the parent less the indent, at least the floor, and no wider than the parent".
 type Wording = capped_last | floored_last

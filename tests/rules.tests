@@ -3,10 +3,11 @@
 import flexlength { Ratio, Sizes, lay_out, sum, unit }
 import random { Rng }
 import ./checks { expect_laid_out_as_written, expect_moves_as_written, expect_same_in_any_order }
-import ./model {
-  Setting, Written, all_units, exact, for_random_cases, from_ratio, random_close_contest,
-  random_hills, random_nested_contest, random_placed, random_sizes, random_written, sizes_for,
+import ./generators {
+  for_random_cases, random_close_contest, random_hills, random_nested_contest, random_placed,
+  random_sizes, random_written,
 }
+import ./model { Setting, Written, all_units, exact, from_ratio, sizes_for }
 
 test "simplifying never changes how long a length is" (seed: u64) {
   for_random_cases(seed, (edit rng) => {

@@ -3,10 +3,8 @@
 import flexlength { Ratio, lay_out }
 import random { Rng }
 import ./checks { expect_laid_out_as_written }
-import ./model {
-  Exact, Setting, Written, all_units, exact, for_random_cases, from_ratio, random_sizes,
-  random_valleys, random_written, sizes_for, total_of,
-}
+import ./generators { for_random_cases, random_sizes, random_valleys, random_written }
+import ./model { Exact, Setting, Written, all_units, exact, from_ratio, sizes_for, total_of }
 
 fn random_row(edit rng: Rng) -> List<Written> {
   List.filled_by(1 + rng.below(5), _ => match rng.below(5) {
