@@ -1,6 +1,7 @@
 // Times the package on lengths far larger than a page needs, and checks the answers.
 
 import flexlength { Length, Ratio, Sizes, lay_out, percent, points, shrink, stretch, sum, unit }
+import /tests/branches { branch_count }
 
 fn main() {
   timed("resolve a small length 100,000 times", () => resolve_small(100_000))
@@ -168,7 +169,7 @@ fn use_deep_reply(levels: Int) -> Bool {
     level += 1
     fonts.add(:named("indent {level}"), 3)
     reply = reply.minus(unit(1, :named("indent {level}"))).max(points(100)).min(reply)
-    "{reply}".count(", ") < 5
+    branch_count(reply) <= 5
   })
 
   page = fonts.also(:container, 5000)
@@ -224,7 +225,7 @@ fn place_replies(levels: Int) -> Bool {
     sizes.add(:named("indent {level}"), 3)
     indented = percent(100).minus(unit(1, :named("indent {level}")))
     reply = indented.max(points(100)).min(percent(100)).placed_in(reply)
-    "{reply}".count(", ") < 5
+    branch_count(reply) <= 5
   })
 
   is_built and reply.resolve(sizes) == Ratio.whole(4000 - 3 * levels)
@@ -250,7 +251,7 @@ fn place_boxes(levels: Size) -> Bool {
   page = Sizes.of(:named("em"), 12).also(:named("ch"), 7).also(:container, 100_000)
   widths = [written.resolve(page)]
   is_built and [outside_in, inside_out].all(nest => {
-    "{nest}".count(", ") < 5 * levels and lay_out([nest], page) == widths
+    branch_count(nest) <= 5 * levels and lay_out([nest], page) == widths
   })
 }
 

@@ -3,6 +3,7 @@
 
 import flexlength { Length, Ratio }
 import random { Rng }
+import ./branches { branch_count }
 import ./checks { expect_moves_as_written, expect_same_in_one_order }
 import ./generators { random_sizes }
 import ./model { Written }
@@ -19,11 +20,6 @@ pub fn nested(levels: [Length], order: Order, branch_limit: Int) -> Length {
   }
 
   nest
-}
-
-pub fn branch_count(length: Length) -> Int {
-  text = "{length}"
-  text.count(", ") - text.count(", rank") + 1
 }
 
 // Checks a nest of these levels against the model, at rest, grown and squeezed, and with its units

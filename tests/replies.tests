@@ -2,13 +2,14 @@
 
 import flexlength { Length, Ratio, Sizes, percent, points, shrink, stretch, unit }
 import random { Rng }
+import ./branches { branch_count }
 import ./checks { expect_same_in_one_order }
 import ./generators {
   random_amount, random_flex, random_limited, random_nested_contest, random_sizes, random_written,
 }
 import ./helpers { ch, em, row_widths, widths_in }
 import ./model { Exact, Setting, Written, from_ratio, sizes_for }
-import ./nesting { Order, branch_count, expect_nested_as_written, nested }
+import ./nesting { Order, expect_nested_as_written, nested }
 
 // Two ways to write "the parent less the indent, at least the floor, and no wider than the parent".
 type Wording = capped_last | floored_last
@@ -21,19 +22,13 @@ fn reply_to(parent: Length, indent: Length, floor: Length, wording: Wording) -> 
 }
 
 // The indents are used by turns.
-fn last_reply(
-  first: Length,
-  indents: [Length],
-  levels: Int,
-  wording: Wording,
-  max_text_size: Int = 100,
-) -> Length {
+fn last_reply(first: Length, indents: [Length], levels: Int, wording: Wording) -> Length {
   var reply = first
   for level in 0..levels {
     reply = reply_to(reply, indents[level % indents.size], points(100), wording)
 
     // A width that doubles would otherwise hang the test.
-    expect "{reply}".size < max_text_size
+    expect branch_count(reply) <= 5
   }
 
   reply
@@ -47,6 +42,40 @@ test "a reply prints as its first parent less all the indents" {
   expect "{plain_reply(12, :capped_last)}" == "min(100%, max(100% - 24em, 100pt))"
   expect "{plain_reply(200, :capped_last)}" == "min(100%, max(100% - 400em, 100pt))"
   expect "{plain_reply(200, :floored_last)}" == "max(100% - 400em, min(100%, 100pt))"
+}
+
+test "a reply at 200 levels prints briefly, even with shrink or with limits on its parts" {
+  indent = unit(2, em)
+  capped = indent.min(points(20))
+  expect_prints_as(
+    percent(100).plus(shrink(1)),
+    [indent],
+    "min(100% + shrink(1, rank: 1), max(100% - 400em + shrink(1, rank: 1), 100pt))",
+    "max(100% - 400em + shrink(1, rank: 1), min(100% + shrink(1, rank: 1), 100pt))",
+  )
+  expect_prints_as(
+    percent(100).min(unit(400, em)),
+    [indent, points(5)],
+    "min(100%, 400em, max(-200em - 500pt + min(100%, 400em), 100pt))",
+    "max(-200em - 500pt + min(100%, 400em), min(100%, 400em, 100pt))",
+  )
+  for (limited, total) in [
+    (capped, "min(400em, 4000pt)"),
+    (indent.max(points(20)), "max(400em, 4000pt)"),
+    (capped.max(points(8)), "max(1600pt, min(400em, 4000pt))"),
+  ] {
+    expect_prints_as(
+      percent(100),
+      [limited],
+      "min(100%, max(100% - {total}, 100pt))",
+      "max(100% - {total}, min(100%, 100pt))",
+    )
+  }
+}
+
+fn expect_prints_as(first: Length, indents: [Length], capped_last: Str, floored_last: Str) {
+  expect "{last_reply(first, indents, 200, :capped_last)}" == capped_last
+  expect "{last_reply(first, indents, 200, :floored_last)}" == floored_last
 }
 
 test "a reply at 25 or 200 levels resolves" {
@@ -67,7 +96,7 @@ test "a reply at 200 levels can be fitted and laid out" {
 
 test "a reply at 200 levels can shrink" {
   first = percent(100).plus(shrink(1))
-  reply = last_reply(first, [unit(2, em)], 200, each(Wording.all), 160)
+  reply = last_reply(first, [unit(2, em)], 200, each(Wording.all))
   font = Sizes.of(em, 12)
   expect row_widths([reply, points(4850)], 5000, font) == "[150, 4850]"
   expect row_widths([reply, points(4950)], 5000, font) == "[50, 4950]"
@@ -89,15 +118,10 @@ test "the first parent may have a limit, and the indents may differ" {
 
 test "a thread of 200 replies that's placed is as short as one that's written out" {
   wording = each(Wording.all)
-  is_from_inside = each(false, true)
-  one_level = plain_reply(1, wording)
-  var reply = percent(100)
-  for _ in 0..200 {
-    reply = if is_from_inside { reply.placed_in(one_level) } else { one_level.placed_in(reply) }
-    expect "{reply}".size < 100
-  }
 
-  expect reply == plain_reply(200, wording)
+  // Either order begins with a bare 100%.
+  levels = [percent(100)] + List.filled(200, plain_reply(1, wording)) + [percent(100)]
+  expect nested(levels, each(Order.all), 3) == plain_reply(200, wording)
 }
 
 fn placed_thread(reply: Length, order: Order) -> Length {
