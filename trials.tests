@@ -15,7 +15,7 @@ test "each of two units is seen above the other" {
   expect is_seen_above(amount(1, "ex"), amount(1, "em"))
 }
 
-test "that goes for weights that are too large for an Int" {
+test "each of two units is seen above the other, with weights too large for an Int" {
   huge = Integer.from_int(10).pow(100)
   expect is_seen_above(amount(1, "em").times(huge), amount(1, "ex").times(huge))
 }

@@ -158,9 +158,7 @@ test "a printed length has the same size and rank as the length" (seed: u64) {
   })
 }
 
-test "a printed length with shrink reads back too, and has no shrink just before stretch" (
-  seed: u64,
-) {
+test "a printed length with shrink reads back, and has no shrink just before stretch" (seed: u64) {
   for_random_cases(seed, (edit rng) => {
     length = random_written(edit rng, has_shrink: true).build()
     expect_reads_back(length, all_units[..3], random_sizes(edit rng), Ratio(rng.below(30), 4))
@@ -170,7 +168,7 @@ test "a printed length with shrink reads back too, and has no shrink just before
   })
 }
 
-test "a placed length reads back too" (seed: u64) {
+test "a placed length that's printed reads back with the same size and ranks" (seed: u64) {
   for_random_cases(seed, (edit rng) => {
     length = random_placed(edit rng).build()
     expect_reads_back(length, all_units[..3], random_sizes(edit rng), Ratio(rng.below(30), 4))

@@ -102,7 +102,7 @@ test "a reply at 200 levels can shrink" {
   expect row_widths([reply, points(4950)], 5000, font) == "[50, 4950]"
 }
 
-test "the first parent may have a limit, and the indents may differ" {
+test "a thread's first parent may have a limit, and its indents may differ" {
   first = percent(100).min(unit(400, em))
   reply = last_reply(first, [unit(2, em), points(5)], 200, each(Wording.all))
   font = Sizes.of(em, 10)
@@ -183,7 +183,7 @@ test "200 replies may have an indent with a lower limit" {
   }
 }
 
-test "they may also have two floors, one of which has a limit" {
+test "replies with a limited indent may have two floors, one of which has a limit" {
   indent = unit(2, em).min(points(20))
   floors = [unit(6, ch), unit(12, em).min(points(100))]
   var written = percent(100)
@@ -328,7 +328,7 @@ test "a placed thread stays short wherever its replies stretch or shrink" (seed:
   expect_placed_thread(edit rng, written, floor, branch_limit)
 }
 
-test "so does one whose limited indent stretches or shrinks inside its limits" (seed: u64) {
+test "a placed thread stays short if its indent stretches or shrinks inside limits" (seed: u64) {
   var rng = random.new(seed)
   capped = Written.min(random_flex(edit rng), :times(:relative(1, 0), 1, 10))
   flex = if rng.below(2) == 0 { capped } else { random_flex(edit rng) }

@@ -33,7 +33,7 @@ test "supplying units one at a time is the same as supplying them together" (see
 }
 
 // `==` counts on lowest terms, which take another kind of division once numbers pass 64 bits.
-test "the order of supplying doesn't matter for huge or tiny sizes either" (seed: u64) {
+test "the order of supplying doesn't matter for huge or tiny sizes" (seed: u64) {
   var rng = random.new(seed)
   scales = [Ratio(Int.max_value(), 3), Ratio(7, Int.max_value() - 1), Ratio(1 << 62, 5)]
   var sizes = random_sizes(edit rng)
@@ -95,7 +95,7 @@ test "a supplied unit is no longer needed, and what's needed is enough" (seed: u
   })
 }
 
-test "supplying what a failure lists is enough" (seed: u64) {
+test "supplying what a failure lists is enough to resolve a length" (seed: u64) {
   for_random_cases(seed, (edit rng) => {
     count = all_units.size
     length = random_nested_contest(edit rng, count, 2).build()
@@ -113,7 +113,7 @@ test "supplying what a failure lists is enough" (seed: u64) {
   })
 }
 
-test "supplying what a failure lists is enough for a fit or a row too" (seed: u64) {
+test "supplying what a failure lists is enough for a fit or a row" (seed: u64) {
   for_random_cases(seed, (edit rng) => {
     count = all_units.size
     inner = random_nested_contest(edit rng, count, 2).build()
@@ -192,7 +192,7 @@ fn expect_random_moves_as_written(edit rng: Rng, written: Written) {
   }
 }
 
-test "with shrink too, the order of supplying or adding doesn't matter" (seed: u64) {
+test "the order of supplying or adding doesn't matter for lengths that shrink" (seed: u64) {
   for_random_cases(seed, (edit rng) => {
     a = random_written(edit rng, has_shrink: true).build()
     b = random_written(edit rng, has_shrink: true).build()

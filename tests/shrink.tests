@@ -77,7 +77,7 @@ test "a row that's too long shares the excess by amount" {
   expect row_widths(row, 900) == "[300, 300, 300]"
 }
 
-test "the others go on shrinking while one is held at its limit, and may not be enough" {
+test "a row goes on shrinking while one length is held at its limit, and may still not fit" {
   row = [shrinkable(200).max(points(180)), shrinkable(200), points(100)]
   expect row_widths(row, 400) == "[180, 120, 100]"
   expect row_widths(row, 250) == "[180, 0, 100]"
