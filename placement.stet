@@ -1,8 +1,9 @@
 // Replaces the container in a formula with another formula, which is its parent's natural size.
 
+import ./bounds { greatest }
 import ./formula { Atom, Formula, Term, collect }
 import ./integers { Positive, one }
-import ./limits { greatest, is_deeper_than, longer }
+import ./limits { is_deeper_than, longer }
 import ./meaning { World, atom_value, fraction, largest, scaling_keeps_largest, total, value }
 import ./unknowns { atom_mentions, has_no_new_unknowns, mentions, others_are_ignored }
 

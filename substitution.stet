@@ -1,8 +1,8 @@
 // Replaces the known units in a formula with points.
 
+import ./bounds { greatest }
 import ./formula { Atom, Formula, Term, collect }
 import ./integers { divide_exactly, one }
-import ./limits { greatest }
 import ./meaning { World, atom_value, largest, scaling_keeps_largest, total, value }
 import ./ratio { Ratio }
 import ./sizes { Sizes, common_denominator, known_growth, known_squeeze }
