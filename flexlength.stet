@@ -8,7 +8,6 @@ import big { Integer }
 import ./curve { Curve, approach_at_same_place, are_apart, place_of }
 import ./formula { Atom, Formula, units_in }
 import ./integers { Positive, divide_exactly, gcd, one }
-import ./limits { longer }
 import ./meaning {
   Fraction, World, exactly, fraction, max_of_same, minus_of_same, order_carries,
   order_of_differences, order_of_same, sameness_carries, sign_of_difference, value, whole,
@@ -17,6 +16,7 @@ import ./placement { resimplified, with_container }
 import ./printing
 import ./ranks { Ranks, outranks }
 import ./ratio
+import ./search/maximum { longer }
 import ./sizes as known { common_denominator, has_only_units, only_flex }
 import ./substitution { substitute }
 import ./units

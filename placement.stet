@@ -3,8 +3,9 @@
 import ./bounds { greatest }
 import ./formula { Atom, Formula, Term, collect }
 import ./integers { Positive, one }
-import ./limits { is_deeper_than, longer }
+import ./limits { is_deeper_than }
 import ./meaning { World, atom_value, fraction, largest, scaling_keeps_largest, total, value }
+import ./search/maximum { longer }
 import ./unknowns { atom_mentions, has_no_new_unknowns, mentions, others_are_ignored }
 
 // The container becomes `width / scale`, which must never be negative. The result is multiplied by

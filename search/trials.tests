@@ -1,6 +1,6 @@
 import big { Integer }
-import ./formula { Formula }
-import ./limits { longer }
+import /formula { Formula }
+import ./maximum { longer }
 
 fn amount(weight: Int, name: Str) -> Formula {
   Formula.of(:unit(:named(name)), Integer.from_int(weight))

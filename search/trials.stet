@@ -1,10 +1,10 @@
 // Tries formulas at a few arbitrary sizes, which is far cheaper than reasoning about all sizes.
 
 import fnv
-import ./formula { Atom, Formula }
+import /formula { Atom, Formula }
 
 // Whether the formula is below 0 in some trial. A false answer shows nothing.
-pub fn is_seen_negative(formula: Formula) -> Bool {
+internal fn is_seen_negative(formula: Formula) -> Bool {
   for trial in 0..8 {
     size = size_in(formula, u8(trial), rounding_allowance) else return false
     if size < 0.0 { return true }

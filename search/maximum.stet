@@ -1,0 +1,87 @@
+// Builds a maximum, and searches for branches that can never matter.
+//
+// This folder is all heuristics, whose answers depend on how far a formula has been simplified. So
+// supplying must never use it, as bounds.stet explains.
+
+import /formula { Atom, Formula, compare_formulas }
+import /limits { limit_of, unpacked }
+import /meaning { World, largest, value }
+import /unknowns { has_no_new_unknowns, mentions }
+import ./comparison { never_exceeds }
+import ./effort { Effort, horizon_for, search_depth }
+import ./trimming { trimmed }
+
+// Returns the maximum of two formulas, simplified as far as is cheap.
+pub fn longer(a: Formula, b: Formula) -> Formula {
+  claim every unknown: Atom {
+    if mentions(result, unknown) { mentions(a, unknown) or mentions(b, unknown) }
+  }
+
+  claim every world: World {
+    value(result, world) == max(value(a, world), value(b, world))
+  }
+
+  longer_within(a, b, search_depth(a, b))
+}
+
+internal fn longer_within(a: Formula, b: Formula, depth: Int) -> Formula {
+  claim every unknown: Atom {
+    if mentions(result, unknown) { mentions(a, unknown) or mentions(b, unknown) }
+  }
+
+  claim every world: World {
+    value(result, world) == max(value(a, world), value(b, world))
+  }
+
+  // Two branches can be equal but written differently. Then the same one wins in either order.
+  (first, second) = if compare_formulas(a, b) <= 0 { (copy a, b) } else { (b, copy a) }
+  effort = Effort { depth, horizon: horizon_for(a, b) }
+  if never_exceeds(second, first, effort) { return first }
+  if never_exceeds(first, second, effort) { return second }
+
+  // What's left after trimming may simplify further. The last levels are kept for comparing its
+  // branches, since any that are missed would pile up in a thread of nested boxes.
+  if depth > 4 {
+    less = effort.less()
+
+    // allow(may-not-terminate): each call has less depth.
+    if trimmed(first, second, less) is some(rest) { return longer_within(rest, second, depth - 1) }
+    if trimmed(second, first, less) is some(rest) { return longer_within(first, rest, depth - 1) }
+  }
+
+  // The branches of one side have already been compared with each other.
+  ours = branches_of(first)
+  theirs = uncovered(branches_of(second), ours, effort)
+  limit_of(uncovered(ours, theirs, effort) + theirs)
+}
+
+// Returns formulas whose maximum is this one. For example, 1em + max(a, b) is max(1em + a, 1em +
+// b).
+fn branches_of(formula: Formula) -> List<Formula> {
+  claim not result.is_empty()
+  claim every branch in result { has_no_new_unknowns(branch, formula) }
+  claim every world: World { largest(result, world) == value(formula, world) }
+
+  if would_copy_share(formula) { return [formula] }
+  if unpacked(formula) is some(:maximum(branches)) { branches } else { [formula] }
+}
+
+// Whether unpacking would put a share into each branch of a padding, as in 90% - min(2em, 20pt).
+// Placing fills each share with a copy of the parent, so a box that used its parent once would then
+// double at each level. A flexible padding counts even with a share, which may only cap its
+// stretch.
+fn would_copy_share(formula: Formula) -> Bool {
+  if formula.terms.first()?.atom is not some(:unit(:container)) { return false }
+  rest = Formula { terms: formula.terms[1..] }
+  not rest.has(:unit(:container)) or rest.is_flexible()
+}
+
+fn uncovered(branches: [Formula], rivals: [Formula], effort: Effort) -> List<Formula> {
+  claim every branch in result { branches.has(branch) }
+  claim if rivals.is_empty() { result.size == branches.size }
+  claim every world: World {
+    largest(result + rivals, world) == largest(branches + rivals, world)
+  }
+
+  branches.filter(branch => not rivals.any(rival => never_exceeds(branch, rival, effort)))
+}
