@@ -8,12 +8,12 @@
 import big { Integer }
 import ./formula { Atom, Formula, Term }
 import ./integers { is_negative, one, zero }
-import ./limits { limit_of }
+import ./limits { unsimplified_max }
 import ./meaning { World, atom_value, largest, term_value, total, value }
 import ./unknowns { has_only_open_limits, has_only_points, mentions, points_in }
 
 // Returns the maximum of some formulas, without those that are plainly covered by another.
-pub fn greatest(branches: [Formula]) -> Formula {
+pub fn quick_max(branches: [Formula]) -> Formula {
   require not branches.is_empty()
 
   claim every world: World { value(result, world) == largest(branches, world) }
@@ -41,7 +41,7 @@ pub fn greatest(branches: [Formula]) -> Formula {
     kept.push(branch)
   }
 
-  limit_of(kept)
+  unsimplified_max(kept)
 }
 
 fn plainly_covers(rival: Formula, formula: Formula) -> Bool {

@@ -16,7 +16,7 @@ import ./placement { resimplified, with_container }
 import ./printing
 import ./ranks { Ranks, outranks }
 import ./ratio
-import ./search/maximum { longer }
+import ./search/maximum { thorough_max }
 import ./sizes as known { common_denominator, has_only_units, only_flex }
 import ./substitution { substitute }
 import ./units
@@ -200,7 +200,7 @@ pub fn Length.max(self, other: Length) -> Length {
   }
 
   pair = aligned(self, other)
-  formula = longer(pair.left, pair.right)
+  formula = thorough_max(pair.left, pair.right)
   length = reduced(formula, pair.denominator, pair.ranks)
   prove every world: World {
     length.size(world).is_same(@size_beside(other, world).max(other.size_beside(self, world)))

@@ -12,8 +12,8 @@ import ./unknowns {
 }
 
 // Returns the maximum of exactly these branches, written in the one way that doesn't depend on
-// their order or scale.
-pub fn limit_of(take branches: List<Formula>) -> Formula {
+// their order or scale. `quick_max` drops some first, and `thorough_max` drops more.
+pub fn unsimplified_max(take branches: List<Formula>) -> Formula {
   require not branches.is_empty()
 
   claim every world: World { value(result, world) == largest(old branches, world) }

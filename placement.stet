@@ -1,11 +1,11 @@
 // Replaces the container in a formula with another formula, which is its parent's natural size.
 
-import ./bounds { greatest }
+import ./bounds { quick_max }
 import ./formula { Atom, Formula, Term, collect }
 import ./integers { Positive, one }
 import ./limits { is_deeper_than }
 import ./meaning { World, atom_value, fraction, largest, scaling_keeps_largest, total, value }
-import ./search/maximum { longer }
+import ./search/maximum { thorough_max_of_all }
 import ./unknowns { atom_mentions, has_no_new_unknowns, mentions, others_are_ignored }
 
 // The container becomes `width / scale`, which must never be negative. The result is multiplied by
@@ -107,16 +107,18 @@ fn placed_greatest(branches: [Formula], width: Formula, scale: Positive) -> Form
 
   // Far above the container, a limit has nothing new to merge. Searching each one again would make
   // a deep nest slow to place from the inside out.
-  if not has_share_within(branches, 8) { return greatest(placed) }
+  if not has_share_within(branches, 8) { return quick_max(placed) }
 
   // Stretch or shrink that's mixed into a nested parent's branches can be hard to get out again.
   // With the parent left whole, `resimplified` sees just what a child without them would have.
   if is_deeper_than(width, 1) and placed.any(branch => branch.is_flexible()) {
-    whole = greatest(placed)
+    whole = quick_max(placed)
     if whole.is_flexible() { return whole }
   }
 
-  longest(placed)
+  // The quick maximum would keep every copy of a parent, and nested boxes would double at each
+  // level.
+  thorough_max_of_all(placed)
 }
 
 fn has_share_within(branches: [Formula], levels: Int) -> Bool {
@@ -178,25 +180,8 @@ fn rebuilt_atom(atom: Atom, kept: Set<Atom>) -> Formula {
     simpler = branches.map(branch => rebuilt(branch, kept))
     prove every world: World { largest(simpler, world) == largest(branches, world) }
 
-    return longest(simpler)
+    return thorough_max_of_all(simpler)
   }
 
   Formula.of(atom, one())
-}
-
-// This simplifies as `max` does. The quicker test that supplying uses would keep every copy of a
-// parent, and nested boxes would double at each level.
-fn longest(formulas: [Formula]) -> Formula {
-  require not formulas.is_empty()
-
-  claim every world: World { value(result, world) == largest(formulas, world) }
-  claim every unknown: Atom {
-    if mentions(result, unknown) {
-      any formula in formulas { mentions(formula, unknown) }
-    }
-  }
-
-  var so_far = formulas[0]
-  for at in 1..formulas.size { so_far = longer(so_far, formulas[at]) }
-  so_far
 }

@@ -1,6 +1,6 @@
 // Replaces the known units in a formula with points.
 
-import ./bounds { greatest }
+import ./bounds { quick_max }
 import ./formula { Atom, Formula, Term, collect }
 import ./integers { divide_exactly, one }
 import ./meaning { World, atom_value, largest, scaling_keeps_largest, total, value }
@@ -133,5 +133,5 @@ fn substitute_greatest(branches: [Formula], sizes: Sizes) -> Formula {
     scaling_keeps_largest(branches, world, replaced, later, common_denominator(sizes).value())
   }
 
-  greatest(replaced)
+  quick_max(replaced)
 }

@@ -4,15 +4,15 @@
 // supplying must never use it, as bounds.stet explains.
 
 import /formula { Atom, Formula, compare_formulas }
-import /limits { limit_of, unpacked }
+import /limits { unpacked, unsimplified_max }
 import /meaning { World, largest, value }
 import /unknowns { has_no_new_unknowns, mentions }
 import ./comparison { never_exceeds }
 import ./effort { Effort, horizon_for, search_depth }
 import ./trimming { trimmed }
 
-// Returns the maximum of two formulas, simplified as far as is cheap.
-pub fn longer(a: Formula, b: Formula) -> Formula {
+// Returns the maximum of two formulas, simplified as far as the search's budgets allow.
+pub fn thorough_max(a: Formula, b: Formula) -> Formula {
   claim every unknown: Atom {
     if mentions(result, unknown) { mentions(a, unknown) or mentions(b, unknown) }
   }
@@ -21,10 +21,25 @@ pub fn longer(a: Formula, b: Formula) -> Formula {
     value(result, world) == max(value(a, world), value(b, world))
   }
 
-  longer_within(a, b, search_depth(a, b))
+  max_within(a, b, search_depth(a, b))
 }
 
-internal fn longer_within(a: Formula, b: Formula, depth: Int) -> Formula {
+pub fn thorough_max_of_all(formulas: [Formula]) -> Formula {
+  require not formulas.is_empty()
+
+  claim every world: World { value(result, world) == largest(formulas, world) }
+  claim every unknown: Atom {
+    if mentions(result, unknown) {
+      any formula in formulas { mentions(formula, unknown) }
+    }
+  }
+
+  var so_far = formulas[0]
+  for at in 1..formulas.size { so_far = thorough_max(so_far, formulas[at]) }
+  so_far
+}
+
+internal fn max_within(a: Formula, b: Formula, depth: Int) -> Formula {
   claim every unknown: Atom {
     if mentions(result, unknown) { mentions(a, unknown) or mentions(b, unknown) }
   }
@@ -45,14 +60,14 @@ internal fn longer_within(a: Formula, b: Formula, depth: Int) -> Formula {
     less = effort.less()
 
     // allow(may-not-terminate): each call has less depth.
-    if trimmed(first, second, less) is some(rest) { return longer_within(rest, second, depth - 1) }
-    if trimmed(second, first, less) is some(rest) { return longer_within(first, rest, depth - 1) }
+    if trimmed(first, second, less) is some(rest) { return max_within(rest, second, depth - 1) }
+    if trimmed(second, first, less) is some(rest) { return max_within(first, rest, depth - 1) }
   }
 
   // The branches of one side have already been compared with each other.
   ours = branches_of(first)
   theirs = uncovered(branches_of(second), ours, effort)
-  limit_of(uncovered(ours, theirs, effort) + theirs)
+  unsimplified_max(uncovered(ours, theirs, effort) + theirs)
 }
 
 // Returns formulas whose maximum is this one. For example, 1em + max(a, b) is max(1em + a, 1em +

@@ -1,6 +1,6 @@
 import big { Integer }
 import /formula { Formula }
-import ./maximum { longer }
+import ./maximum { thorough_max }
 
 fn amount(weight: Int, name: Str) -> Formula {
   Formula.of(:unit(:named(name)), Integer.from_int(weight))
@@ -23,10 +23,10 @@ test "each of two units is seen above the other, with weights too large for an I
 test "rounding doesn't make a formula look negative" (a: Int, b: Int) {
   ours = amount(a, "em").plus(amount(b, "ex"))
   theirs = amount(b, "em").plus(amount(a, "ex"))
-  shortest = longer(ours.times(Integer.from_int(-1)), theirs.times(Integer.from_int(-1)))
+  shortest = thorough_max(ours.times(Integer.from_int(-1)), theirs.times(Integer.from_int(-1)))
 
   // max(x, y) + min(x, y) is x + y.
-  nothing = longer(ours, theirs).minus(shortest).minus(ours).minus(theirs)
+  nothing = thorough_max(ours, theirs).minus(shortest).minus(ours).minus(theirs)
   expect not is_seen_negative(nothing)
   expect not is_seen_above(nothing, Formula {})
 }
@@ -38,7 +38,7 @@ test "nothing is seen above its maximum with another, however large the amounts"
 ) {
   formulas = parts.first_items(4).map(((weight, name)) => amount(weight, name))
   var longest = amount(scale, "em")
-  for formula in formulas { longest = longer(longest, formula) }
+  for formula in formulas { longest = thorough_max(longest, formula) }
 
   factor = Integer.from_int(scale).abs()
   for formula in formulas + [longest] {

@@ -2,12 +2,12 @@
 
 import big { Integer }
 import /formula { Atom, Formula }
-import /limits { is_least_of, limit_of, limits_in, split, unpacked }
+import /limits { is_least_of, limits_in, split, unpacked, unsimplified_max }
 import /meaning { World, largest, value }
 import /unknowns { has_no_new_unknowns, has_only_unknowns_of, mentions }
 import ./comparison { main_limits, never_exceeds }
 import ./effort { Effort }
-import ./maximum { longer_within }
+import ./maximum { max_within }
 
 // Drops inner branches that only win where the rival wins over the whole formula. For example,
 // beside 100pt, min(a, max(b, 90pt)) may as well be min(a, b). Returns none if there are none.
@@ -92,7 +92,7 @@ fn trimmed_maximum(
   }
 
   kept = branches.filter(branch => not hurdles.all(hurdle => never_exceeds(branch, hurdle, effort)))
-  if 0 < kept.size < branches.size { return limit_of(kept) }
+  if 0 < kept.size < branches.size { return unsimplified_max(kept) }
   lowered = branches.map(branch => trimmed_branch(branch, hurdles, levels, effort))
   rejoined(branches, lowered, effort.depth)
 }
@@ -148,7 +148,7 @@ fn rejoined(before: [Formula], after: [Formula], depth: Int) -> Formula? {
   // The untouched ones have already been compared with each other.
   var joined = try changed.first()
   spec kept = untouched
-  if not untouched.is_empty() { joined = limit_of(untouched) }
+  if not untouched.is_empty() { joined = unsimplified_max(untouched) }
   for at, branch in changed {
     invariant every world: World {
       value(joined, world) <= largest(after, world)
@@ -156,7 +156,7 @@ fn rejoined(before: [Formula], after: [Formula], depth: Int) -> Formula? {
         and every each in changed[..at] { value(each, world) <= value(joined, world) }
     }
 
-    joined = longer_within(joined, branch, depth)
+    joined = max_within(joined, branch, depth)
   }
 
   joined
