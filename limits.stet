@@ -143,14 +143,14 @@ pub fn split(formula: Formula, at: Int) -> (Formula, Formula) {
   )
 }
 
+pub fn has_limit(formula: Formula) -> Bool { formula.terms.any(term => term.atom is :greatest(_)) }
+
 pub fn is_deeper_than(formula: Formula, levels: Int) -> Bool {
-  formula.terms.any(term => {
-    :greatest(branches) = term.atom else return false
-    levels == 0 or branches.any(branch => is_deeper_than(branch, levels - 1))
-  })
+  formula.terms.any(term => nesting(term.atom, levels + 1) > levels)
 }
 
-// Counts the levels of limits in an atom, up to a most.
+// Counts the levels of limits in an atom. It stops at `most`, which is at least 1, so that it
+// needn't read all of a deep one.
 pub fn nesting(atom: Atom, most: Int) -> Int {
   :greatest(branches) = atom else return 0
   var inner = 0

@@ -2,9 +2,9 @@
 
 import /bounds { is_plainly_nonnegative }
 import /formula { Formula }
-import /limits { Limit, is_deeper_than, limits_in, nesting, split, unpacked }
+import /limits { Limit, limits_in, nesting, split, unpacked }
 import /meaning { World, value }
-import ./effort { Effort }
+import ./effort { Effort, max_dead_ends, max_limits_tried, max_main_limits }
 import ./trials { is_seen_negative }
 
 // A false answer only means that this couldn't be shown.
@@ -17,10 +17,6 @@ internal fn never_exceeds(formula: Formula, rival: Formula, effort: Effort) -> B
   is_nonnegative(rival.minus(formula), effort, edit dead_ends)
 }
 
-// A search that's going to succeed seldom takes a wrong turn, and one that isn't could take
-// thousands.
-const max_dead_ends = 8
-
 fn is_nonnegative(formula: Formula, effort: Effort, edit dead_ends: Int) -> Bool {
   claim if result {
     every world: World { value(formula, world) >= 0 }
@@ -32,15 +28,14 @@ fn is_nonnegative(formula: Formula, effort: Effort, edit dead_ends: Int) -> Bool
   }
 
   if is_plainly_nonnegative(formula) { return true }
-  if effort.depth == 0 or dead_ends >= max_dead_ends { return false }
-  if not is_deeper_than(formula, 0) or is_deeper_than(formula, effort.horizon) { return false }
+  if dead_ends >= max_dead_ends or not effort.allows_opening(formula) { return false }
 
   // Most searches would fail, and trying a few sizes shows that much sooner.
   if is_seen_negative(formula) { return false }
   for at in limits_to_open(formula, effort) {
     (limit, rest) = split(formula, at)
     opened = unpacked(limit) else panic("one limit can be unpacked")
-    if is_nonnegative_sum(rest, opened, effort.less(), edit dead_ends) { return true }
+    if is_nonnegative_sum(rest, opened, effort.less_one_opening(), edit dead_ends) { return true }
   }
 
   dead_ends += 1
@@ -73,21 +68,21 @@ fn is_nonnegative_sum(rest: Formula, limit: Limit, effort: Effort, edit dead_end
 fn limits_to_open(formula: Formula, effort: Effort) -> List<Int> {
   limits = main_limits(formula, effort)
   match limits.find_where(at => formula.terms[at].weight.negative) {
-    none => limits.first_items(2)
+    none => limits.first_items(max_limits_tried)
     some(0) => [limits[0]]
     some(minimum) => [limits[0], limits[minimum]]
   }
 }
 
 // Returns the positions of a sum's deepest limits, in that order and with minimums first in a tie.
-// A deep limit may hold copies of the others, which cancel once it's opened. In a row of many
-// columns that are as deep as each other, none is worth opening.
+// A deep limit may hold copies of the others, which cancel once it's opened.
 internal fn main_limits(formula: Formula, effort: Effort) -> List<Int> {
   positions = limits_in(formula)
   if positions.size <= 1 { return positions }
 
-  var limits = positions.map(at => (nesting(formula.terms[at].atom, effort.horizon), at))
+  most = effort.deepest_sum else Int.max_value()
+  var limits = positions.map(at => (nesting(formula.terms[at].atom, most), at))
   limits.sort_by(((levels, at)) => (-levels, not formula.terms[at].weight.negative))
-  crowded = limits.get(4)?.0 else 0
+  crowded = limits.get(max_main_limits)?.0 else 0
   limits.filter(((levels, _)) => levels > crowded).map(((_, at)) => at)
 }

@@ -8,7 +8,7 @@ import /limits { unpacked, unsimplified_max }
 import /meaning { World, largest, value }
 import /unknowns { has_no_new_unknowns, mentions }
 import ./comparison { never_exceeds }
-import ./effort { Effort, horizon_for, search_depth }
+import ./effort { Effort, effort_for, openings_for }
 import ./trimming { trimmed }
 
 // Returns the maximum of two formulas, simplified as far as the search's budgets allow.
@@ -21,7 +21,7 @@ pub fn thorough_max(a: Formula, b: Formula) -> Formula {
     value(result, world) == max(value(a, world), value(b, world))
   }
 
-  max_within(a, b, search_depth(a, b))
+  max_within(a, b, openings_for(a, b))
 }
 
 pub fn thorough_max_of_all(formulas: [Formula]) -> Formula {
@@ -39,7 +39,7 @@ pub fn thorough_max_of_all(formulas: [Formula]) -> Formula {
   so_far
 }
 
-internal fn max_within(a: Formula, b: Formula, depth: Int) -> Formula {
+internal fn max_within(a: Formula, b: Formula, openings: Int) -> Formula {
   claim every unknown: Atom {
     if mentions(result, unknown) { mentions(a, unknown) or mentions(b, unknown) }
   }
@@ -50,18 +50,17 @@ internal fn max_within(a: Formula, b: Formula, depth: Int) -> Formula {
 
   // Two branches can be equal but written differently. Then the same one wins in either order.
   (first, second) = if compare_formulas(a, b) <= 0 { (copy a, b) } else { (b, copy a) }
-  effort = Effort { depth, horizon: horizon_for(a, b) }
+  effort = effort_for(a, b, openings)
   if never_exceeds(second, first, effort) { return first }
   if never_exceeds(first, second, effort) { return second }
 
-  // What's left after trimming may simplify further. The last levels are kept for comparing its
-  // branches, since any that are missed would pile up in a thread of nested boxes.
-  if depth > 4 {
-    less = effort.less()
+  // What's left after trimming may simplify further.
+  if effort.allows_trimming() {
+    less = effort.less_one_opening()
 
-    // allow(may-not-terminate): each call has less depth.
-    if trimmed(first, second, less) is some(rest) { return max_within(rest, second, depth - 1) }
-    if trimmed(second, first, less) is some(rest) { return max_within(first, rest, depth - 1) }
+    // allow(may-not-terminate): each call has fewer openings.
+    if trimmed(first, second, less) is some(rest) { return max_within(rest, second, less.openings) }
+    if trimmed(second, first, less) is some(rest) { return max_within(first, rest, less.openings) }
   }
 
   // The branches of one side have already been compared with each other.

@@ -6,7 +6,7 @@ import /limits { is_least_of, limits_in, split, unpacked, unsimplified_max }
 import /meaning { World, largest, value }
 import /unknowns { has_no_new_unknowns, has_only_unknowns_of, mentions }
 import ./comparison { main_limits, never_exceeds }
-import ./effort { Effort }
+import ./effort { Effort, max_limits_tried }
 import ./maximum { max_within }
 
 // Drops inner branches that only win where the rival wins over the whole formula. For example,
@@ -18,7 +18,7 @@ internal fn trimmed(formula: Formula, rival: Formula, effort: Effort) -> Formula
   }
 
   // To beat the rival, the formula has to beat one of its caps.
-  trimmed_sum(formula, caps_of(rival), 3, effort)
+  trimmed_sum(formula, caps_of(rival), effort)
 }
 
 spec fn is_alike_beside(a: Formula, b: Formula, rival: Formula, world: World) -> Bool {
@@ -39,9 +39,8 @@ fn caps_of(formula: Formula) -> List<Formula> {
   if unpacked(formula) is some(:minimum(caps)) { caps } else { [formula] }
 }
 
-// Trims one of the formula's limits, to so many levels. The other terms stay outside it, so nothing
-// is copied.
-fn trimmed_sum(formula: Formula, hurdles: [Formula], levels: Int, effort: Effort) -> Formula? {
+// Trims one of the formula's limits. The other terms stay outside it, so nothing is copied.
+fn trimmed_sum(formula: Formula, hurdles: [Formula], effort: Effort) -> Formula? {
   claim if result is some(after) { has_no_new_unknowns(after, formula) }
   claim if result is some(after) {
     every world: World {
@@ -49,21 +48,24 @@ fn trimmed_sum(formula: Formula, hurdles: [Formula], levels: Int, effort: Effort
     }
   }
 
-  // A parent less its indent may have two limits. Further in, such a sum is more likely the first
-  // parent, which has to stay whole to cancel against its other copies.
-  if levels == 0 or (levels == 1 and limits_in(formula).size > 1) { return none }
-  for at in main_limits(formula, effort).first_items(2) {
+  if effort.trim_levels == 0 { return none }
+
+  // A parent less its indent may have two limits. At the last level, such a sum is more likely the
+  // first parent, which has to stay whole to cancel against its other copies.
+  if effort.trim_levels == 1 and limits_in(formula).size > 1 { return none }
+  for at in main_limits(formula, effort).first_items(max_limits_tried) {
     // A hurdle that the whole formula never beats needn't be tried against its branches.
     left = hurdles.filter(hurdle => hurdles.size == 1 or not never_exceeds(formula, hurdle, effort))
     (limit, rest) = split(formula, at)
     shifted = left.map(hurdle => hurdle.minus(rest))
-    if trimmed_limit(limit, shifted, levels - 1, effort) is some(lower) { return rest.plus(lower) }
+    lower = trimmed_limit(limit, shifted, effort.less_one_trim_level()) else continue
+    return rest.plus(lower)
   }
 
   none
 }
 
-fn trimmed_limit(limit: Formula, hurdles: [Formula], levels: Int, effort: Effort) -> Formula? {
+fn trimmed_limit(limit: Formula, hurdles: [Formula], effort: Effort) -> Formula? {
   claim if result is some(after) { has_no_new_unknowns(after, limit) }
   claim if result is some(after) {
     every world: World {
@@ -72,18 +74,13 @@ fn trimmed_limit(limit: Formula, hurdles: [Formula], levels: Int, effort: Effort
   }
 
   match try unpacked(limit) {
-    :maximum(branches) => trimmed_maximum(branches, hurdles, levels, effort)
-    :minimum(caps) => trimmed_minimum(caps, hurdles, levels, effort)
+    :maximum(branches) => trimmed_maximum(branches, hurdles, effort)
+    :minimum(caps) => trimmed_minimum(caps, hurdles, effort)
   }
 }
 
 // Drops the branches that beat none of the hurdles, unless that's all of them.
-fn trimmed_maximum(
-  branches: [Formula],
-  hurdles: [Formula],
-  levels: Int,
-  effort: Effort,
-) -> Formula? {
+fn trimmed_maximum(branches: [Formula], hurdles: [Formula], effort: Effort) -> Formula? {
   claim if result is some(after) { has_only_unknowns_of(after, branches) }
   claim if result is some(after) {
     every world: World {
@@ -93,11 +90,11 @@ fn trimmed_maximum(
 
   kept = branches.filter(branch => not hurdles.all(hurdle => never_exceeds(branch, hurdle, effort)))
   if 0 < kept.size < branches.size { return unsimplified_max(kept) }
-  lowered = branches.map(branch => trimmed_branch(branch, hurdles, levels, effort))
-  rejoined(branches, lowered, effort.depth)
+  lowered = branches.map(branch => trimmed_branch(branch, hurdles, effort))
+  rejoined(branches, lowered, effort.openings)
 }
 
-fn trimmed_minimum(caps: [Formula], hurdles: [Formula], levels: Int, effort: Effort) -> Formula? {
+fn trimmed_minimum(caps: [Formula], hurdles: [Formula], effort: Effort) -> Formula? {
   claim if result is some(after) { has_only_unknowns_of(after, caps) }
   claim if result is some(after) {
     every least: Formula, world: World {
@@ -107,21 +104,21 @@ fn trimmed_minimum(caps: [Formula], hurdles: [Formula], levels: Int, effort: Eff
     }
   }
 
-  lowered = caps.map(cap => trimmed_branch(cap, hurdles, levels, effort))
-  negated(try rejoined(caps.map(negated), lowered.map(negated), effort.depth))
+  lowered = caps.map(cap => trimmed_branch(cap, hurdles, effort))
+  negated(try rejoined(caps.map(negated), lowered.map(negated), effort.openings))
 }
 
-fn trimmed_branch(branch: Formula, hurdles: [Formula], levels: Int, effort: Effort) -> Formula {
+fn trimmed_branch(branch: Formula, hurdles: [Formula], effort: Effort) -> Formula {
   claim has_no_new_unknowns(result, branch)
   claim every world: World {
     is_trimmed(value(result, world), value(branch, world), hurdles, world)
   }
 
-  trimmed_sum(branch, hurdles, levels, effort) else branch
+  trimmed_sum(branch, hurdles, effort) else branch
 }
 
 // Returns the maximum of some branches after they've been trimmed, or none if none has changed.
-fn rejoined(before: [Formula], after: [Formula], depth: Int) -> Formula? {
+fn rejoined(before: [Formula], after: [Formula], openings: Int) -> Formula? {
   require before.size == after.size
 
   claim if result is some(joined) {
@@ -156,7 +153,7 @@ fn rejoined(before: [Formula], after: [Formula], depth: Int) -> Formula? {
         and every each in changed[..at] { value(each, world) <= value(joined, world) }
     }
 
-    joined = max_within(joined, branch, depth)
+    joined = max_within(joined, branch, openings)
   }
 
   joined
