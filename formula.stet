@@ -3,7 +3,7 @@
 
 import big { Integer }
 import ./integers { Positive, divide_exactly, gcd, zero }
-import ./meaning { World, term_value, total, value, weights_scale_total }
+import ./meaning { World, atom_value, term_value, total, value, weights_scale_total }
 import ./units { Unit, compare_units }
 import ./unknowns { atom_mentions, has_atom, is_merged, is_worked_out, mentions }
 
@@ -94,6 +94,60 @@ pub fn Formula.times(self, factor: Integer) -> Formula {
   terms = @terms.map(term => Term { atom: term.atom, weight: term.weight.mul(factor) })
   proof weights_scale_total(@terms, terms, factor.value())
   Formula { terms }
+}
+
+// Puts a formula in place of each term's atom, and keeps the term's weight.
+pub fn Formula.with_atoms(self, replacements: [Formula]) -> Formula {
+  require replacements.size == @terms.size
+
+  claim every before: World, after: World, scale: Integer {
+    if every at, term in @terms {
+      value(replacements[at], after) == scale.value() * atom_value(term.atom, before)
+    } {
+      value(result, after) == scale.value() * value(self, before)
+    }
+  }
+
+  claim every term in result.terms {
+    any replacement in replacements { has_atom(replacement.terms, term.atom) }
+  }
+
+  claim is_merged(result.terms)
+
+  var terms = List<Term>()
+  for at, term in @terms {
+    invariant every before: World, after: World, scale: Integer {
+      if every done, each in @terms {
+        value(replacements[done], after) == scale.value() * atom_value(each.atom, before)
+      } {
+        total(terms, after) == scale.value() * total(@terms[..at], before)
+      }
+    }
+
+    invariant every each in terms {
+      any replacement in replacements { has_atom(replacement.terms, each.atom) }
+    }
+
+    add_scaled(edit terms, replacements[at].terms, term.weight)
+  }
+
+  collect(terms)
+}
+
+fn add_scaled(edit terms: List<Term>, more: [Term], factor: Integer) {
+  claim every world: World {
+    total(terms, world) == total(old terms, world) + factor.value() * total(more, world)
+  }
+
+  claim every term in terms { has_atom(old terms, term.atom) or has_atom(more, term.atom) }
+
+  for at, term in more {
+    invariant every world: World {
+      total(terms, world) == total(old terms, world) + factor.value() * total(more[..at], world)
+    }
+
+    terms.push(Term { atom: term.atom, weight: term.weight.mul(factor) })
+  }
 }
 
 // Returns the greatest number that divides every weight, or 0 if there are none.

@@ -1,10 +1,10 @@
 // Replaces the container in a formula with another formula, which is its parent's natural size.
 
 import ./bounds { quick_max }
-import ./formula { Atom, Formula, Term, collect }
+import ./formula { Atom, Formula, Term }
 import ./integers { Positive, one }
 import ./limits { is_deeper_than }
-import ./meaning { World, atom_value, fraction, largest, scaling_keeps_largest, total, value }
+import ./meaning { World, atom_value, fraction, largest, scaling_keeps_largest, value }
 import ./search/maximum { thorough_max_of_all }
 import ./unknowns { atom_mentions, has_no_new_unknowns, mentions, others_are_ignored }
 
@@ -23,26 +23,7 @@ pub fn with_container(formula: Formula, width: Formula, scale: Positive) -> Form
     }
   }
 
-  var terms = List<Term>()
-  for at, term in formula.terms {
-    invariant every world: World, inner: World {
-      if world.surrounds(inner, fraction(width, scale, world)) {
-        total(terms, world) == scale.value() * total(formula.terms[..at], inner)
-      }
-    }
-
-    invariant every unknown: Atom {
-      every each in terms {
-        if atom_mentions(each.atom, unknown) {
-          mentions(width, unknown) or (unknown != :unit(:container) and mentions(formula, unknown))
-        }
-      }
-    }
-
-    terms.append(placed_atom(term.atom, width, scale).times(term.weight).terms)
-  }
-
-  collect(terms)
+  formula.with_atoms(formula.terms.map(term => placed_atom(term.atom, width, scale)))
 }
 
 fn placed_atom(atom: Atom, width: Formula, scale: Positive) -> Formula {
@@ -155,19 +136,15 @@ fn rebuilt(formula: Formula, kept: Set<Atom>) -> Formula {
   claim every world: World { value(result, world) == value(formula, world) }
   claim has_no_new_unknowns(result, formula)
 
-  var terms = List<Term>()
-  for at, term in formula.terms {
-    invariant every world: World { total(terms, world) == total(formula.terms[..at], world) }
-    invariant every unknown: Atom {
-      every each in terms {
-        if atom_mentions(each.atom, unknown) { mentions(formula, unknown) }
-      }
+  atoms = formula.terms.map(term => rebuilt_atom(term.atom, kept))
+  spec scale = one()
+  prove every world: World {
+    every at, term in formula.terms {
+      value(atoms[at], world) == scale.value() * atom_value(term.atom, world)
     }
-
-    terms.append(rebuilt_atom(term.atom, kept).times(term.weight).terms)
   }
 
-  collect(terms)
+  formula.with_atoms(atoms)
 }
 
 fn rebuilt_atom(atom: Atom, kept: Set<Atom>) -> Formula {

@@ -1,9 +1,9 @@
 // Replaces the known units in a formula with points.
 
 import ./bounds { quick_max }
-import ./formula { Atom, Formula, Term, collect }
+import ./formula { Atom, Formula, Term }
 import ./integers { divide_exactly, one }
-import ./meaning { World, atom_value, largest, scaling_keeps_largest, total, value }
+import ./meaning { World, atom_value, largest, scaling_keeps_largest, value }
 import ./ratio { Ratio }
 import ./sizes { Sizes, common_denominator, known_growth, known_squeeze }
 import ./unknowns {
@@ -26,26 +26,7 @@ pub fn substitute(formula: Formula, sizes: Sizes) -> Formula {
 
   claim is_worked_out(result)
 
-  var terms = List<Term>()
-  for at, term in formula.terms {
-    invariant every world: World, later: World {
-      if world.is_split_into(sizes, later) {
-        total(terms, later) == common_denominator(sizes).value() * total(formula.terms[..at], world)
-      }
-    }
-
-    invariant every unknown: Atom {
-      every each in terms {
-        if atom_mentions(each.atom, unknown) {
-          mentions(formula, unknown) and not is_supplied(unknown, sizes)
-        }
-      }
-    }
-
-    terms.append(substitute_atom(term.atom, sizes).times(term.weight).terms)
-  }
-
-  collect(terms)
+  formula.with_atoms(formula.terms.map(term => substitute_atom(term.atom, sizes)))
 }
 
 fn substitute_atom(atom: Atom, sizes: Sizes) -> Formula {
