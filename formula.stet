@@ -228,10 +228,14 @@ fn add_units_of(atom: Atom, edit found: Set<Unit>) {
 pub fn Formula.has(self, unknown: Atom) -> Bool {
   claim if unknown is :unit(_) { result == mentions(self, unknown) }
 
-  @terms.any(term => {
-    :greatest(branches) = term.atom else return term.atom == unknown
-    branches.any(branch => branch.has(unknown))
-  })
+  @terms.any(term => term.atom.has(unknown))
+}
+
+pub fn Atom.has(self, unknown: Atom) -> Bool {
+  claim if unknown is :unit(_) { result == atom_mentions(self, unknown) }
+
+  :greatest(branches) = self else return self == unknown
+  branches.any(branch => branch.has(unknown))
 }
 
 pub fn Formula.is_flexible(self) -> Bool { @has(:stretch) or @has(:squeeze) }

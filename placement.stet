@@ -6,7 +6,9 @@ import ./integers { Positive, one }
 import ./limits { is_deeper_than }
 import ./meaning { World, atom_value, fraction, largest, scaling_keeps_largest, value }
 import ./search/maximum { thorough_max_of_all }
-import ./unknowns { atom_mentions, has_no_new_unknowns, mentions, others_are_ignored }
+import ./unknowns {
+  atom_mentions, has_no_new_unknowns, has_only_unknowns_of, mentions, others_are_ignored,
+}
 
 // The container becomes `width / scale`, which must never be negative. The result is multiplied by
 // `scale`, so that its weights stay whole.
@@ -39,23 +41,20 @@ fn placed_atom(atom: Atom, width: Formula, scale: Positive) -> Formula {
     }
   }
 
-  if not has_container(atom) { return Formula.of(atom, scale) }
-  :greatest(branches) = atom else return width
-  placed_greatest(branches, width, scale)
-}
-
-fn has_container(atom: Atom) -> Bool {
-  claim result == atom_mentions(atom, :unit(:container))
-  claim every world: World, inner: World {
-    if not result and world.differs_only_in_container(inner) {
-      atom_value(atom, world) == atom_value(atom, inner)
+  if not atom.has(:unit(:container)) {
+    prove every world: World, inner: World {
+      if world.differs_only_in_container(inner) {
+        atom_value(atom, world) == atom_value(atom, inner)
+      }
+    } by {
+      others_are_ignored(Formula { terms: [Term { atom, weight: one() }] }, world, inner)
     }
-  } by {
-    others_are_ignored(Formula { terms: [Term { atom, weight: one() }] }, world, inner)
+
+    return Formula.of(atom, scale)
   }
 
-  :greatest(branches) = atom else return atom == :unit(:container)
-  branches.any(branch => branch.has(:unit(:container)))
+  :greatest(branches) = atom else return width
+  placed_greatest(branches, width, scale)
 }
 
 fn placed_greatest(branches: [Formula], width: Formula, scale: Positive) -> Formula {
@@ -86,27 +85,38 @@ fn placed_greatest(branches: [Formula], width: Formula, scale: Positive) -> Form
     scaling_keeps_largest(branches, inner, placed, world, scale.value())
   }
 
-  // Far above the container, a limit has nothing new to merge. Searching each one again would make
-  // a deep nest slow to place from the inside out.
-  if not has_share_within(branches, 8) { return quick_max(placed) }
-
-  // Stretch or shrink that's mixed into a nested parent's branches can be hard to get out again.
-  // With the parent left whole, `resimplified` sees just what a child without them would have.
-  if is_deeper_than(width, 1) and placed.any(branch => branch.is_flexible()) {
-    whole = quick_max(placed)
-    if whole.is_flexible() { return whole }
-  }
-
-  // The quick maximum would keep every copy of a parent, and nested boxes would double at each
-  // level.
-  thorough_max_of_all(placed)
+  max_after_placing(branches, placed, width)
 }
 
-fn has_share_within(branches: [Formula], levels: Int) -> Bool {
-  branches.any(branch => branch.terms.any(term => {
-    :greatest(inner) = term.atom else return term.atom == :unit(:container)
-    levels > 0 and has_share_within(inner, levels - 1)
+// Decides how hard to simplify a limit, given its branches before and after they were placed. Most
+// need the thorough maximum, or nested boxes would keep every copy of a parent and double at each
+// level.
+fn max_after_placing(before: [Formula], placed: [Formula], width: Formula) -> Formula {
+  claim every world: World { value(result, world) == largest(placed, world) }
+  claim has_only_unknowns_of(result, placed)
+
+  if is_far_above_shares(before) { return quick_max(placed) }
+  flexible_max_with_parent_whole(placed, width) else thorough_max_of_all(placed)
+}
+
+// A limit that's more levels than this above all its shares has nothing new to merge. Searching
+// each one again would make a deep nest slow to place from the inside out.
+const max_levels_above_share = 8
+
+fn is_far_above_shares(branches: [Formula], levels: Int = max_levels_above_share) -> Bool {
+  branches.all(branch => branch.terms.all(term => {
+    :greatest(inner) = term.atom else return term.atom != :unit(:container)
+    levels == 0 or is_far_above_shares(inner, levels - 1)
   }))
+}
+
+// Stretch or shrink that's mixed into a nested parent's branches can be hard to get out again. With
+// the parent left whole, `resimplified` sees just what a child without them would have. Returns
+// none if the parent has no nested limits, or the maximum is rigid.
+fn flexible_max_with_parent_whole(placed: [Formula], width: Formula) -> Formula? {
+  if not is_deeper_than(width, 1) or not placed.any(branch => branch.is_flexible()) { return none }
+  limit = quick_max(placed)
+  if limit.is_flexible() { limit } else { none }
 }
 
 // Simplifies the limits that have lost their stretch and shrink in a formula's natural size. Those
