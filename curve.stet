@@ -5,11 +5,9 @@ part proofs/curve
 
 import big { Integer }
 import ./formula { Atom, Formula, Term }
+import ./fractions { Fraction, exactly, order_carries, order_of_same }
 import ./integers { is_negative, one, zero }
-import ./meaning {
-  Fraction, World, atom_value, exactly, largest, order_carries, order_of_same, sameness_carries,
-  term_value, value,
-}
+import ./meaning { World, atom_value, term_value, value }
 import ./printing { points_text }
 import ./ratio { Ratio, quotient }
 import ./unknowns { atom_mentions, mentions }

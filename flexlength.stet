@@ -7,11 +7,14 @@ part shrinking, vocabulary, proofs/lengths, proofs/rows, proofs/shrinking
 import big { Integer }
 import ./curve { Curve, approach_at_same_place, are_apart, place_of }
 import ./formula { Atom, Formula, units_in }
-import ./integers { Positive, divide_exactly, gcd, one }
-import ./meaning {
-  Fraction, World, exactly, fraction, max_of_same, minus_of_same, order_carries,
-  order_of_differences, order_of_same, sameness_carries, sign_of_difference, value, whole,
+import ./fractions {
+  Fraction, difference_in_steps, difference_of_differences, difference_of_sums, exactly,
+  held_in_steps, limits_of_same, minus_of_same, multiples_of_same, order_in_steps, order_less_same,
+  order_of_remainders, order_of_same, plus_of_same, same_bottom, sameness_carries,
+  sign_of_difference, sum_regroups, whole,
 }
+import ./integers { Positive, divide_exactly, gcd, one }
+import ./meaning { World, fraction, value }
 import ./placement { resimplified, with_container }
 import ./printing
 import ./ranks { Ranks, outranks }
@@ -207,7 +210,7 @@ pub fn Length.max(self, other: Length) -> Length {
   } by {
     ours = @size_beside(other, world)
     theirs = other.size_beside(self, world)
-    max_of_same(
+    limits_of_same(
       fraction(pair.left, pair.denominator, world),
       fraction(pair.right, pair.denominator, world),
       ours,
@@ -404,11 +407,11 @@ pub proof fn resolving_in_turn(child: Length, parent: Length, outer: Sizes, inne
     within = world_within(world, grown.growth)
     prove world.agrees_with(outer)
     prove within.agrees_with(inner)
-    room_in_steps(parent.size(world), width, room, world)
+    held_in_steps(parent.size(world), exactly(width), exactly(room), world.point)
     sameness_carries(whole(grown.growth), world.steps_in(room), parent.room_in(world))
     sameness_carries(world.steps_in(at_once), placed.size(world), child.size(within))
     sameness_carries(world.steps_in(at_once), child.size(within), world.steps_in(in_turn))
-    same_in_steps(at_once, in_turn, world)
+    multiples_of_same(exactly(at_once), exactly(in_turn), world.point)
   }
 }
 

@@ -1,6 +1,7 @@
 // What a formula means, for claims to use. None of this runs.
 
 import ./formula { Atom, Formula, Term }
+import ./fractions { Fraction, whole }
 import ./integers { Positive }
 import ./ratio { Ratio }
 import ./sizes { Sizes, has_only_units, known_growth, known_squeeze }
@@ -134,116 +135,6 @@ pub proof fn scaling_keeps_largest(
   }
 }
 
-// An exact number that needn't be in lowest terms.
-pub spec data Fraction { top: Int, bottom: Int } where bottom > 0
-
 pub spec fn fraction(formula: Formula, denominator: Positive, world: World) -> Fraction {
   Fraction { top: value(formula, world), bottom: denominator.value() }
-}
-
-pub spec fn whole(number: Int) -> Fraction { Fraction { top: number, bottom: 1 } }
-
-pub spec fn exactly(ratio: Ratio) -> Fraction {
-  Fraction { top: ratio.numerator.value(), bottom: ratio.denominator.value() }
-}
-
-pub spec fn Fraction.is_below(self, other: Fraction) -> Bool {
-  @top * other.bottom < other.top * @bottom
-}
-
-pub spec fn Fraction.is_at_most(self, other: Fraction) -> Bool {
-  @top * other.bottom <= other.top * @bottom
-}
-
-pub spec fn Fraction.part(self, top: Int, bottom: Int) -> Fraction {
-  require bottom > 0
-
-  Fraction { top: @top * top, bottom: @bottom * bottom }
-}
-
-pub spec fn Fraction.is_same(self, other: Fraction) -> Bool {
-  @top * other.bottom == other.top * @bottom
-}
-
-pub spec fn Fraction.plus(self, other: Fraction) -> Fraction {
-  Fraction { top: @top * other.bottom + other.top * @bottom, bottom: @bottom * other.bottom }
-}
-
-pub spec fn Fraction.minus(self, other: Fraction) -> Fraction {
-  Fraction { top: @top * other.bottom - other.top * @bottom, bottom: @bottom * other.bottom }
-}
-
-pub spec fn Fraction.times(self, factor: Ratio) -> Fraction {
-  Fraction { top: @top * factor.numerator.value(), bottom: @bottom * factor.denominator.value() }
-}
-
-pub spec fn Fraction.max(self, other: Fraction) -> Fraction {
-  if @top * other.bottom >= other.top * @bottom { self } else { other }
-}
-
-pub spec fn Fraction.min(self, other: Fraction) -> Fraction {
-  if @top * other.bottom <= other.top * @bottom { self } else { other }
-}
-
-pub proof fn sameness_carries(a: Fraction, b: Fraction, c: Fraction) {
-  require a.is_same(b), b.is_same(c)
-
-  claim a.is_same(c)
-}
-
-pub proof fn order_carries(a: Fraction, b: Fraction, c: Fraction) {
-  about a.is_at_most(b), b.is_at_most(c)
-
-  claim if a.is_at_most(b) and b.is_at_most(c) { a.is_at_most(c) }
-  claim if a.is_at_most(b) and b.is_at_most(c) and c.is_at_most(a) {
-    b.is_at_most(a) and c.is_at_most(b)
-  }
-}
-
-pub proof fn max_of_same(a: Fraction, b: Fraction, like_a: Fraction, like_b: Fraction) {
-  require b.bottom == a.bottom
-  require a.is_same(like_a), b.is_same(like_b)
-
-  claim Fraction { top: max(a.top, b.top), bottom: a.bottom }.is_same(like_a.max(like_b))
-}
-
-pub proof fn sign_of_difference(difference: Fraction, a: Fraction, b: Fraction) {
-  require difference.is_same(a.minus(b))
-
-  claim (difference.top >= 0) == b.is_at_most(a) and (difference.top <= 0) == a.is_at_most(b)
-}
-
-pub proof fn order_of_same(a: Fraction, b: Fraction, like_a: Fraction, like_b: Fraction) {
-  require a.is_same(like_a), b.is_same(like_b)
-
-  claim a.is_at_most(b) == like_a.is_at_most(like_b)
-    and b.is_at_most(a) == like_b.is_at_most(like_a)
-}
-
-pub proof fn minus_of_same(
-  difference: Fraction,
-  a: Fraction,
-  b: Fraction,
-  like_a: Fraction,
-  like_b: Fraction,
-) {
-  require difference.is_same(a.minus(b)), a.is_same(like_a), b.is_same(like_b)
-
-  claim difference.is_same(like_a.minus(like_b))
-}
-
-// Taking the same number from two others leaves them in the same order.
-pub proof fn order_of_differences(
-  a: Fraction,
-  b: Fraction,
-  taken: Int,
-  less_a: Fraction,
-  less_b: Fraction,
-) {
-  require less_a.is_same(a.minus(whole(taken))), less_b.is_same(b.minus(whole(taken)))
-
-  claim less_a.is_at_most(less_b) == a.is_at_most(b)
-    and less_b.is_at_most(less_a) == b.is_at_most(a)
-
-  order_of_same(less_a, less_b, a.minus(whole(taken)), b.minus(whole(taken)))
 }

@@ -2,8 +2,8 @@
 // the rounding, and so the length.
 
 import big { Integer }
+import ./fractions { exactly, whole }
 import ./integers { Positive, divide_exactly, gcd, one, zero }
-import ./meaning { exactly, whole }
 
 // It's kept in lowest terms, so `==` compares values.
 pub type Ratio { pub readonly numerator: Integer, pub readonly denominator: Integer }

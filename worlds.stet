@@ -1,7 +1,8 @@
 // Shows that any sizes and any growth or squeeze have a world, so a claim about every such world
 // can't be true just for lack of one. None of this runs.
 
-import ./meaning { UnitSize, World, exactly, steps_of, whole }
+import ./fractions { exactly, whole }
+import ./meaning { UnitSize, World, steps_of }
 import ./ratio { Ratio }
 import ./sizes { Sizes, has_only_units, known_units }
 import ./units { Unit }

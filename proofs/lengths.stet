@@ -60,22 +60,3 @@ proof fn part_of_sum(lengths: [Length], part: Length, ranks: Ranks, world: World
 
   overridden_total(lengths, part.ranks(), ranks, world)
 }
-
-proof fn room_in_steps(size: Fraction, width: Ratio, room: Ratio, world: World) {
-  require size.is_same(world.steps_in(width))
-  require exactly(room).is_same(exactly(width).max(whole(0)))
-
-  claim world.steps_in(room).is_same(size.max(whole(0)))
-
-  if exactly(width).top >= 0 {
-    same_in_steps(room, width, world)
-  } else {
-    prove exactly(room).top == 0 and size.top < 0
-  }
-}
-
-proof fn same_in_steps(a: Ratio, b: Ratio, world: World) {
-  claim world.steps_in(a).is_same(world.steps_in(b)) == exactly(a).is_same(exactly(b))
-
-  order_in_steps(exactly(a), exactly(b), world, world.steps_in(a), world.steps_in(b))
-}

@@ -146,10 +146,10 @@ proof fn growth_is_right(
       there = place_of(:stretch, other)
       prove other.agrees_with(sizes)
       sign_of_difference(overflow.size(other), total_size(row, ranks, other), container)
-      order_of_differences(
+      order_less_same(
         total,
         total_size(row, ranks, other),
-        container.top,
+        container,
         overflow.size(world),
         overflow.size(other),
       )
@@ -158,12 +158,6 @@ proof fn growth_is_right(
       same_bottom(overflow.size(world), overflow.size(other))
     }
   }
-}
-
-proof fn same_bottom(a: Fraction, b: Fraction) {
-  require a.bottom == b.bottom
-
-  claim a.is_at_most(b) == (a.top <= b.top) and b.is_at_most(a) == (b.top <= a.top)
 }
 
 proof fn widths_add_up(row: [Length], ranks: Ranks, world: World, widths: [Ratio]) {
@@ -175,32 +169,6 @@ proof fn widths_add_up(row: [Length], ranks: Ranks, world: World, widths: [Ratio
     last = row.size - 1
     widths_add_up(row[..last], ranks, world, widths[..last])
   }
-}
-
-proof fn order_of_multiples(a: Fraction, b: Fraction, factor: Int) {
-  require factor > 0
-
-  claim a.part(factor, 1).is_at_most(b.part(factor, 1)) == a.is_at_most(b)
-}
-
-// Two numbers of points are in the same order as their numbers of steps.
-proof fn order_in_steps(
-  a: Fraction,
-  b: Fraction,
-  world: World,
-  steps_a: Fraction,
-  steps_b: Fraction,
-) {
-  require steps_a.is_same(a.part(world.point, 1)), steps_b.is_same(b.part(world.point, 1))
-
-  claim a.is_at_most(b) == steps_a.is_at_most(steps_b)
-    and b.is_at_most(a) == steps_b.is_at_most(steps_a)
-
-  order_of_same(steps_a, steps_b, a.part(world.point, 1), b.part(world.point, 1))
-
-  // Without this step, the search reaches its limit in a program that imports the package.
-  order_of_multiples(a, b, world.point)
-  order_of_multiples(b, a, world.point)
 }
 
 proof fn stays_in_container(
@@ -225,7 +193,7 @@ proof fn stays_in_container(
     order_in_steps(
       added_up(widths),
       exactly(room),
-      world,
+      world.point,
       total_size(row, ranks, world),
       whole(world.size_of(:container)),
     )
@@ -265,6 +233,12 @@ proof fn own_size_is_allowed(length: Length, sizes: Sizes, width: Ratio, world: 
       and exactly(limit).is_at_most(exactly(width))
         == world.steps_in(limit).is_at_most(length.size(world))
   } by {
-    order_in_steps(exactly(width), exactly(limit), world, length.size(world), world.steps_in(limit))
+    order_in_steps(
+      exactly(width),
+      exactly(limit),
+      world.point,
+      length.size(world),
+      world.steps_in(limit),
+    )
   }
 }

@@ -134,18 +134,6 @@ spec fn others_in_turn(row: [Length], widths: [Ratio], rank: Int, world: World) 
   before.plus(row[last].size_in_turn(widths[last], rank, world))
 }
 
-proof fn limits_of_same(a: Fraction, b: Fraction, like_a: Fraction, like_b: Fraction) {
-  require a.is_same(like_a), b.is_same(like_b)
-
-  claim a.max(b).is_same(like_a.max(like_b)) and a.min(b).is_same(like_a.min(like_b))
-}
-
-proof fn plus_of_same(a: Fraction, b: Fraction, like_a: Fraction, like_b: Fraction) {
-  require a.is_same(like_a), b.is_same(like_b)
-
-  claim a.plus(b).is_same(like_a.plus(like_b))
-}
-
 proof fn held_size_is_right(
   length: Length,
   natural: Length,
@@ -228,29 +216,6 @@ proof fn spare_is_right(given: Length, excess: Ratio, wanted: Length, spare: Len
   }
 }
 
-// Taking the same amount from two numbers leaves them in the same order.
-proof fn order_less_same(
-  a: Fraction,
-  b: Fraction,
-  taken: Fraction,
-  less_a: Fraction,
-  less_b: Fraction,
-) {
-  require less_a.is_same(a.minus(taken)), less_b.is_same(b.minus(taken))
-
-  claim less_a.is_at_most(less_b) == a.is_at_most(b)
-    and less_b.is_at_most(less_a) == b.is_at_most(a)
-
-  order_of_same(less_a, less_b, a.minus(taken), b.minus(taken))
-  order_of_minus(a, b, taken)
-  order_of_minus(b, a, taken)
-}
-
-proof fn order_of_minus(a: Fraction, b: Fraction, c: Fraction) {
-  claim a.minus(c).is_at_most(b.minus(c)) == a.is_at_most(b)
-  claim c.minus(b).is_at_most(c.minus(a)) == a.is_at_most(b)
-}
-
 proof fn squeeze_is_right(
   given: Length,
   excess: Ratio,
@@ -313,31 +278,21 @@ proof fn stops_short_alike(
   prove every world: World {
     if world.is_squeezed(squeeze) { given.stops_giving(world.steps_in(excess), world) }
   } by {
-    order_in_steps(exactly(gift), exactly(rough), world, given.size(world), world.steps_in(rough))
-    order_in_steps(exactly(gift), exactly(excess), world, given.size(world), world.steps_in(excess))
+    order_in_steps(
+      exactly(gift),
+      exactly(rough),
+      world.point,
+      given.size(world),
+      world.steps_in(rough),
+    )
+    order_in_steps(
+      exactly(gift),
+      exactly(excess),
+      world.point,
+      given.size(world),
+      world.steps_in(excess),
+    )
   }
-}
-
-proof fn multiples_of_same(a: Fraction, b: Fraction, factor: Int) {
-  require factor > 0
-
-  claim a.part(factor, 1).is_same(b.part(factor, 1)) == a.is_same(b)
-}
-
-// A difference in points is the same difference in steps.
-proof fn difference_in_steps(
-  left: Fraction,
-  a: Fraction,
-  b: Fraction,
-  point: Int,
-  steps_a: Fraction,
-  steps_b: Fraction,
-) {
-  require point > 0, steps_a.is_same(a.part(point, 1)), steps_b.is_same(b.part(point, 1))
-
-  claim left.is_same(a.minus(b)) == left.part(point, 1).is_same(steps_a.minus(steps_b))
-
-  multiples_of_same(left, a.minus(b), point)
 }
 
 proof fn excess_is_left(given: Length, squeeze: Ratio, gift: Ratio, excess: Ratio, left: Ratio) {
@@ -477,7 +432,7 @@ proof fn excess_fills_container(sizes: Sizes, widths: [Ratio], excess: Ratio, ro
     world = world_with(sizes, excess)
     sign_of_difference(exactly(excess), added_up(widths), room)
     container = whole(world.size_of(:container))
-    order_in_steps(room, exactly(size), world, container, container)
+    order_in_steps(room, exactly(size), world.point, container, container)
   }
 }
 
@@ -528,19 +483,6 @@ proof fn turn_adds_up(row: [Length], widths: [Ratio], rank: Int, world: World, n
     prove before.part(world.point, 1).plus(world.steps_in(now[last]))
       == before.plus(exactly(now[last])).part(world.point, 1)
   }
-}
-
-proof fn sum_regroups(
-  total: Fraction,
-  others: Fraction,
-  own: Fraction,
-  more: Fraction,
-  like_more: Fraction,
-) {
-  require total.is_same(others.plus(own)), more.is_same(like_more)
-
-  claim total.plus(more).is_same(others.plus(own.plus(like_more)))
-  claim total.plus(more).is_same(others.plus(like_more).plus(own))
 }
 
 // Whether the group has the row's lengths at these positions, as they're held in this world.
@@ -672,44 +614,6 @@ spec fn Length.is_given_in_turn(
   }
 }
 
-proof fn same_others(
-  total: Fraction,
-  natural: Fraction,
-  others: Fraction,
-  own: Fraction,
-  natural_own: Fraction,
-  given: Fraction,
-) {
-  require total.is_same(others.plus(own)),
-    natural.is_same(others.plus(natural_own)),
-    given.is_same(natural_own.minus(own))
-
-  claim given.is_same(natural.minus(total))
-
-  minus_of_same(natural.minus(total), natural, total, others.plus(natural_own), others.plus(own))
-  prove others.plus(natural_own).minus(others.plus(own)).is_same(natural_own.minus(own))
-  sameness_carries(
-    natural.minus(total),
-    others.plus(natural_own).minus(others.plus(own)),
-    natural_own.minus(own),
-  )
-  sameness_carries(given, natural_own.minus(own), natural.minus(total))
-}
-
-proof fn excess_less_given(
-  excess: Fraction,
-  given: Fraction,
-  natural: Fraction,
-  total: Fraction,
-  container: Fraction,
-) {
-  require excess.is_same(natural.minus(container)), given.is_same(natural.minus(total))
-
-  claim excess.minus(given).is_same(total.minus(container))
-
-  minus_of_same(excess.minus(given), excess, given, natural.minus(container), natural.minus(total))
-}
-
 // Whether the lengths that haven't had a turn before this rank's still have their natural sizes.
 spec fn are_waiting(row: [Length], sizes: Sizes, rank: Int, widths: [Ratio]) -> Bool {
   widths.size == row.size and every at, length in row {
@@ -758,7 +662,7 @@ proof fn during_turn(
     difference_in_steps(exactly(excess), added_up(widths), room, world.point, natural, container)
     turn_splits(row, widths, turn.rank, turn.positions, group, ranks, world)
     turn_splits(row, widths, turn.rank, turn.positions, group, ranks, rest)
-    same_others(
+    difference_of_sums(
       total,
       natural,
       others_in_turn(row, widths, turn.rank, rest),
@@ -766,30 +670,10 @@ proof fn during_turn(
       total_size(group, ranks, rest),
       given.size(world),
     )
-    excess_less_given(world.steps_in(excess), given.size(world), natural, total, container)
+    difference_of_differences(world.steps_in(excess), given.size(world), natural, total, container)
     sign_of_difference(given.size(world), natural, total)
     prove world.squeeze > 0 or identical(world, rest)
   }
-}
-
-// The more that's given, the shorter the row.
-proof fn order_of_totals(
-  excess: Fraction,
-  container: Fraction,
-  given_a: Fraction,
-  given_b: Fraction,
-  a: Fraction,
-  b: Fraction,
-) {
-  require excess.minus(given_a).is_same(a.minus(container)),
-    excess.minus(given_b).is_same(b.minus(container))
-
-  claim a.is_at_most(b) == given_b.is_at_most(given_a)
-    and b.is_at_most(a) == given_a.is_at_most(given_b)
-
-  order_less_same(a, b, container, excess.minus(given_a), excess.minus(given_b))
-  order_of_minus(given_a, given_b, excess)
-  order_of_minus(given_b, given_a, excess)
 }
 
 proof fn turn_ends(
@@ -820,7 +704,7 @@ proof fn turn_ends(
     }
   } by {
     prove other.agrees_with(sizes)
-    order_of_totals(
+    order_of_remainders(
       wanted,
       container,
       given.size(world),
@@ -1004,7 +888,7 @@ proof fn held_size_is_allowed(length: Length, sizes: Sizes, width: Ratio, world:
         or not world.steps_in(limit).is_at_most(length.size(world))
         or not rest.steps_in(limit).is_at_most(length.size(rest)))
   } by {
-    order_in_steps(exactly(width), exactly(limit), world, held, world.steps_in(limit))
+    order_in_steps(exactly(width), exactly(limit), world.point, held, world.steps_in(limit))
   }
 
   order_of_same(length.size(rest), held, length.size(rest), world.steps_in(width))
