@@ -453,7 +453,8 @@ pub fn Length.squeezed(self, squeeze: Ratio) -> Length {
 }
 
 // Puts in a growth, a squeeze or both. Stretch or shrink that's given neither is left as it is.
-fn Length.settled(self, take growth: Ratio?, take squeeze: Ratio?) -> Length {
+fn Length.settled(self, take growth: Ratio? = none, take squeeze: Ratio? = none) -> Length {
+  if growth is none and squeeze is none { return self }
   rank = if growth is none { @rank } else { none }
   shrink_rank = if squeeze is none { @shrink_rank } else { none }
   Length { ..@supply(only_flex(growth, squeeze)), rank, shrink_rank }
@@ -663,7 +664,10 @@ fn Length.in_row(self, sizes: Sizes, ranks: Ranks) -> Length {
   claim result.is_left_of(self, sizes)
 
   supplied = @supply(sizes)
-  length = supplied.without(outranks(ranks.stretch, @rank), @shrink_rank is not none)
+  length = supplied.settled(
+    growth: zero_if_overridden(@rank, by: ranks.stretch),
+    squeeze: if @shrink_rank is none { none } else { Ratio.whole(0) },
+  )
   prove every world: World {
     if world.agrees_with(sizes) and world.squeeze == 0 {
       length.size(world).is_same(@size_under(ranks, world))
@@ -800,15 +804,15 @@ fn Length.under(self, ranks: Ranks) -> Length {
   claim has_no_new_unknowns(result.formula, @formula)
   claim every world: World { result.size(world).is_same(@size_under(ranks, world)) }
 
-  @without(outranks(ranks.stretch, @rank), outranks(ranks.shrink, @shrink_rank))
+  @settled(
+    growth: zero_if_overridden(@rank, by: ranks.stretch),
+    squeeze: zero_if_overridden(@shrink_rank, by: ranks.shrink),
+  )
 }
 
-fn Length.without(self, drops_stretch: Bool, drops_shrink: Bool) -> Length {
-  if not drops_stretch and not drops_shrink { return self }
-  @settled(
-    if drops_stretch { some(Ratio.whole(0)) } else { none },
-    if drops_shrink { some(Ratio.whole(0)) } else { none },
-  )
+// The growth or squeeze that a rank is held at beside another, or none if it's free to move.
+fn zero_if_overridden(rank: Int?, by: Int?) -> Ratio? {
+  if outranks(by, rank) { Ratio.whole(0) } else { none }
 }
 
 // Puts a length in lowest terms.

@@ -49,7 +49,7 @@ fn Length.in_tight_row(self, sizes: Sizes) -> Length {
   }
 
   supplied = @supply(sizes)
-  length = supplied.without(drops_stretch: true, drops_shrink: false)
+  length = supplied.settled(growth: Ratio.whole(0))
   prove every world: World {
     if world.agrees_with(sizes) and world.growth == 0 { length.size(world).is_same(@size(world)) }
   }
