@@ -594,8 +594,8 @@ pub fn lay_out(row: [Length], sizes: Sizes) -> List<Ratio> fails Missing {
   overflow = overflow_of(lengths, container)
   proof overflow_of_row(row, sizes, ranks, lengths, container, overflow)
   if row.any(length => length.shrink_rank is not none) {
-    excess = overflow.points_at(Ratio.whole(0))
-    proof excess_at_rest(row, sizes, ranks, overflow, excess, Ratio.whole(0))
+    excess = overflow.points_after(:at_rest)
+    proof excess_at_rest(row, sizes, ranks, overflow, excess)
     proof sign_of_excess(row, sizes, excess)
     if excess.compare(Ratio.whole(0)) > 0 {
       shrunk_widths = shrunk(row, sizes, excess)
@@ -606,8 +606,9 @@ pub fn lay_out(row: [Length], sizes: Sizes) -> List<Ratio> fails Missing {
 
   prove not has_to_shrink(row, sizes)
   curve = Curve.of(overflow.formula, :stretch)
-  growth = curve.first_approach()
-  widths = widths_at(lengths, growth)
+  stop = curve.first_approach()
+  spec growth = stop
+  widths = widths_after(lengths, :growth(stop))
   prove is_laid_out(row, sizes, ranks, growth, widths) by {
     widths_are_right(row, sizes, ranks, lengths, growth, widths)
     growth_is_right(row, sizes, ranks, overflow, curve, growth)
@@ -726,43 +727,42 @@ fn overflow_of(lengths: [Length], container: Length) -> Length {
   overflow
 }
 
-fn widths_at(lengths: [Length], growth: Ratio) -> List<Ratio> fails Missing {
-  require not growth.is_negative()
+// How far a row's lengths have stretched or shrunk. They never do both.
+type Movement = at_rest | growth(Ratio) | squeeze(Ratio)
 
-  claim if every length in lengths {
-    every kind: Unit { not length.has_unit(kind) }
-  } {
-    succeeds
-  }
-
+fn widths_after(lengths: [Length], movement: Movement) -> List<Ratio> fails Missing {
+  claim if every length in lengths { length.has_no_units() } { succeeds }
   claim if succeeds {
     result.size == lengths.size
-      and every at, width in result { lengths[at].grows_to(growth, width) }
+      and every at, width in result { lengths[at].moves_to(movement, width) }
   }
 
   var widths = List<Ratio>()
   for at, length in lengths {
     invariant widths.size == at
-      and every done, width in widths { lengths[done].grows_to(growth, width) }
+      and every done, width in widths { lengths[done].moves_to(movement, width) }
 
-    widths.push(length.points_at(growth))
+    widths.push(length.points_after(movement))
   }
 
   widths
 }
 
-fn Length.points_at(self, growth: Ratio) -> Ratio fails Missing {
-  require not growth.is_negative()
+fn Length.points_after(self, movement: Movement) -> Ratio fails Missing {
+  claim if @has_no_units() { succeeds }
+  claim if succeeds { @moves_to(movement, result) }
 
-  claim if every kind: Unit { not @has_unit(kind) } { succeeds }
-  claim if succeeds { @grows_to(growth, result) }
+  moved = match movement {
+    :at_rest => @natural()
+    :growth(growth) => @grown(growth)
+    :squeeze(squeeze) => @squeezed(squeeze)
+  }
 
-  stretched = @grown(growth)
-  size = stretched.resolve(Sizes())
+  size = moved.resolve(Sizes())
   prove every world: World {
-    if world.has_grown(growth) { @size(world).is_same(world.steps_in(size)) }
+    if has_moved(world, movement) { @size(world).is_same(world.steps_in(size)) }
   } by {
-    prove stretched.size(world.at_rest()).is_same(world.steps_in(size))
+    prove moved.size(world.at_rest()).is_same(world.steps_in(size))
   }
 
   size

@@ -17,7 +17,7 @@ fn shrunk(row: [Length], sizes: Sizes, overflow: Ratio) -> List<Ratio> fails Mis
   missing = units_of(lengths)
   if not missing.is_empty() { fail Missing { units: missing } }
 
-  var widths = widths_at(lengths, Ratio.whole(0)), excess = overflow
+  var widths = widths_after(lengths, :at_rest), excess = overflow
   spec room = added_up(widths).minus(exactly(overflow))
   proof before_any_turn(row, sizes, lengths, widths, overflow, room)
 
@@ -119,19 +119,10 @@ fn give_way(group: [Length], excess: Ratio) -> Outcome fails Missing {
 
   given = given_by(group)
   squeeze = squeeze_for(given, excess)
-  gift = given.points_squeezed(squeeze)
+  gift = given.points_after(:squeeze(squeeze))
   left = ratio.difference(excess, gift)
   proof excess_is_left(given, squeeze, gift, excess, left)
-
-  var widths = List<Ratio>()
-  for at, length in group {
-    invariant widths.size == at
-      and every done, width in widths { group[done].shrinks_to(squeeze, width) }
-
-    widths.push(length.points_squeezed(squeeze))
-  }
-
-  Outcome { squeeze, widths, excess: left }
+  Outcome { squeeze, widths: widths_after(group, :squeeze(squeeze)), excess: left }
 }
 
 // Returns how much shorter the group gets as it's squeezed.
@@ -157,7 +148,7 @@ fn squeeze_for(given: Length, excess: Ratio) -> Ratio fails Missing {
   squeeze = first_squeeze(given, rough)
   if rough == excess { return squeeze }
 
-  gift = given.points_squeezed(squeeze)
+  gift = given.points_after(:squeeze(squeeze))
   if gift.compare(excess) >= 0 { return first_squeeze(given, excess) }
   proof stops_short_alike(given, squeeze, gift, rough, excess)
   squeeze
@@ -173,21 +164,4 @@ fn first_squeeze(given: Length, excess: Ratio) -> Ratio {
   proof spare_is_right(given, excess, wanted, spare)
   proof squeeze_is_right(given, excess, spare, curve, squeeze)
   squeeze
-}
-
-fn Length.points_squeezed(self, squeeze: Ratio) -> Ratio fails Missing {
-  require not squeeze.is_negative()
-
-  claim if @has_no_units() { succeeds }
-  claim if succeeds { @shrinks_to(squeeze, result) }
-
-  squeezed = @squeezed(squeeze)
-  size = squeezed.resolve(Sizes())
-  prove every world: World {
-    if world.is_squeezed(squeeze) { @size(world).is_same(world.steps_in(size)) }
-  } by {
-    prove squeezed.size(world.at_rest()).is_same(world.steps_in(size))
-  }
-
-  size
 }

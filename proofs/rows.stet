@@ -19,9 +19,17 @@ spec fn Length.is_container_in(self, sizes: Sizes) -> Bool {
   }
 }
 
-spec fn Length.grows_to(self, growth: Ratio, width: Ratio) -> Bool {
+spec fn has_moved(world: World, movement: Movement) -> Bool {
+  match movement {
+    :at_rest => world.growth == 0 and world.squeeze == 0
+    :growth(growth) => world.has_grown(growth)
+    :squeeze(squeeze) => world.is_squeezed(squeeze)
+  }
+}
+
+spec fn Length.moves_to(self, movement: Movement, width: Ratio) -> Bool {
   every world: World {
-    if world.has_grown(growth) { @size(world).is_same(world.steps_in(width)) }
+    if has_moved(world, movement) { @size(world).is_same(world.steps_in(width)) }
   }
 }
 
@@ -47,7 +55,7 @@ proof fn widths_are_right(
   widths: [Ratio],
 ) {
   require stand_in_for(lengths, row, sizes, ranks), widths.size == row.size
-  require every at in 0..row.size { lengths[at].grows_to(growth, widths[at]) }
+  require every at in 0..row.size { lengths[at].moves_to(:growth(growth), widths[at]) }
 
   claim every world: World {
     if world.agrees_with(sizes) and world.has_grown(growth) {

@@ -45,12 +45,6 @@ spec fn Length.is_held_form_of(self, original: Length) -> Bool {
     and every world: World { @size(world).is_same(original.held_size(world)) }
 }
 
-spec fn Length.shrinks_to(self, squeeze: Ratio, width: Ratio) -> Bool {
-  every world: World {
-    if world.is_squeezed(squeeze) { @size(world).is_same(world.steps_in(width)) }
-  }
-}
-
 spec fn are_rising(positions: [Int]) -> Bool {
   every later in 0..positions.size {
     every earlier in 0..later { positions[earlier] < positions[later] }
@@ -122,7 +116,7 @@ spec fn Outcome.is_outcome_of(self, group: [Length], given: Length, excess: Rati
     and given.gives_until(excess, @squeeze)
     and given.leaves(excess, @squeeze, @excess)
     and @widths.size == group.size
-    and every index in 0..group.size { group[index].shrinks_to(@squeeze, @widths[index]) }
+    and every index in 0..group.size { group[index].moves_to(:squeeze(@squeeze), @widths[index]) }
 }
 
 // The part of `total_in_turn` that doesn't change during the turn.
@@ -270,7 +264,7 @@ proof fn stops_short_alike(
   rough: Ratio,
   excess: Ratio,
 ) {
-  require given.gives_until(rough, squeeze), given.shrinks_to(squeeze, gift)
+  require given.gives_until(rough, squeeze), given.moves_to(:squeeze(squeeze), gift)
   require exactly(gift).is_below(exactly(rough)), exactly(gift).is_below(exactly(excess))
 
   claim given.gives_until(excess, squeeze)
@@ -296,7 +290,7 @@ proof fn stops_short_alike(
 }
 
 proof fn excess_is_left(given: Length, squeeze: Ratio, gift: Ratio, excess: Ratio, left: Ratio) {
-  require given.shrinks_to(squeeze, gift),
+  require given.moves_to(:squeeze(squeeze), gift),
     exactly(left).is_same(exactly(excess).minus(exactly(gift)))
 
   claim given.leaves(excess, squeeze, left)
@@ -331,11 +325,8 @@ proof fn excess_at_rest(
   ranks: Ranks,
   overflow: Length,
   excess: Ratio,
-  nothing: Ratio,
 ) {
-  require overflow.is_overflow_of(row, sizes, ranks),
-    overflow.grows_to(nothing, excess),
-    exactly(nothing).top == 0
+  require overflow.is_overflow_of(row, sizes, ranks), overflow.moves_to(:at_rest, excess)
 
   claim is_natural_excess(row, sizes, excess)
 
@@ -346,7 +337,6 @@ proof fn excess_at_rest(
     }
   } by {
     ranks_are_idle(row, ranks, world)
-    prove world.has_grown(nothing)
   }
 }
 
@@ -382,13 +372,7 @@ proof fn before_any_turn(
 ) {
   require are_tight_forms_of(lengths, row, sizes), is_natural_excess(row, sizes, excess)
   require widths.size == row.size, room == added_up(widths).minus(exactly(excess))
-  require every at, width in widths {
-    every world: World {
-      if world.growth == 0 and world.squeeze == 0 {
-        lengths[at].size(world).is_same(world.steps_in(width))
-      }
-    }
-  }
+  require every at, width in widths { lengths[at].moves_to(:at_rest, width) }
 
   claim every at, length in row { length.rests_at(sizes, widths[at]) }
   claim is_room_in(sizes, room) and exactly(excess).is_same(added_up(widths).minus(room))
@@ -728,7 +712,7 @@ proof fn widths_after_turn(
   require is_group_of(group, turn, row, sizes), are_waiting(row, sizes, turn.rank, before)
   require is_put_at(before, turn.positions, outcome.widths, after)
   require every index in 0..group.size {
-    group[index].shrinks_to(outcome.squeeze, outcome.widths[index])
+    group[index].moves_to(:squeeze(outcome.squeeze), outcome.widths[index])
   }
 
   require world.agrees_with(sizes), world.is_squeezed(outcome.squeeze)
