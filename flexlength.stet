@@ -2,7 +2,8 @@
 
 pub module
 
-part shrinking, vocabulary, proofs/lengths, proofs/rows, proofs/shrinking
+part rows, stretching, shrinking, vocabulary
+part proofs/lengths, proofs/rows, proofs/stretching, proofs/shrinking
 
 import big { Integer }
 import ./curve { Curve, approach_at_same_place, are_apart, place_of }
@@ -586,186 +587,12 @@ pub fn lay_out(row: [Length], sizes: Sizes) -> List<Ratio> fails Missing {
     every at, width in result { at < row.size and row[at].allows(sizes, width) }
   }
 
-  ranks = Ranks { stretch: top_rank(row) }
-  lengths = row.map(length => length.in_row(sizes, ranks))
-  container = container_in(sizes)
-  check_sizes(row, sizes, lengths, container)
-
-  overflow = overflow_of(lengths, container)
-  proof overflow_of_row(row, sizes, ranks, lengths, container, overflow)
-  if row.any(length => length.shrink_rank is not none) {
-    excess = overflow.points_after(:at_rest)
-    proof excess_at_rest(row, sizes, ranks, overflow, excess)
-    proof sign_of_excess(row, sizes, excess)
-    if excess.compare(Ratio.whole(0)) > 0 {
-      shrunk_widths = shrunk(row, sizes, excess)
-      proof shrinks_within_limits(row, sizes, shrunk_widths)
-      return shrunk_widths
-    }
+  measured = measure(row, sizes)
+  if excess_to_shrink(row, sizes, measured) is some(excess) {
+    shrunk(row, sizes, excess)
+  } else {
+    stretched(row, sizes, measured)
   }
-
-  prove not has_to_shrink(row, sizes)
-  curve = Curve.of(overflow.formula, :stretch)
-  stop = curve.first_approach()
-  spec growth = stop
-  widths = widths_after(lengths, :growth(stop))
-  prove is_laid_out(row, sizes, ranks, growth, widths) by {
-    widths_are_right(row, sizes, ranks, lengths, growth, widths)
-    growth_is_right(row, sizes, ranks, overflow, curve, growth)
-  }
-
-  proof stays_in_container(row, sizes, ranks, growth, widths)
-  proof stays_within_limits(row, sizes, ranks, growth, widths)
-  widths
-}
-
-// Fails if the container or any of the row's lengths still has a unit.
-fn check_sizes(row: [Length], sizes: Sizes, lengths: [Length], container: Length) fails Missing {
-  claim succeeds == (container.has_no_units() and every length in lengths { length.has_no_units() })
-  claim if fails Missing(missing) {
-    not missing.units.is_empty() and every kind in missing.units {
-      container.has_unit(kind)
-        or (any length in lengths { length.has_unit(kind) })
-        or (sizes.get(kind) is none and any length in row { length.has_unit(kind) })
-    }
-  }
-
-  if units_of(lengths).is_empty() and units_of([container]).is_empty() { return }
-
-  // The row may turn out to be too long, so what its shrink needs is listed too.
-  shrinkable = row.filter(length => length.shrink_rank is not none)
-  tight = shrinkable.map(length => length.in_tight_row(sizes))
-  fail Missing { units: units_of(lengths + [container] + tight) }
-}
-
-fn units_of(lengths: [Length]) -> List<Unit> {
-  claim every kind: Unit {
-    result.has(kind) == any length in lengths { length.has_unit(kind) }
-  }
-
-  claim result.is_empty() == every length in lengths { length.has_no_units() }
-
-  units_in(lengths.map(length => length.formula))
-}
-
-fn top_rank(lengths: [Length]) -> Int? {
-  claim is_top_rank(result, lengths)
-
-  var rank: Int? = none
-  for length in lengths {
-    if outranks(length.rank, rank) { rank = length.rank }
-  }
-
-  rank
-}
-
-// Puts in the sizes, and takes away all shrink, and any stretch that the row's rank overrides.
-fn Length.in_row(self, sizes: Sizes, ranks: Ranks) -> Length {
-  claim result.stands_in_for(self, sizes, ranks)
-  claim result.is_left_of(self, sizes)
-
-  supplied = @supply(sizes)
-  length = supplied.settled(
-    growth: zero_if_overridden(@rank, by: ranks.stretch),
-    squeeze: if @shrink_rank is none { none } else { Ratio.whole(0) },
-  )
-  prove every world: World {
-    if world.agrees_with(sizes) and world.squeeze == 0 {
-      length.size(world).is_same(@size_under(ranks, world))
-    }
-  } by {
-    prove world.at_rest().agrees_with(sizes)
-    sameness_carries(
-      length.size(world),
-      supplied.size_under(ranks, world),
-      @size_under(ranks, world),
-    )
-  }
-
-  length
-}
-
-fn container_in(sizes: Sizes) -> Length {
-  claim result.is_container_in(sizes)
-  claim every kind: Unit {
-    if result.has_unit(kind) { kind == :container and sizes.get(kind) is none }
-  }
-
-  unit(1, :container).supply(sizes)
-}
-
-fn overflow_of(lengths: [Length], container: Length) -> Length {
-  claim if container.has_no_units() and every length in lengths { length.has_no_units() } {
-    result.has_no_units()
-  }
-
-  claim every ranks: Ranks, world: World {
-    if are_top_ranks(ranks, lengths) and container.is_rigid() {
-      result.size(world)
-        .is_same(total_size(lengths, ranks, world).minus(container.size_under(ranks, world)))
-    }
-  }
-
-  total = sum(lengths)
-  overflow = total.minus(container)
-  prove every ranks: Ranks, world: World {
-    if are_top_ranks(ranks, lengths) and container.is_rigid() {
-      overflow.size(world)
-        .is_same(total_size(lengths, ranks, world).minus(container.size_under(ranks, world)))
-    }
-  } by {
-    room = container.size_under(ranks, world)
-    minus_of_same(
-      overflow.size(world),
-      total.size(world),
-      room,
-      total_size(lengths, ranks, world),
-      room,
-    )
-  }
-
-  overflow
-}
-
-// How far a row's lengths have stretched or shrunk. They never do both.
-type Movement = at_rest | growth(Ratio) | squeeze(Ratio)
-
-fn widths_after(lengths: [Length], movement: Movement) -> List<Ratio> fails Missing {
-  claim if every length in lengths { length.has_no_units() } { succeeds }
-  claim if succeeds {
-    result.size == lengths.size
-      and every at, width in result { lengths[at].moves_to(movement, width) }
-  }
-
-  var widths = List<Ratio>()
-  for at, length in lengths {
-    invariant widths.size == at
-      and every done, width in widths { lengths[done].moves_to(movement, width) }
-
-    widths.push(length.points_after(movement))
-  }
-
-  widths
-}
-
-fn Length.points_after(self, movement: Movement) -> Ratio fails Missing {
-  claim if @has_no_units() { succeeds }
-  claim if succeeds { @moves_to(movement, result) }
-
-  moved = match movement {
-    :at_rest => @natural()
-    :growth(growth) => @grown(growth)
-    :squeeze(squeeze) => @squeezed(squeeze)
-  }
-
-  size = moved.resolve(Sizes())
-  prove every world: World {
-    if has_moved(world, movement) { @size(world).is_same(world.steps_in(size)) }
-  } by {
-    prove moved.size(world.at_rest()).is_same(world.steps_in(size))
-  }
-
-  size
 }
 
 // Two lengths, with one denominator and the same ranks.

@@ -2,9 +2,29 @@
 
 part of flexlength
 
-// `overflow` is how far the row's natural sizes pass its container.
-fn shrunk(row: [Length], sizes: Sizes, overflow: Ratio) -> List<Ratio> fails Missing {
-  proved require is_natural_excess(row, sizes, overflow) and exactly(overflow).top >= 0
+// Returns how many points the row's natural sizes pass its container by, or none if they fit or
+// nothing in the row has shrink.
+fn excess_to_shrink(row: [Length], sizes: Sizes, measured: MeasuredRow) -> Ratio? fails Missing {
+  proved require measured.is_measure_of(row, sizes)
+
+  claim succeeds
+  claim if succeeds {
+    has_to_shrink(row, sizes) == (result is not none and has_only_units(sizes))
+  }
+
+  claim if succeeds and result is some(excess) {
+    is_natural_excess(row, sizes, excess) and exactly(excess).top >= 0
+  }
+
+  if row.all(length => length.shrink_rank is none) { return none }
+  excess = measured.overflow.points_after(:at_rest)
+  proof excess_at_rest(row, sizes, measured.ranks, measured.overflow, excess)
+  proof sign_of_excess(row, sizes, excess)
+  if excess.compare(Ratio.whole(0)) > 0 { excess } else { none }
+}
+
+fn shrunk(row: [Length], sizes: Sizes, excess: Ratio) -> List<Ratio> fails Missing {
+  proved require is_natural_excess(row, sizes, excess) and exactly(excess).top >= 0
 
   claim if every length in row { length.is_covered_by(sizes) } { succeeds }
   claim if fails Missing(missing) { missing.is_lacked_by(row, sizes) }
@@ -13,31 +33,41 @@ fn shrunk(row: [Length], sizes: Sizes, overflow: Ratio) -> List<Ratio> fails Mis
     is_shrunk(row, sizes, result) and fills_container(sizes, result)
   }
 
+  claim if succeeds and has_only_units(sizes) {
+    every at, width in result {
+      at < row.size and row[at].allows(sizes, width) and row[at].keeps_floor(sizes, width)
+    }
+  }
+
   lengths = row.map(length => length.in_tight_row(sizes))
   missing = units_of(lengths)
   if not missing.is_empty() { fail Missing { units: missing } }
 
-  var widths = widths_after(lengths, :at_rest), excess = overflow
-  spec room = added_up(widths).minus(exactly(overflow))
-  proof before_any_turn(row, sizes, lengths, widths, overflow, room)
+  var widths = widths_after(lengths, :at_rest), to_give = excess
+  spec room = added_up(widths).minus(exactly(excess))
+  proof before_any_turn(row, sizes, lengths, widths, excess, room)
 
   turns = turns_of(row)
   for done, turn in turns {
-    // The higher ranks are done, the rest have their natural sizes, and `excess` is still to give.
+    // The higher ranks are done, the rest have their natural sizes, and the row is `to_give` too
+    // long.
     invariant widths.size == row.size
     invariant if has_only_units(sizes) {
-      is_shrunk_above(row, sizes, rank_at(turns, done), widths) and is_excess(excess, widths, room)
+      is_shrunk_above(row, sizes, rank_at(turns, done), widths) and is_excess(to_give, widths, room)
     }
 
     group = held_at(lengths, turn.positions)
-    outcome = give_way(group, excess)
+    outcome = give_way(group, to_give)
     spec before = widths
     put_at(edit widths, turn.positions, outcome.widths)
-    proof after_turn(row, sizes, lengths, turns, done, group, room, excess, outcome, before, widths)
-    excess = outcome.excess
+    proof after_turn(
+      row, sizes, lengths, turns, done, group, room, to_give, outcome, before, widths,
+    )
+    to_give = outcome.excess
   }
 
-  proof excess_fills_container(sizes, widths, excess, room)
+  proof excess_fills_container(sizes, widths, to_give, room)
+  proof shrinks_within_limits(row, sizes, widths)
   widths
 }
 
