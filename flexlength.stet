@@ -3,7 +3,7 @@
 pub module
 
 part rows, stretching, shrinking, vocabulary
-part proofs/lengths, proofs/rows, proofs/stretching, proofs/shrinking
+part proofs/lengths, proofs/rows, proofs/stretching, proofs/shrinking, proofs/turns
 
 import big { Integer }
 import ./curve { Curve, approach_at_same_place, are_apart, place_of }
