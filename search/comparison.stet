@@ -1,9 +1,9 @@
 // Tries to show that one formula never exceeds another, by opening their limits one at a time.
 
-import /bounds { is_plainly_nonnegative }
-import /formula { Formula }
-import /limits { Limit, limits_in, nesting, split, unpacked }
-import /meaning { World, value }
+import ../bounds { is_plainly_nonnegative }
+import ../formula { Formula }
+import ../limits { Limit, limits_in, nesting, split, unpacked }
+import ../meaning { World, value }
 import ./effort { Effort, max_dead_ends, max_limits_tried, max_main_limits }
 import ./trials { is_seen_negative }
 

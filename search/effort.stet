@@ -1,8 +1,8 @@
 // The budgets of a search. They decide how short a length gets and how long that takes, but never
 // its size.
 
-import /formula { Formula }
-import /limits { has_limit, is_deeper_than }
+import ../formula { Formula }
+import ../limits { has_limit, is_deeper_than }
 
 internal data Effort {
   // How many more limits may be opened, one after another, to show that a branch never matters.

@@ -3,10 +3,10 @@
 // This folder is all heuristics, whose answers depend on how far a formula has been simplified. So
 // supplying must never use it, as bounds.stet explains.
 
-import /formula { Atom, Formula, compare_formulas }
-import /limits { unpacked, unsimplified_max }
-import /meaning { World, largest, value }
-import /unknowns { has_no_new_unknowns, mentions }
+import ../formula { Atom, Formula, compare_formulas }
+import ../limits { unpacked, unsimplified_max }
+import ../meaning { World, largest, value }
+import ../unknowns { has_no_new_unknowns, mentions }
 import ./comparison { never_exceeds }
 import ./effort { Effort, effort_for, openings_for }
 import ./trimming { trimmed }

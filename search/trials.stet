@@ -1,7 +1,7 @@
 // Tries formulas at a few arbitrary sizes, which is far cheaper than reasoning about all sizes.
 
 import fnv
-import /formula { Atom, Formula }
+import ../formula { Atom, Formula }
 
 // Whether the formula is below 0 in some trial. A false answer shows nothing.
 internal fn is_seen_negative(formula: Formula) -> Bool {

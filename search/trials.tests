@@ -1,5 +1,5 @@
 import big { Integer }
-import /formula { Formula }
+import ../formula { Formula }
 import ./maximum { thorough_max }
 
 fn amount(weight: Int, name: Str) -> Formula {

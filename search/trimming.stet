@@ -1,10 +1,10 @@
 // Trims the branches inside one side of a maximum that the other side makes needless.
 
 import big { Integer }
-import /formula { Atom, Formula }
-import /limits { is_least_of, limits_in, split, unpacked, unsimplified_max }
-import /meaning { World, largest, value }
-import /unknowns { has_no_new_unknowns, has_only_unknowns_of, mentions }
+import ../formula { Atom, Formula }
+import ../limits { is_least_of, limits_in, split, unpacked, unsimplified_max }
+import ../meaning { World, largest, value }
+import ../unknowns { has_no_new_unknowns, has_only_unknowns_of, mentions }
 import ./comparison { main_limits, never_exceeds }
 import ./effort { Effort, max_limits_tried }
 import ./maximum { max_within }
