@@ -124,10 +124,6 @@ pub fn Formula.with_atoms(self, replacements: [Formula]) -> Formula {
       }
     }
 
-    invariant every each in terms {
-      any replacement in replacements { has_atom(replacement.terms, each.atom) }
-    }
-
     add_scaled(edit terms, replacements[at].terms, term.weight)
   }
 

@@ -78,10 +78,6 @@ fn placed_greatest(branches: [Formula], width: Formula, scale: Positive) -> Form
     }
   } by {
     // Every branch was scaled by the same positive number, so the same one is largest.
-    prove every at in 0..branches.size {
-      value(placed[at], world) == scale.value() * value(branches[at], inner)
-    }
-
     scaling_keeps_largest(branches, inner, placed, world, scale.value())
   }
 

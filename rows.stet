@@ -153,12 +153,7 @@ fn widths_after(lengths: [Length], movement: Movement) -> List<Ratio> fails Miss
   }
 
   var widths = List<Ratio>()
-  for at, length in lengths {
-    invariant widths.size == at
-      and every done, width in widths { lengths[done].moves_to(movement, width) }
-
-    widths.push(length.points_after(movement))
-  }
+  for length in lengths { widths.push(length.points_after(movement)) }
 
   widths
 }

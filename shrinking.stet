@@ -49,9 +49,7 @@ fn shrunk(row: [Length], sizes: Sizes, excess: Ratio) -> List<Ratio> fails Missi
 
   turns = turns_of(row)
   for done, turn in turns {
-    // The higher ranks are done, the rest have their natural sizes, and the row is `to_give` too
-    // long.
-    invariant widths.size == row.size
+    // The higher ranks are done, the rest have their natural sizes, and `to_give` is what's left.
     invariant if has_only_units(sizes) {
       is_shrunk_above(row, sizes, rank_at(turns, done), widths) and is_excess(to_give, widths, room)
     }

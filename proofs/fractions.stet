@@ -166,8 +166,6 @@ pub proof fn difference_of_differences(
   require over_c.is_same(a.minus(c)), over_b.is_same(a.minus(b))
 
   claim over_c.minus(over_b).is_same(b.minus(c))
-
-  minus_of_same(over_c.minus(over_b), over_c, over_b, a.minus(c), a.minus(b))
 }
 
 // These go between points and steps, of which a point has `point`.
@@ -185,10 +183,13 @@ pub proof fn order_in_steps(
   claim a.is_at_most(b) == steps_a.is_at_most(steps_b)
     and b.is_at_most(a) == steps_b.is_at_most(steps_a)
 
+  // The steps are in the order of the scaled numbers, and scaling keeps that order.
   order_of_same(steps_a, steps_b, a.part(point, 1), b.part(point, 1))
 
   // Without this step, the search reaches its limit in a program that imports the package.
   order_of_multiples(a, b, point)
+
+  // The same goes for the other direction.
   order_of_multiples(b, a, point)
 }
 

@@ -377,7 +377,6 @@ proof fn before_any_turn(
     } by {
       rest = world.at_rest()
       prove rest.agrees_with(sizes)
-      sameness_carries(length.size(rest), lengths[at].size(rest), rest.steps_in(widths[at]))
     }
   }
 
@@ -431,7 +430,6 @@ proof fn held_size_is_allowed(length: Length, sizes: Sizes, width: Ratio, world:
     order_in_steps(exactly(width), exactly(limit), world.point, held, world.steps_in(limit))
   }
 
-  order_of_same(length.size(rest), held, length.size(rest), world.steps_in(width))
   prove (held.top >= 0) == (exactly(width).top >= 0)
 }
 

@@ -82,7 +82,6 @@ proof fn stays_in_container(
     prove are_natural(row, sizes, widths)
   } else if has_only_units(sizes) and sizes.get(:container) is some(room) {
     world = world_with(sizes, growth)
-    prove world.growth != 0 and stops_in(row, ranks, world)
     widths_add_up(row, ranks, world, widths)
     order_in_steps(
       added_up(widths),

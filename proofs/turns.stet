@@ -320,7 +320,6 @@ proof fn widths_after_turn(
     length.size_in_turn(before[at], turn.rank, world).is_same(world.steps_in(after[at]))
   }
 
-  prove is_group_in(group, turn.positions, row, turn.ranks(), world)
   prove every index, at in turn.positions {
     row[at].held_size(world).is_same(world.steps_in(after[at]))
   } by {
