@@ -1,10 +1,17 @@
 # flexlength
 
-A Stet package for lengths that aren't known yet, such as "half the container minus two ems, but at
-least 100 points". It simplifies them, takes the sizes of units as they become known, and resolves
-them to points. All arithmetic is on exact fractions of any size.
+This is a Stet package for page and screen code that has to pass lengths around before it knows any
+sizes. An example is "half the container minus two ems, but at least 100 points". The package keeps
+such a length simplified, says which sizes it still needs, and turns it into points once it has them.
+All arithmetic is on exact fractions of any size, so nothing is rounded.
 
-Add it with `stet add PATH/TO/flexlength layout/flexlength`, and then:
+## Using it
+
+Add the package with `stet add PATH/TO/flexlength layout/flexlength`. Then build a length, `supply` the
+sizes that you know so far, and `resolve` it once you know the rest. For lengths that sit side by side,
+call `lay_out`, which stretches or shrinks them to suit their container.
+
+This program prints what its comments show.
 
 ```stet
 import layout/flexlength { Sizes, Unit, lay_out, percent, points, shrink, stretch, unit }
@@ -39,28 +46,32 @@ demo/main.stet lays out a page at several widths. Build it with `stet build demo
 
 ## Calls
 
+A length's *natural size* is its size before it stretches or shrinks. The *growth* is how many points
+a stretch of amount 1 has grown by, and the *squeeze* is how many a shrink of amount 1 has lost.
+
 An amount is an Int or a `Ratio`, such as `Ratio(3, 2)`. Results are Ratios, which have `to_float()`
 and `to_int(rounding)`. `Ratio.from_float(x)` takes a measured size in. `Ratio(n, 0)` panics.
 
-| Call | What it gives |
+| Call | What it does |
 |-|-|
-| `points(n)`, `picas(n)`, `inches(n)`, `millimeters(n)`, `centimeters(n)` | A fixed length, at 72 points to the inch |
-| `percent(n)` | A share of the container |
-| `unit(n, :named("em"))` | An amount of any unit that you name |
-| `stretch(n, rank: 2)` | 0 points that can grow. The rank is any Int, and 1 if it's left out |
-| `shrink(n, rank: 2)` | 0 points that can get shorter, by `n` for each point of squeeze. It's ranked in the same way |
-| `a.plus(b)`, `a.minus(b)`, `a.times(n)`, `sum(list)` | Sums and scaling. A length may be negative |
-| `a.max(b)`, `a.min(b)` | At least `b`, and at most `b`. These also hold while a length stretches or shrinks |
-| `child.placed_in(parent)` | The child, with its shares taken of the parent. Any share that's left is of the parent's own container |
-| `Sizes()`, `Sizes.of(unit, n)`, `sizes.also(unit, n)`, `sizes.add(unit, n)` | Known sizes, in points and never in another unit. `add` edits in place. A negative size, or two for one unit, fails with `BadSize` |
-| `a.supply(sizes)`, `a.needs()` | The length with those sizes put in, and the units that it still has |
-| `a.resolve(sizes)` | Its points, before any stretching or shrinking |
-| `a.fit_spans(b)` | The spans of container sizes at which `a` is no longer than `b`, at their natural sizes. A span includes both of its ends |
-| `lay_out(row, sizes)` | Each length's points, once the row has stretched to fill the container, or shrunk to fit it |
-| `a.rank`, `a.natural()`, `a.grown(ratio)` | Its stretch's rank, and the length with no growth or with that many points for each 1 of stretch. A negative growth panics |
-| `a.shrink_rank`, `a.squeezed(ratio)` | Its shrink's rank, and the length at that squeeze, which may be below 0pt. A negative squeeze panics |
+| `points(n)`, `picas(n)`, `inches(n)`, `millimeters(n)`, `centimeters(n)` | These make a fixed length, at 72 points to the inch. |
+| `percent(n)` | This makes a share of the container. |
+| `unit(n, :named("em"))` | This makes an amount of any unit that you name. |
+| `stretch(n, rank: 2)` | This makes 0 points that can grow. The rank is any Int, and is 1 if it's left out. |
+| `shrink(n, rank: 2)` | This makes 0 points that can get shorter, by `n` for each point of squeeze. It's ranked in the same way. |
+| `a.plus(b)`, `a.minus(b)`, `a.times(n)`, `sum(list)` | These add and scale lengths. A length may be negative. |
+| `a.max(b)`, `a.min(b)` | The result is at least `b`, or at most `b`. That limit also holds while it stretches or shrinks. |
+| `child.placed_in(parent)` | This takes the child's shares of the parent. Any share that's left is of the parent's own container. |
+| `Sizes()`, `Sizes.of(unit, n)`, `sizes.also(unit, n)`, `sizes.add(unit, n)` | These record known sizes, in points and never in another unit. `also` makes a copy, and `add` edits in place. A negative size, or two different ones for a unit, fails with `BadSize`. |
+| `a.supply(sizes)`, `a.needs()` | The first puts those sizes in, and the second lists the units that are left. |
+| `a.resolve(sizes)` | This gives the natural size in points. |
+| `a.fit_spans(b)` | This gives the spans of container sizes at which `a` is no longer than `b`, at their natural sizes. A span includes both of its ends. |
+| `lay_out(row, sizes)` | This gives each length's points, once the row has stretched to fill the container, or shrunk to fit it. |
+| `a.rank`, `a.shrink_rank` | These are the ranks of its stretch and of its shrink. |
+| `a.natural()`, `a.grown(ratio)`, `a.squeezed(ratio)` | These give the length at its natural size, at that growth, or at that squeeze, which may take it below 0pt. A negative growth or squeeze panics. |
 
 `resolve`, `fit_spans` and `lay_out` fail with `Missing`, which lists the units that they lack.
+
 Wherever two ranks of stretch meet, the lower one stays at its natural size. The same goes for two
 ranks of shrink in one length. A length may have both stretch and shrink, but never does both at once.
 
@@ -78,54 +89,68 @@ branch that never matters, and `ch` is still needed in `max(50% + 2pt, min(50% +
 `max(50%, 100pt) + min(50%, 100pt) - 50%` is always 100pt, but won't resolve without a container.
 `==` compares simplified forms, so that length isn't equal to `points(100)`.
 
+NOTES.md has the finer rules, such as how cancelled stretch behaves and how odd names print.
+
 ## Speed
 
-`sum` or `lay_out` on 10,000 limits takes a fraction of a second, even if the row shrinks and each
-length has a rank of its own.
+Long rows are quick, and so are nests in which each level uses its parent once. A nest that uses its
+parent twice at each level can double in time with each one, unless it's a thread like those below.
 
-Two kinds of nest are quick too. Building one takes a second or so at most, and so does printing,
-supplying, resolving, comparing, fitting or laying it out. Each may be written out, or have its levels
-written in terms of 100% and placed, from the outside in or from the inside out.
+### What's quick
 
-- **50 boxes that each use their parent once.** They and their paddings may have any limits, and may
-  differ from level to level.
-- **A thread of 200 replies,** where each is `parent.minus(indent).max(floor).min(parent)` or
-  `parent.minus(indent).max(parent.min(floor))`. From 100%, with indents of 2em, the last reply is just
-  `min(100%, max(100% - 400em, 100pt))`.
-  - Each indent is a positive amount of points or named units. If it's the same at every level, it may
-    have an upper limit, a lower limit or both, of that same kind.
-  - The floor is the same at every level, and has no share if the thread is placed.
-  - The first parent may have a limit.
-  - If the thread is placed, its replies may have stretch or shrink anywhere.
+**Long rows.** `sum` or `lay_out` on 10,000 limits takes a fraction of a second, even if the row
+shrinks and each length has a rank of its own.
 
-These cost more:
-- A thread whose floor differs from level to level can double at each one. With a new unit in each
-  floor, 20 levels take over ten seconds.
-- A placed thread whose floor has a share, such as `max(25%, 100pt)`, takes seconds at 200 levels, and
-  far longer from the inside out.
-- A written-out thread that adds stretch at every level can double too, and 15 levels take seconds.
-  Place its replies instead, if each needn't stretch with its parent.
-- Amounts from floats. `Ratio.from_float(1.2)` has a 16-digit denominator, and scaling by such an
-  amount at each level of a nest makes it many times slower to use. Write `Ratio(6, 5)`, and round a
-  measured amount to the precision that you need, as in `Ratio(1203, 1000)`.
-- **Other ways of using a length twice in each of many nested steps can double the time at every
-  step.** With a padding that's a share of the parent, as in
-  `inner = outer.minus(outer.times(Ratio(1, 10)).max(points(2)))`, resolving takes a second at 20
-  levels, and half a minute at 25. Placing such boxes in one another doubles too, and 20 levels can
-  take over ten seconds. So resolve each one, and give its size to the next as the container.
-- A thread of 200 replies can take seconds if its first parent has about 40 branches, or has 10 and
-  every indent is in a new unit. So can one whose floor has limits nested three or more deep.
-- The time grows with the square of how deeply limits are nested, and of how many branches one limit
-  keeps. It grows with the cube if each branch also has many units, as after `y = y.max(a).plus(b)`
-  with new units each time. 300 such steps take about five seconds.
-- Fractions with thousands of different denominators make huge numbers, and a row of 10,000 can then
-  take 15 seconds if they're in the stretch or the shrink of one rank.
-- Limits that are nested 200,000 deep run out of stack, which panics.
+Building either of the next two takes a second or so at most, and so does printing, supplying,
+resolving, comparing, fitting or laying it out. Each may be written out, or have its levels written in
+terms of 100% and placed, from the outside in or from the inside out.
+
+**50 boxes that each use their parent once.** They and their paddings may have any limits, and may
+differ from level to level.
+
+**A thread of 200 replies,** where each is `parent.minus(indent).max(floor).min(parent)` or
+`parent.minus(indent).max(parent.min(floor))`. From 100%, with indents of 2em, the last reply is just
+`min(100%, max(100% - 400em, 100pt))`. The thread has to keep to these conditions:
+- Each indent is a positive amount of points or named units. If it's the same at every level, it may
+  have an upper limit, a lower limit or both, of that same kind.
+- The floor is the same at every level, and has no share if the thread is placed.
+- The first parent may have a limit.
+- If the thread is placed, its replies may have stretch or shrink anywhere.
+
+### What's slow, and the way around
+
+**Nests that can double at each level.** The way around is to work one level at a time: resolve each
+box, and give its size to the next as the container.
+
+| If | Then | Another way around |
+|-|-|-|
+| A thread's floor differs from level to level. | With a new unit in each floor, 20 levels take over ten seconds. | |
+| A placed thread's floor has a share. | It may double at each level. Even with `max(25%, 100pt)`, 200 levels take seconds, and far longer from the inside out. | Write the thread out, if the share may be of the page and not of each parent. |
+| A written-out thread adds stretch at every level. | 15 levels take seconds. | Place its replies, if each needn't stretch with its parent. |
+| Each step uses a length twice in some other way, as in `inner = outer.minus(outer.times(Ratio(1, 10)).max(points(2)))`. | Resolving takes a second at 20 levels, and half a minute at 25. Placing 20 such boxes can take over ten seconds. | |
+
+**Huge fractions.** The way around is to write `Ratio(6, 5)` for 1.2, and to round a measured amount
+to the precision that you need, as in `Ratio(1203, 1000)`.
+
+| If | Then |
+|-|-|
+| Each level of a nest is scaled by a float. `Ratio.from_float(1.2)` has a 16-digit denominator. | The nest is many times slower to use. |
+| The stretch or the shrink of one rank has thousands of different denominators. | A row of 10,000 can take 15 seconds. |
+
+**Very wide or very deep limits.** The time grows with the square of how deeply limits are nested, and
+of how many branches one limit keeps. A limit whose sizes are all known is just a number, so it helps
+to supply what you know before you build on it.
+
+| If | Then |
+|-|-|
+| A thread's first parent has about 40 branches, or has 10 and every indent is in a new unit. | 200 replies can take seconds. |
+| A thread's floor has limits nested three or more deep. | 200 replies can take seconds. |
+| Each branch also has many units, as after `y = y.max(a).plus(b)` with new units each time. | The time grows with the cube, and 300 such steps take about five seconds. |
+| Limits are nested 200,000 deep. | They run out of stack, which panics. |
 
 ## What's proved
 
-These hold for all lengths and all sizes of the units, however large or fine. A length's natural size
-is its size before it stretches or shrinks.
+These hold for all lengths and all sizes of the units, however large or fine.
 
 **Building lengths**
 - `points`, `picas`, `inches`, `millimeters`, `centimeters`, `percent`, `unit`, `stretch` and `shrink`
@@ -183,7 +208,7 @@ is its size before it stretches or shrinks.
 - They assume the claims of `big` and std. `big` doesn't prove its greatest common divisor, so
   nothing here is proved to be in lowest terms, which `==` on lengths and Ratios counts on.
 - A length's size is that of its simplified form, as meaning.stet defines it. The claims' other terms
-  are in vocabulary.stet, unknowns.stet and curve.stet.
+  are in vocabulary.stet, fractions.stet, unknowns.stet and curve.stet.
 
 ## What's checked on every call
 - Dividing by a common factor leaves no remainder.
@@ -191,12 +216,13 @@ is its size before it stretches or shrinks.
 
 ## What's only tested
 
-Examples cover these, or random lengths do, against a plain model or the rule itself.
+These aren't proved. They're tried on examples, or on random lengths against a plain model or the rule
+itself.
 
 - Supplying units one at a time gives a length that's `==` to supplying them together. That's tried
   with up to eight units, in any order and in overlapping groups, and with sizes of over 64 bits.
 - Supplying just what `Missing` lists is enough. Units are listed once each, in order.
-- Which branches get dropped and which units cancel, and so how short the list from `needs` is.
+- Needless branches get dropped and units cancel, which keeps the list from `needs` short.
 - The boxes and threads under Speed stay short, and so are quick to use, whether they're written out or
   placed.
 - A placed length doesn't need a unit that drops out of the parent's natural size.
@@ -207,7 +233,9 @@ Examples cover these, or random lengths do, against a plain model or the rule it
 - A printed length has the size and ranks of the length, when a separate reader works it out. Shrink
   prints after stretch.
 - A span's ends print as lengths do, and a named unit prints the same way everywhere.
-- A Ratio's lowest terms, conversions and printing, and which `BadSize` a refusal gives.
+- A Ratio is in lowest terms, and converts and prints correctly. A refusal gives the right `BadSize`.
 - A program that adds the package can be released. If its own claims rest on the package's, those are
   proved again there, in a minute or two. slow/own_claims.sh tries that, so run it after changing a
   proof.
+
+To work on the package, start with AGENTS.md, which says where things are.
