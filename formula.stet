@@ -115,6 +115,7 @@ pub fn Formula.with_atoms(self, replacements: [Formula]) -> Formula {
   claim is_merged(result.terms)
 
   var terms = List<Term>()
+  terms.reserve(@terms.size)
   for at, term in @terms {
     invariant every before: World, after: World, scale: Integer {
       if every done, each in @terms {

@@ -1,10 +1,11 @@
 // Puts limits together, takes them apart and measures them. Nothing here drops a branch.
 //
 // A formula stores only maximums, so a minimum is a maximum of negatives that has a negative
-// weight. `unpacked` shows it as a minimum again, for code that treats the two differently.
+// weight. `unpacked` shows it as a minimum again, for code that treats the two differently. Limits
+// are ordered after all other terms, so they're looked for at the end.
 
 import big { Integer }
-import ./formula { Atom, Formula, compare_formulas }
+import ./formula { Atom, Formula, Term, compare_formulas }
 import ./integers { Positive, gcd, zero }
 import ./meaning { World, largest, value }
 import ./unknowns {
@@ -64,7 +65,6 @@ pub fn unpacked(formula: Formula) -> Limit? {
     every world: World { is_least_of(formula, branches, world) }
   }
 
-  // Limits are ordered after all other terms.
   last = try formula.terms.last()
   :greatest(inner) = last.atom else return none
   rest = Formula { terms: formula.terms[..formula.terms.size - 1] }
@@ -143,23 +143,23 @@ pub fn split(formula: Formula, at: Int) -> (Formula, Formula) {
   )
 }
 
-pub fn has_limit(formula: Formula) -> Bool { formula.terms.any(term => term.atom is :greatest(_)) }
+pub fn has_limit(formula: Formula) -> Bool { formula.terms.last()?.atom is some(:greatest(_)) }
 
 pub fn is_deeper_than(formula: Formula, levels: Int) -> Bool {
-  formula.terms.any(term => nesting(term.atom, levels + 1) > levels)
+  nesting(formula.terms, levels + 1) > levels
 }
 
-// Counts the levels of limits in an atom. It stops at `most`, which is at least 1, so that it
-// needn't read all of a deep one.
-pub fn nesting(atom: Atom, most: Int) -> Int {
-  :greatest(branches) = atom else return 0
-  var inner = 0
-  for branch in branches {
-    for term in branch.terms {
-      if inner == most - 1 { return most }
-      inner = max(inner, nesting(term.atom, most - 1))
+// Counts the levels of limits in some terms. It stops at `most`, so that it needn't read all of a
+// deep length.
+pub fn nesting(terms: [Term], most: Int) -> Int {
+  var levels = 0
+  for term in reverse terms {
+    :greatest(branches) = term.atom else break
+    for branch in branches {
+      if levels == most { return most }
+      levels = max(levels, 1 + nesting(branch.terms, most - 1))
     }
   }
 
-  inner + 1
+  levels
 }

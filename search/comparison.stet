@@ -81,7 +81,7 @@ internal fn main_limits(formula: Formula, effort: Effort) -> List<Int> {
   if positions.size <= 1 { return positions }
 
   most = effort.deepest_sum else Int.max_value()
-  var limits = positions.map(at => (nesting(formula.terms[at].atom, most), at))
+  var limits = positions.map(at => (nesting(formula.terms[at..=at], most), at))
   limits.sort_by(((levels, at)) => (-levels, not formula.terms[at].weight.negative))
   crowded = limits.get(max_main_limits)?.0 else 0
   limits.filter(((levels, _)) => levels > crowded).map(((_, at)) => at)
