@@ -93,8 +93,8 @@ NOTES.md has the finer rules, such as how cancelled stretch behaves and how odd 
 
 ## Speed
 
-Long rows are quick, and so are nests in which each level uses its parent once. A nest that uses its
-parent twice at each level can double in time with each one, unless it's a thread like those below.
+The main thing to avoid is a deep nest that uses its parent twice at each level. Unless it's a thread
+of the kind below, the time can double with every level.
 
 ### What's quick
 
@@ -222,7 +222,8 @@ itself.
 - Supplying units one at a time gives a length that's `==` to supplying them together. That's tried
   with up to eight units, in any order and in overlapping groups, and with sizes of over 64 bits.
 - Supplying just what `Missing` lists is enough. Units are listed once each, in order.
-- Needless branches get dropped and units cancel, which keeps the list from `needs` short.
+- Only tests show which branches get dropped and which units cancel, and so how short the list from
+  `needs` is.
 - The boxes and threads under Speed stay short, and so are quick to use, whether they're written out or
   placed.
 - A placed length doesn't need a unit that drops out of the parent's natural size.
